@@ -1,0 +1,60 @@
+// Whether a word could have left a trail, judging only by what can be seen in the snow.
+import ./keyboard { Letters, key_of }
+import ./trail { Trail }
+
+// The way from one key to the next, which is at most from Q to P. A doubled letter goes nowhere.
+data Hop { dx: Int, dy: Int } where -36 <= dx <= 36 and -8 <= dy <= 8
+
+fn hop_after(letters: Letters, at: Int) -> Hop {
+  require 0 <= at < letters.size - 1
+
+  (from, to) = (key_of(letters[at]), key_of(letters[at + 1]))
+  Hop { dx: to.x - from.x, dy: to.y - from.y }
+}
+
+// The dot and cross products of two of a word's hops, which give their lengths and the angle
+// between them. Turning the keyboard changes neither, but a mirror would.
+fn products(letters: Letters, first: Int, second: Int) -> (Int, Int) {
+  (a, b) = (hop_after(letters, first), hop_after(letters, second))
+  (a.dx * b.dx + a.dy * b.dy, a.dx * b.dy - a.dy * b.dx)
+}
+
+// Whether `word` has as many letters as the trail shows, and sliding and turning the keyboard
+// could put its first keys under the prints.
+pub fn fits(word: Letters, trail: Trail) -> Bool {
+  claim never panics
+  spec hops = trail.landed - 1
+  claim result
+    == (word.size == trail.word.size and every first in 0..hops {
+      every second in 0..hops {
+        products(word, first, second) == products(trail.word, first, second)
+      }
+    })
+
+  if word.size != trail.word.size { return false }
+  for first in 0..trail.landed - 1 {
+    for second in 0..trail.landed - 1 {
+      if products(word, first, second) != products(trail.word, first, second) { return false }
+    }
+  }
+
+  true
+}
+
+// A word is never turned down for where it lies on the keyboard, or for its missing letters.
+pub proof fn the_same_hops_fit(word: Letters, trail: Trail) {
+  require word.size == trail.word.size
+  require every at in 0..trail.landed - 1 { hop_after(word, at) == hop_after(trail.word, at) }
+  claim fits(word, trail)
+}
+
+// A word never fits with a hop that's too long or too short.
+pub proof fn a_fit_has_hops_of_the_right_length(word: Letters, trail: Trail, at: Int) {
+  require fits(word, trail) and 0 <= at < trail.landed - 1
+
+  spec guessed = hop_after(word, at)
+  spec seen = hop_after(trail.word, at)
+  claim guessed.dx * guessed.dx + guessed.dy * guessed.dy == seen.dx * seen.dx + seen.dy * seen.dy
+
+  prove products(word, at, at) == products(trail.word, at, at)
+}
