@@ -1,0 +1,22 @@
+// Which trails may be put in a field.
+//
+// Any built-in word that fits a trail has to be accepted, and then its keys are swept. If such a
+// word fitted only by moving the keyboard, its keys would turn up away from the prints, and the
+// other trails would make no sense. So a trail like that is never used.
+import ./keyboard { Letters }
+import ./shape { fits }
+import ./trail { Trail }
+import ./words { built_in }
+
+// Whether `word` would leave these very prints, with the keyboard where it really is.
+pub fn stands_on(word: Letters, trail: Trail) -> Bool {
+  if word.size != trail.word.size { return false }
+
+  // If the robin flew off halfway through a doubled letter, the last print wouldn't be deep.
+  splits_a_double = trail.landed < word.size and word[trail.landed] == word[trail.landed - 1]
+  not splits_a_double and word.bytes[..trail.landed] == trail.word.bytes[..trail.landed]
+}
+
+pub fn is_fair(trail: Trail) -> Bool {
+  built_in.has(trail.word) and built_in.all(word => not fits(word, trail) or stands_on(word, trail))
+}
