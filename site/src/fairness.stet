@@ -6,7 +6,6 @@
 import ./keyboard { Letters }
 import ./shape { fits }
 import ./trail { Trail }
-import ./words { built_in }
 
 // Whether `word` would leave these very prints, with the keyboard where it really is.
 pub fn stands_on(word: Letters, trail: Trail) -> Bool {
@@ -17,6 +16,6 @@ pub fn stands_on(word: Letters, trail: Trail) -> Bool {
   not splits_a_double and word.bytes[..trail.landed] == trail.word.bytes[..trail.landed]
 }
 
-pub fn is_fair(trail: Trail) -> Bool {
+pub fn is_fair(trail: Trail, built_in: [Letters]) -> Bool {
   built_in.has(trail.word) and built_in.all(word => not fits(word, trail) or stands_on(word, trail))
 }

@@ -1,0 +1,115 @@
+// One morning's field: its trails, the words found so far, and the keys that they've swept.
+import ./fairness { is_fair, stands_on }
+import ./keyboard { Letter, Letters, key_of }
+import ./shape { fits }
+import ./trail { Trail }
+
+// A trail, and the word that was accepted for it.
+pub data Track { trail: Trail, answer: Letters? = none }
+
+pub type Verdict =
+  | accepted
+  | already_solved
+  | wrong_length
+  | unknown_word
+  | off_the_swept_keys(position: Int)
+  | wrong_shape
+
+pub type Field {
+  built_in: Frozen<List<Letters>>,
+  pub readonly tracks: List<Track>,
+  pub readonly swept: Set<Letter> = Set(),
+  pub readonly misses: Int = 0,
+}
+  claim every track in @tracks { is_fair(track.trail, @built_in) }
+  // Whichever word was accepted, each print lies on the key for its letter, and its keys are clear.
+  claim every track in @tracks {
+    if track.answer is some(word) {
+      stands_on(word, track.trail) and every letter in word.bytes { @swept.has(letter) }
+    }
+  }
+
+// Returns none if a trail isn't fair.
+pub fn Field.of(trails: [Trail], take built_in: List<Letters>) -> Field? {
+  if not trails.all(trail => is_fair(trail, built_in)) { return none }
+  Field { built_in: Frozen.of(built_in), tracks: trails.map(trail => Track { trail }) }
+}
+
+pub fn Field.is_solved(self) -> Bool { @tracks.all(track => track.answer is not none) }
+
+// A print that's on a swept key has to be that key's letter, and a letter whose key is swept can't
+// be given to a print that's elsewhere. Returns the first position at which `word` breaks that.
+fn Field.first_clash(self, trail: Trail, word: Letters) -> Int? {
+  for at in 0..trail.landed {
+    (guessed, real) = (word[at], trail.word[at])
+    if guessed != real and (@swept.has(guessed) or @swept.has(real)) { return at }
+  }
+
+  none
+}
+
+spec fn Field.agrees_with_swept_keys(self, trail: Trail, word: Letters) -> Bool {
+  word.size >= trail.landed and every at in 0..trail.landed {
+    every letter in @swept {
+      (key_of(letter) == key_of(trail.word[at])) == (letter == word[at])
+    }
+  }
+}
+
+pub fn Field.judge(self, track: Track, word: Letters) -> Verdict {
+  // Any built-in word that fits the visible trail and the uncovered keys is accepted, and no other.
+  claim (result == :accepted)
+    == (track.answer is none
+      and @built_in.has(word)
+      and fits(word, track.trail)
+      and @agrees_with_swept_keys(track.trail, word))
+
+  if track.answer is not none { return :already_solved }
+  if word.size != track.trail.word.size { return :wrong_length }
+  if not @built_in.has(word) { return :unknown_word }
+  if @first_clash(track.trail, word) is some(position) { return :off_the_swept_keys(position) }
+  if not fits(word, track.trail) { return :wrong_shape }
+  :accepted
+}
+
+fn sweep(edit swept: Set<Letter>, word: Letters) {
+  claim every letter: Letter {
+    swept.has(letter) == ((old swept).has(letter) or word.bytes.has(letter))
+  }
+
+  for letter in word.bytes { swept.add(letter) }
+}
+
+// Gives `word` as the answer to the track at this index.
+pub fn Field.guess(edit self, at: Int, word: Letters) -> Verdict {
+  require 0 <= at < @tracks.size
+  spec before = old self
+  spec track = before.tracks[at]
+  claim result == before.judge(track, word)
+
+  // An accepted word solves this track alone, and sweeps its own keys and no others.
+  claim @tracks.size == before.tracks.size
+  claim every other in 0..@tracks.size { other == at or @tracks[other] == before.tracks[other] }
+  claim if result == :accepted {
+    @tracks[at] == Track { ..track, answer: word } and every letter: Letter {
+      @swept.has(letter) == (before.swept.has(letter) or word.bytes.has(letter))
+    }
+  } else {
+    identical(self, Field { ..before, misses: @misses })
+  }
+
+  // No order of play can make a morning impossible, since the robin's own word is always accepted.
+  claim if track.answer is none and word == track.trail.word { result == :accepted }
+
+  verdict = @judge(@tracks[at], word)
+  match verdict {
+    :accepted => {
+      sweep(edit @swept, word)
+      @tracks[at].answer = word
+    }
+    :off_the_swept_keys(_) | :wrong_shape => @misses += 1
+    :already_solved | :wrong_length | :unknown_word => {}
+  }
+
+  verdict
+}

@@ -1,0 +1,54 @@
+import ./words { built_in }
+
+fn sample() -> Field {
+  trails = [Trail.whole("wind"), Trail.whole("cold"), Trail { word: "snowball", landed: 4 }]
+  Field.of(trails, built_in) else panic("the sample is unfair")
+}
+
+fn swept_letters(field: Field) -> Text {
+  "abcdefghijklmnopqrstuvwxyz".bytes.filter(letter => field.swept.has(letter)).utf8_lossy()
+}
+
+test "a solved word sweeps its keys" {
+  var field = sample()
+  expect field.guess(0, "wind") == :accepted
+  expect swept_letters(field) == "dinw"
+  expect field.tracks.map(track => track.answer else "") == ["wind", "", ""]
+}
+
+test "another word that fits is accepted, and sweeps its own keys" {
+  var field = sample()
+  expect field.guess(2, "snowdrop") == :accepted
+  expect swept_letters(field) == "dnoprsw"
+}
+
+test "only a built-in word of the right length that doesn't fit counts as a miss" {
+  var field = sample()
+  expect field.guess(0, "winds") == :wrong_length
+  expect field.guess(0, "eomf") == :unknown_word
+  expect field.misses == 0
+  expect field.guess(0, "wine") == :wrong_shape
+  expect field.misses == 1 and swept_letters(field) == ""
+}
+
+test "a word has to agree with the swept keys, in both directions" {
+  var field = sample()
+  _ = field.guess(0, "wind")
+  expect field.guess(1, "colt") == :off_the_swept_keys(3)
+  expect field.guess(1, "wolf") == :off_the_swept_keys(0)
+  expect field.misses == 2
+}
+
+test "the field is solved when every track is, and a track can't be solved twice" {
+  var field = sample()
+  _ = field.guess(2, "snowfall")
+  expect field.guess(2, "snowball") == :already_solved
+  _ = field.guess(1, "cold")
+  expect not field.is_solved()
+  _ = field.guess(0, "wind")
+  expect field.is_solved()
+}
+
+test "an unfair trail can't be put in a field" {
+  expect Field.of([Trail.whole("wind"), Trail { word: "trees", landed: 3 }], built_in) is none
+}
