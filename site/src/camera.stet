@@ -1,0 +1,41 @@
+// Where things on the keyboard appear on the canvas.
+import ./field { Field }
+import ./keyboard { key_of }
+import ./vector { Vector }
+
+// The room that's left round the outermost prints, in keys.
+const margin = 1.0
+const largest_key = 112.0
+
+// The point `focus` of the keyboard is in the middle of a canvas of this size. The keyboard is
+// turned by `angle`, and its keys are `key_size` pixels apart.
+pub data Camera { size: Vector, focus: Vector, angle: F64, key_size: F64 }
+
+pub fn Camera.to_screen(self, point: Vector) -> Vector {
+  @size / 2.0 + (point - @focus).turned(@angle) * @key_size
+}
+
+// Frames what the player can see. Framing the whole keyboard would give away where it lies.
+pub fn Camera.on_field(field: Field, angle: F64, size: Vector) -> Camera {
+  var points = List<Vector>()
+  for track in field.tracks {
+    for print in track.trail.prints() { points.push(Vector.at(print.spot)) }
+  }
+
+  for letter in field.swept { points.push(Vector.at(key_of(letter))) }
+  framing(points, angle, size)
+}
+
+fn framing(points: [Vector], angle: F64, size: Vector) -> Camera {
+  var low = points[0].turned(angle), high = points[0].turned(angle)
+  for point in points {
+    turned = point.turned(angle)
+    low = Vector { x: min(low.x, turned.x), y: min(low.y, turned.y) }
+    high = Vector { x: max(high.x, turned.x), y: max(high.y, turned.y) }
+  }
+
+  across = size.x / (high.x - low.x + 2.0 * margin)
+  down = size.y / (high.y - low.y + 2.0 * margin)
+  key_size = min(min(across, down), largest_key)
+  Camera { size, focus: ((low + high) / 2.0).turned(-angle), angle, key_size }
+}

@@ -1,0 +1,26 @@
+import ./mornings { Morning }
+
+test "a turned keyboard is turned clockwise, and not mirrored" {
+  camera = Camera {
+    size: Vector { x: 200.0, y: 100.0 },
+    focus: Vector {},
+    angle: 90.0.to_radians(),
+    key_size: 10.0,
+  }
+
+  expect (camera.to_screen(Vector { x: 3.0, y: 1.0 }) - Vector { x: 90.0, y: 80.0 }).length()
+    < 0.001
+}
+
+test "every print is well inside the canvas, on a phone and on a desktop" {
+  puzzle = each(Morning.all).puzzle(each(0..3))
+  size = each(Vector { x: 360.0, y: 300.0 }, Vector { x: 900.0, y: 800.0 })
+  camera = Camera.on_field(puzzle.field, F64(puzzle.degrees).to_radians(), size)
+  room = 0.9 * camera.key_size
+  for track in puzzle.field.tracks {
+    for print in track.trail.prints() {
+      place = camera.to_screen(Vector.at(print.spot))
+      expect room < place.x < size.x - room and room < place.y < size.y - room
+    }
+  }
+}
