@@ -30,7 +30,7 @@ pub type Field {
   }
 
 // Returns none if a trail isn't fair.
-pub fn Field.of(trails: [Trail], take built_in: List<Letters>) -> Field? {
+pub fn Field.of(trails: [Trail], built_in: List<Letters>) -> Field? {
   if not trails.all(trail => is_fair(trail, built_in)) { return none }
   Field { built_in: Frozen.of(built_in), tracks: trails.map(trail => Track { trail }) }
 }

@@ -1,0 +1,19 @@
+import test_tabs { wait }
+import ./helpers { Picture, open_game }
+
+with test_tabs
+
+test "each print is drawn over the key for its letter, and the chosen trail's stand out" {
+  picture = Picture { tab: open_game(), letters: "snowwindchill" }
+  expect picture.shallow_prints() == "nosw"
+  expect picture.deep_prints() == ""
+  expect picture.faint_prints() == "cdhil"
+  expect picture.color('e').a == 0 and picture.color('m').a == 0
+}
+
+test "the prints follow the canvas when the window changes size" {
+  picture = Picture { tab: open_game(), letters: "snowwindchill" }
+  picture.tab.resize(500, 800)
+  wait(2s)
+  expect picture.shallow_prints() == "nosw"
+}
