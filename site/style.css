@@ -1,7 +1,154 @@
 @import "stet/look";
 
-@palette { color: #f0a35e; gray: cool }
+@palette { color: #f4a261; gray: cool }
 
-.game { display: grid; height: 100dvh; }
-.field { position: relative; min-height: 0; background: #edf2fb; }
+:root {
+  --font-heading: "Iowan Old Style", "Palatino Linotype", Georgia, serif;
+  --night: #151d38;
+  --dusk: #242f55;
+  --haze: #a9b6dc;
+  --frost: #f1f5ff;
+  background: var(--night);
+}
+
+/* The frame */
+
+.game {
+  display: grid;
+  grid-template: "field header" auto "field desk" 1fr / minmax(0, 1fr) clamp(20rem, 33vw, 30rem);
+  min-height: 100dvh;
+  max-width: none;
+  background: linear-gradient(#1c2750, var(--night) 60%);
+  color: var(--frost);
+}
+
+.game > header {
+  grid-area: header;
+  display: grid;
+  grid-template-columns: 1fr auto;
+  align-items: center;
+  gap: 1.5rem 0.5rem;
+  padding: 1.25rem 1.5rem 0;
+}
+
+h1 { grid-column: 1 / -1; margin: 0; font-size: 1.3rem; font-style: italic; font-weight: 400; }
+header hgroup { display: grid; gap: 0.15rem; min-width: 0; }
+header hgroup p { margin: 0; color: var(--haze); font-size: 0.85rem; }
+header h2 { margin: 0; font: 700 2.1rem/1.15 var(--font-heading); }
+
+.field { grid-area: field; position: relative; min-height: 15rem; background: #edf2fb; }
 .field canvas { position: absolute; inset: 0; width: 100%; height: 100%; }
+
+.desk {
+  grid-area: desk;
+  display: flex;
+  flex-direction: column;
+  gap: 1.25rem;
+  min-width: 0;
+  padding: 1.25rem 1.5rem 1.5rem;
+}
+
+/* The trails */
+
+.desk [role=tablist] {
+  display: grid;
+  grid-template-columns: repeat(auto-fill, minmax(9.5rem, 1fr));
+  gap: 0.4rem;
+  overflow: visible;
+  border: 0;
+  box-shadow: none;
+}
+
+.desk [role=tab] { height: auto; min-height: 0; margin: 0; padding: 0; border: 0; box-shadow: none; }
+
+.track {
+  display: flex;
+  flex: 1;
+  align-items: center;
+  gap: 0.55rem;
+  padding: 0.5rem 0.65rem;
+  border-radius: 0.6rem;
+  background: var(--dusk);
+  color: var(--frost);
+}
+
+.track svg { width: 1.2rem; height: 1.2rem; color: color-mix(in oklab, var(--trail), white 45%); }
+[aria-selected=true] .track { background: var(--trail); }
+[aria-selected=true] .track svg { color: white; }
+.pattern { font: 700 1rem/1.4 ui-monospace, monospace; letter-spacing: 0.12em; white-space: nowrap; }
+.pattern small { margin-left: 0.3em; color: inherit; font-size: 0.8em; letter-spacing: 0; }
+
+/* The word */
+
+.desk .answer { display: flex; flex: 1; flex-direction: column; gap: 1rem; padding: 0; }
+.slots { display: flex; justify-content: center; gap: 0.3rem; margin: auto 0 0; padding: 0; outline: none; }
+
+.slots li {
+  display: grid;
+  place-items: center;
+  flex: 0 1 3.25rem;
+  min-width: 0;
+  height: 3.5rem;
+  margin: 0;
+  border: 2px solid #4a598f;
+  border-radius: 0.5rem;
+  color: #8c9bcb;
+  font-size: 1.6rem;
+  font-weight: 700;
+}
+
+.slots .deep { background: #090e21; box-shadow: inset 0 4px 8px black; }
+.slots .flown { border-style: dashed; }
+.slots .next { border-color: var(--frost); }
+.slots .typed { border-color: color-mix(in oklab, var(--trail), white 35%); color: white; }
+.slots.solved li { border-color: var(--trail); background: var(--trail); box-shadow: none; color: white; }
+
+.reply { min-height: 3em; margin: 0 0 auto; color: var(--haze); line-height: 1.5; text-align: center; text-wrap: balance; }
+.reply.good { color: #93e8bf; }
+.reply.bad { color: #ffb4a6; }
+
+.actions { display: flex; gap: 0.5rem; }
+.actions button { flex: 1; min-height: 2.75rem; }
+
+/* The keypad has the buried keyboard's proportions: 40 quarters of a key by 12. */
+
+.keypad { position: relative; aspect-ratio: 40 / 12; margin: 0 -2px; touch-action: manipulation; }
+
+.keypad button {
+  position: absolute;
+  top: calc(var(--y) * 100% / 12);
+  left: calc(var(--x) * 100% / 40);
+  display: grid;
+  place-items: center;
+  width: 10%;
+  height: calc(100% / 3);
+  min-height: 0;
+  padding: 0;
+  border: 2px solid transparent;
+  border-radius: 0.55rem;
+  background: #36447a padding-box;
+  color: var(--frost);
+  font-weight: 700;
+}
+
+.keypad button:hover { filter: brightness(1.2); }
+.keypad .swept { background-color: #f6ead2; color: #2b2440; }
+.keypad .typed { background-color: var(--trail); color: white; }
+.keypad .erase { --x: 32; --y: 8; width: 20%; background-color: var(--dusk); }
+
+@media (max-width: 52rem) and (orientation: portrait) {
+  .game { grid-template: "header" auto "field" 1fr "desk" auto / minmax(0, 1fr); }
+  .game > header { gap: 0.1rem 0.25rem; padding: 0.5rem 0.75rem; }
+  h1 { font-size: 0.9rem; }
+  header hgroup { gap: 0; }
+  header hgroup p { font-size: 0.75rem; }
+  header h2 { font-size: 1.25rem; }
+  .desk { gap: 0.6rem; padding: 0.6rem 0.5rem; }
+  .desk [role=tablist] { display: flex; flex-wrap: wrap; gap: 0.3rem; }
+  .desk [role=tab] { flex: 1 0 auto; }
+  .track { justify-content: center; gap: 0.3rem; padding: 0.4rem; }
+  .pattern { font-size: 0.85rem; letter-spacing: 0.04em; }
+  .desk .answer { gap: 0.4rem; }
+  .slots li { flex-basis: 2.6rem; height: 2.6rem; font-size: 1.3rem; }
+  .reply { display: grid; place-items: center; min-height: 2.6em; font-size: 0.85rem; line-height: 1.3; }
+}

@@ -19,7 +19,8 @@ pub type Field {
   built_in: Frozen<List<Letters>>,
   pub readonly tracks: List<Track>,
   pub readonly swept: Set<Letter> = Set(),
-  pub readonly misses: Int = 0,
+  // The words that didn't fit, each with its track's index. Trying one again costs nothing more.
+  pub readonly misses: Set<(Int, Letters)> = Set(),
 }
   claim every track in @tracks { is_fair(track.trail, @built_in) }
   // Whichever word was accepted, each print lies on the key for its letter, and its keys are clear.
@@ -107,9 +108,31 @@ pub fn Field.guess(edit self, at: Int, word: Letters) -> Verdict {
       sweep(edit @swept, word)
       @tracks[at].answer = word
     }
-    :off_the_swept_keys(_) | :wrong_shape => @misses += 1
+    :off_the_swept_keys(_) | :wrong_shape => _ = @misses.add((at, word))
     :already_solved | :wrong_length | :unknown_word => {}
   }
 
   verdict
+}
+
+// The letter of each position, for as much of a track as the player has uncovered.
+pub fn Field.known_letters(self, track: Track) -> List<Letter?> {
+  if track.answer is some(word) { return word.bytes.map(letter => some(Letter(letter))) }
+
+  var known = List<Letter?>()
+  for at, letter in track.trail.word.bytes {
+    known.push(if at < track.trail.landed and @swept.has(letter) { Letter(letter) } else { none })
+  }
+
+  known
+}
+
+// The first unsolved track after this one, going round to the start.
+pub fn Field.next_unsolved(self, after: Int) -> Int? {
+  for step in 1..=@tracks.size {
+    at = (after + step).floor_mod(@tracks.size)
+    if @tracks[at].answer is none { return at }
+  }
+
+  none
 }

@@ -26,9 +26,9 @@ test "only a built-in word of the right length that doesn't fit counts as a miss
   var field = sample()
   expect field.guess(0, "winds") == :wrong_length
   expect field.guess(0, "eomf") == :unknown_word
-  expect field.misses == 0
+  expect field.misses.size == 0
   expect field.guess(0, "wine") == :wrong_shape
-  expect field.misses == 1 and swept_letters(field) == ""
+  expect field.misses.size == 1 and swept_letters(field) == ""
 }
 
 test "a word has to agree with the swept keys, in both directions" {
@@ -36,7 +36,7 @@ test "a word has to agree with the swept keys, in both directions" {
   _ = field.guess(0, "wind")
   expect field.guess(1, "colt") == :off_the_swept_keys(3)
   expect field.guess(1, "wolf") == :off_the_swept_keys(0)
-  expect field.misses == 2
+  expect field.misses.size == 2
 }
 
 test "the field is solved when every track is, and a track can't be solved twice" {
@@ -51,4 +51,16 @@ test "the field is solved when every track is, and a track can't be solved twice
 
 test "an unfair trail can't be put in a field" {
   expect Field.of([Trail.whole("wind"), Trail { word: "trees", landed: 3 }], built_in) is none
+}
+
+test "the same miss counts once" {
+  var field = sample()
+  for _ in 0..2 { expect field.guess(0, "wine") == :wrong_shape }
+  expect field.misses.size == 1
+}
+
+test "swept keys give away the letters of prints, but not those that are missing" {
+  var field = sample()
+  _ = field.guess(1, "cold")
+  expect field.known_letters(field.tracks[2]) == [none, none, 'o', none, none, none, none, none]
 }

@@ -64,3 +64,24 @@ pub fn Picture.deep_prints(self) -> Text {
 }
 
 pub fn Picture.faint_prints(self) -> Text { @letters_where(0.0, 0.0, color => 80 < color.a < 250) }
+
+pub fn type_letters(tab: BrowserTab, letters: Str) {
+  for letter in letters.chars { tab.press("{letter}") }
+}
+
+pub fn answer(tab: BrowserTab, word: Str) {
+  type_letters(tab, word)
+  tab.press("enter")
+}
+
+pub fn slots(tab: BrowserTab) -> Text {
+  tab.texts(css(".slots li")).map(letter => if letter.is_empty() { "_" } else { letter }).join("")
+}
+
+pub fn patterns(tab: BrowserTab) -> List<Text> { tab.texts(css(".pattern")) }
+
+pub fn reply(tab: BrowserTab) -> Text { tab.texts(css(".reply")).join("") }
+
+pub fn choose_trail(tab: BrowserTab, number: Int) {
+  tab.click(css("[role=tab]:nth-of-type({number})"))
+}

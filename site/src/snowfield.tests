@@ -1,5 +1,5 @@
 import test_tabs { wait }
-import ./helpers { Picture, open_game }
+import ./helpers { Picture, choose_trail, open_game }
 
 with test_tabs
 
@@ -16,4 +16,12 @@ test "the prints follow the canvas when the window changes size" {
   picture.tab.resize(500, 800)
   wait(2s)
   expect picture.shallow_prints() == "nosw"
+}
+
+test "a doubled letter's print is drawn deeper" {
+  picture = Picture { tab: open_game(), letters: "snowwindchill" }
+  choose_trail(picture.tab, 3)
+  wait(400ms)
+  expect picture.shallow_prints() == "chi"
+  expect picture.deep_prints() == "l"
 }

@@ -1,0 +1,78 @@
+import test_tabs { css }
+import ./helpers { answer, choose_trail, open_game, patterns, reply, slots, type_letters }
+
+with test_tabs
+
+test "a word that fits is accepted, and its keys help with the next trail" {
+  tab = open_game()
+  expect patterns(tab) == ["••••", "••••", "•••••"]
+  answer(tab, "snow")
+  expect reply(tab) == "SNOW fits, and its keys are swept clear."
+  expect patterns(tab) == ["SNOW", "W•N•", "•••••"]
+  expect slots(tab) == "W_N_"
+  expect tab.texts(css(".keypad .swept")) == ["W", "O", "S", "N"]
+}
+
+test "a word can be tapped out, corrected and checked on the screen" {
+  tab = open_game()
+  expect tab.is_disabled("Check")
+  for key in ["S", "N", "I", "Erase", "O", "W"] { tab.click(key) }
+  expect slots(tab) == "SNOW"
+  tab.click("Check")
+  expect patterns(tab)[0] == "SNOW"
+}
+
+test "each kind of wrong answer is explained, and is left to be mended" {
+  tab = open_game()
+  answer(tab, "sno")
+  expect reply(tab) == "This trail needs 4 letters."
+  answer(tab, "q")
+  expect reply(tab) == "SNOQ isn't in the word list. That doesn't count as a miss."
+  tab.press("backspace")
+  answer(tab, "b")
+  expect reply(tab) == "SNOB would leave a different trail."
+  tab.press("backspace")
+  answer(tab, "w")
+  answer(tab, "wild")
+  expect reply(tab) == "Letter 3 of WILD disagrees with the swept keys."
+  expect patterns(tab) == ["SNOW", "W•N•", "•••••"]
+}
+
+test "capitals are letters, and other keys and extra letters are ignored" {
+  tab = open_game()
+  for key in ["backspace", "enter", "shift+s", "7", "ctrl+b", "é"] { tab.press(key) }
+  expect slots(tab) == "S___"
+  type_letters(tab, "nowy")
+  expect slots(tab) == "SNOW"
+}
+
+test "each trail keeps what was typed for it" {
+  tab = open_game()
+  type_letters(tab, "sn")
+  choose_trail(tab, 3)
+  expect slots(tab) == "_____" and reply(tab) == "A deep print is a doubled letter."
+  type_letters(tab, "c")
+  choose_trail(tab, 1)
+  expect slots(tab) == "SN__"
+}
+
+test "a second Enter changes nothing, and a solved trail takes no letters" {
+  tab = open_game()
+  choose_trail(tab, 3)
+  answer(tab, "chill")
+  tab.press("enter")
+  expect reply(tab) == "CHILL fits, and its keys are swept clear."
+  expect slots(tab) == "____"
+  choose_trail(tab, 3)
+  type_letters(tab, "x")
+  expect slots(tab) == "CHILL"
+}
+
+test "Enter checks the word after going to another trail and back" {
+  tab = open_game()
+  type_letters(tab, "snow")
+  choose_trail(tab, 2)
+  choose_trail(tab, 1)
+  tab.press("enter")
+  expect patterns(tab)[0] == "SNOW"
+}

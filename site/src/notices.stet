@@ -1,0 +1,46 @@
+// What the page says to the player.
+import ./field { Track, Verdict }
+import ./keyboard { Letters }
+import ./trail { Trail }
+
+pub type Tone = plain | good | bad
+pub data Notice { text: Text, tone: Tone = :plain }
+
+pub fn of_verdict(verdict: Verdict, word: Letters, trail: Trail) -> Notice {
+  shown = word.upper_ascii()
+  text = match verdict {
+    :accepted if word == trail.word => "{shown} fits, and its keys are swept clear."
+    :accepted => "{shown} fits too! The robin was writing {trail.word.upper_ascii()}."
+    :already_solved => "You've read this trail already."
+    :wrong_length => "This trail needs {trail.word.size} letters."
+    :unknown_word => "{shown} isn't in the word list. That doesn't count as a miss."
+    :off_the_swept_keys(position) =>
+      "Letter {position + 1} of {shown} disagrees with the swept keys."
+    :wrong_shape => "{shown} would leave a different trail."
+  }
+
+  Notice { text, tone: if verdict == :accepted { :good } else { :bad } }
+}
+
+// What to say about a track when there's no move to answer.
+pub fn advice(track: Track) -> Notice {
+  trail = track.trail
+  text = if track.answer is not none {
+    "You've read this trail. Choose another."
+  } else if trail.missing() > 0 {
+    "The robin flew off with {trail.missing().with_noun("letter", "letters")} to go. Any word that fits will do."
+  } else if trail.prints().any(print => print.is_deep()) {
+    "A deep print is a doubled letter."
+  } else {
+    "Each print is on a key. Type the word that hops the same way."
+  }
+
+  Notice { text }
+}
+
+// A track's name for a screen reader.
+pub fn describe_track(index: Int, track: Track) -> Text {
+  if track.answer is some(word) { return "Trail {index + 1}: {word}" }
+  missing = if track.trail.missing() > 0 { ", {track.trail.missing()} missing" } else { "" }
+  "Trail {index + 1}: {track.trail.word.size} letters{missing}"
+}
