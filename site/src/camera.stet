@@ -1,6 +1,6 @@
 // Where things on the keyboard appear on the canvas.
 import ./field { Field }
-import ./keyboard { key_of }
+import ./keyboard { alphabet, key_of }
 import ./vector { Vector }
 
 // The room that's left round the outermost prints, in keys.
@@ -24,6 +24,20 @@ pub fn Camera.on_field(field: Field, angle: F64, size: Vector) -> Camera {
 
   for letter in field.swept { points.push(Vector.at(key_of(letter))) }
   framing(points, angle, size)
+}
+
+pub fn Camera.on_keyboard(size: Vector) -> Camera {
+  framing(alphabet.map(letter => Vector.at(key_of(letter))), 0.0, size)
+}
+
+// The camera this fraction of the way to `goal`.
+pub fn Camera.toward(self, goal: Camera, fraction: F64) -> Camera {
+  Camera {
+    size: goal.size,
+    focus: @focus + (goal.focus - @focus) * fraction,
+    angle: @angle + (goal.angle - @angle) * fraction,
+    key_size: @key_size + (goal.key_size - @key_size) * fraction,
+  }
 }
 
 fn framing(points: [Vector], angle: F64, size: Vector) -> Camera {

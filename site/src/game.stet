@@ -4,8 +4,8 @@ import ./mornings { Morning }
 import ./notices
 
 pub var morning = Morning.first
-pub live puzzle = @morning.puzzle(0)
-pub var field = Morning.first.puzzle(0).field
+pub var puzzle = Morning.first.puzzle(0)
+pub live field = @puzzle.field
 
 // The index of the track that the player is working on.
 pub var chosen = 0
@@ -40,7 +40,7 @@ pub fn set_draft(letters: Letters) {
 pub fn submit() {
   word = @draft
   if word.is_empty() { return }
-  verdict = @field.guess(@chosen, word)
+  verdict = @puzzle.field.guess(@chosen, word)
   if verdict == :accepted { set_draft("") }
   @reply = notices.of_verdict(verdict, word, @track.trail)
   if verdict == :accepted { @chosen = @field.next_unsolved(@chosen) else @chosen }

@@ -65,6 +65,17 @@ pub fn Picture.deep_prints(self) -> Text {
 
 pub fn Picture.faint_prints(self) -> Text { @letters_where(0.0, 0.0, color => 80 < color.a < 250) }
 
+// A letter, a print or an arrow may hide part of a key, so this looks at two places on it.
+pub fn Picture.swept_keys(self) -> Text {
+  left = @letters_where(-0.3, 0.15, is_cream)
+  right = @letters_where(0.3, 0.15, is_cream)
+  "abcdefghijklmnopqrstuvwxyz".bytes
+    .filter(letter => left.has(letter) or right.has(letter))
+    .utf8_lossy()
+}
+
+fn is_cream(color: TestColor) -> Bool { color.a == 255 and color.r > 240 and color.b < 225 }
+
 pub fn type_letters(tab: BrowserTab, letters: Str) {
   for letter in letters.chars { tab.press("{letter}") }
 }

@@ -12,6 +12,8 @@ pub type Letters = Text where it.bytes.all(byte => 'a' <= byte <= 'z')
 // The middle of a key, measured right and down from the middle of Q.
 pub data Spot { x: Int, y: Int }
 
+pub const alphabet: List<Letter> = List.filled_by(26, at => Letter('a' + u8(at)))
+
 pub const rows: List<Letters> = ["qwertyuiop", "asdfghjkl", "zxcvbnm"]
 
 pub table key_of(letter: Letter) -> Spot {

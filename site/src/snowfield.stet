@@ -1,12 +1,13 @@
 // The picture of the field. The snow has a canvas of its own, which is seldom painted, under the
 // one that's painted for every frame.
 import browser
-import ./camera { Camera }
 import ./game
 import ./mornings { Morning }
-import ./paint/pen { fresh_pen }
+import ./paint/keys { paint_keys, paint_letters, paint_puffs }
+import ./paint/pen { Pen, fresh_pen }
 import ./paint/snow { paint_snow }
 import ./paint/trails { paint_ruler, paint_trails }
+import ./stage { Stage }
 import ./vector { Vector }
 
 pub view Snowfield() {
@@ -35,11 +36,26 @@ fn keep_snow_painted(canvas: HTMLCanvasElement) {
 }
 
 fn animate(canvas: HTMLCanvasElement) {
+  var last_frame = await Window.next_frame()
+  var stage = Stage.at_rest(game.puzzle, size_of(canvas))
   loop {
-    _ = await Window.next_frame()
-    camera = Camera.on_field(game.field, F64(game.puzzle.degrees).to_radians(), size_of(canvas))
-    pen = fresh_pen(canvas, camera.size) else return
-    paint_ruler(pen, camera)
-    paint_trails(pen, camera, game.field, game.chosen)
+    now = await Window.next_frame()
+    size = size_of(canvas)
+    if size != stage.camera.size or Window.matches_media("(prefers-reduced-motion: reduce)") {
+      stage = Stage.at_rest(game.puzzle, size)
+    }
+
+    // A hidden tab gets no frames, so a long gap counts as a short one.
+    stage.advance(game.puzzle, min(now - last_frame, 250.0) / 1000.0)
+    last_frame = now
+    paint(fresh_pen(canvas, size) else return, stage)
   }
+}
+
+fn paint(pen: Pen, stage: Stage) {
+  paint_keys(pen, stage, game.field)
+  paint_trails(pen, stage.camera, game.field, game.chosen)
+  paint_letters(pen, stage, if game.track.answer is none { game.track.trail.visible() } else { "" })
+  paint_puffs(pen, stage)
+  if not game.field.is_solved() { paint_ruler(pen, stage.camera) }
 }

@@ -1,5 +1,5 @@
 import test_tabs { wait }
-import ./helpers { Picture, choose_trail, open_game }
+import ./helpers { Picture, answer, choose_trail, open_game }
 
 with test_tabs
 
@@ -24,4 +24,13 @@ test "a doubled letter's print is drawn deeper" {
   wait(400ms)
   expect picture.shallow_prints() == "chi"
   expect picture.deep_prints() == "l"
+}
+
+test "a solved word's keys appear under its prints, and the next trail's prints lie on them" {
+  picture = Picture { tab: open_game(), letters: "snowwindchill" }
+  expect picture.swept_keys() == ""
+  answer(picture.tab, "snow")
+  wait(4s)
+  expect picture.swept_keys() == "nosw"
+  expect picture.shallow_prints() == "dinw"
 }

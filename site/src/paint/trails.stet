@@ -2,8 +2,8 @@
 import browser
 import ../camera { Camera }
 import ../field { Field }
-import ../keyboard { Spot }
-import ../trail { Print, Trail }
+import ../keyboard { Spot, alphabet, key_of }
+import ../trail { Print, Trail, prints_of }
 import ../vector { Vector }
 import ./pen { Pen, at, set_font, tag, tag_height }
 import ./prints { paint_print, paint_wing_marks }
@@ -11,49 +11,41 @@ import ./prints { paint_print, paint_wing_marks }
 // Each trail of a field has its own color, in the order of the tracks.
 pub const trail_colors: List<Literal> = ["#c92f4e", "#15805f", "#b5620a", "#7048c8", "#1a6cc2"]
 
-// The chosen trail is drawn boldly, over the others.
+// The chosen trail is drawn boldly, over the others. A solved trail's prints have been swept away,
+// and only its hops are shown, along the word that was accepted.
 pub fn paint_trails(pen: Pen, camera: Camera, field: Field, chosen: Int) {
-  trail = field.tracks[chosen].trail
-  taken = trail.prints().map(print => print.spot)
-  pen.global_alpha = 0.42
-  for index, track in field.tracks {
-    if index != chosen { paint_marks(pen, camera, track.trail, taken) }
+  track = field.tracks[chosen]
+  swept = alphabet.filter(letter => field.swept.has(letter)).map(key_of)
+  taken = swept + track.trail.prints().map(print => print.spot)
+  pen.global_alpha = 0.45
+  for index, other in field.tracks {
+    if index != chosen and other.answer is none {
+      paint_marks(pen, camera, other.trail, taken, swept)
+    }
   }
 
   pen.global_alpha = 1
-  paint_marks(pen, camera, trail, [])
-  paint_hops(pen, camera, trail.prints(), trail_colors[chosen])
-  paint_numbers(pen, camera, trail.prints(), trail_colors[chosen])
+  if track.answer is none { paint_marks(pen, camera, track.trail, [], swept) }
+  prints = prints_of(track.answer else track.trail.visible())
+  paint_hops(pen, camera, prints, trail_colors[chosen])
+  paint_numbers(pen, camera, prints, trail_colors[chosen])
   paint_missing_counts(pen, camera, field, chosen)
 }
 
 // Prints at the `taken` spots are left out, or another trail's deep print could pass for one of
-// the chosen trail's.
-fn paint_marks(pen: Pen, camera: Camera, trail: Trail, taken: [Spot]) {
+// the chosen trail's. One on a swept key is a little patch of packed snow, beside the letter.
+fn paint_marks(pen: Pen, camera: Camera, trail: Trail, taken: [Spot], swept: [Spot]) {
   prints = trail.prints()
-  last = prints.size - 1
-  if trail.missing() > 0 and not taken.has(prints[last].spot) {
-    at(
-      pen,
-      camera,
-      Vector.at(prints[last].spot),
-      camera.angle + heading(prints, last),
-      () => paint_wing_marks(pen),
-    )
-  }
-
   for index, print in prints {
+    if taken.has(print.spot) { continue }
+
     // Where a trail comes back to a key, the deeper print is the one that shows.
-    is_sunk =
-      not print.is_deep() and prints.any(other => other.spot == print.spot and other.is_deep())
-    if is_sunk or taken.has(print.spot) { continue }
-    at(
-      pen,
-      camera,
-      Vector.at(print.spot),
-      camera.angle + heading(prints, index),
-      () => paint_print(pen, print.is_deep()),
-    )
+    is_deep = prints.any(other => other.spot == print.spot and other.is_deep())
+    at(pen, camera, Vector.at(print.spot), camera.angle + heading(prints, index), () => {
+      if print.to == trail.landed and trail.missing() > 0 { paint_wing_marks(pen) }
+      if swept.has(print.spot) { pen.scale(0.66, 0.66) }
+      paint_print(pen, is_deep)
+    })
   }
 }
 
@@ -115,11 +107,11 @@ fn numbers_at(prints: [Print], spot: Spot) -> Text {
     .join(", ")
 }
 
-// Every interrupted trail says how many letters it lacks, whether or not it's the chosen one.
+// Until it's solved, every interrupted trail says how many letters it lacks, chosen or not.
 fn paint_missing_counts(pen: Pen, camera: Camera, field: Field, chosen: Int) {
   var tagged = field.tracks[chosen].trail.prints().map(print => print.spot)
   for index, track in field.tracks {
-    if track.trail.missing() == 0 { continue }
+    if track.trail.missing() == 0 or track.answer is not none { continue }
     spot = (track.trail.prints().last() else continue).spot
     text = "+{track.trail.missing().with_noun("letter", "letters")}"
     pen.global_alpha = if index == chosen { 1.0 } else { 0.6 }

@@ -1,0 +1,29 @@
+import ./mornings { Morning }
+
+const size = Vector { x: 800.0, y: 600.0 }
+
+fn cleared_letters(stage: Stage) -> Text {
+  alphabet.filter(letter => stage.clearing(letter) > 0.0).map(letter => "{Char(letter)}").join("")
+}
+
+fn run(edit stage: Stage, puzzle: Puzzle, seconds: Int) {
+  for _ in 0..seconds * 20 { stage.advance(puzzle, 0.05) }
+}
+
+test "only swept keys are cleared, however long the player waits" {
+  var puzzle = Morning.first.puzzle(0)
+  var stage = Stage.at_rest(puzzle, size)
+  _ = puzzle.field.guess(0, "snow")
+  expect cleared_letters(stage) == ""
+  run(edit stage, puzzle, 60)
+  expect cleared_letters(stage) == "nosw"
+}
+
+test "a solved field is blown clear, and its keyboard is turned upright" {
+  var puzzle = Morning.tenth.puzzle(0)
+  var stage = Stage.at_rest(puzzle, size)
+  expect stage.camera.angle.abs() > 2.0
+  for at, track in copy puzzle.field.tracks { _ = puzzle.field.guess(at, track.trail.word) }
+  run(edit stage, puzzle, 10)
+  expect cleared_letters(stage).size == 26 and stage.camera.angle.abs() < 0.001
+}
