@@ -3,6 +3,7 @@
 import browser
 import ./game
 import ./mornings { Morning }
+import ./paint/bird { paint_robin }
 import ./paint/keys { paint_keys, paint_letters, paint_puffs }
 import ./paint/pen { Pen, fresh_pen }
 import ./paint/snow { paint_snow }
@@ -48,14 +49,18 @@ fn animate(canvas: HTMLCanvasElement) {
     // A hidden tab gets no frames, so a long gap counts as a short one.
     stage.advance(game.puzzle, min(now - last_frame, 250.0) / 1000.0)
     last_frame = now
-    paint(fresh_pen(canvas, size) else return, stage)
+    paint(fresh_pen(canvas, size) else return, stage, now / 1000.0)
   }
 }
 
-fn paint(pen: Pen, stage: Stage) {
+fn paint(pen: Pen, stage: Stage, seconds: F64) {
+  // A trail that was just solved stays up for the robin, unless the player has moved on.
+  shown = if game.reply is none { game.chosen } else { stage.visited_track() else game.chosen }
+  track = game.field.tracks[shown]
   paint_keys(pen, stage, game.field)
-  paint_trails(pen, stage.camera, game.field, game.chosen)
-  paint_letters(pen, stage, if game.track.answer is none { game.track.trail.visible() } else { "" })
+  paint_trails(pen, stage.camera, game.field, shown)
+  paint_letters(pen, stage, if track.answer is none { track.trail.visible() } else { "" })
   paint_puffs(pen, stage)
+  if stage.robin() is some(pose) { paint_robin(pen, stage.camera, pose, seconds) }
   if not game.field.is_solved() { paint_ruler(pen, stage.camera) }
 }

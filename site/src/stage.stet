@@ -1,8 +1,9 @@
 // The parts of the picture that take time to catch up with the game.
 import ./camera { Camera }
 import ./field { Field }
-import ./keyboard { Letter, alphabet, key_of }
+import ./keyboard { Letter, Letters, alphabet, key_of }
 import ./mornings { Puzzle }
+import ./robin { Pose, Visit, perched }
 import ./vector { Vector }
 
 const seconds_to_clear_a_key = 0.45
@@ -15,7 +16,10 @@ pub type Stage {
   pub readonly camera: Camera,
   // How much of the snow has gone from each key, from 0 to 1, in the order of the alphabet.
   cleared: List<F64>,
-  seconds_solved: F64 = 0.0,
+  // The answers that the robin has already come back for.
+  answers: List<Letters?>,
+  visit: Visit? = none,
+  seconds_of_wind: F64 = 0.0,
 }
 
 // The picture once everything has come to rest.
@@ -23,7 +27,11 @@ pub fn Stage.at_rest(puzzle: Puzzle, size: Vector) -> Stage {
   field = puzzle.field
   cleared =
     alphabet.map(letter => if field.is_solved() or field.swept.has(letter) { 1.0 } else { 0.0 })
-  Stage { camera: resting_camera(puzzle, size), cleared }
+  Stage {
+    camera: resting_camera(puzzle, size),
+    cleared,
+    answers: field.tracks.map(track => track.answer),
+  }
 }
 
 fn resting_camera(puzzle: Puzzle, size: Vector) -> Camera {
@@ -33,16 +41,46 @@ fn resting_camera(puzzle: Puzzle, size: Vector) -> Camera {
 
 pub fn Stage.clearing(self, letter: Letter) -> F64 { @cleared[letter - 'a'] }
 
+// The index of the track that the robin is hopping along.
+pub fn Stage.visited_track(self) -> Int? {
+  visit = try @visit
+  @answers.find(visit.word)
+}
+
+pub fn Stage.robin(self) -> Pose? {
+  is_solved = @answers.all(answer => answer is not none)
+  if @visit is some(visit) { return visit.pose(is_solved) }
+  if is_solved { perched } else { none }
+}
+
 pub fn Stage.advance(edit self, puzzle: Puzzle, seconds: F64) {
-  if puzzle.field.is_solved() { @seconds_solved += seconds }
-  @camera = @camera.toward(resting_camera(puzzle, @camera.size), 1.0 - (-2.5 * seconds).exp())
+  @move_robin(puzzle.field, seconds)
+
+  // The wind and the last turn of the camera wait for the robin to finish.
+  if puzzle.field.is_solved() and @visit is none { @seconds_of_wind += seconds }
+  if not puzzle.field.is_solved() or @visit is none {
+    @camera = @camera.toward(resting_camera(puzzle, @camera.size), 1.0 - (-2.5 * seconds).exp())
+  }
+
   for at, letter in alphabet {
-    if @is_due(puzzle.field, letter) {
+    if @cleared[at] > 0.0 or @is_due(puzzle.field, letter) {
       @cleared[at] = min(@cleared[at] + seconds / seconds_to_clear_a_key, 1.0)
     }
   }
 }
 
+fn Stage.move_robin(edit self, field: Field, seconds: F64) {
+  if edit @visit is some(visit) { visit.seconds += seconds }
+  if @visit?.is_over() == true { @visit = none }
+  for at, track in field.tracks {
+    if @answers[at] is none and track.answer is some(word) {
+      @answers[at] = word
+      @visit = Visit { word }
+    }
+  }
+}
+
 fn Stage.is_due(self, field: Field, letter: Letter) -> Bool {
-  field.swept.has(letter) or Vector.at(key_of(letter)).x < @seconds_solved * wind_speed
+  if @visit?.is_bound_for(letter) == true { return false }
+  field.swept.has(letter) or Vector.at(key_of(letter)).x < @seconds_of_wind * wind_speed
 }

@@ -27,3 +27,24 @@ test "a solved field is blown clear, and its keyboard is turned upright" {
   run(edit stage, puzzle, 10)
   expect cleared_letters(stage).size == 26 and stage.camera.angle.abs() < 0.001
 }
+
+test "each key is cleared as the robin lands on it, and then the robin leaves" {
+  var puzzle = Morning.first.puzzle(0)
+  var stage = Stage.at_rest(puzzle, size)
+  _ = puzzle.field.guess(0, "snow")
+  run(edit stage, puzzle, 1)
+  expect cleared_letters(stage) == "ns" and stage.robin() is not none
+  expect stage.visited_track() == 0
+  run(edit stage, puzzle, 2)
+  expect stage.robin() is none
+}
+
+test "a word that's solved while the robin is still hopping leaves no key behind" {
+  var puzzle = Morning.first.puzzle(0)
+  var stage = Stage.at_rest(puzzle, size)
+  _ = puzzle.field.guess(0, "snow")
+  run(edit stage, puzzle, 1)
+  _ = puzzle.field.guess(2, "chill")
+  run(edit stage, puzzle, 3)
+  expect cleared_letters(stage) == "chilnosw"
+}
