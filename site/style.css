@@ -136,6 +136,9 @@ header h2 { margin: 0; font: 700 2.1rem/1.15 var(--font-heading); }
 .keypad .typed { background-color: var(--trail); color: white; }
 .keypad .erase { --x: 32; --y: 8; width: 20%; background-color: var(--dusk); }
 
+.typed-hops { position: absolute; inset: 0; width: 100%; height: 100%; pointer-events: none; }
+.typed-hops line { stroke: var(--primary); stroke-width: 0.24; stroke-linecap: round; }
+
 @media (max-width: 52rem) and (orientation: portrait) {
   .game { grid-template: "header" auto "field" 1fr "desk" auto / minmax(0, 1fr); }
   .game > header { gap: 0.1rem 0.25rem; padding: 0.5rem 0.75rem; }

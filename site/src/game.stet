@@ -7,6 +7,9 @@ pub var morning = Morning.first
 pub var puzzle = Morning.first.puzzle(0)
 pub live field = @puzzle.field
 
+// One uncovered key is enough to show which way up the keyboard is.
+pub live is_angle_known = not @morning.is_turned() or @field.swept.size > 0
+
 // The index of the track that the player is working on.
 pub var chosen = 0
 pub live track = @field.tracks[@chosen]

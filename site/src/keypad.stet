@@ -1,7 +1,9 @@
 // A keyboard to type on, which is also the player's map of the buried one.
 import icons { Icon }
 import ./game
-import ./keyboard { Letter, key_of, rows }
+import ./keyboard { Letter, key_of, quarters_per_key, rows }
+import ./trail { prints_of }
+import ./vector { Vector }
 
 // The keys are left out of the tab order, since whoever has a Tab key can type the letters.
 pub view Keypad() {
@@ -16,7 +18,22 @@ pub view Keypad() {
     >
       <Icon name={icons.delete}/>
     </button>
+    <TypedHops/>
   </div>
+}
+
+// Shows the shape that the typed letters make on an upright keyboard.
+view TypedHops() {
+  prints = prints_of(game.draft)
+
+  <svg class="typed-hops" viewBox="-2 -2 40 12" aria-hidden="true">
+    for at in 1..prints.size {
+      from = Vector.at(prints[at - 1].spot) * F64(quarters_per_key)
+      to = Vector.at(prints[at].spot) * F64(quarters_per_key)
+      gap = Vector.toward((to - from).angle()) * 1.2
+      <line x1={from.x + gap.x} y1={from.y + gap.y} x2={to.x - gap.x} y2={to.y - gap.y}/>
+    }
+  </svg>
 }
 
 view Key(letter: Letter) {

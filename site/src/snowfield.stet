@@ -5,9 +5,12 @@ import ./game
 import ./mornings { Morning }
 import ./paint/bird { paint_robin }
 import ./paint/keys { paint_keys, paint_letters, paint_puffs }
+import ./paint/labels { paint_labels }
 import ./paint/pen { Pen, fresh_pen }
+import ./paint/rings { paint_sketch }
 import ./paint/snow { paint_snow }
-import ./paint/trails { paint_ruler, paint_trails }
+import ./paint/trails { paint_trails }
+import ./sketch { sketch }
 import ./stage { Stage }
 import ./vector { Vector }
 
@@ -60,7 +63,11 @@ fn paint(pen: Pen, stage: Stage, seconds: F64) {
   paint_keys(pen, stage, game.field)
   paint_trails(pen, stage.camera, game.field, shown)
   paint_letters(pen, stage, if track.answer is none { track.trail.visible() } else { "" })
+  if shown == game.chosen {
+    paint_sketch(pen, stage.camera, sketch(game.draft, track.trail, game.is_angle_known))
+  }
+
+  paint_labels(pen, stage.camera, game.field, shown)
   paint_puffs(pen, stage)
   if stage.robin() is some(pose) { paint_robin(pen, stage.camera, pose, seconds) }
-  if not game.field.is_solved() { paint_ruler(pen, stage.camera) }
 }

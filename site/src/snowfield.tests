@@ -1,5 +1,5 @@
-import test_tabs { wait }
-import ./helpers { Picture, answer, choose_trail, open_game }
+import test_tabs { TestColor, css, wait }
+import ./helpers { Picture, answer, choose_trail, open_game, type_letters }
 
 with test_tabs
 
@@ -33,4 +33,20 @@ test "a solved word's keys appear under its prints, and the next trail's prints 
   wait(4s)
   expect picture.swept_keys() == "nosw"
   expect picture.shallow_prints() == "dinw"
+}
+
+fn is_ink(color: TestColor) -> Bool { color.a > 200 and color.r < 60 and color.b < 100 }
+
+test "typed letters are sketched from the first print, and ring the prints that they land on" {
+  picture = Picture { tab: open_game(), letters: "snowwindchill" }
+  type_letters(picture.tab, "sni")
+  wait(400ms)
+  expect picture.letters_where(-0.38, 0.0, is_ink) == "ins"
+  expect picture.tab.count(css(".typed-hops line")) == 2
+
+  // D, M and P are each one key to the right of S, N and O.
+  for _ in 0..3 { picture.tab.press("backspace") }
+  type_letters(picture.tab, "dmp")
+  wait(400ms)
+  expect picture.letters_where(-0.38, 0.0, is_ink) == "nos"
 }

@@ -1,11 +1,11 @@
-// The trails: their prints, the hops that join them, and the tags that number them.
+// The trails: their prints, and the hops that join them.
 import browser
 import ../camera { Camera }
 import ../field { Field }
 import ../keyboard { Spot, alphabet, key_of }
 import ../trail { Print, Trail, prints_of }
 import ../vector { Vector }
-import ./pen { Pen, at, set_font, tag, tag_height }
+import ./pen { Pen, at }
 import ./prints { paint_print, paint_wing_marks }
 
 // Each trail of a field has its own color, in the order of the tracks.
@@ -26,10 +26,7 @@ pub fn paint_trails(pen: Pen, camera: Camera, field: Field, chosen: Int) {
 
   pen.global_alpha = 1
   if track.answer is none { paint_marks(pen, camera, track.trail, [], swept) }
-  prints = prints_of(track.answer else track.trail.visible())
-  paint_hops(pen, camera, prints, trail_colors[chosen])
-  paint_numbers(pen, camera, prints, trail_colors[chosen])
-  paint_missing_counts(pen, camera, field, chosen)
+  paint_hops(pen, camera, prints_of(track.answer else track.trail.visible()), trail_colors[chosen])
 }
 
 // Prints at the `taken` spots are left out, or another trail's deep print could pass for one of
@@ -90,62 +87,4 @@ fn paint_hop(pen: Pen, length: F64, color: Str) {
   pen.line_width = 3.4
   pen.stroke_style = color
   pen.stroke()
-}
-
-fn paint_numbers(pen: Pen, camera: Camera, prints: [Print], color: Str) {
-  for index, print in prints {
-    if prints[..index].any(earlier => earlier.spot == print.spot) { continue }
-    tag(pen, camera, below(camera, print.spot, 0), numbers_at(prints, print.spot), color)
-  }
-}
-
-// Which of the word's letters landed on a spot, as in "2+3, 6".
-fn numbers_at(prints: [Print], spot: Spot) -> Text {
-  here = prints.filter(print => print.spot == spot)
-  here
-    .map(print => if print.is_deep() { "{print.from + 1}+{print.to}" } else { "{print.to}" })
-    .join(", ")
-}
-
-// Until it's solved, every interrupted trail says how many letters it lacks, chosen or not.
-fn paint_missing_counts(pen: Pen, camera: Camera, field: Field, chosen: Int) {
-  var tagged = field.tracks[chosen].trail.prints().map(print => print.spot)
-  for index, track in field.tracks {
-    if track.trail.missing() == 0 or track.answer is not none { continue }
-    spot = (track.trail.prints().last() else continue).spot
-    text = "+{track.trail.missing().with_noun("letter", "letters")}"
-    pen.global_alpha = if index == chosen { 1.0 } else { 0.6 }
-    tag(
-      pen,
-      camera,
-      below(camera, spot, min(tagged.count(other => other == spot), 3)),
-      text,
-      trail_colors[index],
-    )
-    tagged.push(spot)
-  }
-
-  pen.global_alpha = 1
-}
-
-// The place for a print's tag, under this many others.
-fn below(camera: Camera, spot: Spot, others: Int) -> Vector {
-  drop = camera.key_size * 0.3 + tag_height(camera) * (0.55 + 1.15 * F64(others))
-  camera.to_screen(Vector.at(spot)) + Vector { y: drop }
-}
-
-// A bar as long as the step from one key to the next, since nothing else gives the scale.
-pub fn paint_ruler(pen: Pen, camera: Camera) {
-  (left, y) = (20.0, camera.size.y - 16.0)
-  pen.begin_path()
-  pen.move_to(left, y - 5.0)
-  pen.line_to(left, y)
-  pen.line_to(left + camera.key_size, y)
-  pen.line_to(left + camera.key_size, y - 5.0)
-  pen.line_width = 2
-  pen.stroke_style = "#4c66a8"
-  pen.stroke()
-  set_font(pen, 12.0)
-  pen.fill_style = "#3c5391"
-  pen.fill_text("1 key", left + camera.key_size / 2.0, y - 13.0)
 }

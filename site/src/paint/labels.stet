@@ -1,0 +1,79 @@
+// The writing on the field: the order of the prints, the missing letters and the scale.
+import browser
+import ../camera { Camera }
+import ../field { Field }
+import ../keyboard { Spot }
+import ../trail { Print, prints_of }
+import ../vector { Vector }
+import ./pen { Pen, set_font, tag, tag_height }
+import ./trails { trail_colors }
+
+pub fn paint_labels(pen: Pen, camera: Camera, field: Field, chosen: Int) {
+  track = field.tracks[chosen]
+  paint_numbers(
+    pen,
+    camera,
+    prints_of(track.answer else track.trail.visible()),
+    trail_colors[chosen],
+  )
+  paint_missing_counts(pen, camera, field, chosen)
+  if not field.is_solved() { paint_ruler(pen, camera) }
+}
+
+fn paint_numbers(pen: Pen, camera: Camera, prints: [Print], color: Str) {
+  for index, print in prints {
+    if prints[..index].any(earlier => earlier.spot == print.spot) { continue }
+    tag(pen, camera, below(camera, print.spot, 0), numbers_at(prints, print.spot), color)
+  }
+}
+
+// Which of the word's letters landed on a spot, as in "2+3, 6".
+fn numbers_at(prints: [Print], spot: Spot) -> Text {
+  here = prints.filter(print => print.spot == spot)
+  here
+    .map(print => if print.is_deep() { "{print.from + 1}+{print.to}" } else { "{print.to}" })
+    .join(", ")
+}
+
+// Until it's solved, every interrupted trail says how many letters it lacks, chosen or not.
+fn paint_missing_counts(pen: Pen, camera: Camera, field: Field, chosen: Int) {
+  var tagged = field.tracks[chosen].trail.prints().map(print => print.spot)
+  for index, track in field.tracks {
+    if track.trail.missing() == 0 or track.answer is not none { continue }
+    spot = (track.trail.prints().last() else continue).spot
+    text = "+{track.trail.missing().with_noun("letter", "letters")}"
+    pen.global_alpha = if index == chosen { 1.0 } else { 0.6 }
+    tag(
+      pen,
+      camera,
+      below(camera, spot, min(tagged.count(other => other == spot), 3)),
+      text,
+      trail_colors[index],
+    )
+    tagged.push(spot)
+  }
+
+  pen.global_alpha = 1
+}
+
+// The place for a print's tag, under this many others.
+fn below(camera: Camera, spot: Spot, others: Int) -> Vector {
+  drop = camera.key_size * 0.3 + tag_height(camera) * (0.55 + 1.15 * F64(others))
+  camera.to_screen(Vector.at(spot)) + Vector { y: drop }
+}
+
+// A bar as long as the step from one key to the next, since nothing else gives the scale.
+fn paint_ruler(pen: Pen, camera: Camera) {
+  (left, y) = (20.0, camera.size.y - 16.0)
+  pen.begin_path()
+  pen.move_to(left, y - 5.0)
+  pen.line_to(left, y)
+  pen.line_to(left + camera.key_size, y)
+  pen.line_to(left + camera.key_size, y - 5.0)
+  pen.line_width = 2
+  pen.stroke_style = "#4c66a8"
+  pen.stroke()
+  set_font(pen, 12.0)
+  pen.fill_style = "#3c5391"
+  pen.fill_text("1 key", left + camera.key_size / 2.0, y - 13.0)
+}
