@@ -76,3 +76,16 @@ test "Enter checks the word after going to another trail and back" {
   tab.press("enter")
   expect patterns(tab)[0] == "SNOW"
 }
+
+test "each hint uncovers one more key of the chosen trail, until there are none left" {
+  tab = open_game()
+  choose_trail(tab, 3)
+  tab.click("Hint")
+  expect reply(tab) == "You brush the snow from under a print, and find C."
+  expect tab.texts(css(".keypad .swept")) == ["C"]
+  for _ in 0..3 { tab.click("Hint") }
+  expect patterns(tab) == ["••••", "•I••", "CHILL"]
+  expect tab.is_disabled("Hint")
+  answer(tab, "chill")
+  expect reply(tab) == "CHILL fits, and its keys are swept clear."
+}

@@ -3,14 +3,19 @@ import icons { Icon }
 import widgets/tabs
 import ./field { Track }
 import ./game
-import ./keyboard { Letter }
+import ./keyboard { capital }
 import ./keypad { Keypad }
 import ./notices
 import ./paint/trails { trail_colors }
 
-// The focus goes back to the word, since Check is disabled once a word is accepted.
+// These give the focus back to the word, since their buttons may have just been disabled.
 fn check_word() {
   game.submit()
+  Window.focus("word")
+}
+
+fn take_hint() {
+  game.take_hint()
   Window.focus("word")
 }
 
@@ -37,15 +42,14 @@ pub view Desk() {
     <Reply/>
     <Keypad/>
     <div class="actions">
+      <button disabled={game.next_hint is none} on.click={take_hint()}>
+        <Icon name={icons.brush}/>"Hint"
+      </button>
       <button class="primary" disabled={game.draft.is_empty()} on.click={check_word()}>
         "Check"
       </button>
     </div>
   </tabs.Panel>
-}
-
-fn shown(letter: Letter?) -> Text {
-  if letter is some(known) { "{Char(known)}".upper_ascii() } else { "" }
 }
 
 view TrackLabel(index: Int, track: Track) {
@@ -57,7 +61,7 @@ view TrackLabel(index: Int, track: Track) {
   <span class="track" aria-hidden="true" style.--trail={trail_colors[index]}>
     <Icon name={if is_solved { icons.check } else { icons.bird }}/>
     <span class="pattern">
-      {printed.map(letter => if letter is none { "•" } else { shown(letter) }).join("")}
+      {printed.map(letter => letter.map(it => capital(it)) else "•").join("")}
       if printed.size < known.size { <small>"+{track.trail.missing()}"</small> }
     </span>
   </span>
@@ -83,7 +87,11 @@ view Slots() {
         class.deep={deep.any(print => print.from <= at < print.to)}
         class.flown={at >= trail.landed}
       >
-        if at < game.draft.size { {shown(Letter(game.draft[at]))} } else { {shown(known)} }
+        if at < game.draft.size {
+          {capital(game.draft[at])}
+        } else if known is some(letter) {
+          {capital(letter)}
+        }
       </li>
     }
   </ol>

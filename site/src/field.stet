@@ -4,8 +4,12 @@ import ./keyboard { Letter, Letters, key_of }
 import ./shape { fits }
 import ./trail { Trail }
 
-// A trail, and the word that was accepted for it.
-pub data Track { trail: Trail, answer: Letters? = none }
+// A trail, the word that was accepted for it, and how many missing letters hints have given away.
+pub data Track { trail: Trail, answer: Letters? = none, told: Int = 0 }
+
+// A hint brushes the snow off one key. When every print is on a clear key, it tells a missing
+// letter.
+pub type Hint = brush(Letter) | tell(Letter)
 
 pub type Verdict =
   | accepted
@@ -21,6 +25,7 @@ pub type Field {
   pub readonly swept: Set<Letter> = Set(),
   // The words that didn't fit, each with its track's index. Trying one again costs nothing more.
   pub readonly misses: Set<(Int, Letters)> = Set(),
+  pub readonly hints: Int = 0,
 }
   claim every track in @tracks { is_fair(track.trail, @built_in) }
   // Whichever word was accepted, each print lies on the key for its letter, and its keys are clear.
@@ -121,10 +126,31 @@ pub fn Field.known_letters(self, track: Track) -> List<Letter?> {
 
   var known = List<Letter?>()
   for at, letter in track.trail.word.bytes {
-    known.push(if at < track.trail.landed and @swept.has(letter) { Letter(letter) } else { none })
+    landed = track.trail.landed
+    is_known = if at < landed { @swept.has(letter) } else { at - landed < track.told }
+    known.push(if is_known { Letter(letter) } else { none })
   }
 
   known
+}
+
+// The hint for a track's first unknown letter.
+pub fn Field.next_hint(self, track: Track) -> Hint? {
+  at = try @known_letters(track).find(none)
+  letter = Letter(track.trail.word[at])
+  if at < track.trail.landed { :brush(letter) } else { :tell(letter) }
+}
+
+pub fn Field.take_hint(edit self, at: Int) {
+  require 0 <= at < @tracks.size
+
+  hint = @next_hint(@tracks[at]) else return
+  match hint {
+    :brush(letter) => @swept.add(letter)
+    :tell(_) => @tracks[at].told += 1
+  }
+
+  @hints += 1
 }
 
 // The first unsolved track after this one, going round to the start.

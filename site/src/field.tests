@@ -64,3 +64,31 @@ test "swept keys give away the letters of prints, but not those that are missing
   _ = field.guess(1, "cold")
   expect field.known_letters(field.tracks[2]) == [none, none, 'o', none, none, none, none, none]
 }
+
+test "hints brush the keys under a trail's prints in order, and then tell its missing letters" {
+  var field = sample()
+  _ = field.guess(0, "wind")
+  var hints = List<Hint>()
+  while field.next_hint(field.tracks[2]) is some(hint) {
+    hints.push(hint)
+    field.take_hint(2)
+  }
+
+  expect hints == [:brush('s'), :brush('o'), :tell('b'), :tell('a'), :tell('l'), :tell('l')]
+  expect swept_letters(field) == "dinosw"
+  field.take_hint(2)
+  expect field.hints == 6
+}
+
+test "a told letter doesn't rule out another word that fits" {
+  var field = sample()
+  for _ in 0..5 { field.take_hint(2) }
+  expect field.guess(2, "snowfall") == :accepted
+}
+
+test "a solved track has no hint" {
+  var field = sample()
+  _ = field.guess(0, "wind")
+  field.take_hint(0)
+  expect field.hints == 0
+}

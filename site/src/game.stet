@@ -48,3 +48,11 @@ pub fn submit() {
   @reply = notices.of_verdict(verdict, word, @track.trail)
   if verdict == :accepted { @chosen = @field.next_unsolved(@chosen) else @chosen }
 }
+
+pub live next_hint = @field.next_hint(@track)
+
+pub fn take_hint() {
+  hint = @next_hint else return
+  @puzzle.field.take_hint(@chosen)
+  @reply = notices.of_hint(hint)
+}

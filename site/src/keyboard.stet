@@ -49,3 +49,5 @@ pub table key_of(letter: Letter) -> Spot {
 pub proof fn no_two_letters_share_a_key(a: Letter, b: Letter) {
   claim (key_of(a) == key_of(b)) == (a == b)
 }
+
+pub fn capital(letter: u8) -> Text { "{Char(letter)}".upper_ascii() }

@@ -1,7 +1,7 @@
 // A keyboard to type on, which is also the player's map of the buried one.
 import icons { Icon }
 import ./game
-import ./keyboard { Letter, key_of, quarters_per_key, rows }
+import ./keyboard { Letter, capital, key_of, quarters_per_key, rows }
 import ./trail { prints_of }
 import ./vector { Vector }
 
@@ -52,6 +52,6 @@ view Key(letter: Letter) {
       Window.focus("word")
     }
   >
-    {"{Char(letter)}".upper_ascii()}
+    {capital(letter)}
   </button>
 }

@@ -1,6 +1,6 @@
 // What the page says to the player.
-import ./field { Track, Verdict }
-import ./keyboard { Letters }
+import ./field { Hint, Track, Verdict }
+import ./keyboard { Letters, capital }
 import ./trail { Trail }
 
 pub type Tone = plain | good | bad
@@ -20,6 +20,15 @@ pub fn of_verdict(verdict: Verdict, word: Letters, trail: Trail) -> Notice {
   }
 
   Notice { text, tone: if verdict == :accepted { :good } else { :bad } }
+}
+
+pub fn of_hint(hint: Hint) -> Notice {
+  text = match hint {
+    :brush(letter) => "You brush the snow from under a print, and find {capital(letter)}."
+    :tell(letter) => "The robin's next letter would have been {capital(letter)}."
+  }
+
+  Notice { text }
 }
 
 // What to say about a track when there's no move to answer.

@@ -2,14 +2,14 @@
 import browser
 import math { tau }
 import ../field { Field }
-import ../keyboard { Letter, alphabet, key_of }
+import ../keyboard { Letter, alphabet, capital, key_of }
 import ../stage { Stage }
 import ../vector { Vector }
 import ./pen { Pen, at, disc, glow, set_font }
 
 // Each layer is drawn for every key before the next is, so that neighboring holes run together.
 pub fn paint_keys(pen: Pen, stage: Stage, field: Field) {
-  on_each_key(pen, stage, letter => glow(pen, 0.0, 0.0, 112.0, "120 145 210", 0.6))
+  on_each_key(pen, stage, _ => glow(pen, 0.0, 0.0, 112.0, "120 145 210", 0.6))
   on_each_key(pen, stage, letter => paint_blob(pen, letter, 71.0, "#fdfeff"))
   on_each_key(pen, stage, letter => paint_blob(pen, letter, 62.5, "#9db1df"))
   on_each_key(pen, stage, letter => paint_blob(pen, letter, 58.5, "#2a3153"))
@@ -22,7 +22,7 @@ pub fn paint_letters(pen: Pen, stage: Stage, trodden: [u8]) {
     (offset, size) = if trodden.has(letter) { (-22.0, 31.0) } else { (0.0, 44.0) }
     set_font(pen, size)
     pen.fill_style = "#2b2440"
-    pen.fill_text("{Char(letter)}".upper_ascii(), offset, offset)
+    pen.fill_text(capital(letter), offset, offset)
   })
 }
 

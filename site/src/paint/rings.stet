@@ -2,6 +2,7 @@
 import browser
 import math { tau }
 import ../camera { Camera }
+import ../keyboard { capital }
 import ../sketch { Ring }
 import ../vector { Vector }
 import ./pen { Pen, tag, tag_height }
@@ -21,7 +22,7 @@ pub fn paint_sketch(pen: Pen, camera: Camera, rings: [Ring]) {
   }
 
   for at, ring in rings {
-    letters = "{Char(ring.letter)}".upper_ascii().repeat(if ring.is_deep { 2 } else { 1 })
+    letters = capital(ring.letter).repeat(if ring.is_deep { 2 } else { 1 })
     tag(pen, camera, places[at] - Vector { y: radius + tag_height(camera) * 0.3 }, letters, ink)
   }
 }
