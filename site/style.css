@@ -7,6 +7,7 @@
   --night: #151d38;
   --dusk: #242f55;
   --haze: #a9b6dc;
+  --gold: #ffd166;
   --frost: #f1f5ff;
   background: var(--night);
 }
@@ -109,6 +110,36 @@ header h2 { margin: 0; font: 700 2.1rem/1.15 var(--font-heading); }
 
 .actions { display: flex; gap: 0.5rem; }
 .actions button { flex: 1; min-height: 2.75rem; }
+
+.ending { display: grid; gap: 0.6rem; text-align: center; }
+.ending p { margin: 0; color: var(--haze); font-size: 0.9rem; }
+.awards { display: grid; grid-template-columns: repeat(3, 1fr); gap: 0.4rem; margin: 0; padding: 0; }
+
+.awards li {
+  display: grid;
+  justify-items: center;
+  gap: 0.4rem;
+  margin: 0;
+  padding: 0.9rem 0;
+  border-radius: 0.6rem;
+  background: var(--dusk);
+  color: var(--haze);
+}
+
+.awards svg { width: 2.25rem; height: 2.25rem; stroke-width: 1.2; }
+.awards .won { color: var(--frost); }
+.won svg { fill: var(--gold); color: var(--gold); }
+
+@media (prefers-reduced-motion: no-preference) {
+  .awards .won svg { animation: pop 0.5s backwards; }
+  .awards :nth-child(2) svg { animation-delay: 0.2s; }
+  .awards :nth-child(3) svg { animation-delay: 0.4s; }
+}
+
+@keyframes pop {
+  from { scale: 0; rotate: -60deg; }
+  70% { scale: 1.25; }
+}
 
 /* The keypad has the buried keyboard's proportions: 40 quarters of a key by 12. */
 

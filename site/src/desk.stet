@@ -1,6 +1,7 @@
 // The controls beside the field: the trails to choose from, and the word being typed.
 import icons { Icon }
 import widgets/tabs
+import ./ending { Ending }
 import ./field { Track }
 import ./game
 import ./keyboard { capital }
@@ -40,16 +41,20 @@ pub view Desk() {
   <tabs.Panel id="trails" class="answer" style.--trail={trail_colors[game.chosen]}>
     <Slots/>
     <Reply/>
-    <Keypad/>
-    <div class="actions">
-      <button disabled={game.next_hint is none} on.click={take_hint()}>
-        <Icon name={icons.brush}/>"Hint"
-      </button>
-      <button class="primary" disabled={game.draft.is_empty()} on.click={check_word()}>
-        "Check"
-      </button>
-    </div>
+    if game.field.is_solved() { <Ending/> } else { <Controls/> }
   </tabs.Panel>
+}
+
+view Controls() {
+  <Keypad/>
+  <div class="actions">
+    <button disabled={game.next_hint is none} on.click={take_hint()}>
+      <Icon name={icons.brush}/>"Hint"
+    </button>
+    <button class="primary" disabled={game.draft.is_empty()} on.click={check_word()}>
+      "Check"
+    </button>
+  </div>
 }
 
 view TrackLabel(index: Int, track: Track) {
@@ -98,7 +103,7 @@ view Slots() {
 }
 
 view Reply() {
-  notice = game.reply else notices.advice(game.track)
+  notice = game.reply else notices.advice(game.field, game.track, game.is_angle_known)
 
   <p class="reply {notice.tone.name}" role="status">{notice.text}</p>
 }

@@ -1,25 +1,60 @@
 // The state of the game, and the things that a player can do to it.
+import storage
 import ./keyboard { Letter, Letters }
 import ./mornings { Morning }
 import ./notices
+import ./progress { Move, Progress, replay }
+import ./trail { Trail }
 
-pub var morning = Morning.first
-pub var puzzle = Morning.first.puzzle(0)
+live saved = storage.slot("tracks", Progress {}, on.outside_change: look_again())
+pub live so_far = @saved.value
+
+// Each tab can be on its own morning.
+pub var morning = @so_far.last_morning
+
+// This goes up whenever the field is replaced, so that the picture knows to start again.
+pub var openings = 0
+
+live snowfall = @so_far.diary(@morning).snowfall
+live untouched = @morning.puzzle(@snowfall)
+pub live puzzle = replay(@untouched, @so_far.diary(@morning).moves)
 pub live field = @puzzle.field
 
 // One uncovered key is enough to show which way up the keyboard is.
 pub live is_angle_known = not @morning.is_turned() or @field.swept.size > 0
 
 // The index of the track that the player is working on.
-pub var chosen = 0
+pub var chosen = first_unsolved()
 pub live track = @field.tracks[@chosen]
+pub live next_hint = @field.next_hint(@track)
 
-// What has been typed for each track, so that looking at another loses nothing.
-var drafts = Map<Int, Letters>()
-pub live draft: Letters = @drafts.get(@chosen) else ""
+// What has been typed for each trail, so that looking at another loses nothing.
+var drafts = Map<Trail, Letters>()
+pub live draft: Letters = if @track.answer is none { @drafts.get(@track.trail) else "" } else { "" }
 
 // The answer to the player's last move, until they start on another.
 pub var reply: notices.Notice? = none
+
+fn first_unsolved() -> Int { @field.next_unsolved(-1) else 0 }
+
+fn look_again() {
+  @openings += 1
+  @reply = none
+}
+
+pub fn open(next: Morning) {
+  @chosen = 0
+  @morning = next
+  @saved.change(it => it.last_morning = next)
+  choose(first_unsolved())
+  look_again()
+}
+
+pub fn let_it_snow() {
+  today = @morning
+  @saved.change(it => it.let_it_snow(today))
+  open(today)
+}
 
 pub fn choose(index: Int) {
   @chosen = index
@@ -36,23 +71,28 @@ pub fn erase_letter() {
 }
 
 pub fn set_draft(letters: Letters) {
-  @drafts[@chosen] = letters
+  @drafts[@track.trail] = letters
   @reply = none
 }
 
 pub fn submit() {
   word = @draft
   if word.is_empty() { return }
-  verdict = @puzzle.field.guess(@chosen, word)
+  var after = copy @field
+  verdict = after.guess(@chosen, word)
+  if after != @field { record(:guess(@chosen, word)) }
   if verdict == :accepted { set_draft("") }
   @reply = notices.of_verdict(verdict, word, @track.trail)
   if verdict == :accepted { @chosen = @field.next_unsolved(@chosen) else @chosen }
 }
 
-pub live next_hint = @field.next_hint(@track)
-
 pub fn take_hint() {
   hint = @next_hint else return
-  @puzzle.field.take_hint(@chosen)
+  record(:hint(@chosen))
   @reply = notices.of_hint(hint)
+}
+
+fn record(move: Move) {
+  today = @morning
+  @saved.change(it => it.record(today, move))
 }

@@ -1,4 +1,4 @@
-import test_tabs { BrowserTab, TestColor, css, open_tab, wait }
+import test_tabs { BrowserTab, TestColor, css, open_blank_tab, open_tab, wait }
 
 pub fn open_game() -> BrowserTab {
   tab = open_tab("/")
@@ -95,4 +95,14 @@ pub fn reply(tab: BrowserTab) -> Text { tab.texts(css(".reply")).join("") }
 
 pub fn choose_trail(tab: BrowserTab, number: Int) {
   tab.click(css("[role=tab]:nth-of-type({number})"))
+}
+
+// Opens the page for someone who was last on this morning, such as "sixth".
+pub fn open_morning(name: Str) -> BrowserTab {
+  tab = open_blank_tab()
+  tab.store(:local, "tracks", "\{\"last_morning\":\"{name}\"}")
+  tab.visit("/")
+  tab.set_frame_rate(5)
+  wait(400ms)
+  tab
 }

@@ -1,4 +1,5 @@
 // The twelve mornings of a winter, and how each one's trails are chosen.
+import json { Json }
 import random
 import ./field { Field }
 import ./keyboard { Letters }
@@ -23,6 +24,8 @@ pub table Morning | theme: Theme | trails: Int | shortest: Int | longest: Int | 
   eleventh | :tales   | 4 | 5 | 8 | 3 | 20  | 180
   twelfth  | :birds   | 5 | 4 | 8 | 3 | 20  | 180
 }
+
+pub Morning is Json
 
 pub fn Morning.number(self) -> Int { Int(self) + 1 }
 pub fn Morning.is_turned(self) -> Bool { @most_turn > 0 }

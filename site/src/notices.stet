@@ -1,5 +1,5 @@
 // What the page says to the player.
-import ./field { Hint, Track, Verdict }
+import ./field { Field, Hint, Track, Verdict }
 import ./keyboard { Letters, capital }
 import ./trail { Trail }
 
@@ -32,10 +32,14 @@ pub fn of_hint(hint: Hint) -> Notice {
 }
 
 // What to say about a track when there's no move to answer.
-pub fn advice(track: Track) -> Notice {
+pub fn advice(field: Field, track: Track, is_angle_known: Bool) -> Notice {
   trail = track.trail
-  text = if track.answer is not none {
+  text = if field.is_solved() {
+    "You've read every trail in this field."
+  } else if track.answer is not none {
     "You've read this trail. Choose another."
+  } else if not is_angle_known {
+    "The keyboard has turned under the snow. Go by the hops' lengths, and the bends between them."
   } else if trail.missing() > 0 {
     "The robin flew off with {trail.missing().with_noun("letter", "letters")} to go. Any word that fits will do."
   } else if trail.prints().any(print => print.is_deep()) {
@@ -45,6 +49,10 @@ pub fn advice(track: Track) -> Notice {
   }
 
   Notice { text }
+}
+
+pub fn describe_turn(degrees: Int) -> Text {
+  "The keyboard was turned {degrees.abs()}° {if degrees > 0 { "clockwise" } else { "counterclockwise" }}."
 }
 
 // A track's name for a screen reader.

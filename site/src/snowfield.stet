@@ -42,10 +42,13 @@ fn keep_snow_painted(canvas: HTMLCanvasElement) {
 fn animate(canvas: HTMLCanvasElement) {
   var last_frame = await Window.next_frame()
   var stage = Stage.at_rest(game.puzzle, size_of(canvas))
+  var opening = game.openings
   loop {
     now = await Window.next_frame()
     size = size_of(canvas)
-    if size != stage.camera.size or Window.matches_media("(prefers-reduced-motion: reduce)") {
+    is_still = Window.matches_media("(prefers-reduced-motion: reduce)")
+    if is_still or opening != game.openings or size != stage.camera.size {
+      opening = game.openings
       stage = Stage.at_rest(game.puzzle, size)
     }
 

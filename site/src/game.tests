@@ -1,0 +1,57 @@
+import test_tabs { css, open_tab, wait }
+import ./helpers { answer, open_game, open_morning, patterns, reply, slots, type_letters }
+
+with test_tabs
+
+test "a reload comes back to the same morning, at its first unsolved trail" {
+  tab = open_game()
+  for word in ["snow", "wind", "chill"] { answer(tab, word) }
+  tab.click("Next morning")
+  answer(tab, "llama")
+  tab.click("Hint")
+  tab.reload()
+  expect patterns(tab) == ["LLAMA", "W•A••L", "W•L•"]
+  expect slots(tab) == "W_A__L"
+}
+
+test "two tabs share a field, even when one solves what the other is typing" {
+  (first, second) = (open_game(), open_game())
+  type_letters(second, "sno")
+  answer(first, "snow")
+  wait(400ms)
+  expect slots(second) == "SNOW"
+  answer(second, "b")
+  second.click(css("[role=tab]:nth-of-type(3)"))
+  answer(second, "chill")
+  answer(first, "wind")
+  wait(400ms)
+  for tab in [first, second] { expect tab.count(css(".awards .won")) == 3 }
+  first.click("Fresh snow")
+  wait(400ms)
+  expect patterns(second) == patterns(first) and second.is_visible("Hint")
+}
+
+test "the game starts afresh if what was saved can't be read" {
+  tab = open_morning("thirteenth")
+  expect tab.is_visible("Morning 1 of 12")
+  answer(tab, "snow")
+  expect patterns(tab)[0] == "SNOW"
+}
+
+test "the game goes on when storage is full" {
+  tab = open_game()
+  tab.set_storage_full(true)
+  for word in ["snow", "wind"] { answer(tab, word) }
+  expect patterns(tab) == ["SNOW", "WIND", "••I••"]
+}
+
+test "an interrupted trail shows what's missing, and takes any word that fits" {
+  tab = open_morning("fourth")
+  expect patterns(tab) == ["•••••", "•••••", "••••", "•••+2"]
+  tab.click(css("[role=tab]:nth-of-type(4)"))
+  expect tab.count(css(".slots .flown")) == 2
+  expect reply(tab) == "The robin flew off with 2 letters to go. Any word that fits will do."
+  answer(tab, "spark")
+  expect reply(tab) == "SPARK fits too! The robin was writing SPADE."
+  expect tab.texts(css(".keypad .swept")) == ["R", "P", "A", "S", "K"]
+}

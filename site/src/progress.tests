@@ -1,0 +1,28 @@
+const solution: List<Move> = [:guess(0, "snow"), :guess(1, "wind"), :guess(2, "chill")]
+
+fn after(moves: [Move]) -> Progress {
+  var progress = Progress {}
+  for move in moves { progress.record(:first, move) }
+  progress
+}
+
+test "a miss and a hint each cost one star, and an unfinished morning has none" {
+  miss: List<Move> = [:guess(0, "snob")]
+  hints: List<Move> = [:hint(0), :hint(1)]
+  expect after(solution).total_stars() == 3
+  expect after(miss + solution).total_stars() == 2
+  expect after(hints + solution).total_stars() == 2
+  expect after(miss + hints + solution).total_stars() == 1
+  expect after(solution[..2]).total_stars() == 0
+}
+
+test "fresh snow covers the moves, and keeps the stars" {
+  var progress = after(solution)
+  progress.let_it_snow(:first)
+  progress.record(:first, :hint(0))
+  expect progress.diary(:first) == Diary { snowfall: 1, moves: [:hint(0)], best: 3 }
+}
+
+test "any saved moves can be replayed, and leave a field that can be solved" (moves: List<Move>) {
+  expect replay(Morning.first.puzzle(0), moves + solution).field.is_solved()
+}
