@@ -32,7 +32,9 @@
   padding: 1.25rem 1.5rem 0;
 }
 
-h1 { grid-column: 1 / -1; margin: 0; font-size: 1.3rem; font-style: italic; font-weight: 400; }
+.game > header nav { grid-area: 1 / 2; display: flex; }
+.game > header hgroup { grid-column: 1 / -1; }
+h1 { margin: 0; font-size: 1.3rem; font-style: italic; font-weight: 400; }
 header hgroup { display: grid; gap: 0.15rem; min-width: 0; }
 header hgroup p { margin: 0; color: var(--haze); font-size: 0.85rem; }
 header h2 { margin: 0; font: 700 2.1rem/1.15 var(--font-heading); }
@@ -170,11 +172,44 @@ header h2 { margin: 0; font: 700 2.1rem/1.15 var(--font-heading); }
 .typed-hops { position: absolute; inset: 0; width: 100%; height: 100%; pointer-events: none; }
 .typed-hops line { stroke: var(--primary); stroke-width: 0.24; stroke-linecap: round; }
 
+/* Dialogs */
+
+.game dialog { border-color: var(--dusk); background: var(--night); color: var(--frost); }
+.game dialog > header { display: flex; align-items: start; justify-content: space-between; }
+.game dialog h2 { font-size: 1.6rem; }
+
+.calendar { width: 50rem; }
+.calendar ol { display: grid; grid-template-columns: repeat(auto-fill, minmax(9rem, 1fr)); gap: 0.5rem; padding: 0; list-style: none; }
+.calendar li { display: grid; margin: 0; }
+
+.calendar li button {
+  display: grid;
+  grid-template-columns: auto 1fr;
+  align-content: start;
+  gap: 0.15rem;
+  padding: 0.7rem 0.8rem;
+  border: 2px solid transparent;
+  border-radius: 0.6rem;
+  background: var(--dusk);
+  text-align: start;
+  white-space: normal;
+}
+
+.calendar li button:hover { background: #30406f; }
+.calendar li [aria-current=true] { border-color: var(--primary); }
+.calendar .date { font: 700 1.7rem/1.2 var(--font-heading); }
+.calendar .stars { display: flex; align-items: center; justify-content: end; color: #6878b0; }
+.calendar .stars svg { width: 1rem; height: 1rem; }
+.calendar strong, .calendar small { grid-column: 1 / -1; }
+.calendar small { color: var(--haze); }
+
 @media (max-width: 52rem) and (orientation: portrait) {
   .game { grid-template: "header" auto "field" 1fr "desk" auto / minmax(0, 1fr); }
   .game > header { gap: 0.1rem 0.25rem; padding: 0.5rem 0.75rem; }
   h1 { font-size: 0.9rem; }
-  header hgroup { gap: 0; }
+  .game > header nav { grid-area: 1 / 2 / 3; }
+  .game > header hgroup { grid-column: 1; display: flex; align-items: baseline; gap: 0 0.5rem; flex-flow: row wrap; }
+  .game > header hgroup h2 { order: -1; }
   header hgroup p { font-size: 0.75rem; }
   header h2 { font-size: 1.25rem; }
   .desk { gap: 0.6rem; padding: 0.6rem 0.5rem; }

@@ -1,9 +1,14 @@
 // A word game in which the player reads a robin's tracks across a snow-covered keyboard.
+import icons { Icon }
+import widgets/tooltips
+import ./calendar { Calendar }
 import ./desk { Desk }
 import ./game
 import ./keyboard { Letter }
 import ./mornings { Morning }
 import ./snowfield { Snowfield }
+
+var is_calendar_open = false
 
 // Typing moves the focus to the word, so that Enter checks it and doesn't press the last button.
 fn type_key(event: KeyEvent) {
@@ -31,8 +36,20 @@ view Page() {
         <p>"Morning {game.morning.number()} of {Morning.all.size}"</p>
         <h2>{game.morning.theme.clue}</h2>
       </hgroup>
+      <nav aria-label="Game">
+        <button
+          class="ghost icon"
+          aria-label="Mornings"
+          data-tip="Mornings"
+          on.click={@is_calendar_open = true}
+        >
+          <Icon name={icons.calendar_days}/>
+        </button>
+      </nav>
     </header>
     <div class="field"><Snowfield/></div>
     <div class="desk"><Desk/></div>
+    if @is_calendar_open { <Calendar on.close={@is_calendar_open = false}/> }
+    <tooltips.Tooltips/>
   </main>
 }

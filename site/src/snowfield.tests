@@ -1,5 +1,5 @@
 import test_tabs { TestColor, css, wait }
-import ./helpers { Picture, answer, choose_trail, open_game, type_letters }
+import ./helpers { Picture, answer, choose_trail, open_game, open_morning, type_letters }
 
 with test_tabs
 
@@ -49,4 +49,22 @@ test "typed letters are sketched from the first print, and ring the prints that 
   type_letters(picture.tab, "dmp")
   wait(400ms)
   expect picture.letters_where(-0.38, 0.0, is_ink) == "nos"
+}
+
+test "on a turned morning the prints and the swept keys are turned together" {
+  picture = Picture { tab: open_morning("sixth"), letters: "guavaappleacorn", degrees: 32.0 }
+  expect picture.shallow_prints() == "aguv"
+  answer(picture.tab, "guava")
+  wait(4s)
+  expect picture.swept_keys() == "aguv"
+  expect picture.shallow_prints() == "ael" and picture.deep_prints() == "p"
+}
+
+test "the missing letters of an interrupted trail leave no prints" {
+  // The trails are STOVE, LADLE, and the COOK of COOKIE.
+  picture = Picture { tab: open_morning("third"), letters: "stoveladlecook" }
+  choose_trail(picture.tab, 3)
+  wait(400ms)
+  expect picture.shallow_prints() == "ck" and picture.deep_prints() == "o"
+  expect picture.color('i', dy: -0.2).a < 255
 }
