@@ -33,6 +33,8 @@
 }
 
 .game > header nav { grid-area: 1 / 2; display: flex; }
+.game > header nav button { color: var(--frost); }
+.game > header nav svg { width: 1.25rem; height: 1.25rem; }
 .game > header hgroup { grid-column: 1 / -1; }
 h1 { margin: 0; font-size: 1.3rem; font-style: italic; font-weight: 400; }
 header hgroup { display: grid; gap: 0.15rem; min-width: 0; }
@@ -111,7 +113,9 @@ header h2 { margin: 0; font: 700 2.1rem/1.15 var(--font-heading); }
 .reply.bad { color: #ffb4a6; }
 
 .actions { display: flex; gap: 0.5rem; }
-.actions button { flex: 1; min-height: 2.75rem; }
+.actions button { flex: 1; min-height: 2.75rem; font-size: 1rem; font-weight: 600; }
+.actions button:not(.primary) { border-color: #4a598f; background: var(--dusk); color: var(--frost); }
+.actions button:not(.primary):enabled:hover { background: #30406f; }
 
 .ending { display: grid; gap: 0.6rem; text-align: center; }
 .ending p { margin: 0; color: var(--haze); font-size: 0.9rem; }
@@ -170,11 +174,12 @@ header h2 { margin: 0; font: 700 2.1rem/1.15 var(--font-heading); }
 .keypad .erase { --x: 32; --y: 8; width: 20%; background-color: var(--dusk); }
 
 .typed-hops { position: absolute; inset: 0; width: 100%; height: 100%; pointer-events: none; }
-.typed-hops line { stroke: var(--primary); stroke-width: 0.24; stroke-linecap: round; }
+.typed-hops line { stroke: var(--primary); stroke-width: 0.3; stroke-opacity: 0.6; stroke-linecap: round; }
 
 /* Dialogs */
 
 .game dialog { border-color: var(--dusk); background: var(--night); color: var(--frost); }
+.game dialog::backdrop { background: rgb(14 20 48 / 0.55); }
 .game dialog > header { display: flex; align-items: start; justify-content: space-between; }
 .game dialog h2 { font-size: 1.6rem; }
 
@@ -215,9 +220,11 @@ header h2 { margin: 0; font: 700 2.1rem/1.15 var(--font-heading); }
   .desk { gap: 0.6rem; padding: 0.6rem 0.5rem; }
   .desk [role=tablist] { display: flex; flex-wrap: wrap; gap: 0.3rem; }
   .desk [role=tab] { flex: 1 0 auto; }
-  .track { justify-content: center; gap: 0.3rem; padding: 0.4rem; }
+  .track { justify-content: center; padding: 0.5rem 0.4rem; box-shadow: inset 0 -3px var(--trail); }
+  .track svg { display: none; }
   .pattern { font-size: 0.85rem; letter-spacing: 0.04em; }
   .desk .answer { gap: 0.4rem; }
   .slots li { flex-basis: 2.6rem; height: 2.6rem; font-size: 1.3rem; }
+  .awards li { padding: 0.5rem 0; }
   .reply { display: grid; place-items: center; min-height: 2.6em; font-size: 0.85rem; line-height: 1.3; }
 }

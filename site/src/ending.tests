@@ -40,7 +40,7 @@ test "the last morning tells its angle and the winter's stars, and has no next" 
   tab = open_morning("twelfth")
   for word in ["dove", "peacock", "peril", "magpie", "toucan"] { answer(tab, word) }
   expect tab.texts(css(".ending p")) == [
-    "The keyboard was turned 173° counterclockwise.",
+    "The keyboard was turned 118° counterclockwise.",
     "That was the last morning. You have 3 of 36 stars.",
   ]
   expect not tab.is_visible("Next morning")

@@ -1,11 +1,17 @@
 // One morning's field: its trails, the words found so far, and the keys that they've swept.
 import ./fairness { is_fair, stands_on }
-import ./keyboard { Letter, Letters, key_of }
+import ./keyboard { Letter, Letters, Spot, key_of }
 import ./shape { fits }
 import ./trail { Trail }
 
 // A trail, the word that was accepted for it, and how many missing letters hints have given away.
 pub data Track { trail: Trail, answer: Letters? = none, told: Int = 0 }
+
+// Where the robin took flight, if it did and the word is still to be found.
+pub fn Track.open_end(self) -> Spot? {
+  if @answer is not none or @trail.missing() == 0 { return none }
+  key_of(@trail.word[@trail.landed - 1])
+}
 
 // A hint brushes the snow off one key. When every print is on a clear key, it tells a missing
 // letter.

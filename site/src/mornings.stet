@@ -22,7 +22,7 @@ pub table Morning | theme: Theme | trails: Int | shortest: Int | longest: Int | 
   ninth    | :travel  | 4 | 5 | 8 | 2 | 60  | 140
   tenth    | :sky     | 4 | 5 | 8 | 2 | 130 | 180
   eleventh | :tales   | 4 | 5 | 8 | 3 | 20  | 180
-  twelfth  | :birds   | 5 | 4 | 8 | 3 | 20  | 180
+  twelfth  | :birds   | 5 | 4 | 8 | 3 | 70  | 120
 }
 
 pub Morning is Json

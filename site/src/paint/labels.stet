@@ -23,7 +23,7 @@ pub fn paint_labels(pen: Pen, camera: Camera, field: Field, chosen: Int) {
 fn paint_numbers(pen: Pen, camera: Camera, prints: [Print], color: Str) {
   for index, print in prints {
     if prints[..index].any(earlier => earlier.spot == print.spot) { continue }
-    tag(pen, camera, below(camera, print.spot, 0), numbers_at(prints, print.spot), color)
+    tag(pen, camera, below(camera, print.spot), numbers_at(prints, print.spot), color)
   }
 }
 
@@ -35,31 +35,40 @@ fn numbers_at(prints: [Print], spot: Spot) -> Text {
     .join(", ")
 }
 
-// Until it's solved, every interrupted trail says how many letters it lacks, chosen or not.
+// Until it's solved, every interrupted trail says how many letters it lacks. The chosen one says so
+// in full, and is drawn last so that nothing covers it.
 fn paint_missing_counts(pen: Pen, camera: Camera, field: Field, chosen: Int) {
-  var tagged = field.tracks[chosen].trail.prints().map(print => print.spot)
+  var tagged = List<Spot>()
   for index, track in field.tracks {
-    if track.trail.missing() == 0 or track.answer is not none { continue }
-    spot = (track.trail.prints().last() else continue).spot
-    text = "+{track.trail.missing().with_noun("letter", "letters")}"
-    pen.global_alpha = if index == chosen { 1.0 } else { 0.6 }
+    if index == chosen { continue }
+    spot = track.open_end() else continue
+    step = tag_height(camera) * 1.5 * F64(tagged.count(other => other == spot))
+    corner = Vector { x: 0.3, y: -0.3 } * camera.key_size + Vector { x: step + 8.0 }
     tag(
       pen,
       camera,
-      below(camera, spot, min(tagged.count(other => other == spot), 3)),
-      text,
+      camera.to_screen(Vector.at(spot)) + corner,
+      "+{track.trail.missing()}",
       trail_colors[index],
     )
     tagged.push(spot)
   }
 
-  pen.global_alpha = 1
+  track = field.tracks[chosen]
+  place = below(camera, track.open_end() else return) + Vector { y: tag_height(camera) * 1.15 }
+  tag(
+    pen,
+    camera,
+    place,
+    "+{track.trail.missing().with_noun("letter", "letters")}",
+    trail_colors[chosen],
+  )
 }
 
-// The place for a print's tag, under this many others.
-fn below(camera: Camera, spot: Spot, others: Int) -> Vector {
-  drop = camera.key_size * 0.3 + tag_height(camera) * (0.55 + 1.15 * F64(others))
-  camera.to_screen(Vector.at(spot)) + Vector { y: drop }
+// The place for a print's number.
+fn below(camera: Camera, spot: Spot) -> Vector {
+  camera.to_screen(Vector.at(spot))
+    + Vector { y: camera.key_size * 0.3 + tag_height(camera) * 0.55 }
 }
 
 // A bar as long as the step from one key to the next, since nothing else gives the scale.

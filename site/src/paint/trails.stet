@@ -5,7 +5,7 @@ import ../field { Field }
 import ../keyboard { Spot, alphabet, key_of }
 import ../trail { Print, Trail, prints_of }
 import ../vector { Vector }
-import ./pen { Pen, at }
+import ./pen { Pen, at, units_per_key }
 import ./prints { paint_print, paint_wing_marks }
 
 // Each trail of a field has its own color, in the order of the tracks.
@@ -54,6 +54,8 @@ fn heading(prints: [Print], index: Int) -> F64 {
 }
 
 fn paint_hops(pen: Pen, camera: Camera, prints: [Print], color: Str) {
+  // The line stays two pixels wide when the keys are small.
+  width = max(3.4, 2.0 * units_per_key / camera.key_size)
   for index in 1..prints.size {
     from = Vector.at(prints[index - 1].spot)
     hop = Vector.at(prints[index].spot) - from
@@ -62,13 +64,13 @@ fn paint_hops(pen: Pen, camera: Camera, prints: [Print], color: Str) {
       camera,
       from,
       camera.angle + hop.angle(),
-      () => paint_hop(pen, hop.length() * 100.0, color),
+      () => paint_hop(pen, hop.length() * units_per_key, width, color),
     )
   }
 }
 
 // A hop bows to its left, so that one there and one back don't hide each other.
-fn paint_hop(pen: Pen, length: F64, color: Str) {
+fn paint_hop(pen: Pen, length: F64, width: F64, color: Str) {
   bow = Vector { x: length / 2.0, y: -min(14.0 + length * 0.16, 110.0) }
   start = Vector.toward(bow.angle()) * 33.0
   tip = Vector { x: length - start.x, y: start.y }
@@ -76,15 +78,15 @@ fn paint_hop(pen: Pen, length: F64, color: Str) {
   pen.move_to(start.x, start.y)
   pen.quadratic_curve_to(bow.x, bow.y, tip.x, tip.y)
   for barb in [-0.5, 0.5] {
-    end = tip + Vector.toward((bow - tip).angle() + barb) * 13.0
+    end = tip + Vector.toward((bow - tip).angle() + barb) * (4.0 * width)
     pen.move_to(end.x, end.y)
     pen.line_to(tip.x, tip.y)
   }
 
-  pen.line_width = 7
+  pen.line_width = 2.0 * width
   pen.stroke_style = "rgb(255 255 255 / 0.8)"
   pen.stroke()
-  pen.line_width = 3.4
+  pen.line_width = width
   pen.stroke_style = color
   pen.stroke()
 }
