@@ -47,7 +47,7 @@ view Page() {
         </button>
       </nav>
     </header>
-    <div class="field"><Snowfield/></div>
+    <Snowfield/>
     <div class="desk"><Desk/></div>
     if @is_calendar_open { <Calendar on.close={@is_calendar_open = false}/> }
     <tooltips.Tooltips/>

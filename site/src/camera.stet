@@ -53,3 +53,17 @@ fn framing(points: [Vector], angle: F64, size: Vector) -> Camera {
   key_size = min(min(across, down), largest_key)
   Camera { size, focus: ((low + high) / 2.0).turned(-angle), angle, key_size }
 }
+
+// The unsolved track that has a print at this place on the canvas. If several do, it's the one that
+// comes next after `chosen`, so that clicking again goes through them.
+pub fn Camera.track_at(self, field: Field, place: Vector, chosen: Int) -> Int? {
+  for step in 1..=field.tracks.size {
+    index = (chosen + step) % field.tracks.size
+    track = field.tracks[index]
+    is_hit = track.trail.prints()
+      .any(print => (@to_screen(Vector.at(print.spot)) - place).length() < @key_size / 2.0)
+    if is_hit and track.answer is none { return index }
+  }
+
+  none
+}

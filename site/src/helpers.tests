@@ -49,6 +49,13 @@ pub fn Picture.color(self, letter: u8, dx: F64 = 0.0, dy: F64 = 0.0) -> TestColo
   @tab.color_at(css("#marks"), x, y)
 }
 
+pub fn Picture.click(self, letter: u8) {
+  (x, y) = @place(letter)
+  @tab.point_at(css("#marks"), x, y)
+  @tab.pointer_down()
+  @tab.pointer_up()
+}
+
 // Those of the letters in view whose keys have a color like this at that offset, from A to Z.
 pub fn Picture.letters_where(self, dx: F64, dy: F64, is_match: fn(TestColor) -> Bool) -> Text {
   in_view = "abcdefghijklmnopqrstuvwxyz".bytes.filter(letter => @letters.has(letter))

@@ -2,6 +2,7 @@
 import ./field { Field, Hint, Track, Verdict }
 import ./keyboard { Letters, capital }
 import ./trail { Trail }
+import ./vector { Vector }
 
 pub type Tone = plain | good | bad
 pub data Notice { text: Text, tone: Tone = :plain }
@@ -60,4 +61,28 @@ pub fn describe_track(index: Int, track: Track) -> Text {
   if track.answer is some(word) { return "Trail {index + 1}: {word}" }
   missing = if track.trail.missing() > 0 { ", {track.trail.missing()} missing" } else { "" }
   "Trail {index + 1}: {track.trail.word.size} letters{missing}"
+}
+
+// The picture of a trail in words, with directions as they are on the screen.
+pub fn describe_trail(trail: Trail, degrees: Int) -> Text {
+  var text = "Tracks in the snow."
+  prints = trail.prints()
+  for at, print in prints {
+    if at > 0 {
+      hop = (Vector.at(print.spot) - Vector.at(prints[at - 1].spot)).turned(
+        F64(degrees).to_radians()
+      )
+      across = "{hop.x.abs().round_to(2)} {if hop.x < 0.0 { "left" } else { "right" }}"
+      down = "{hop.y.abs().round_to(2)} {if hop.y < 0.0 { "up" } else { "down" }}"
+      text.add(" Hop {across}, {down}.")
+    }
+
+    if print.is_deep() { text.add(" A deep print.") }
+  }
+
+  if trail.missing() > 0 {
+    text.add(" Then {trail.missing().with_noun("letter is", "letters are")} missing.")
+  }
+
+  text
 }

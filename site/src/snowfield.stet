@@ -1,8 +1,10 @@
 // The picture of the field. The snow has a canvas of its own, which is seldom painted, under the
 // one that's painted for every frame.
 import browser
+import ./camera { Camera }
 import ./game
 import ./mornings { Morning }
+import ./notices
 import ./paint/bird { paint_robin }
 import ./paint/keys { paint_keys, paint_letters, paint_puffs }
 import ./paint/labels { paint_labels }
@@ -14,14 +16,26 @@ import ./sketch { sketch }
 import ./stage { Stage }
 import ./vector { Vector }
 
+// Where the last frame was drawn from.
+var camera: Camera? = none
+
+fn choose_print(event: PointerEvent) {
+  place = Vector { x: event.x, y: event.y }
+  if @camera?.track_at(game.field, place, game.chosen) is some(index) { game.choose(index) }
+  Window.focus("word")
+}
+
+// A click is only a shortcut here. The tabs choose a trail from the keyboard.
 pub view Snowfield() {
-  <canvas id="snow" aria-hidden="true" on.mount={await keep_snow_painted(element)}></canvas>
-  <canvas
-    id="marks"
-    role="img"
-    aria-label="Tracks in the snow"
-    on.mount={await animate(element)}
-  ></canvas>
+  <div class="field" role="presentation" on.click={choose_print(event)}>
+    <canvas id="snow" aria-hidden="true" on.mount={await keep_snow_painted(element)}></canvas>
+    <canvas
+      id="marks"
+      role="img"
+      aria-label={notices.describe_trail(game.track.trail, game.puzzle.degrees)}
+      on.mount={await animate(element)}
+    ></canvas>
+  </div>
 }
 
 fn size_of(canvas: HTMLCanvasElement) -> Vector {
@@ -55,6 +69,7 @@ fn animate(canvas: HTMLCanvasElement) {
     // A hidden tab gets no frames, so a long gap counts as a short one.
     stage.advance(game.puzzle, min(now - last_frame, 250.0) / 1000.0)
     last_frame = now
+    @camera = stage.camera
     paint(fresh_pen(canvas, size) else return, stage, now / 1000.0)
   }
 }

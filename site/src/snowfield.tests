@@ -1,5 +1,5 @@
 import test_tabs { TestColor, css, wait }
-import ./helpers { Picture, answer, choose_trail, open_game, open_morning, type_letters }
+import ./helpers { Picture, answer, choose_trail, open_game, open_morning, slots, type_letters }
 
 with test_tabs
 
@@ -77,4 +77,24 @@ test "an interrupted trail has a tag for its missing letters, whether or not it'
   wait(400ms)
   expect picture.color('k', dx: 0.39, dy: -0.39) != amber
   expect picture.color('k', dy: 0.8) == amber
+}
+
+test "clicking a print chooses its trail, and clicking a shared one goes through them" {
+  picture = Picture { tab: open_game(), letters: "snowwindchill" }
+  chosen = css("[aria-selected=true] .sr-only")
+  for (letter, number) in [("l", 3), ("i", 2), ("i", 3), ("e", 3), ("s", 1)] {
+    picture.click(letter[0])
+    expect picture.tab.has_text(chosen, "Trail {number}")
+  }
+
+  picture.click('d')
+  answer(picture.tab, "wind")
+  expect slots(picture.tab) == "__I__"
+}
+
+test "a screen reader is given the chosen trail's hops" {
+  tab = open_morning("third")
+  choose_trail(tab, 3)
+  expect tab.name_of(css("#marks"))
+    == "Tracks in the snow. Hop 5.25 right, 2 up. A deep print. Hop 0.75 left, 1 down. Then 2 letters are missing."
 }
