@@ -44,6 +44,10 @@ header h2 { margin: 0; font: 700 2.1rem/1.15 var(--font-heading); }
 .field { grid-area: field; position: relative; min-height: 15rem; background: #edf2fb; }
 .field canvas { position: absolute; inset: 0; width: 100%; height: 100%; }
 
+.story, .turned { position: absolute; margin: 0; color: #34467e; pointer-events: none; }
+.story { inset: 9% 1rem auto; max-width: 32em; margin: auto; font: italic 1.45rem/1.4 var(--font-heading); text-align: center; text-wrap: balance; }
+.turned { right: 1rem; bottom: 0.75rem; display: flex; align-items: center; gap: 0.35rem; font-size: 0.85rem; font-weight: 700; }
+
 .desk {
   grid-area: desk;
   display: flex;
@@ -208,6 +212,11 @@ header h2 { margin: 0; font: 700 2.1rem/1.15 var(--font-heading); }
 .calendar strong, .calendar small { grid-column: 1 / -1; }
 .calendar small { color: var(--haze); }
 
+.help { width: 38rem; }
+.legend { display: grid; grid-template-columns: repeat(3, 1fr); gap: 0.75rem; padding: 0; list-style: none; }
+.legend li { display: grid; align-content: start; gap: 0.4rem; margin: 0; font-size: 0.85rem; }
+.legend canvas { width: 100%; height: 5rem; border-radius: 0.6rem; background: #e6edfa; object-fit: contain; }
+
 @media (max-width: 52rem) and (orientation: portrait) {
   .game { grid-template: "header" auto "field" 1fr "desk" auto / minmax(0, 1fr); }
   .game > header { gap: 0.1rem 0.25rem; padding: 0.5rem 0.75rem; }
@@ -217,6 +226,7 @@ header h2 { margin: 0; font: 700 2.1rem/1.15 var(--font-heading); }
   .game > header hgroup h2 { order: -1; }
   header hgroup p { font-size: 0.75rem; }
   header h2 { font-size: 1.25rem; }
+  .story { top: 0.5rem; font-size: 0.95rem; line-height: 1.25; }
   .desk { gap: 0.6rem; padding: 0.6rem 0.5rem; }
   .desk [role=tablist] { display: flex; flex-wrap: wrap; gap: 0.3rem; }
   .desk [role=tab] { flex: 1 0 auto; }

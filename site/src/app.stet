@@ -1,14 +1,20 @@
 // A word game in which the player reads a robin's tracks across a snow-covered keyboard.
 import icons { Icon }
+import widgets/shortcuts
 import widgets/tooltips
 import ./calendar { Calendar }
+import ./commands { Shortcut, commands }
 import ./desk { Desk }
 import ./game
+import ./help { Help }
 import ./keyboard { Letter }
 import ./mornings { Morning }
 import ./snowfield { Snowfield }
 
-var is_calendar_open = false
+type Sheet = calendar | help
+
+var open_sheet: Sheet? = none
+var listener = shortcuts.Listener()
 
 // Typing moves the focus to the word, so that Enter checks it and doesn't press the last button.
 fn type_key(event: KeyEvent) {
@@ -28,28 +34,50 @@ fn type_key(event: KeyEvent) {
   Window.focus("word")
 }
 
+fn run(shortcut: Shortcut) {
+  count = game.field.tracks.size
+  match shortcut {
+    :next_trail => game.choose((game.chosen + 1) % count)
+    :previous_trail => game.choose((game.chosen + count - 1) % count)
+    :clear_word => game.set_draft("")
+    :help => @open_sheet = :help
+  }
+}
+
 view Page() {
-  <main class="dark game" on.keydown={type_key(event)}>
-    <header>
-      <h1>"Tracks Across the Keyboard"</h1>
-      <hgroup>
-        <p>"Morning {game.morning.number()} of {Morning.all.size}"</p>
-        <h2>{game.morning.theme.clue}</h2>
-      </hgroup>
-      <nav aria-label="Game">
-        <button
-          class="ghost icon"
-          aria-label="Mornings"
-          data-tip="Mornings"
-          on.click={@is_calendar_open = true}
-        >
-          <Icon name={icons.calendar_days}/>
-        </button>
-      </nav>
-    </header>
+  <main
+    class="dark game"
+    on.keydown={
+      if @listener.press(event, commands) is some(shortcut) {
+        run(shortcut)
+      } else {
+        type_key(event)
+      }
+    }
+  >
+    <Header/>
     <Snowfield/>
     <div class="desk"><Desk/></div>
-    if @is_calendar_open { <Calendar on.close={@is_calendar_open = false}/> }
+    if @open_sheet == :calendar { <Calendar on.close={@open_sheet = none}/> }
+    if @open_sheet == :help { <Help on.close={@open_sheet = none}/> }
     <tooltips.Tooltips/>
   </main>
+}
+
+view Header() {
+  <header>
+    <h1>"Tracks Across the Keyboard"</h1>
+    <hgroup>
+      <p>"Morning {game.morning.number()} of {Morning.all.size}"</p>
+      <h2>{game.morning.theme.clue}</h2>
+    </hgroup>
+    <nav aria-label="Game">
+      <Tool label="Mornings" icon={icons.calendar_days} on.click={@open_sheet = :calendar}/>
+      <Tool label="How to play" icon={icons.circle_question_mark} on.click={@open_sheet = :help}/>
+    </nav>
+  </header>
+}
+
+view Tool(label: Str, icon: icons.Drawing, ...button) {
+  <button class="ghost icon" aria-label={label} data-tip={label} ...><Icon name={icon}/></button>
 }

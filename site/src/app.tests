@@ -1,5 +1,7 @@
 import test_tabs { css }
-import ./helpers { answer, choose_trail, open_game, patterns, reply, slots, type_letters }
+import ./helpers {
+  answer, choose_trail, open_game, open_morning, patterns, reply, slots, type_letters,
+}
 
 with test_tabs
 
@@ -88,4 +90,35 @@ test "each hint uncovers one more key of the chosen trail, until there are none 
   expect tab.is_disabled("Hint")
   answer(tab, "chill")
   expect reply(tab) == "CHILL fits, and its keys are swept clear."
+}
+
+test "the arrow keys go round the trails, and Escape clears the word" {
+  tab = open_game()
+  tab.press("up")
+  type_letters(tab, "ch")
+  expect slots(tab) == "CH___"
+  tab.press("escape")
+  expect slots(tab) == "_____"
+  tab.press("down")
+  answer(tab, "snow")
+  expect patterns(tab)[0] == "SNOW"
+}
+
+test "closing the help with Escape keeps the word" {
+  tab = open_game()
+  type_letters(tab, "sn")
+  tab.press("?")
+  expect tab.count(css(".legend li")) == 3
+  tab.press("escape")
+  expect tab.count(css(".legend li")) == 0 and slots(tab) == "SN__"
+}
+
+test "the angle is called unknown from the sixth morning, until a key is uncovered" {
+  tab = open_morning("fifth")
+  expect not tab.is_visible("Angle unknown")
+  tab.click("Mornings")
+  tab.click("Morning 6, Fruit and nuts, 0 stars")
+  expect tab.is_visible("Angle unknown")
+  tab.click("Hint")
+  expect not tab.is_visible("Angle unknown")
 }

@@ -1,6 +1,7 @@
 // The picture of the field. The snow has a canvas of its own, which is seldom painted, under the
 // one that's painted for every frame.
 import browser
+import icons { Icon }
 import ./camera { Camera }
 import ./game
 import ./mornings { Morning }
@@ -35,6 +36,14 @@ pub view Snowfield() {
       aria-label={notices.describe_trail(game.track.trail, game.puzzle.degrees)}
       on.mount={await animate(element)}
     ></canvas>
+    if game.morning == :first and game.field.swept.size == 0 {
+      <p class="story">
+        "Overnight, a robin hopped from key to key on a giant keyboard. The snow has hidden all but its tracks."
+      </p>
+    }
+    if not game.is_angle_known {
+      <p class="turned"><Icon name={icons.rotate_cw}/>"Angle unknown"</p>
+    }
   </div>
 }
 

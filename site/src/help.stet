@@ -1,0 +1,58 @@
+// A dialog that explains the game, with the same marks that are drawn in the field.
+import browser
+import icons { Icon }
+import widgets/dialog
+import widgets/shortcuts
+import ./commands { commands }
+import ./paint/pen { fresh_pen }
+import ./paint/prints { paint_print, paint_wing_marks }
+import ./vector { Vector }
+
+table Mark   | name_shown: Str | meaning: Str {
+  print      | "A print"       | "lies on the key for one letter."
+  deep_print | "A deep print"  | "is a doubled letter."
+  wing_marks | "Wing marks"    | "end a trail early. +2 means two letters are missing."
+}
+
+pub view Help(on.close) {
+  <dialog.Dialog class="dark help" aria-label="How to play" on.close={on.close()}>
+    <header>
+      <h2>"How to play"</h2>
+      <button class="ghost icon" aria-label="Close" on.click={on.close()}>
+        <Icon name={icons.x}/>
+      </button>
+    </header>
+    <p>
+      "A robin has hopped out some words on a giant keyboard, and snow hides everything but its tracks. Work out each word from the direction and length of its hops. The morning's title is a clue."
+    </p>
+    <ul class="legend">
+      for mark in Mark.all {
+        <li>
+          <canvas aria-hidden="true" on.mount={paint_mark(element, mark)}></canvas>
+          <span><strong>{mark.name_shown}</strong>" {mark.meaning}"</span>
+        </li>
+      }
+    </ul>
+    <p>
+      "As you type, rings show where your letters would hop, starting from the first print. Press Enter when they all land. Any word in the game's list that fits is accepted, and sweeps its keys clear."
+    </p>
+    <p>
+      "From the sixth morning on, the keyboard is turned to an unknown angle. Until a key is uncovered, your rings turn to follow the first hop."
+    </p>
+    <shortcuts.Sheet commands={commands}/>
+  </dialog.Dialog>
+}
+
+fn paint_mark(canvas: HTMLCanvasElement, mark: Mark) {
+  pen = fresh_pen(canvas, Vector { x: 120.0, y: 80.0 }) else return
+  pen.translate(60.0, 40.0)
+  pen.rotate((-90.0).to_radians())
+  if mark == :wing_marks {
+    pen.scale(0.65, 0.65)
+    paint_wing_marks(pen)
+  } else {
+    pen.scale(0.85, 0.85)
+  }
+
+  paint_print(pen, mark == :deep_print)
+}
