@@ -119,6 +119,7 @@ header h2 { margin: 0; font: 700 2.1rem/1.15 var(--font-heading); }
 .actions { display: flex; gap: 0.5rem; }
 .actions button { flex: 1; min-height: 2.75rem; font-size: 1rem; font-weight: 600; }
 .actions button:not(.primary) { border-color: #4a598f; background: var(--dusk); color: var(--frost); }
+.actions .primary:disabled { background: var(--dusk); color: var(--frost); }
 .actions button:not(.primary):enabled:hover { background: #30406f; }
 
 .ending { display: grid; gap: 0.6rem; text-align: center; }

@@ -69,14 +69,16 @@ test "the missing letters of an interrupted trail leave no prints" {
   expect picture.color('i', dy: -0.2).a < 255
 }
 
-test "an interrupted trail has a tag for its missing letters, whether or not it's chosen" {
+test "an interrupted trail has a tag for its missing letters, chosen or not, until it's solved" {
   picture = Picture { tab: open_morning("third"), letters: "stoveladlecook" }
   amber = picture.color('k', dx: 0.39, dy: -0.39)
   expect amber == TestColor { r: 181, g: 98, b: 10, a: 255 }
   choose_trail(picture.tab, 3)
   wait(400ms)
+  expect picture.color('k', dx: 0.39, dy: -0.39) == amber
+  answer(picture.tab, "cookie")
+  wait(4s)
   expect picture.color('k', dx: 0.39, dy: -0.39) != amber
-  expect picture.color('k', dy: 0.8) == amber
 }
 
 test "clicking a print chooses its trail, and clicking a shared one goes through them" {

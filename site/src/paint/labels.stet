@@ -16,7 +16,7 @@ pub fn paint_labels(pen: Pen, camera: Camera, field: Field, chosen: Int) {
     prints_of(track.answer else track.trail.visible()),
     trail_colors[chosen],
   )
-  paint_missing_counts(pen, camera, field, chosen)
+  paint_missing_counts(pen, camera, field)
   if not field.is_solved() { paint_ruler(pen, camera) }
 }
 
@@ -35,15 +35,14 @@ fn numbers_at(prints: [Print], spot: Spot) -> Text {
     .join(", ")
 }
 
-// Until it's solved, every interrupted trail says how many letters it lacks. The chosen one says so
-// in full, and is drawn last so that nothing covers it.
-fn paint_missing_counts(pen: Pen, camera: Camera, field: Field, chosen: Int) {
+// Until it's solved, every interrupted trail says how many letters it lacks, chosen or not. Tags
+// that belong to the same print are stacked.
+fn paint_missing_counts(pen: Pen, camera: Camera, field: Field) {
   var tagged = List<Spot>()
   for index, track in field.tracks {
-    if index == chosen { continue }
     spot = track.open_end() else continue
-    step = tag_height(camera) * 1.5 * F64(tagged.count(other => other == spot))
-    corner = Vector { x: 0.3, y: -0.3 } * camera.key_size + Vector { x: step + 8.0 }
+    drop = tag_height(camera) * 1.1 * F64(tagged.count(other => other == spot))
+    corner = Vector { x: 0.3, y: -0.3 } * camera.key_size + Vector { x: 8.0, y: drop }
     tag(
       pen,
       camera,
@@ -53,16 +52,6 @@ fn paint_missing_counts(pen: Pen, camera: Camera, field: Field, chosen: Int) {
     )
     tagged.push(spot)
   }
-
-  track = field.tracks[chosen]
-  place = below(camera, track.open_end() else return) + Vector { y: tag_height(camera) * 1.15 }
-  tag(
-    pen,
-    camera,
-    place,
-    "+{track.trail.missing().with_noun("letter", "letters")}",
-    trail_colors[chosen],
-  )
 }
 
 // The place for a print's number.

@@ -44,21 +44,22 @@ pub fn set_font(pen: Pen, size: F64) {
   pen.text_baseline = :middle
 }
 
-// White text on a colored pill, which stays upright and large enough to read on a phone.
+// White text on a colored pill, which stays upright, on the canvas and large enough to read.
 pub fn tag(pen: Pen, camera: Camera, place: Vector, text: Str, color: Str) {
   height = tag_height(camera)
   set_font(pen, height * 0.66)
   width = max(height, pen.measure_text(text).width + height * 0.6)
   left = (place.x - width / 2.0).clamp(2.0, max(2.0, camera.size.x - width - 2.0))
+  top = (place.y - height / 2.0).clamp(2.0, max(2.0, camera.size.y - height - 2.0))
   pen.begin_path()
-  pen.round_rect(left, place.y - height / 2.0, width, height, height / 2.0)
+  pen.round_rect(left, top, width, height, height / 2.0)
   pen.stroke_style = "#fff"
   pen.line_width = 3
   pen.stroke()
   pen.fill_style = color
   pen.fill()
   pen.fill_style = "#fff"
-  pen.fill_text(text, left + width / 2.0, place.y + height * 0.04)
+  pen.fill_text(text, left + width / 2.0, top + height * 0.54)
 }
 
 pub fn tag_height(camera: Camera) -> F64 { (camera.key_size * 0.26).clamp(15.0, 22.0) }

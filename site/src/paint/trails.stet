@@ -73,13 +73,14 @@ fn paint_hops(pen: Pen, camera: Camera, prints: [Print], color: Str) {
 fn paint_hop(pen: Pen, length: F64, width: F64, color: Str) {
   bow = Vector { x: length / 2.0, y: -min(14.0 + length * 0.16, 110.0) }
   start = Vector.toward(bow.angle()) * 33.0
-  tip = Vector { x: length - start.x, y: start.y }
   pen.begin_path()
   pen.move_to(start.x, start.y)
-  pen.quadratic_curve_to(bow.x, bow.y, tip.x, tip.y)
-  for barb in [-0.5, 0.5] {
-    end = tip + Vector.toward((bow - tip).angle() + barb) * (4.0 * width)
-    pen.move_to(end.x, end.y)
+  pen.quadratic_curve_to(bow.x, bow.y, length - start.x, start.y)
+
+  // The arrowhead is at the top of the curve, away from the tags and the other hops' ends.
+  tip = Vector { x: bow.x + 2.0 * width, y: (start.y + bow.y) / 2.0 }
+  for side in [-1.0, 1.0] {
+    pen.move_to(tip.x - 3.5 * width, tip.y + side * 2.4 * width)
     pen.line_to(tip.x, tip.y)
   }
 
