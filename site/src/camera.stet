@@ -30,8 +30,12 @@ pub fn Camera.on_keyboard(size: Vector) -> Camera {
   framing(alphabet.map(letter => Vector.at(key_of(letter))), 0.0, size)
 }
 
-// The camera this fraction of the way to `goal`.
+// The camera this fraction of the way to `goal`, or all the way if that wouldn't be noticed.
 pub fn Camera.toward(self, goal: Camera, fraction: F64) -> Camera {
+  ends = [Vector {}, Vector { x: 9.0 }]
+  drift = ends.map(point => (@to_screen(point) - goal.to_screen(point)).length())
+  if drift.all(pixels => pixels < 0.3) { return goal }
+
   Camera {
     size: goal.size,
     focus: @focus + (goal.focus - @focus) * fraction,

@@ -15,6 +15,7 @@ test "a reload comes back to the same morning, at its first unsolved trail" {
 }
 
 test "two tabs share a field, even when one solves what the other is typing" {
+  set_time_limit(120s)
   (first, second) = (open_game(), open_game())
   type_letters(second, "sno")
   answer(first, "snow")

@@ -1,18 +1,15 @@
 // The picture of the field. The snow has a canvas of its own, which is seldom painted, under the
-// one that's painted for every frame.
+// one for the things that move.
 import browser
 import icons { Icon }
 import ./camera { Camera }
 import ./game
+import ./keyboard { Letters }
 import ./mornings { Morning }
 import ./notices
-import ./paint/bird { paint_robin }
-import ./paint/keys { paint_keys, paint_letters, paint_puffs }
-import ./paint/labels { paint_labels }
-import ./paint/pen { Pen, fresh_pen }
-import ./paint/rings { paint_sketch }
+import ./paint/pen { fresh_pen }
+import ./paint/scene { Scene, paint_scene }
 import ./paint/snow { paint_snow }
-import ./paint/trails { paint_trails }
 import ./sketch { sketch }
 import ./stage { Stage }
 import ./vector { Vector }
@@ -66,35 +63,41 @@ fn animate(canvas: HTMLCanvasElement) {
   var last_frame = await Window.next_frame()
   var stage = Stage.at_rest(game.puzzle, size_of(canvas))
   var opening = game.openings
+  var painted: Scene? = none
   loop {
     now = await Window.next_frame()
     size = size_of(canvas)
-    is_still = Window.matches_media("(prefers-reduced-motion: reduce)")
-    if is_still or opening != game.openings or size != stage.camera.size {
+    if opening != game.openings or Window.matches_media("(prefers-reduced-motion: reduce)") {
       opening = game.openings
       stage = Stage.at_rest(game.puzzle, size)
     }
 
     // A hidden tab gets no frames, so a long gap counts as a short one.
-    stage.advance(game.puzzle, min(now - last_frame, 250.0) / 1000.0)
+    stage.advance(game.puzzle, size, min(now - last_frame, 250.0) / 1000.0)
     last_frame = now
+
+    // Most of the time the player is thinking, and there's nothing new to paint.
+    scene = scene_on(stage)
+    if painted == scene { continue }
+    paint_scene(fresh_pen(canvas, size) else return, scene, now / 1000.0)
+    painted = scene
     @camera = stage.camera
-    paint(fresh_pen(canvas, size) else return, stage, now / 1000.0)
   }
 }
 
-fn paint(pen: Pen, stage: Stage, seconds: F64) {
-  // A trail that was just solved stays up for the robin, unless the player has moved on.
-  shown = if game.reply is none { game.chosen } else { stage.visited_track() else game.chosen }
-  track = game.field.tracks[shown]
-  paint_keys(pen, stage, game.field)
-  paint_trails(pen, stage.camera, game.field, shown)
-  paint_letters(pen, stage, if track.answer is none { track.trail.visible() } else { "" })
-  if shown == game.chosen {
-    paint_sketch(pen, stage.camera, sketch(game.draft, track.trail, game.is_angle_known))
+// A trail that was just solved stays bold for the robin's visit, unless the player has moved on.
+fn scene_on(stage: Stage) -> Scene {
+  bold = if game.reply?.tone == :good {
+    stage.visited_track() else game.chosen
+  } else {
+    game.chosen
   }
 
-  paint_labels(pen, stage.camera, game.field, shown)
-  paint_puffs(pen, stage)
-  if stage.robin() is some(pose) { paint_robin(pen, stage.camera, pose, seconds) }
+  typed: Letters = if bold == game.chosen { game.draft } else { "" }
+  Scene {
+    stage,
+    field: game.field,
+    bold,
+    rings: sketch(typed, game.track.trail, game.is_angle_known),
+  }
 }

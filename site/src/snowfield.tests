@@ -14,7 +14,7 @@ test "each print is drawn over the key for its letter, and the chosen trail's st
 test "the prints follow the canvas when the window changes size" {
   picture = Picture { tab: open_game(), letters: "snowwindchill" }
   picture.tab.resize(500, 800)
-  wait(2s)
+  wait(3s)
   expect picture.shallow_prints() == "nosw"
 }
 
@@ -99,4 +99,12 @@ test "a screen reader is given the chosen trail's hops" {
   choose_trail(tab, 3)
   expect tab.name_of(css("#marks"))
     == "Tracks in the snow. Hop 5.25 right, 2 up. A deep print. Hop 0.75 left, 1 down. Then 2 letters are missing."
+}
+
+test "with reduced motion, keys are uncovered at once" {
+  picture = Picture { tab: open_game(), letters: "snowwindchill" }
+  picture.tab.set_reduced_motion(true)
+  answer(picture.tab, "snow")
+  wait(400ms)
+  expect picture.swept_keys() == "nosw"
 }

@@ -53,13 +53,17 @@ pub fn Stage.robin(self) -> Pose? {
   if is_solved { perched } else { none }
 }
 
-pub fn Stage.advance(edit self, puzzle: Puzzle, seconds: F64) {
+pub fn Stage.advance(edit self, puzzle: Puzzle, size: Vector, seconds: F64) {
+  @camera.size = size
   @move_robin(puzzle.field, seconds)
 
   // The wind and the last turn of the camera wait for the robin to finish.
-  if puzzle.field.is_solved() and @visit is none { @seconds_of_wind += seconds }
+  if puzzle.field.is_solved() and @visit is none and @cleared.has(0.0) {
+    @seconds_of_wind += seconds
+  }
+
   if not puzzle.field.is_solved() or @visit is none {
-    @camera = @camera.toward(resting_camera(puzzle, @camera.size), 1.0 - (-2.5 * seconds).exp())
+    @camera = @camera.toward(resting_camera(puzzle, size), 1.0 - (-2.5 * seconds).exp())
   }
 
   for at, letter in alphabet {

@@ -7,7 +7,7 @@ fn cleared_letters(stage: Stage) -> Text {
 }
 
 fn run(edit stage: Stage, puzzle: Puzzle, seconds: Int) {
-  for _ in 0..seconds * 20 { stage.advance(puzzle, 0.05) }
+  for _ in 0..seconds * 20 { stage.advance(puzzle, size, 0.05) }
 }
 
 test "only swept keys are cleared, however long the player waits" {
@@ -25,7 +25,12 @@ test "a solved field is blown clear, and its keyboard is turned upright" {
   expect stage.camera.angle.abs() > 2.0
   for at, track in copy puzzle.field.tracks { _ = puzzle.field.guess(at, track.trail.word) }
   run(edit stage, puzzle, 10)
-  expect cleared_letters(stage).size == 26 and stage.camera.angle.abs() < 0.001
+  expect cleared_letters(stage).size == 26 and stage.camera.angle == 0.0
+
+  // The picture then stops changing, so it needn't be painted again.
+  before = copy stage
+  run(edit stage, puzzle, 1)
+  expect stage == before
 }
 
 test "each key is cleared as the robin lands on it, and then the robin leaves" {
@@ -47,4 +52,13 @@ test "a word that's solved while the robin is still hopping leaves no key behind
   _ = puzzle.field.guess(2, "chill")
   run(edit stage, puzzle, 3)
   expect cleared_letters(stage) == "chilnosw"
+}
+
+// On a phone the canvas changes size at just this moment, as the stars replace the keypad.
+test "a change of size doesn't cut the robin's visit short" {
+  var puzzle = Morning.first.puzzle(0)
+  var stage = Stage.at_rest(puzzle, Vector { x: 390.0, y: 300.0 })
+  _ = puzzle.field.guess(0, "snow")
+  run(edit stage, puzzle, 1)
+  expect stage.camera.size == size and cleared_letters(stage) == "ns"
 }

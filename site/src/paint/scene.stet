@@ -1,0 +1,25 @@
+// Everything that's drawn over the snow, from the bottom layer to the top.
+import ../field { Field }
+import ../sketch { Ring }
+import ../stage { Stage }
+import ./bird { paint_robin }
+import ./keys { paint_keys, paint_letters, paint_puffs }
+import ./labels { paint_labels }
+import ./pen { Pen }
+import ./rings { paint_sketch }
+import ./trails { paint_trails }
+
+// `bold` is the index of the track that stands out.
+pub data Scene { stage: Stage, field: Field, bold: Int, rings: List<Ring> }
+
+pub fn paint_scene(pen: Pen, scene: Scene, seconds: F64) {
+  Scene { stage, field, bold, rings } = scene
+  track = field.tracks[bold]
+  paint_keys(pen, stage, field)
+  paint_trails(pen, stage.camera, field, bold)
+  paint_letters(pen, stage, if track.answer is none { track.trail.visible() } else { "" })
+  paint_sketch(pen, stage.camera, rings)
+  paint_labels(pen, stage.camera, field, bold)
+  paint_puffs(pen, stage)
+  if stage.robin() is some(pose) { paint_robin(pen, stage.camera, pose, seconds) }
+}
