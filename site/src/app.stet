@@ -10,6 +10,7 @@ import ./help { Help }
 import ./keyboard { Letter }
 import ./mornings { Morning }
 import ./snowfield { Snowfield }
+import ./sound
 
 type Sheet = calendar | help
 
@@ -73,6 +74,11 @@ view Header() {
     </hgroup>
     <nav aria-label="Game">
       <Tool label="Mornings" icon={icons.calendar_days} on.click={@open_sheet = :calendar}/>
+      <Tool
+        label={if sound.is_muted { "Turn sound on" } else { "Turn sound off" }}
+        icon={if sound.is_muted { icons.volume_x } else { icons.volume_2 }}
+        on.click={sound.toggle()}
+      />
       <Tool label="How to play" icon={icons.circle_question_mark} on.click={@open_sheet = :help}/>
     </nav>
   </header>

@@ -4,6 +4,7 @@ import ./keyboard { Letter, Letters }
 import ./mornings { Morning }
 import ./notices
 import ./progress { Move, Progress, replay }
+import ./sound
 import ./trail { Trail }
 
 live saved = storage.slot("tracks", Progress {}, on.outside_change: look_again())
@@ -64,6 +65,7 @@ pub fn choose(index: Int) {
 pub fn add_letter(letter: Letter) {
   if @track.answer is not none or @draft.size == @track.trail.word.size { return }
   set_draft("{@draft}{Char(letter)}")
+  sound.tap(letter)
 }
 
 pub fn erase_letter() {
@@ -81,9 +83,16 @@ pub fn submit() {
   var after = copy @field
   verdict = after.guess(@chosen, word)
   if after != @field { record(:guess(@chosen, word)) }
-  if verdict == :accepted { set_draft("") }
-  @reply = notices.of_verdict(verdict, word, @track.trail)
-  if verdict == :accepted { @chosen = @field.next_unsolved(@chosen) else @chosen }
+  notice = notices.of_verdict(verdict, word, @track.trail)
+  if verdict == :accepted {
+    set_draft("")
+    choose(@field.next_unsolved(@chosen) else @chosen)
+    sound.sing(word)
+  } else {
+    sound.refuse()
+  }
+
+  @reply = notice
 }
 
 pub fn take_hint() {
