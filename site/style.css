@@ -16,7 +16,7 @@
 
 .game {
   display: grid;
-  grid-template: "field header" auto "field desk" 1fr / minmax(0, 1fr) clamp(20rem, 33vw, 30rem);
+  grid-template: "field header" auto "field desk" 1fr / minmax(0, 1fr) clamp(23.5rem, 33vw, 30rem);
   min-height: 100dvh;
   max-width: none;
   background: linear-gradient(#1c2750, var(--night) 60%);
@@ -218,8 +218,15 @@ header h2 { margin: 0; font: 700 2.1rem/1.15 var(--font-heading); }
 .legend li { display: grid; align-content: start; gap: 0.4rem; margin: 0; font-size: 0.85rem; }
 .legend canvas { width: 100%; height: 5rem; border-radius: 0.6rem; background: #e6edfa; object-fit: contain; }
 
-@media (max-width: 52rem) and (orientation: portrait) {
+/* Small windows. On an upright phone, the field goes between the header and the desk. */
+
+@media (max-width: 52rem) and (orientation: portrait), (max-width: 38rem) {
   .game { grid-template: "header" auto "field" 1fr "desk" auto / minmax(0, 1fr); }
+  .calendar ol { grid-template-columns: 1fr 1fr; }
+  .desk { justify-self: center; width: min(100%, 36rem); }
+}
+
+@media (max-width: 52rem) and (orientation: portrait), (max-width: 38rem), (max-height: 39rem) {
   .game > header { gap: 0.1rem 0.25rem; padding: 0.5rem 0.75rem; }
   h1 { font-size: 0.9rem; }
   .game > header nav { grid-area: 1 / 2 / 3; }
@@ -238,4 +245,10 @@ header h2 { margin: 0; font: 700 2.1rem/1.15 var(--font-heading); }
   .slots li { flex-basis: 2.6rem; height: 2.6rem; font-size: 1.3rem; }
   .awards li { padding: 0.5rem 0; }
   .reply { display: grid; place-items: center; min-height: 2.6em; font-size: 0.85rem; line-height: 1.3; }
+}
+
+@media (max-height: 26rem) and (orientation: landscape) {
+  .game { grid-template-columns: minmax(0, 1fr) 24rem; }
+  .desk { gap: 0.4rem; padding-block: 0 0.4rem; }
+  .actions button { min-height: 2.25rem; }
 }

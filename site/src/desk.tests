@@ -1,0 +1,28 @@
+import test_tabs { css, wait }
+import ./helpers { answer, open_game, open_morning }
+
+with test_tabs
+
+test "the busiest morning fits the window, on a phone either way up and on a laptop" {
+  (width, height) = each((360, 640), (844, 390), (1024, 640))
+  tab = open_morning("twelfth")
+  tab.resize(width, height)
+  answer(tab, "dove")
+  expect not tab.overflows_horizontally(css("html"))
+  check = tab.bounding_box("Check")
+  expect check.y + check.height <= F64(height)
+  expect tab.bounding_box(css("#marks")).height >= 240.0
+}
+
+test "the keypad has the buried keyboard's shape, so that hops can be compared by eye" {
+  tab = open_game()
+  (q, m) = (tab.bounding_box("Q"), tab.bounding_box("M"))
+  expect ((m.x - q.x) / q.width).is_near(6.75, 0.02) and ((m.y - q.y) / q.width).is_near(2.0, 0.02)
+}
+
+test "clicking and typing at random breaks nothing" {
+  set_time_limit(120s)
+  tab = open_morning("eleventh")
+  tab.run_random_steps(40)
+  wait(1s)
+}
