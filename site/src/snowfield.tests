@@ -71,14 +71,15 @@ test "the missing letters of an interrupted trail leave no prints" {
 
 test "an interrupted trail has a tag for its missing letters, chosen or not, until it's solved" {
   picture = Picture { tab: open_morning("third"), letters: "stoveladlecook" }
-  amber = picture.color('k', dx: 0.39, dy: -0.39)
-  expect amber == TestColor { r: 181, g: 98, b: 10, a: 255 }
+  white = TestColor { r: 255, g: 255, b: 255, a: 255 }
+  amber = TestColor { r: 181, g: 98, b: 10, a: 255 }
+  expect picture.color('k', dx: 0.39, dy: -0.39) == white
   choose_trail(picture.tab, 3)
   wait(400ms)
   expect picture.color('k', dx: 0.39, dy: -0.39) == amber
   answer(picture.tab, "cookie")
   wait(4s)
-  expect picture.color('k', dx: 0.39, dy: -0.39) != amber
+  expect not [white, amber].has(picture.color('k', dx: 0.39, dy: -0.39))
 }
 
 test "clicking a print chooses its trail, and clicking a shared one goes through them" {

@@ -16,7 +16,7 @@ pub fn paint_labels(pen: Pen, camera: Camera, field: Field, chosen: Int) {
     prints_of(track.answer else track.trail.visible()),
     trail_colors[chosen],
   )
-  paint_missing_counts(pen, camera, field)
+  paint_missing_counts(pen, camera, field, chosen)
   if not field.is_solved() { paint_ruler(pen, camera) }
 }
 
@@ -35,9 +35,9 @@ fn numbers_at(prints: [Print], spot: Spot) -> Text {
     .join(", ")
 }
 
-// Until it's solved, every interrupted trail says how many letters it lacks, chosen or not. Tags
-// that belong to the same print are stacked.
-fn paint_missing_counts(pen: Pen, camera: Camera, field: Field) {
+// Until it's solved, every interrupted trail says how many letters it lacks, chosen or not. The
+// other trails' tags are hollow, since they may be on a print of the chosen one.
+fn paint_missing_counts(pen: Pen, camera: Camera, field: Field, chosen: Int) {
   var tagged = List<Spot>()
   for index, track in field.tracks {
     spot = track.open_end() else continue
@@ -49,6 +49,7 @@ fn paint_missing_counts(pen: Pen, camera: Camera, field: Field) {
       camera.to_screen(Vector.at(spot)) + corner,
       "+{track.trail.missing()}",
       trail_colors[index],
+      is_hollow: index != chosen,
     )
     tagged.push(spot)
   }

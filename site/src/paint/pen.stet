@@ -44,8 +44,16 @@ pub fn set_font(pen: Pen, size: F64) {
   pen.text_baseline = :middle
 }
 
-// White text on a colored pill, which stays upright, on the canvas and large enough to read.
-pub fn tag(pen: Pen, camera: Camera, place: Vector, text: Str, color: Str) {
+// Text on a pill, which stays upright, on the canvas and large enough to read.
+pub fn tag(
+  pen: Pen,
+  camera: Camera,
+  place: Vector,
+  text: Str,
+  color: Str,
+  is_hollow: Bool = false,
+) {
+  (ground, ink) = if is_hollow { ("#fff", color) } else { (color, "#fff") }
   height = tag_height(camera)
   set_font(pen, height * 0.66)
   width = max(height, pen.measure_text(text).width + height * 0.6)
@@ -53,12 +61,12 @@ pub fn tag(pen: Pen, camera: Camera, place: Vector, text: Str, color: Str) {
   top = (place.y - height / 2.0).clamp(2.0, max(2.0, camera.size.y - height - 2.0))
   pen.begin_path()
   pen.round_rect(left, top, width, height, height / 2.0)
-  pen.stroke_style = "#fff"
+  pen.stroke_style = ink
   pen.line_width = 3
   pen.stroke()
-  pen.fill_style = color
+  pen.fill_style = ground
   pen.fill()
-  pen.fill_style = "#fff"
+  pen.fill_style = ink
   pen.fill_text(text, left + width / 2.0, top + height * 0.54)
 }
 
