@@ -3,12 +3,17 @@
 // Any built-in word that fits a trail has to be accepted, and then its keys are swept. If such a
 // word fitted only by moving the keyboard, its keys would turn up away from the prints, and the
 // other trails would make no sense. So a trail like that is never used.
-import ./keyboard { Letters }
+import ./keyboard { Letters, key_of }
 import ./shape { fits }
 import ./trail { Trail }
 
 // Whether `word` would leave these very prints, with the keyboard where it really is.
 pub fn stands_on(word: Letters, trail: Trail) -> Bool {
+  claim if result {
+    word.size == trail.word.size
+      and every at in 0..trail.landed { key_of(word[at]) == key_of(trail.word[at]) }
+  }
+
   if word.size != trail.word.size { return false }
 
   // If the robin flew off halfway through a doubled letter, the last print wouldn't be deep.

@@ -43,6 +43,13 @@ pub type Field {
 
 // Returns none if a trail isn't fair.
 pub fn Field.of(trails: [Trail], built_in: List<Letters>) -> Field? {
+  claim (result is none) == trails.any(trail => not is_fair(trail, built_in))
+  claim if result is some(field) {
+    field.built_in == Frozen.of(built_in)
+      and field.swept.size == 0
+      and field.tracks == trails.map(trail => Track { trail })
+  }
+
   if not trails.all(trail => is_fair(trail, built_in)) { return none }
   Field { built_in: Frozen.of(built_in), tracks: trails.map(trail => Track { trail }) }
 }
@@ -68,7 +75,7 @@ spec fn Field.agrees_with_swept_keys(self, trail: Trail, word: Letters) -> Bool 
   }
 }
 
-pub fn Field.judge(self, track: Track, word: Letters) -> Verdict {
+fn Field.judge(self, track: Track, word: Letters) -> Verdict {
   // Any built-in word that fits the visible trail and the uncovered keys is accepted, and no other.
   claim (result == :accepted)
     == (track.answer is none
@@ -110,7 +117,11 @@ pub fn Field.guess(edit self, at: Int, word: Letters) -> Verdict {
     identical(self, Field { ..before, misses: @misses })
   }
 
-  // No order of play can make a morning impossible, since the robin's own word is always accepted.
+  // Nothing that the player has done can spoil a word that fits, or make a morning impossible.
+  claim if track.answer is none and before.built_in.has(word) and fits(word, track.trail) {
+    result == :accepted
+  }
+
   claim if track.answer is none and word == track.trail.word { result == :accepted }
 
   verdict = @judge(@tracks[at], word)
@@ -149,6 +160,11 @@ pub fn Field.next_hint(self, track: Track) -> Hint? {
 
 pub fn Field.take_hint(edit self, at: Int) {
   require 0 <= at < @tracks.size
+
+  // A hint never uncovers a key that has none of this track's prints on it.
+  claim every letter in @swept {
+    (old @swept).has(letter) or (old @tracks)[at].trail.visible().bytes.has(letter)
+  }
 
   hint = @next_hint(@tracks[at]) else return
   match hint {
