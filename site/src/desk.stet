@@ -67,7 +67,7 @@ view TrackLabel(index: Int, track: Track) {
     <Icon name={if is_solved { icons.check } else { icons.bird }}/>
     <span class="pattern">
       {printed.map(letter => letter.map(it => capital(it)) else "•").join("")}
-      if printed.size < known.size { <small>"+{track.trail.missing()}"</small> }
+      if printed.size < known.size { <small>{notices.missing_count(track.trail)}</small> }
     </span>
   </span>
 }

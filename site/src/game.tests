@@ -56,3 +56,13 @@ test "an interrupted trail shows what's missing, and takes any word that fits" {
   expect reply(tab) == "SPARK fits too! The robin was writing SPADE."
   expect tab.texts(css(".keypad .swept")) == ["R", "P", "A", "S", "K"]
 }
+
+test "hints tell an interrupted trail's missing letters, and the count of them stays" {
+  tab = open_morning("eleventh")
+  expect patterns(tab) == ["•••••", "••••+2", "•••••+2", "•••••+3"]
+  tab.press("up")
+  for _ in 0..6 { tab.click("Hint") }
+  expect reply(tab) == "The robin's next letter would have been E."
+  expect slots(tab) == "PRINCE__" and patterns(tab)[3] == "PRINC+3"
+  expect tab.texts(css(".keypad .swept")) == ["R", "I", "P", "C", "N"]
+}

@@ -52,6 +52,9 @@ pub fn advice(field: Field, track: Track, is_angle_known: Bool) -> Notice {
   Notice { text }
 }
 
+// This is on the trail's tab, and beside its last print.
+pub fn missing_count(trail: Trail) -> Text { "+{trail.missing()}" }
+
 pub fn describe_turn(degrees: Int) -> Text {
   "The keyboard was turned {degrees.abs()}° {if degrees > 0 { "clockwise" } else { "counterclockwise" }}."
 }

@@ -109,3 +109,16 @@ test "with reduced motion, keys are uncovered at once" {
   wait(400ms)
   expect picture.swept_keys() == "nosw"
 }
+
+test "swept keys show their own letters, and an arrow shows which way a hop goes" {
+  picture = Picture { tab: open_game(), letters: "snowwindchill" }
+
+  // The hop from O to W bows to its left, which is down the screen.
+  red = TestColor { r: 201, g: 47, b: 78, a: 255 }
+  expect picture.color('w', dx: 3.5, dy: 0.6) == red
+  expect picture.color('w', dx: 3.5, dy: -0.6).a == 0
+
+  answer(picture.tab, "snow")
+  wait(4s)
+  expect is_ink(picture.color('s')) and not is_ink(picture.color('o'))
+}

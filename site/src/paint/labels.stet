@@ -3,6 +3,7 @@ import browser
 import ../camera { Camera }
 import ../field { Field }
 import ../keyboard { Spot }
+import ../notices { missing_count }
 import ../trail { Print, prints_of }
 import ../vector { Vector }
 import ./pen { Pen, set_font, tag, tag_height }
@@ -47,7 +48,7 @@ fn paint_missing_counts(pen: Pen, camera: Camera, field: Field, chosen: Int) {
       pen,
       camera,
       camera.to_screen(Vector.at(spot)) + corner,
-      "+{track.trail.missing()}",
+      missing_count(track.trail),
       trail_colors[index],
       is_hollow: index != chosen,
     )
