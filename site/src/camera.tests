@@ -1,4 +1,5 @@
 import ./mornings { Morning }
+import ./trail { Trail }
 
 test "a turned keyboard is turned clockwise, and not mirrored" {
   camera = Camera {
@@ -23,4 +24,12 @@ test "every print is well inside the canvas, on a phone and on a desktop" {
       expect room < place.x < size.x - room and room < place.y < size.y - room
     }
   }
+}
+
+test "the camera makes room for keys that are swept beyond the prints" {
+  var field =
+    Field.of([Trail { word: "snowball", landed: 4 }], ["snowball", "snowdrop"]) else panic("unfair")
+  _ = field.guess(0, "snowdrop")
+  camera = Camera.on_field(field, 0.0, Vector { x: 500.0, y: 500.0 })
+  expect camera.to_screen(Vector.at(key_of('p'))).x.is_near(450.0, 0.001)
 }

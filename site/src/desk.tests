@@ -1,5 +1,5 @@
 import test_tabs { css, wait }
-import ./helpers { answer, open_game, open_morning }
+import ./helpers { answer, choose_trail, open_game, open_morning, type_letters }
 
 with test_tabs
 
@@ -25,4 +25,20 @@ test "clicking and typing at random breaks nothing" {
   tab = open_morning("eleventh")
   tab.run_random_steps(40)
   wait(1s)
+}
+
+test "a doubled letter's two boxes are sunken" {
+  tab = open_game()
+  choose_trail(tab, 3)
+  type_letters(tab, "abcde")
+  expect tab.texts(css(".slots .deep")) == ["D", "E"]
+}
+
+test "the keypad joins the typed keys, stopping short of their letters" {
+  tab = open_game()
+  type_letters(tab, "sl")
+  ends = ["x1", "y1", "x2", "y2"].map(
+    name => (tab.attribute(css(".typed-hops line"), name) else "").to_float()
+  )
+  expect ends == [6.2, 4.0, 31.8, 4.0]
 }

@@ -44,7 +44,6 @@ fn look_again() {
 }
 
 pub fn open(next: Morning) {
-  @chosen = 0
   @morning = next
   @saved.change(it => it.last_morning = next)
   choose(first_unsolved())

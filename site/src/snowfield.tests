@@ -120,5 +120,38 @@ test "swept keys show their own letters, and an arrow shows which way a hop goes
 
   answer(picture.tab, "snow")
   wait(4s)
-  expect is_ink(picture.color('s')) and not is_ink(picture.color('o'))
+
+  // In any font, an S has a stroke near its middle, and an O doesn't.
+  middle = [-0.08, -0.04, 0.0, 0.04]
+  expect middle.any(dy => is_ink(picture.color('s', dy: dy)))
+  expect not middle.any(dy => is_ink(picture.color('o', dy: dy)))
+}
+
+test "the rings don't give away a turned keyboard's angle, until a key does" {
+  picture = Picture { tab: open_morning("sixth"), letters: "guavaappleacorn", degrees: 32.0 }
+
+  // U to G is as long as G to U, which is this trail's first hop, but goes the other way.
+  type_letters(picture.tab, "ug")
+  wait(400ms)
+  expect picture.letters_where(-0.38, 0.0, is_ink) == "gu"
+  picture.tab.click("Hint")
+  wait(1s)
+  expect not is_ink(picture.color('u', dx: -0.38))
+}
+
+test "wing marks are drawn beside the last print of an interrupted trail, and no other" {
+  picture = Picture { tab: open_morning("third"), letters: "stoveladlecook" }
+  choose_trail(picture.tab, 3)
+  wait(400ms)
+  around = [-0.2, -0.15, -0.1, -0.05]
+  expect around.any(dy => picture.color('k', dx: -0.55, dy: dy).a > 0)
+  expect not around.any(dy => picture.color('c', dx: -0.55, dy: dy).a > 0)
+}
+
+test "another trail's print doesn't cover a swept key" {
+  picture = Picture { tab: open_game(), letters: "snowwindchill" }
+  answer(picture.tab, "snow")
+  choose_trail(picture.tab, 3)
+  wait(4s)
+  expect picture.color('n', dy: 0.24) == TestColor { r: 248, g: 236, b: 210, a: 255 }
 }
