@@ -153,5 +153,5 @@ test "another trail's print doesn't cover a swept key" {
   answer(picture.tab, "snow")
   choose_trail(picture.tab, 3)
   wait(4s)
-  expect picture.color('n', dy: 0.24) == TestColor { r: 248, g: 236, b: 210, a: 255 }
+  expect picture.color('n', dy: 0.19) == TestColor { r: 248, g: 236, b: 210, a: 255 }
 }
