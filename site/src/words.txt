@@ -254,7 +254,7 @@ pastry pasture patch patent path pathway patience patient patio patriot patrol p
 pause pave pavement pavilion pawn paws payment peace peaceful peach peacock peak peal peanut pear
 pearl peas peasant peat pebble pecan peck peculiar pedal peek peel peep peer pelican pellet pelt
 penalty pencil pendant pending pendulum penguin pennant penny pens pension pentagon peony people
-pepper perceive percent perch perfect perform perfume perhaps peril period perish perky permit
+pepper perceive percent perch perfect perform perfume perhaps peril period perish perks perky permit perms
 persist person personal persuade pest pester pesto petal petite petrol pets petty petunia pewter
 phantom pharmacy phase pheasant phoenix phone photo phrase physical physics pianist piano piccolo
 pick picket pickle picnic picture piece pier pierce pies pigeon piglet pigment pigs pigtail pike
@@ -273,7 +273,7 @@ potent potion pots potter pottery pouch poultry pounce pound pour pout poverty p
 powerful practice prairie praise prance prank prawn pray prayer preach precious precise predator
 predict preface prefer prefix premier premium prepare presence present preserve press pressure
 presume pretend pretty pretzel prevail prevent preview previous prey price prick prickle pride
-priest primary primate prime primrose prince princess print printer prior priority prism prison
+priest primary primate prime primrose prince princely princess print printer prior priority prism prison
 prisoner privacy private prize probable probably probe problem proceed process prod produce producer
 product profile profit profound program progress project prolong promise promote prompt prone prong
 pronoun proof prop propel proper properly property prophet proposal propose prose prospect prosper
@@ -302,7 +302,7 @@ restrict result resume retail retain retina retire retreat retrieve return reuni
 revenge revenue reverse review revise revival revive revolt revolve reward rewind rewrite rhino
 rhombus rhubarb rhyme rhythm ribbon ribs rice rich riches riddle ride rider ridge riding rife rifle
 rift right rigid rind ring rink rinse riot ripe ripen ripple rise risen rising risk risky rite
-ritual rival river rivet road roadside roam roar roast robber robe robin robot robust rock rocker
+ritual rival river rivet road roadside roam roar roast robber robe robin robot robust rock rocked rocker
 rocket rocky rode rodent rodeo rogue role roll roller romance romantic romp roof rooftop rook rookie
 room roomy roost rooster root rope rose rosebud rosemary roster rosy rotate rotation rote rotor
 rotten rouge rough roughly round rouse route router routine rove rover rowboat rowdy rower rows
@@ -332,7 +332,7 @@ shorts shot should shoulder shout shove shovel show showed shower shown showy sh
 shrewd shriek shrill shrimp shrine shrink shrivel shroud shrub shrug shudder shuffle shun shut
 shutter shuttle sibling sick sickle side sidewalk sideways siege siesta sieve sift sigh sight sign
 signal signpost silence silent silently silk silky sill silly silo silt silver similar simmer simple
-simply since sincere sing singed singer singing single singular sinister sink siren sister site
+simply since sincere sing singed singer singes singing single singly singular sinister sink siren sister site
 sitting situate sixteen sixth sixty size sizzle skate skater skeleton sketch skewer skid skier skies
 skiing skill skilled skillet skillful skim skin skinny skip skipper skirt skit skull skunk skylark
 skylight skyline slab slack slam slang slant slap slash slate sled sledge sleek sleep sleeper sleepy
@@ -347,13 +347,13 @@ socks soda sodium sofa soft soften softly software soggy soil solar sold soldier
 solid solitary solo solstice solution solve somber some somebody someday somehow someone sometime
 somewhat sonar sonata song songbird sonic sonnet sons soon soot soothe soprano sorbet sorcerer
 sorcery sore sorrow sorry sort sought soul sound soup sour source south southern souvenir sown
-soybean space spacious spade span spaniel spanner spare spark sparkle sparred sparrow sparse spasm
-spat spatial spatter spatula spawn speak speaker spear special species specific specimen speck
+soybean space spacious spade span spaniel spanner spans spare spark sparkle sparred sparrow spars sparse spasm
+spat spatial spats spatter spatula spawn speak speaker spear special species specific specimen speck
 spectrum speech speed speedy spell spelling spend spent sphere sphinx spice spicy spider spike spill
 spin spinach spinal spindle spine spiral spire spirit spit spite splash splendid splint splinter
 split spoil spoke spoken sponge sponsor spook spooky spool spoon spore sport spot spotless spouse
 spout sprain sprang sprawl spray spread spree sprig spring sprinkle sprint sprite sprout spruce
-sprung spun spur spurt squad squall square squash squat squawk squeak squeal squeeze squid squint
+sprung spun spur spurt squab squad squall square squash squat squawk squeak squeal squeeze squid squint
 squire squirm squirrel squirt stab stable stack stadium staff stag stage stagger stain stair stairs
 stairway stake stale stalk stall stallion stamina stammer stamp stampede stance stand standard
 standing stanza staple star starch stardom stardust stare starfish stark starless starling starlit
@@ -394,7 +394,7 @@ timing tinder tinge tingle tinker tinsel tint tiny tips tiptoe tire tired tissue
 toast toasted toaster toboggan today toddler toes toffee tofu toga together toggle toil toilet token
 told tolerate toll tomato tomb tomcat tomorrow tone tongs tongue tonic tonight tonsil took tool
 toolbox toot tooth topaz topic topping topple tops torch tore torment torn tornado torpedo torrent
-torso tortilla tortoise toss total totally tote totem toucan touch tough tour tourism tourist tousle
+torso tortilla tortoise toss total totally tote totem toucan touch touchy tough tour tourism tourist tousle
 toward towards towel tower town township toxic toys trace track tracks tract tractor trade trader
 traffic tragedy tragic trail trailer train trainer training trait traitor tram tramp trample trance
 tranquil transfer transit transmit trap trapdoor trapeze trash trauma travel traveler trawl tray
