@@ -1,5 +1,5 @@
 import test_tabs { css }
-import ./helpers { answer, open_game, open_morning, patterns, reply, slots }
+import ./helpers { answer, open_game, open_morning, patterns, reply, slots, type_letters }
 
 with test_tabs
 
@@ -45,4 +45,16 @@ test "the last morning tells its angle and the winter's stars, and has no next" 
   ]
   expect not tab.is_visible("Next morning")
   expect reply(tab) == "TOUCAN fits, and its keys are swept clear."
+}
+
+test "a double click doesn't press the button that takes the first one's place" {
+  tab = open_game()
+  for word in ["snow", "wind"] { answer(tab, word) }
+  type_letters(tab, "chill")
+  tab.double_click("Check")
+  expect tab.is_visible("Morning 1 of 12") and tab.is_visible("All read")
+  tab.double_click("Fresh snow")
+  expect tab.is_visible("Hint") and tab.count(css(".keypad .swept")) == 0
+  tab.double_click("Hint")
+  expect tab.count(css(".keypad .swept")) == 2
 }
