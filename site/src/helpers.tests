@@ -49,6 +49,17 @@ pub fn Picture.color(self, letter: u8, dx: F64 = 0.0, dy: F64 = 0.0) -> TestColo
   @tab.color_at(css("#marks"), x, y)
 }
 
+// The color at an offset that turns with the keyboard, so that `down` is toward the space bar.
+pub fn Picture.color_on_key(self, letter: u8, right: F64, down: F64) -> TestColor {
+  (cos, sin) = (@degrees.to_radians().cos(), @degrees.to_radians().sin())
+  @color(letter, dx: right * cos - down * sin, dy: right * sin + down * cos)
+}
+
+pub fn Picture.choose(self, number: Int) {
+  choose_trail(@tab, number)
+  wait(400ms)
+}
+
 pub fn Picture.click(self, letter: u8) {
   (x, y) = @place(letter)
   @tab.point_at(css("#marks"), x, y)
@@ -58,27 +69,40 @@ pub fn Picture.click(self, letter: u8) {
 
 // Those of the letters in view whose keys have a color like this at that offset, from A to Z.
 pub fn Picture.letters_where(self, dx: F64, dy: F64, is_match: fn(TestColor) -> Bool) -> Text {
-  in_view = "abcdefghijklmnopqrstuvwxyz".bytes.filter(letter => @letters.has(letter))
-  in_view.filter(letter => is_match(@color(letter, dx: dx, dy: dy))).utf8_lossy()
+  letters_of(@letters).bytes.filter(letter => is_match(@color(letter, dx: dx, dy: dy))).utf8_lossy()
 }
 
-pub fn Picture.shallow_prints(self) -> Text {
-  @letters_where(0.0, 0.0, color => color.a == 255 and 170 < color.r < 215 and color.b > 225)
+// Whether a color is solid, and within a few shades of this one.
+pub fn is_about(color: TestColor, r: Int, g: Int, b: Int) -> Bool {
+  color.a == 255 and [color.r - r, color.g - g, color.b - b].all(gap => gap.abs() <= 8)
 }
 
-pub fn Picture.deep_prints(self) -> Text {
-  @letters_where(0.0, 0.0, color => color.a == 255 and color.r < 70 and 120 < color.b < 160)
+type Look = shallow | deep | faint
+
+// Other hops' arrows may cross the middle of a print, and then this looks beside them.
+fn Picture.print_on(self, letter: u8) -> Look? {
+  beside = [0.05, 0.2].flat_map(far => [(far, 0.0), (-far, 0.0), (0.0, far), (0.0, -far)])
+  for (dx, dy) in [(0.0, 0.0)] + beside {
+    color = @color(letter, dx: dx, dy: dy)
+    if is_about(color, 196, 209, 238) { return :shallow }
+    if is_about(color, 53, 72, 138) { return :deep }
+    if 80 < color.a < 250 and color.b > color.r + 20 { return :faint }
+  }
+
+  none
 }
 
-pub fn Picture.faint_prints(self) -> Text { @letters_where(0.0, 0.0, color => 80 < color.a < 250) }
+fn Picture.prints(self, look: Look) -> Text {
+  letters_of(@letters).bytes.filter(letter => @print_on(letter) == look).utf8_lossy()
+}
+
+pub fn Picture.shallow_prints(self) -> Text { @prints(:shallow) }
+pub fn Picture.deep_prints(self) -> Text { @prints(:deep) }
+pub fn Picture.faint_prints(self) -> Text { @prints(:faint) }
 
 // A letter, a print or an arrow may hide part of a key, so this looks at two places on it.
 pub fn Picture.swept_keys(self) -> Text {
-  left = @letters_where(-0.3, 0.15, is_cream)
-  right = @letters_where(0.3, 0.15, is_cream)
-  "abcdefghijklmnopqrstuvwxyz".bytes
-    .filter(letter => left.has(letter) or right.has(letter))
-    .utf8_lossy()
+  letters_of(@letters_where(-0.3, 0.15, is_cream) + @letters_where(0.3, 0.15, is_cream))
 }
 
 fn is_cream(color: TestColor) -> Bool { color.a == 255 and color.r > 240 and color.b < 225 }
@@ -105,11 +129,43 @@ pub fn choose_trail(tab: BrowserTab, number: Int) {
 }
 
 // Opens the page for someone who was last on this morning, such as "sixth".
-pub fn open_morning(name: Str) -> BrowserTab {
+pub fn open_morning(name: Str, snowfall: Int = 0) -> BrowserTab {
   tab = open_blank_tab()
-  tab.store(:local, "tracks", "\{\"last_morning\":\"{name}\"}")
+  diary = "[\"{name}\",\{\"snowfall\":{snowfall}}]"
+  tab.store(:local, "tracks", "\{\"last_morning\":\"{name}\",\"diaries\":[{diary}]}")
   tab.visit("/")
   tab.set_frame_rate(5)
   wait(400ms)
   tab
+}
+
+// The letters that a text has, once each and from A to Z.
+pub fn letters_of(text: Str) -> Text {
+  "abcdefghijklmnopqrstuvwxyz".bytes.filter(letter => text.has(letter)).utf8_lossy()
+}
+
+// A field as the player should find it. A hyphen marks where the robin took flight.
+pub data Day { morning: Text, snowfall: Int = 0, degrees: Int = 0, trails: Text }
+
+pub const first_snowfalls: List<Day> = [
+  Day { morning: "first", trails: "snow wind chill" },
+  Day { morning: "second", trails: "llama weasel wolf" },
+  Day { morning: "third", trails: "stove ladle cook-ie" },
+  Day { morning: "fourth", trails: "petal bloom weed spa-de" },
+  Day { morning: "fifth", trails: "lobster oyster squ-id octop-us" },
+  Day { morning: "sixth", degrees: 32, trails: "guava apple acorn" },
+  Day { morning: "seventh", degrees: 54, trails: "curtain candle mirr-or" },
+  Day { morning: "eighth", degrees: 63, trails: "beat fiddle cymbal sing-er" },
+  Day { morning: "ninth", degrees: 80, trails: "atlas route railw-ay trav-el" },
+  Day { morning: "tenth", degrees: -145, trails: "night eclipse rock-et neptu-ne" },
+  Day { morning: "eleventh", degrees: -97, trails: "fairy wiza-rd phoen-ix princ-ess" },
+  Day { morning: "twelfth", degrees: -118, trails: "dove peacock per-ch magp-ie touc-an" },
+]
+
+// The letters of each trail that left prints.
+pub fn Day.landed(self) -> List<Text> { @trails.words().list().map(trail => "{trail.cut('-').0}") }
+
+pub fn Day.open(self) -> Picture {
+  tab = open_morning(@morning, snowfall: @snowfall)
+  Picture { tab, letters: @landed().join(""), degrees: F64(@degrees) }
 }

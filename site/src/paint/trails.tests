@@ -1,0 +1,77 @@
+import test_tabs { wait }
+import ../helpers { Day, first_snowfalls, letters_of }
+
+with test_tabs
+
+// These are the turns that the first snowfalls lack.
+const other_turns: List<Day> = [
+  Day { morning: "sixth", snowfall: 4, degrees: -32, trails: "apple berry plum" },
+  Day { morning: "tenth", snowfall: 5, degrees: 172, trails: "nebula shuttle cosm-os horiz-on" },
+  Day {
+    morning: "twelfth",
+    snowfall: 3,
+    degrees: 113,
+    trails: "wren peacock osp-rey puff-in rav-en",
+  },
+]
+
+fn doubled(letters: Str) -> Text {
+  letters_of(letters.bytes.filter(it => letters.bytes.contains([it, it])).utf8_lossy())
+}
+
+fn without(letters: Str, left_out: Str) -> Text {
+  letters_of(letters.bytes.filter(it => not left_out.has(it)).utf8_lossy())
+}
+
+test "on every morning, each trail's prints are on its keys, and only doubled letters' are deep" {
+  set_time_limit(120s)
+  day = each(first_snowfalls + other_turns)
+  picture = day.open()
+  for at, landed in day.landed() {
+    picture.choose(at + 1)
+    expect picture.deep_prints() == doubled(landed)
+    expect picture.shallow_prints() == without(landed, doubled(landed))
+    expect picture.faint_prints() == without(picture.letters, landed)
+  }
+}
+
+test "a doubled letter's print stays deep once its key is swept" {
+  picture = first_snowfalls[0].open()
+  picture.choose(3)
+  for _ in 0..4 { picture.tab.click("Hint") }
+  wait(2s)
+  expect picture.swept_keys() == "chil"
+  expect picture.deep_prints() == "l" and picture.shallow_prints() == "chi"
+}
+
+test "a doubled letter's print stays deep when the trail comes back to its key" {
+  picture = Day { morning: "third", snowfall: 24, trails: "stove cheese sau-cer" }.open()
+  picture.choose(2)
+  expect picture.deep_prints() == "e" and picture.shallow_prints() == "chs"
+}
+
+test "a doubled letter's print is deep when the trail has been on its key before" {
+  picture = Day {
+    morning: "eighth",
+    snowfall: 22,
+    degrees: 66,
+    trails: "lullaby drum waltz bass-oon",
+  }.open()
+
+  expect picture.deep_prints() == "l" and picture.shallow_prints() == "abuy"
+}
+
+// A deep print is the wider, so it would show round the edge of a shallow one that covered it.
+test "another trail's deep print doesn't show from under one of the chosen trail's" {
+  picture = first_snowfalls[1].open()
+
+  // LLAMA's L is deep, and WOLF's isn't.
+  expect picture.color('l', dy: -0.36).a > 0
+  picture.choose(3)
+  expect picture.color('l', dy: -0.36).a == 0
+}
+
+test "a doubled letter's print is the darker on a trail that isn't chosen, too" {
+  picture = first_snowfalls[0].open()
+  expect picture.letters_where(0.0, 0.0, color => 80 < color.a < 250 and color.r < 130) == "l"
+}
