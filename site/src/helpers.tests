@@ -31,6 +31,9 @@ fn ends(numbers: [F64]) -> (F64, F64) {
   (low, high)
 }
 
+// How many pixels there are from one key to the next.
+pub fn Picture.key_size(self) -> F64 { @place('w', dx: 1.0).0 - @place('w').0 }
+
 // The pixel that's `dx` and `dy` keys from the middle of a letter's key.
 pub fn Picture.place(self, letter: u8, dx: F64 = 0.0, dy: F64 = 0.0) -> (F64, F64) {
   box = @tab.bounding_box(css("#marks"))
@@ -53,6 +56,16 @@ pub fn Picture.color(self, letter: u8, dx: F64 = 0.0, dy: F64 = 0.0) -> TestColo
 pub fn Picture.color_on_key(self, letter: u8, right: F64, down: F64) -> TestColor {
   (cos, sin) = (@degrees.to_radians().cos(), @degrees.to_radians().sin())
   @color(letter, dx: right * cos - down * sin, dy: right * sin + down * cos)
+}
+
+// The color at the top of the curve from one key to another, which bows to its left.
+pub fn Picture.color_along_hop(self, from: u8, to: u8) -> TestColor {
+  (start, end) = (@turned_key(from), @turned_key(to))
+  (dx, dy) = (end.0 - start.0, end.1 - start.1)
+  length = dx.hypot(dy)
+  bow = min(0.14 + 0.16 * length, 1.1)
+  height = (bow + 0.33 * bow / bow.hypot(length / 2.0)) / 2.0
+  @color(from, dx: dx / 2.0 + dy * height / length, dy: dy / 2.0 - dx * height / length)
 }
 
 pub fn Picture.choose(self, number: Int) {
@@ -144,6 +157,15 @@ pub fn letters_of(text: Str) -> Text {
   "abcdefghijklmnopqrstuvwxyz".bytes.filter(letter => text.has(letter)).utf8_lossy()
 }
 
+// The color of each trail, in order.
+pub const inks: List<TestColor> = [
+  TestColor { r: 201, g: 47, b: 78, a: 255 },
+  TestColor { r: 21, g: 128, b: 95, a: 255 },
+  TestColor { r: 181, g: 98, b: 10, a: 255 },
+  TestColor { r: 112, g: 72, b: 200, a: 255 },
+  TestColor { r: 26, g: 108, b: 194, a: 255 },
+]
+
 // A field as the player should find it. A hyphen marks where the robin took flight.
 pub data Day { morning: Text, snowfall: Int = 0, degrees: Int = 0, trails: Text }
 
@@ -160,6 +182,18 @@ pub const first_snowfalls: List<Day> = [
   Day { morning: "tenth", degrees: -145, trails: "night eclipse rock-et neptu-ne" },
   Day { morning: "eleventh", degrees: -97, trails: "fairy wiza-rd phoen-ix princ-ess" },
   Day { morning: "twelfth", degrees: -118, trails: "dove peacock per-ch magp-ie touc-an" },
+]
+
+// These are the turns that the first snowfalls lack.
+pub const other_turns: List<Day> = [
+  Day { morning: "sixth", snowfall: 4, degrees: -32, trails: "apple berry plum" },
+  Day { morning: "tenth", snowfall: 5, degrees: 172, trails: "nebula shuttle cosm-os horiz-on" },
+  Day {
+    morning: "twelfth",
+    snowfall: 3,
+    degrees: 113,
+    trails: "wren peacock osp-rey puff-in rav-en",
+  },
 ]
 
 // The letters of each trail that left prints.

@@ -1,19 +1,7 @@
 import test_tabs { wait }
-import ../helpers { Day, first_snowfalls, letters_of }
+import ../helpers { Day, first_snowfalls, inks, letters_of, other_turns }
 
 with test_tabs
-
-// These are the turns that the first snowfalls lack.
-const other_turns: List<Day> = [
-  Day { morning: "sixth", snowfall: 4, degrees: -32, trails: "apple berry plum" },
-  Day { morning: "tenth", snowfall: 5, degrees: 172, trails: "nebula shuttle cosm-os horiz-on" },
-  Day {
-    morning: "twelfth",
-    snowfall: 3,
-    degrees: 113,
-    trails: "wren peacock osp-rey puff-in rav-en",
-  },
-]
 
 fn doubled(letters: Str) -> Text {
   letters_of(letters.bytes.filter(it => letters.bytes.contains([it, it])).utf8_lossy())
@@ -74,4 +62,14 @@ test "another trail's deep print doesn't show from under one of the chosen trail
 test "a doubled letter's print is the darker on a trail that isn't chosen, too" {
   picture = first_snowfalls[0].open()
   expect picture.letters_where(0.0, 0.0, color => 80 < color.a < 250 and color.r < 130) == "l"
+}
+
+test "an arrow in the trail's color follows each hop, whichever way the keyboard is turned" {
+  day = each(other_turns)
+  picture = day.open()
+  picture.choose(3)
+  landed = day.landed()[2]
+  for at in 1..landed.size {
+    expect picture.color_along_hop(landed[at - 1], landed[at]) == inks[2]
+  }
 }
