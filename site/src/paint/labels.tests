@@ -1,5 +1,5 @@
 import test_tabs { BrowserTab, TestColor, css, wait }
-import ../helpers { first_snowfalls, is_about }
+import ../helpers { Day, Picture, answer, first_snowfalls, inks, is_about }
 
 test "a print is numbered by its letters, however often the trail comes back to it" {
   prints = prints_of("needle")
@@ -25,4 +25,108 @@ test "the ruler is as long as the step from one key to the next, at any size" wi
     (first, last) = ruler_ends(picture.tab)
     expect F64(last - first).is_near(picture.key_size(), 2.0)
   }
+}
+
+const white = TestColor { r: 255, g: 255, b: 255, a: 255 }
+
+// Small writing is easier to read on a sharp screen.
+fn open_sharply(day: Day) -> Picture {
+  picture = day.open()
+  picture.tab.resize(1280, 800, pixel_ratio: 2.0)
+  picture.choose(2)
+  picture.choose(1)
+  picture
+}
+
+fn height_of_tags(picture: Picture) -> F64 { (picture.key_size() * 0.26).clamp(15.0, 22.0) }
+
+// The rows of a box that have this ink in them, each as the columns that do, in half pixels.
+fn inked_rows(picture: Picture, left: F64, middle: F64, ink: TestColor) -> List<List<Int>> {
+  height = height_of_tags(picture)
+  (columns, rows) = ((height * 1.1).to_int_clamped(), (height * 1.3).to_int_clamped())
+  inked = List.filled_by(rows, row => {
+    y = middle + F64(row - rows / 2) / 2.0
+    List.filled_by(columns, column => column).filter(column => {
+      is_about(
+        picture.tab.color_at(css("#marks"), left + F64(column) / 2.0, y),
+        ink.r,
+        ink.g,
+        ink.b,
+      )
+    })
+  })
+
+  inked.filter(row => not row.is_empty())
+}
+
+// Tells a 2, a 3 and a 4 from each other and from the other digits, by the sides that their strokes
+// reach, which are much the same in any bold font.
+fn digit_of(rows: [List<Int>]) -> Int? {
+  columns = rows.flat_map(row => row)
+  (left, right) = (try columns.min(), try columns.max())
+  sides = [30, 63, 95].map(percent => {
+    row = rows[rows.size * percent / 100]
+    margin = (right - left) / 4
+    (row[0] <= left + margin, row[row.size - 1] >= right - margin)
+  })
+
+  match sides {
+    [(false, true), (_, false), (true, true)] => 2
+    [(false, true), (false, true), _] => 3
+    [(_, true), (true, true), (false, true)] => 4
+    else => none
+  }
+}
+
+// The count that's written in this ink beside a letter's print, or in the row below that.
+fn count_beside(picture: Picture, letter: u8, ink: TestColor, row: Int = 0) -> Int? {
+  (x, y) = picture.place(letter, dx: 0.3, dy: -0.3)
+  digit_of(inked_rows(picture, x + 8.0, y + F64(row) * 1.1 * height_of_tags(picture), ink))
+}
+
+fn number_below(picture: Picture, letter: u8) -> Int? {
+  (x, y) = picture.place(letter, dy: 0.3)
+  height = height_of_tags(picture)
+  digit_of(inked_rows(picture, x - 0.28 * height, y + 0.55 * height, white))
+}
+
+test "each interrupted trail's tag has its own count, whichever trail is chosen" with test_tabs {
+  set_time_limit(120s)
+  picture = open_sharply(first_snowfalls[10])
+  for chosen in [0, 1, 3] {
+    picture.choose(chosen + 1)
+    for (at, letter, count) in [(1, 'a', 2), (2, 'n', 2), (3, 'c', 3)] {
+      expect count_beside(picture, u8(letter), if at == chosen { white } else { inks[at] }) == count
+    }
+  }
+}
+
+test "the largest count is shown, and stays while hints tell its letters" with test_tabs {
+  trails = "queen thr-one treasu-re prin-cess"
+  picture = open_sharply(Day { morning: "eleventh", snowfall: 6, degrees: -106, trails })
+  expect count_beside(picture, 'n', inks[3]) == 4
+  picture.choose(4)
+  for _ in 0..6 { picture.tab.click("Hint") }
+  wait(2s)
+  expect count_beside(picture, 'n', white) == 4
+}
+
+test "two trails that end on one key both show their counts" with test_tabs {
+  set_time_limit(120s)
+  trails = "wren eagle parr-ot ostr-ich fin-ch"
+  picture = open_sharply(Day { morning: "twelfth", snowfall: 2, degrees: 93, trails })
+  expect count_beside(picture, 'r', inks[2]) == 2
+  expect count_beside(picture, 'r', inks[3], row: 1) == 3
+
+  // Once the first is solved, the second takes its place.
+  picture.choose(3)
+  answer(picture.tab, "parrot")
+  wait(4s)
+  expect count_beside(picture, 'r', white) == 3
+  expect count_beside(picture, 'r', inks[2], row: 1) is none
+}
+
+test "the chosen trail's prints are numbered in order, on a turned keyboard too" with test_tabs {
+  picture = open_sharply(each(first_snowfalls[0], first_snowfalls[11]))
+  expect picture.letters.bytes[..4].map(letter => number_below(picture, letter)) == [none, 2, 3, 4]
 }
