@@ -15,6 +15,13 @@ pub fn Camera.to_screen(self, point: Vector) -> Vector {
   @size / 2.0 + (point - @focus).turned(@angle) * @key_size
 }
 
+// The nearest place to this one at which something of this size is wholly on the canvas.
+pub fn Camera.keep_in_view(self, place: Vector, size: Vector) -> Vector {
+  low = size / 2.0 + Vector { x: 2.0, y: 2.0 }
+  high = @size - low
+  Vector { x: max(low.x, min(place.x, high.x)), y: max(low.y, min(place.y, high.y)) }
+}
+
 // Frames what the player can see. Framing the whole keyboard would give away where it lies.
 pub fn Camera.on_field(field: Field, angle: F64, size: Vector) -> Camera {
   var points = List<Vector>()

@@ -1,9 +1,9 @@
 // The writing on the field: the order of the prints, the missing letters and the scale.
 import browser
 import ../camera { Camera }
+import ../counts { Count, counts_on }
 import ../field { Field }
 import ../keyboard { Spot }
-import ../notices { missing_count }
 import ../trail { Print, prints_of }
 import ../vector { Vector }
 import ./pen { Pen, set_font, tag, tag_height }
@@ -39,20 +39,8 @@ fn numbers_at(prints: [Print], spot: Spot) -> Text {
 // Until it's solved, every interrupted trail says how many letters it lacks, chosen or not. The
 // other trails' tags are hollow, since they may be on a print of the chosen one.
 fn paint_missing_counts(pen: Pen, camera: Camera, field: Field, chosen: Int) {
-  var tagged = List<Spot>()
-  for index, track in field.tracks {
-    spot = track.open_end() else continue
-    drop = tag_height(camera) * 1.1 * F64(tagged.count(other => other == spot))
-    corner = Vector { x: 0.3, y: -0.3 } * camera.key_size + Vector { x: 8.0, y: drop }
-    tag(
-      pen,
-      camera,
-      camera.to_screen(Vector.at(spot)) + corner,
-      missing_count(track.trail),
-      trail_colors[index],
-      is_hollow: index != chosen,
-    )
-    tagged.push(spot)
+  for Count { index, text, place } in counts_on(field, camera, tag_height(camera)) {
+    tag(pen, camera, place, text, trail_colors[index], is_hollow: index != chosen)
   }
 }
 

@@ -57,8 +57,8 @@ pub fn tag(
   height = tag_height(camera)
   set_font(pen, height * 0.66)
   width = max(height, pen.measure_text(text).width + height * 0.6)
-  left = (place.x - width / 2.0).clamp(2.0, max(2.0, camera.size.x - width - 2.0))
-  top = (place.y - height / 2.0).clamp(2.0, max(2.0, camera.size.y - height - 2.0))
+  middle = camera.keep_in_view(place, Vector { x: width, y: height })
+  (left, top) = (middle.x - width / 2.0, middle.y - height / 2.0)
   pen.begin_path()
   pen.round_rect(left, top, width, height, height / 2.0)
   pen.stroke_style = ink
