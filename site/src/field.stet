@@ -56,6 +56,14 @@ pub fn Field.of(trails: [Trail], built_in: List<Letters>) -> Field? {
 
 pub fn Field.is_solved(self) -> Bool { @tracks.all(track => track.answer is not none) }
 
+pub fn Field.swept_spots(self) -> List<Spot> {
+  claim every letter: Letter { result.has(key_of(letter)) == @swept.has(letter) }
+
+  var spots = List<Spot>()
+  for letter in @swept { spots.push(key_of(letter)) }
+  spots
+}
+
 // A print that's on a swept key has to be that key's letter, and a letter whose key is swept can't
 // be given to a print that's elsewhere. Returns the first position at which `word` breaks that.
 fn Field.first_clash(self, trail: Trail, word: Letters) -> Int? {

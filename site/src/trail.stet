@@ -16,6 +16,9 @@ pub fn prints_of(letters: Letters) -> List<Print> {
 
   claim every at in 1..result.size { result[at].from == result[at - 1].to }
   claim every print in result { 0 <= print.from < print.to <= letters.size }
+  claim every at in 0..letters.size {
+    any print in result { print.from <= at < print.to }
+  }
 
   // Every footprint lies on the key for its letter.
   claim every print in result {
@@ -32,6 +35,10 @@ pub fn prints_of(letters: Letters) -> List<Print> {
 
   var prints = List<Print>()
   for at, letter in letters.bytes {
+    invariant every done in 0..at {
+      any print in prints { print.from <= done < print.to }
+    }
+
     if at > 0 and letters[at - 1] == letter {
       prints[prints.size - 1].to = at + 1
     } else {
@@ -53,7 +60,31 @@ pub fn Trail.whole(word: Letters) -> Trail {
 
 pub fn Trail.visible(self) -> Letters { @word[..@landed] }
 
-pub fn Trail.prints(self) -> List<Print> { prints_of(@visible()) }
+pub fn Trail.prints(self) -> List<Print> {
+  // The letters that the robin landed on have prints, and the missing ones don't.
+  claim every at in 0..@landed {
+    any print in result { print.spot == key_of(@word[at]) }
+  }
+
+  claim every print in result {
+    0 <= print.from < @landed and print.spot == key_of(@word[print.from])
+  }
+
+  // There's a deep print wherever one of them is doubled, and nowhere else.
+  claim every at in 1..@landed {
+    if @word[at - 1] == @word[at] {
+      any print in result { print.is_deep() and print.spot == key_of(@word[at]) }
+    }
+  }
+
+  claim every print in result {
+    if print.is_deep() {
+      print.from + 1 < @landed and @word[print.from] == @word[print.from + 1]
+    }
+  }
+
+  prints_of(@visible())
+}
 
 pub fn Trail.missing(self) -> Int {
   // Every letter either left a print or is counted as missing.

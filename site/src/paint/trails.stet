@@ -2,8 +2,9 @@
 import browser
 import ../camera { Camera }
 import ../field { Field }
-import ../keyboard { Spot, alphabet, key_of }
-import ../trail { Print, Trail, prints_of }
+import ../keyboard { Spot }
+import ../marks { Mark, marks_beside, marks_of }
+import ../trail { Print, prints_of }
 import ../vector { Vector }
 import ./pen { Pen, at, units_per_key }
 import ./prints { paint_print, paint_wing_marks }
@@ -15,42 +16,28 @@ pub const trail_colors: List<Literal> = ["#c92f4e", "#15805f", "#b5620a", "#7048
 // and only its hops are shown, along the word that was accepted.
 pub fn paint_trails(pen: Pen, camera: Camera, field: Field, chosen: Int) {
   track = field.tracks[chosen]
-  swept = alphabet.filter(letter => field.swept.has(letter)).map(key_of)
-  taken = swept + track.trail.prints().map(print => print.spot)
+  swept = field.swept_spots()
   pen.global_alpha = 0.45
   for index, other in field.tracks {
     if index != chosen and other.answer is none {
-      paint_marks(pen, camera, other.trail, taken, swept)
+      paint_marks(pen, camera, marks_beside(track.trail, other.trail, field), swept)
     }
   }
 
   pen.global_alpha = 1
-  if track.answer is none { paint_marks(pen, camera, track.trail, [], swept) }
+  if track.answer is none { paint_marks(pen, camera, marks_of(track.trail), swept) }
   paint_hops(pen, camera, prints_of(track.answer else track.trail.visible()), trail_colors[chosen])
 }
 
-// Prints at the `taken` spots are left out, or another trail's deep print could pass for one of
-// the chosen trail's. One on a swept key is a little patch of packed snow, beside the letter.
-fn paint_marks(pen: Pen, camera: Camera, trail: Trail, taken: [Spot], swept: [Spot]) {
-  prints = trail.prints()
-  for index, print in prints {
-    if taken.has(print.spot) { continue }
-
-    // Where a trail comes back to a key, the deeper print is the one that shows.
-    is_deep = prints.any(other => other.spot == print.spot and other.is_deep())
-    at(pen, camera, Vector.at(print.spot), camera.angle + heading(prints, index), () => {
-      if print.to == trail.landed and trail.missing() > 0 { paint_wing_marks(pen) }
-      if swept.has(print.spot) { pen.scale(0.66, 0.66) }
-      paint_print(pen, is_deep)
+// A print on a swept key is a little patch of packed snow, beside the letter.
+fn paint_marks(pen: Pen, camera: Camera, marks: [Mark], swept: [Spot]) {
+  for mark in marks {
+    at(pen, camera, Vector.at(mark.spot), camera.angle + mark.heading, () => {
+      if mark.has_wings { paint_wing_marks(pen) }
+      if swept.has(mark.spot) { pen.scale(0.66, 0.66) }
+      paint_print(pen, mark.is_deep)
     })
   }
-}
-
-// A print faces the next one. The last faces the way it came, so it tells nothing of what's
-// missing.
-fn heading(prints: [Print], index: Int) -> F64 {
-  from = min(index, prints.size - 2)
-  (Vector.at(prints[from + 1].spot) - Vector.at(prints[from].spot)).angle()
 }
 
 fn paint_hops(pen: Pen, camera: Camera, prints: [Print], color: Str) {
