@@ -1,6 +1,7 @@
 // The twelve mornings of a winter, and how each one's trails are chosen.
 import json { Json }
 import random
+import ./fairness { is_fair }
 import ./field { Field }
 import ./keyboard { Letters }
 import ./themes { Theme }
@@ -39,24 +40,82 @@ const most_tries = 20_000
 
 // Each snowfall gives a morning new trails, and gives everyone the same ones.
 pub fn Morning.puzzle(self, snowfall: Int) -> Puzzle {
-  if self == :first and snowfall == 0 { return welcome() }
+  // There's always a field to play, however the search goes.
+  claim never panics
+  claim terminates
+  claim is_fresh(result.field, self)
 
-  var rng = random.stream(snowfall, Int(self))
-  degrees = rng.between(@least_turn, @most_turn) * (if rng.chance(0.5) { 1 } else { -1 })
-  words = @theme.words().filter(word => @shortest <= word.size <= @longest)
-  for _ in 0..most_tries {
-    trails = @cut(rng.sample(words, Size(@trails)), edit rng) else continue
-    if not help_each_other(trails) { continue }
-    return Puzzle { field: Field.of(trails, built_in) else continue, degrees }
-  }
+  // The keyboard is straight for five mornings, and then turned.
+  claim if Int(self) < 5 { result.degrees == 0 } else { 15 <= result.degrees.abs() <= 180 }
 
-  panic("no fair trails were found")
+  stock.puzzle(self, snowfall, most_tries)
 }
 
-// The very first trail is one that nearly everyone will think of.
-fn welcome() -> Puzzle {
-  trails = [Trail.whole("snow"), Trail.whole("wind"), Trail.whole("chill")]
-  Puzzle { field: Field.of(trails, built_in) else panic("the first trails are unfair"), degrees: 0 }
+// The field has all of the morning's trails, and nothing has been played in it.
+spec fn is_fresh(field: Field, morning: Morning) -> Bool {
+  field.tracks.size == morning.trails
+    and field.swept.size == 0
+    and every track in field.tracks { track.answer is none and track.told == 0 }
+}
+
+// The words, and the trails that need no search: the very first, and a spare set for each morning.
+type Stock { words: List<Letters>, welcome: List<Trail>, spares: List<List<Trail>> }
+  claim suits(@welcome, :first, @words)
+  claim @spares.size == Morning.all.size
+  claim every morning: Morning { suits(@spares[Int(morning)], morning, @words) }
+
+fn suits(trails: [Trail], morning: Morning, words: [Letters]) -> Bool {
+  trails.size == morning.trails and trails.all(trail => is_fair(trail, words))
+}
+
+// This is worked out as the site is built, so a panic here stops the build and not a game.
+const stock = Stock.of(built_in) else panic("a morning has no fair trails")
+
+fn Stock.of(words: List<Letters>) -> Stock? {
+  // The very first trail is one that nearly everyone will think of.
+  welcome: List<Trail> = [Trail.whole("snow"), Trail.whole("wind"), Trail.whole("chill")]
+  var spares = List<List<Trail>>()
+  for morning in Morning.all {
+    var rng = random.new(Int(morning))
+    spares.push((try morning.search(words, edit rng, most_tries)).tracks.map(track => track.trail))
+  }
+
+  if not suits(welcome, :first, words) { return none }
+  if not Morning.all.all(morning => suits(spares[Int(morning)], morning, words)) { return none }
+  Stock { words, welcome, spares }
+}
+
+fn Stock.puzzle(self, morning: Morning, snowfall: Int, tries: Int) -> Puzzle {
+  claim is_fresh(result.field, morning)
+
+  if morning == :first and snowfall == 0 {
+    return Puzzle { field: @field_of(@welcome), degrees: 0 }
+  }
+
+  var rng = random.stream(snowfall, Int(morning))
+  degrees =
+    rng.between(morning.least_turn, morning.most_turn) * (if rng.chance(0.5) { 1 } else { -1 })
+  Puzzle {
+    field: morning.search(@words, edit rng, tries) else @field_of(@spares[Int(morning)]),
+    degrees,
+  }
+}
+
+fn Stock.field_of(self, trails: [Trail]) -> Field {
+  Field.of(trails, @words) else panic("the trails were checked")
+}
+
+fn Morning.search(self, known: List<Letters>, edit rng: random.Rng, tries: Int) -> Field? {
+  claim if result is some(field) { is_fresh(field, self) }
+
+  words = @theme.words().filter(word => @shortest <= word.size <= @longest)
+  if words.size < @trails { return none }
+  for _ in 0..tries {
+    trails = @cut(rng.sample(words, Size(@trails)), edit rng) else continue
+    if help_each_other(trails) and Field.of(trails, known) is some(field) { return field }
+  }
+
+  none
 }
 
 // Fewer prints than this would hardly have a shape.
@@ -64,6 +123,8 @@ const fewest_prints = 3
 
 // Interrupts the last few words about halfway. Returns none if one of them is too short for that.
 fn Morning.cut(self, words: [Letters], edit rng: random.Rng) -> List<Trail>? {
+  claim if result is some(trails) { trails.size == words.size }
+
   var trails = List<Trail>()
   for at, word in words {
     missing = if at < @trails - @flights { 0 } else { rng.between(2, word.size / 2) }

@@ -1,3 +1,5 @@
+import ./helpers { first_snowfalls, other_turns }
+
 fn expect_as_planned(morning: Morning, puzzle: Puzzle) {
   trails = puzzle.field.tracks.map(track => track.trail)
   expect Set.of(trails.map(trail => trail.word)).size == morning.trails
@@ -37,4 +39,41 @@ test "trails that share no key, or one that the others give away, aren't used to
   expect help_each_other([Trail.whole("snow"), Trail.whole("wind")])
   expect not help_each_other([Trail.whole("snow"), Trail.whole("hail")])
   expect not help_each_other([Trail.whole("snow"), Trail.whole("snowman")])
+}
+
+test "a search that runs out of tries gives the morning's spare trails, at the snowfall's angle" {
+  morning = each(Morning.all)
+  puzzle = stock.puzzle(morning, 1, 0)
+  expect_as_planned(morning, puzzle)
+  expect puzzle.degrees == morning.puzzle(1).degrees
+}
+
+test "the search needs less than a twentieth of its tries, so fresh snow isn't the spare trails" {
+  morning = each(Morning.all)
+  for snowfall in 1..20 {
+    expect stock.puzzle(morning, snowfall, most_tries / 20) == morning.puzzle(snowfall)
+  }
+}
+
+fn written_out(trail: Trail) -> Text {
+  if trail.missing() == 0 { trail.word } else { "{trail.visible()}-{trail.word[trail.landed..]}" }
+}
+
+// A save holds only moves, so if this fails, players will find other trails in mornings that they
+// had half finished.
+test "each snowfall has the trails that it had when players saved their moves" {
+  day = each(first_snowfalls + other_turns)
+  puzzle = (Morning.from_name(day.morning) else panic("no such morning")).puzzle(day.snowfall)
+  expect puzzle.field.tracks.map(track => written_out(track.trail)).join(" ") == day.trails
+  expect puzzle.degrees == day.degrees
+}
+
+test "a morning's trail accepts just the built-in words that start on its prints" {
+  field = each(Morning.all).puzzle(0).field
+  for at, track in field.tracks {
+    for word in built_in.filter(word => word.size == track.trail.word.size) {
+      var after = copy field
+      expect (after.guess(at, word) == :accepted) == word.starts_with(track.trail.visible())
+    }
+  }
 }
