@@ -24,3 +24,9 @@ pub fn stands_on(word: Letters, trail: Trail) -> Bool {
 pub fn is_fair(trail: Trail, built_in: [Letters]) -> Bool {
   built_in.has(trail.word) and built_in.all(word => not fits(word, trail) or stands_on(word, trail))
 }
+
+// So a shallow last print never stands for the first half of a doubled letter.
+pub proof fn a_fair_trail_never_stops_inside_a_double(trail: Trail, built_in: [Letters]) {
+  require is_fair(trail, built_in) and trail.landed < trail.word.size
+  claim trail.word[trail.landed] != trail.word[trail.landed - 1]
+}

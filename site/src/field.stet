@@ -40,6 +40,18 @@ pub type Field {
       stands_on(word, track.trail) and every letter in word.bytes { @swept.has(letter) }
     }
   }
+  // No move changes a trail or the word list, takes back an answer, or covers a key again.
+  claim every method { only_goes_forward(old self, self) }
+
+spec fn only_goes_forward(before: Field, after: Field) -> Bool {
+  after.built_in == before.built_in
+    and after.tracks.size == before.tracks.size
+    and every letter in before.swept { after.swept.has(letter) }
+    and every at, track in before.tracks {
+      after.tracks[at].trail == track.trail
+        and (track.answer is none or after.tracks[at].answer == track.answer)
+    }
+}
 
 // Returns none if a trail isn't fair.
 pub fn Field.of(trails: [Trail], built_in: List<Letters>) -> Field? {
@@ -132,6 +144,17 @@ pub fn Field.guess(edit self, at: Int, word: Letters) -> Verdict {
 
   claim if track.answer is none and word == track.trail.word { result == :accepted }
 
+  // A miss is a built-in word of the right length that's turned down, and no miss is forgotten.
+  spec is_miss = track.answer is none
+    and result != :accepted
+    and word.size == track.trail.word.size
+    and before.built_in.has(word)
+  claim every miss: (Int, Letters) {
+    @misses.has(miss) == (before.misses.has(miss) or (is_miss and miss == (at, word)))
+  }
+
+  claim @hints == before.hints
+
   verdict = @judge(@tracks[at], word)
   match verdict {
     :accepted => {
@@ -145,8 +168,37 @@ pub fn Field.guess(edit self, at: Int, word: Letters) -> Verdict {
   verdict
 }
 
+// Whatever has been played in a field, giving each trail the robin's own word finishes it.
+pub fn can_be_finished(take field: Field) -> Bool {
+  claim never panics
+  claim terminates
+  claim result
+
+  count = field.tracks.size
+  for at in 0..count {
+    invariant field.tracks.size == count
+    invariant every done in 0..at { field.tracks[done].answer is not none }
+
+    _ = field.guess(at, copy field.tracks[at].trail.word)
+  }
+
+  field.is_solved()
+}
+
+spec fn Field.has_uncovered(self, track: Track, at: Int) -> Bool {
+  if at >= track.trail.landed { return at < track.trail.landed + track.told }
+  any letter in @swept { key_of(letter) == key_of(track.trail.word[at]) }
+}
+
 // The letter of each position, for as much of a track as the player has uncovered.
 pub fn Field.known_letters(self, track: Track) -> List<Letter?> {
+  // A letter is shown once its print's key is swept, or a hint has told it, and never before.
+  claim if track.answer is none {
+    result.size == track.trail.word.size and every at, letter in track.trail.word.bytes {
+      result[at] == if @has_uncovered(track, at) { some(Letter(letter)) } else { none }
+    }
+  }
+
   if track.answer is some(word) { return word.bytes.map(letter => some(Letter(letter))) }
 
   var known = List<Letter?>()
@@ -173,6 +225,22 @@ pub fn Field.take_hint(edit self, at: Int) {
   claim every letter in @swept {
     (old @swept).has(letter) or (old @tracks)[at].trail.visible().bytes.has(letter)
   }
+
+  // A hint is counted just when it uncovers something, and it never solves a trail or is a miss.
+  claim if not identical(self, old self) {
+    @hints == old @hints + 1
+      and (@swept.size == old @swept.size + 1 or @tracks[at].told == (old @tracks)[at].told + 1)
+  }
+
+  claim identical(@misses, old @misses)
+  claim every index, other in old @tracks { @tracks[index].answer == other.answer }
+
+  // There's a hint to be had for as long as one of an unsolved trail's letters is unknown.
+  spec track = (old @tracks)[at]
+  claim (@hints > old @hints)
+    == (track.answer is none and any position in 0..track.trail.word.size {
+      not (old self).has_uncovered(track, position)
+    })
 
   hint = @next_hint(@tracks[at]) else return
   match hint {

@@ -1,3 +1,5 @@
+import ./field { can_be_finished }
+
 const solution: List<Move> = [:guess(0, "snow"), :guess(1, "wind"), :guess(2, "chill")]
 
 fn after(moves: [Move]) -> Progress {
@@ -24,5 +26,6 @@ test "fresh snow covers the moves, and keeps the stars" {
 }
 
 test "any saved moves can be replayed, and leave a field that can be solved" (moves: List<Move>) {
+  expect can_be_finished(replay(Morning.twelfth.puzzle(0), moves).field)
   expect replay(Morning.first.puzzle(0), moves + solution).field.is_solved()
 }
