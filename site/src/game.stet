@@ -7,7 +7,7 @@ import ./progress { Move, Progress, replay }
 import ./sound
 import ./trail { Trail }
 
-live saved = storage.slot("tracks", Progress {}, on.outside_change: look_again())
+live saved = storage.slot("tracks", Progress(), on.outside_change: look_again())
 pub live so_far = @saved.value
 
 // Each tab can be on its own morning.
@@ -45,7 +45,7 @@ fn look_again() {
 
 pub fn open(next: Morning) {
   @morning = next
-  @saved.change(it => it.last_morning = next)
+  @saved.change(it => it.open(next))
   choose(first_unsolved())
   look_again()
 }

@@ -32,6 +32,16 @@ test "two tabs share a field, even when one solves what the other is typing" {
   expect patterns(second) == patterns(first) and second.is_visible("Hint")
 }
 
+test "a save from the first release is still read, with its moves and its stars" {
+  tab = open_game()
+  diaries = `[["first",{"snowfall":1,"moves":[],"best":2}],["second",{"snowfall":0,"moves":[{"guess":[0,"llama"]},{"hint":1}],"best":0}]]`
+  tab.store(:local, "tracks", `{"last_morning":"second","diaries":` + diaries + "}")
+  tab.reload()
+  expect patterns(tab) == ["LLAMA", "W•A••L", "W•L•"]
+  tab.click("Mornings")
+  expect tab.is_visible("Morning 1, Wintry things, 2 stars")
+}
+
 test "the game starts afresh if what was saved can't be read" {
   tab = open_morning("thirteenth")
   expect tab.is_visible("Morning 1 of 12")

@@ -15,18 +15,45 @@ pub type Stars = Int where 0 <= it <= most_stars
 pub data Diary { snowfall: u32 = 0, moves: List<Move> = [], best: Stars = 0 }
 pub Diary is Json
 
-pub data Progress { last_morning: Morning = :first, diaries: Map<Morning, Diary> = Map() }
+// The diaries are private, so that the page can change them only through the methods here.
+pub type Progress {
+  pub readonly last_morning: Morning = :first,
+  diaries: Map<Morning, Diary> = Map(),
+}
+  // Playing a morning again never costs a star, nor does any method that's added later.
+  claim every method {
+    every morning: Morning { @diary(morning).best >= (old self).diary(morning).best }
+  }
+
 pub Progress is Json
+
+pub fn Progress.new() -> Progress { Progress {} }
 
 // A solved field earns a star, another for no misses, and another for no hints.
 pub fn stars(field: Field) -> Stars {
+  claim (result > 0) == every track in field.tracks { track.answer is not none }
+  claim (result == most_stars) == (result > 0 and field.misses.size == 0 and field.hints == 0)
+  claim (result == 1) == (result > 0 and field.misses.size > 0 and field.hints != 0)
+
   if not field.is_solved() { return 0 }
   1 + (if field.misses.size == 0 { 1 } else { 0 }) + (if field.hints == 0 { 1 } else { 0 })
 }
 
+spec fn has_the_trails_of(field: Field, other: Field) -> Bool {
+  field.tracks.size == other.tracks.size
+    and every at, track in other.tracks { field.tracks[at].trail == track.trail }
+}
+
 pub fn replay(take puzzle: Puzzle, moves: [Move]) -> Puzzle {
+  // No saved moves, however they were edited, change the trails or the keyboard's angle.
+  claim result.degrees == (old puzzle).degrees
+    and has_the_trails_of(result.field, (old puzzle).field)
+
   count = puzzle.field.tracks.size
   for move in moves {
+    invariant puzzle.degrees == (old puzzle).degrees
+      and has_the_trails_of(puzzle.field, (old puzzle).field)
+
     match move {
       :guess(at, word) if 0 <= at < count => _ = puzzle.field.guess(at, word)
       :hint(at) if 0 <= at < count => puzzle.field.take_hint(at)
@@ -42,11 +69,14 @@ pub fn Progress.diary(self, morning: Morning) -> Diary { @diaries.get(morning) e
 
 pub fn Progress.total_stars(self) -> Int { Morning.all.sum(morning => Int(@diary(morning).best)) }
 
+pub fn Progress.open(edit self, morning: Morning) { @last_morning = morning }
+
 pub fn Progress.record(edit self, morning: Morning, move: Move) {
-  // Playing a morning again never costs a star.
-  claim every any_morning: Morning {
-    @diary(any_morning).best >= (old self).diary(any_morning).best
-  }
+  // The move is added to this morning's, and no other morning changes.
+  spec before = (old self).diary(morning)
+  claim @diary(morning).moves == before.moves + [move]
+    and @diary(morning).snowfall == before.snowfall
+  claim every other: Morning { other == morning or @diary(other) == (old self).diary(other) }
 
   edit diary = @diaries.get_or_insert(morning, Diary {})
   diary.moves.push(move)
@@ -57,6 +87,11 @@ pub fn Progress.let_it_snow(edit self, morning: Morning) {
   claim every any_morning: Morning {
     @diary(any_morning).best == (old self).diary(any_morning).best
   }
+
+  // The new trails start with no moves, and no other morning changes.
+  claim @diary(morning).moves.is_empty()
+  claim @diary(morning).snowfall != (old self).diary(morning).snowfall
+  claim every other: Morning { other == morning or @diary(other) == (old self).diary(other) }
 
   diary = @diary(morning)
   @diaries[morning] = Diary { snowfall: diary.snowfall +% 1, best: diary.best }

@@ -29,3 +29,16 @@ test "any saved moves can be replayed, and leave a field that can be solved" (mo
   expect can_be_finished(replay(Morning.twelfth.puzzle(0), moves).field)
   expect replay(Morning.first.puzzle(0), moves + solution).field.is_solved()
 }
+
+test "stars after fresh snow are earned on the new trails, and not on the old" {
+  var progress = Progress()
+  progress.let_it_snow(:first)
+  for move in solution { progress.record(:first, move) }
+  expect progress.total_stars() == 0
+  progress.let_it_snow(:first)
+  for at, track in Morning.first.puzzle(2).field.tracks {
+    progress.record(:first, :guess(at, track.trail.word))
+  }
+
+  expect progress.total_stars() == 3
+}
