@@ -46,13 +46,6 @@ pub fn counts_on(field: Field, camera: Camera, height: F64) -> List<Count> {
 
   var counts = List<Count>()
   for index, track in field.tracks {
-    invariant every count in counts { is_true_of(count, field) }
-    invariant every done in 0..index {
-      if needs_a_count(field.tracks[done]) {
-        any count in counts { count.index == done }
-      }
-    }
-
     spot = track.open_end() else continue
     corner = Vector { x: 0.3, y: -0.3 } * camera.key_size + Vector { x: 8.0 }
     size = Vector { x: widest * height, y: height }

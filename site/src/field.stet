@@ -175,12 +175,7 @@ pub fn can_be_finished(take field: Field) -> Bool {
   claim result
 
   count = field.tracks.size
-  for at in 0..count {
-    invariant field.tracks.size == count
-    invariant every done in 0..at { field.tracks[done].answer is not none }
-
-    _ = field.guess(at, copy field.tracks[at].trail.word)
-  }
+  for at in 0..count { _ = field.guess(at, copy field.tracks[at].trail.word) }
 
   field.is_solved()
 }

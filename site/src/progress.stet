@@ -51,9 +51,6 @@ pub fn replay(take puzzle: Puzzle, moves: [Move]) -> Puzzle {
 
   count = puzzle.field.tracks.size
   for move in moves {
-    invariant puzzle.degrees == (old puzzle).degrees
-      and has_the_trails_of(puzzle.field, (old puzzle).field)
-
     match move {
       :guess(at, word) if 0 <= at < count => _ = puzzle.field.guess(at, word)
       :hint(at) if 0 <= at < count => puzzle.field.take_hint(at)

@@ -35,10 +35,6 @@ pub fn prints_of(letters: Letters) -> List<Print> {
 
   var prints = List<Print>()
   for at, letter in letters.bytes {
-    invariant every done in 0..at {
-      any print in prints { print.from <= done < print.to }
-    }
-
     if at > 0 and letters[at - 1] == letter {
       prints[prints.size - 1].to = at + 1
     } else {

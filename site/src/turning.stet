@@ -49,17 +49,14 @@ pub proof fn a_word_that_fits_can_be_laid_over_the_trail(word: Letters, trail: T
   spec hops = range_list(0, trail.landed - 1)
   if hops.first_where(at => step(trail.word, at) != Step { x: 0, y: 0 }) is some(first) {
     spec (a, to_a) = (step(trail.word, first), step(word, first))
-    prove agree_on(word, trail.word, first, first)
     one_hop_settles_the_turn(a, a, to_a, to_a)
     prove every at in 0..hops.size {
       takes(turn_between(a, to_a), step(trail.word, at), step(word, at))
     } by {
-      prove agree_on(word, trail.word, first, at)
       one_hop_settles_the_turn(a, step(trail.word, at), to_a, step(word, at))
     }
 
     hops_add_up(turn_between(a, to_a), word, trail, trail.landed)
-    prove lays_over(turn_between(a, to_a), word, trail)
   } else {
     spec straight = Turn { cos: 1, sin: 0, scale: 1 }
     prove every at in 0..hops.size { takes(straight, step(trail.word, at), step(word, at)) } by {
@@ -67,7 +64,6 @@ pub proof fn a_word_that_fits_can_be_laid_over_the_trail(word: Letters, trail: T
     }
 
     hops_add_up(straight, word, trail, trail.landed)
-    prove lays_over(straight, word, trail)
   }
 }
 
@@ -83,6 +79,8 @@ proof fn a_turn_keeps_products(turn: Turn, a: Step, b: Step, to_a: Step, to_b: S
   prove dot(p, q) == (c * c + s * s) * dot(a, b) and cross(p, q) == (c * c + s * s) * cross(a, b)
   scaling(n, to_a, to_b, p, q)
   cancel(n * n, c * c + s * s, dot(to_a, to_b), dot(a, b))
+
+  // The cross product's sign is what tells a turn from a mirror.
   cancel(n * n, c * c + s * s, cross(to_a, to_b), cross(a, b))
 }
 
@@ -106,9 +104,16 @@ proof fn one_hop_settles_the_turn(a: Step, b: Step, to_a: Step, to_b: Step) {
   claim keeps_lengths(turn_between(a, to_a))
   claim takes(turn_between(a, to_a), b, to_b)
 
+  // Turning b gives so much of to_a, and so much of the step at right angles to it.
   prove dot(a, to_a) * b.x - cross(a, to_a) * b.y == dot(a, b) * to_a.x - cross(a, b) * to_a.y
+
+  // Its y goes the same way.
   prove cross(a, to_a) * b.x + dot(a, to_a) * b.y == dot(a, b) * to_a.y + cross(a, b) * to_a.x
+
+  // And to_b is made of the same amounts of each.
   prove dot(to_a, to_a) * to_b.x == dot(to_a, to_b) * to_a.x - cross(to_a, to_b) * to_a.y
+
+  // Its y goes the same way.
   prove dot(to_a, to_a) * to_b.y == dot(to_a, to_b) * to_a.y + cross(to_a, to_b) * to_a.x
 }
 
