@@ -58,14 +58,25 @@ pub fn Picture.color_on_key(self, letter: u8, right: F64, down: F64) -> TestColo
   @color(letter, dx: right * cos - down * sin, dy: right * sin + down * cos)
 }
 
-// The color at the top of the curve from one key to another, which bows to its left.
-pub fn Picture.color_along_hop(self, from: u8, to: u8) -> TestColor {
+fn Picture.hop(self, from: u8, to: u8) -> (F64, F64) {
   (start, end) = (@turned_key(from), @turned_key(to))
-  (dx, dy) = (end.0 - start.0, end.1 - start.1)
+  (end.0 - start.0, end.1 - start.1)
+}
+
+// The color that's so far ahead and to the left, for someone on one key who faces another.
+pub fn Picture.color_facing(self, from: u8, to: u8, ahead: F64, left: F64) -> TestColor {
+  (dx, dy) = @hop(from, to)
+  (cos, sin) = (dx / dx.hypot(dy), dy / dx.hypot(dy))
+  @color(from, dx: ahead * cos + left * sin, dy: ahead * sin - left * cos)
+}
+
+// The same, but measured from the top of the curve between the keys, which bows to its left.
+pub fn Picture.color_along_hop(self, from: u8, to: u8, ahead: F64 = 0.0, left: F64 = 0.0) -> TestColor {
+  (dx, dy) = @hop(from, to)
   length = dx.hypot(dy)
   bow = min(0.14 + 0.16 * length, 1.1)
   height = (bow + 0.33 * bow / bow.hypot(length / 2.0)) / 2.0
-  @color(from, dx: dx / 2.0 + dy * height / length, dy: dy / 2.0 - dx * height / length)
+  @color_facing(from, to, length / 2.0 + ahead, height + left)
 }
 
 pub fn Picture.choose(self, number: Int) {

@@ -102,6 +102,33 @@ test "a screen reader is given the chosen trail's hops" {
     == "Tracks in the snow. Hop 5.25 right, 2 up. A deep print. Hop 0.75 left, 1 down. Then 2 letters are missing."
 }
 
+test "a screen reader is given a turned trail's hops as they look, which keeps the angle a secret" {
+  // From G to U is 1.75 right and 1 up, before the turn of 32°.
+  expect open_morning("sixth")
+    .name_of(css("#marks"))
+    .starts_with("Tracks in the snow. Hop 2.01 right, 0.08 down.")
+}
+
+test "a swept key's letter makes way for a print, and not for a letter that's missing" {
+  picture = Picture { tab: open_morning("third"), letters: "stoveladlecook" }
+  answer(picture.tab, "stove")
+  wait(4s)
+
+  // LADLE has a print on E, but the robin flew off before the E of COOKIE.
+  corner = [-0.32, -0.29, -0.26, -0.23]
+  expect corner.any(dx => is_ink(picture.color('e', dx: dx, dy: -0.26)))
+  picture.choose(3)
+  expect not corner.any(dx => is_ink(picture.color('e', dx: dx, dy: -0.26)))
+}
+
+test "a doubled letter is sketched with a second ring" {
+  picture = Picture { tab: open_game(), letters: "snowwindchill" }
+  picture.choose(3)
+  type_letters(picture.tab, "chill")
+  wait(400ms)
+  expect picture.letters_where(0.44, 0.0, is_ink) == "l"
+}
+
 test "with reduced motion, keys are uncovered at once" {
   picture = Picture { tab: open_game(), letters: "snowwindchill" }
   picture.tab.set_reduced_motion(true)

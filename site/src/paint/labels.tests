@@ -18,12 +18,16 @@ fn ruler_ends(tab: BrowserTab) -> (Int, Int) {
 }
 
 test "the ruler is as long as the step from one key to the next, at any size" with test_tabs {
+  set_time_limit(120s)
   picture = each(first_snowfalls[0], first_snowfalls[11]).open()
   for (width, height) in [(1280, 800), (360, 640)] {
     picture.tab.resize(width, height)
     wait(4s)
     (first, last) = ruler_ends(picture.tab)
     expect F64(last - first).is_near(picture.key_size(), 2.0)
+
+    // It stays once a key has been uncovered.
+    picture.tab.click("Hint")
   }
 }
 
@@ -102,6 +106,7 @@ test "each interrupted trail's tag has its own count, whichever trail is chosen"
 }
 
 test "the largest count is shown, and stays while hints tell its letters" with test_tabs {
+  set_time_limit(120s)
   trails = "queen thr-one treasu-re prin-cess"
   picture = open_sharply(Day { morning: "eleventh", snowfall: 6, degrees: -106, trails })
   expect count_beside(picture, 'n', inks[3]) == 4
@@ -127,6 +132,16 @@ test "two trails that end on one key both show their counts" with test_tabs {
 }
 
 test "the chosen trail's prints are numbered in order, on a turned keyboard too" with test_tabs {
+  set_time_limit(120s)
   picture = open_sharply(each(first_snowfalls[0], first_snowfalls[11]))
   expect picture.letters.bytes[..4].map(letter => number_below(picture, letter)) == [none, 2, 3, 4]
+}
+
+test "the missing letters get no numbers, which would give away their keys" with test_tabs {
+  picture = first_snowfalls[2].open()
+  picture.choose(3)
+
+  // These are the letters of COOKIE.
+  tagged = "cokie".bytes.filter(letter => picture.color(letter, dy: 0.33) == inks[2])
+  expect tagged == "cok".bytes
 }

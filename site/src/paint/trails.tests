@@ -1,5 +1,5 @@
 import test_tabs { wait }
-import ../helpers { Day, first_snowfalls, inks, letters_of, other_turns }
+import ../helpers { Day, answer, first_snowfalls, inks, is_about, letters_of, other_turns }
 
 with test_tabs
 
@@ -65,6 +65,7 @@ test "a doubled letter's print is the darker on a trail that isn't chosen, too" 
 }
 
 test "an arrow in the trail's color follows each hop, whichever way the keyboard is turned" {
+  set_time_limit(120s)
   day = each(other_turns)
   picture = day.open()
   picture.choose(3)
@@ -72,4 +73,32 @@ test "an arrow in the trail's color follows each hop, whichever way the keyboard
   for at in 1..landed.size {
     expect picture.color_along_hop(landed[at - 1], landed[at]) == inks[2]
   }
+}
+
+test "the arrowheads and the toes point the way that the robin went" {
+  set_time_limit(120s)
+  day = each(first_snowfalls[0], first_snowfalls[11], other_turns[0])
+  picture = day.open()
+  picture.tab.resize(1280, 800, pixel_ratio: 2.0)
+  picture.choose(2)
+  picture.choose(1)
+  word = day.landed()[0]
+  for (from, to) in [(word[0], word[1]), (word[word.size - 2], word[word.size - 1])] {
+    expect picture.color_along_hop(from, to, ahead: -0.04, left: 0.075) == inks[0]
+    expect picture.color_along_hop(from, to, ahead: 0.17, left: 0.075) != inks[0]
+
+    // These are along each foot's middle toe, which an arrow may cross.
+    for left in [-0.122, 0.122] {
+      toe = [0.11, 0.14, 0.17].map(ahead => picture.color_facing(from, to, ahead, left))
+      expect toe.any(color => is_about(color, 76, 102, 168))
+    }
+  }
+}
+
+test "a solved trail's prints are swept away, even while it's chosen" {
+  picture = first_snowfalls[0].open()
+  answer(picture.tab, "snow")
+  wait(4s)
+  picture.choose(1)
+  expect picture.shallow_prints() == "" and picture.swept_keys() == "nosw"
 }
