@@ -23,35 +23,48 @@ It's written in Stet, whose pages are experimental. It has only been tried in Ch
 
 | Rule | Proved | Only tested |
 |-|-|-|
-| Every footprint lies on the key for its letter. | Each print is at its letter's place, no two letters share a place, and this holds for whichever word is accepted. | That the places are QWERTY's, and that the canvas draws them there, turned or not. |
-| A doubled letter leaves a deeper print. | A print is deep exactly when its letter is doubled among those that the robin landed on. | That it's drawn deeper, and that no trail stops in the middle of a doubled letter. |
-| Any built-in word that fits the visible trail and the uncovered keys is accepted. | For an unsolved trail, a word is accepted exactly then. A word with the trail's length and hops always fits, and one with a hop of the wrong length never does. | That fitting is the same as sliding and turning one trail onto the other, with no mirror. |
-| Interrupted trails show how many letters are missing. | The count is the word's letters less those that left prints. | That it's shown, on the canvas and on the trail's tab. |
-| A solved word sweeps its keys. | It sweeps all of its keys and no others, and solves no other trail. | That the canvas uncovers just those, until the field is finished. |
-| A field can always be finished. | The robin's own word is accepted, whatever was played before. | That trails are found for every morning and snowfall. It's a random search, which panics after 20,000 tries. |
-| Playing again never costs a star. | Neither a move nor fresh snow lowers a morning's best. | How stars are counted, and saving. |
+| Every footprint lies on the key for its letter. | Each print is at its letter's place, no two letters share a place, and this holds for whichever word is accepted. A trail's marks in the picture are on the keys that the robin landed on, all of them and no others. Another trail's are left off just the chosen trail's keys and the swept ones. | That the places are QWERTY's, and that the canvas draws the marks there. They're read back for every trail of each morning's first snowfall, and at three more turns. |
+| A doubled letter leaves a deeper print. | A key's mark is deep exactly when the robin landed there twice running, even if the trail comes back to it. No trail stops in the middle of a doubled letter. | That it's drawn deeper, on snow and on a swept key. |
+| Each hop's direction and length can be seen. | Nothing. | That the arrows and toes point the right way, that the prints are numbered in order, and that the ruler is one key long. |
+| Any built-in word that fits the visible trail and the uncovered keys is accepted. | For an unsolved trail, a word is accepted exactly then. A word fits exactly when it has the trail's length, and sliding and turning it, with no mirror or stretch, puts its first keys under the prints. | That the page passes on what was typed, and that a morning's field has the whole word list. |
+| Interrupted trails show how many letters are missing. | The count is the word's letters less those that left prints. Each unsolved interrupted trail is given a tag with its own count, and no two of those tags overlap, taking a tag to be 1.9 times as wide as it's high. | That the tags are beside their trails and on the canvas, where their digits are read back, and that the count is on the trail's tab. |
+| A solved word sweeps its keys. | It sweeps all of its keys and no others, and solves no other trail. No move changes a trail, takes back an answer or covers a key again. | That the canvas uncovers just those, until the field is finished. Only S and O have their letters read back. |
+| An unsolved trail's letters stay hidden. | A letter is known to the player exactly when its print's key is swept, or a hint has told it. A hint is counted only if it uncovers something, and there's one for as long as a letter is unknown. | That the tabs and boxes show just the known letters, and that the picture doesn't give away the missing ones. |
+| Later mornings turn the keyboard. | It's straight for five mornings, and then turned by 15° to 180°, one way or the other. | That the prints, arrows and keys turn together, and that the rings and the text for screen readers don't give the angle away. |
+| A field can always be finished. | For every morning and snowfall, making the field ends without a panic, and gives the morning's number of trails. Whatever has been played, the robin's own words then finish it. | That the trails suit the morning's theme, lengths and number of flights, and help each other. |
+| Playing again never costs a star. | Nothing that's done to the progress lowers a morning's best. A field has a star for being finished, one for no misses and one for no hints, and a miss is as it's described below. A move or fresh snow changes no other morning. | That a morning's best rises with its stars, and saving. |
 
-The proofs are about calls that return. The tests check that the notes have the right pitch, but
-nobody has listened to them.
+The proofs stop where the painting and the views begin. Those about making and finishing a field
+rule out a panic, and the rest are about calls that return. What's drawn is tested by reading pixels
+back, nearly all in a laptop's window. On a small phone, a tag may cover part of a print or of a
+print's number. The tests check that the notes have the right pitch, but nobody has listened to
+them.
+
+Two things are checked as they run. The build stops unless the very first trails and each morning's
+spare ones are fair, and a save is checked against its types as it's read.
 
 ## Where the brief was silent
 
 - **A word that would fit only by moving the keyboard** would sweep keys away from the prints. So a
   trail is used only if every built-in word that fits it, at any angle, stands on the same keys.
   Several can still fit an interrupted trail, such as SPADE and SPARK, and each is accepted.
+- **Trails are found by a random search.** If it ran out of its 20,000 tries, the morning would get
+  its spare trails. No snowfall in the tests has needed them.
 - **A miss** is a built-in word of the right length that doesn't fit. The same one counts once. The
   list has about 6,500 words and few plurals, so a word that isn't in it costs nothing.
 - **A key that a trail comes back to** has one print, with each of its numbers.
 - **A save holds moves, and not fields.** Changing the themes or the word list can change a
-  morning's trails, and its saved moves are then judged against the new ones. Stars are kept.
+  morning's trails, and its saved moves are then judged against the new ones. Stars are kept. A
+  test pins the trails of fifteen fields, so that such a change is likely to be noticed.
 
 ## The code
 
 It's all in site/src, with each file's tests beside it.
 
 - **The rules** have no vars or views: keyboard, trail, shape, fairness, field, mornings and
-  progress. The words are in words.txt and themes.
-- **The picture:** camera, stage, robin and sketch work out where things are, and paint/ draws them.
+  progress. The words are in words.txt and themes, and turning has the proofs about shape.
+- **The picture:** camera, stage, robin, sketch, marks and counts work out what goes where, and
+  paint/ draws it.
 - **The page:** game has the state, and app, snowfield, desk, keypad, ending, calendar and help have
   the views.
 
