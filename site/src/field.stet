@@ -5,7 +5,7 @@ import ./shape { fits }
 import ./trail { Trail }
 
 // A trail, the word that was accepted for it, and how many missing letters hints have given away.
-pub data Track { trail: Trail, answer: Letters? = none, told: Int = 0 }
+pub data Track { trail: Trail, answer: Letters? = none, told: Int = 0 } where told >= 0
 
 // Where the robin took flight, if it did and the word is still to be found.
 pub fn Track.open_end(self) -> Spot? {
@@ -236,6 +236,13 @@ pub fn Field.take_hint(edit self, at: Int) {
     == (track.answer is none and any position in 0..track.trail.word.size {
       not (old self).has_uncovered(track, position)
     })
+
+  // The player never pays for a hint that shows none of this trail's letters.
+  claim if @hints > old @hints {
+    any position in 0..track.trail.word.size {
+      @has_uncovered(@tracks[at], position) and not (old self).has_uncovered(track, position)
+    }
+  }
 
   hint = @next_hint(@tracks[at]) else return
   match hint {

@@ -71,7 +71,13 @@ pub fn Picture.color_facing(self, from: u8, to: u8, ahead: F64, left: F64) -> Te
 }
 
 // The same, but measured from the top of the curve between the keys, which bows to its left.
-pub fn Picture.color_along_hop(self, from: u8, to: u8, ahead: F64 = 0.0, left: F64 = 0.0) -> TestColor {
+pub fn Picture.color_along_hop(
+  self,
+  from: u8,
+  to: u8,
+  ahead: F64 = 0.0,
+  left: F64 = 0.0,
+) -> TestColor {
   (dx, dy) = @hop(from, to)
   length = dx.hypot(dy)
   bow = min(0.14 + 0.16 * length, 1.1)
