@@ -14,6 +14,13 @@ test "the busiest morning fits the window, on a phone either way up and on a lap
   expect tab.bounding_box(css("#marks")).height >= 240.0
 }
 
+test "on a small phone that's on its side, the keypad is beside the field" {
+  tab = open_game()
+  tab.resize(568, 320)
+  (field, q) = (tab.bounding_box(css(".field")), tab.bounding_box("Q"))
+  expect q.x >= field.x + field.width and q.y + q.height <= 320.0
+}
+
 test "the keypad has the buried keyboard's shape, so that hops can be compared by eye" {
   tab = open_game()
   (q, m) = (tab.bounding_box("Q"), tab.bounding_box("M"))
