@@ -21,6 +21,22 @@ test "on a small phone that's on its side, the keypad is beside the field" {
   expect q.x >= field.x + field.width and q.y + q.height <= 320.0
 }
 
+// These are on both sides of each size at which the style sheet changes the layout.
+test "in any window the field and the desk share its width, and the keys are big enough to tap" {
+  set_time_limit(120s)
+  tab = open_morning("twelfth")
+  for width in [320, 480, 559, 560, 608, 609, 832, 833, 1280] {
+    for height in [200, 320, 416, 417, 624, 625, 900] {
+      tab.resize(width, height)
+      (field, desk) = (tab.bounding_box(css(".field")), tab.bounding_box(css(".desk")))
+      expect not tab.overflows_horizontally(css("html"))
+      expect max(field.x + field.width, desk.x + desk.width).is_near(F64(width), 1.0)
+      expect field.width >= 230.0 and field.height >= 240.0
+      expect tab.bounding_box("Q").width >= 30.0
+    }
+  }
+}
+
 test "the keypad has the buried keyboard's shape, so that hops can be compared by eye" {
   tab = open_game()
   (q, m) = (tab.bounding_box("Q"), tab.bounding_box("M"))
