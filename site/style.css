@@ -247,8 +247,10 @@ header h2 { margin: 0; font: 700 2.1rem/1.15 var(--font-heading); }
   .reply { display: grid; place-items: center; min-height: 2.6em; font-size: 0.85rem; line-height: 1.3; }
 }
 
-@media (max-height: 26rem) and (orientation: landscape) {
-  .game { grid-template-columns: minmax(0, 1fr) 24rem; }
+/* On its side, even a small phone has the field beside the desk. */
+
+@media (max-height: 26rem) and (min-width: 35rem) {
+  .game { grid-template: "field header" auto "field desk" 1fr / minmax(15rem, 1fr) min(24rem, 100% - 15rem); }
   .desk { gap: 0.4rem; padding-block: 0 0.4rem; }
   .actions button { min-height: 2.25rem; }
 }
