@@ -79,6 +79,14 @@ test "Enter checks the word after going to another trail and back" {
   expect patterns(tab)[0] == "SNOW"
 }
 
+test "Enter checks the word after a click on the advice below it" {
+  tab = open_game()
+  type_letters(tab, "snow")
+  tab.click(css(".reply"))
+  tab.press("enter")
+  expect patterns(tab)[0] == "SNOW"
+}
+
 test "each hint uncovers one more key of the chosen trail, until there are none left" {
   tab = open_game()
   choose_trail(tab, 3)
