@@ -87,6 +87,25 @@ test "Enter checks the word after a click on the advice below it" {
   expect patterns(tab)[0] == "SNOW"
 }
 
+// Shift is still down for someone who types in capitals.
+test "Enter checks the word wherever the focus is, unless that's on a button for it to press" {
+  set_time_limit(120s)
+  tab = open_game()
+  for key in ["enter", "shift+enter"] {
+    for place in ["#word", "h1", ".field", "[aria-selected=true]", ".reply", ".keypad .erase"] {
+      tab.press("escape")
+      type_letters(tab, "sn")
+      tab.click(css(place))
+      tab.press(key)
+      expect (key, place, reply(tab)) == (key, place, "This trail needs 4 letters.")
+    }
+  }
+
+  type_letters(tab, "now")
+  tab.press_in("Hint", "enter")
+  expect reply(tab) == "You brush the snow from under a print, and find S."
+}
+
 test "each hint uncovers one more key of the chosen trail, until there are none left" {
   tab = open_game()
   choose_trail(tab, 3)
