@@ -20,6 +20,13 @@ fn take_hint() {
   Window.focus("word")
 }
 
+// Unlike `on.keydown.enter`, this runs while Shift is down, as it is for someone typing capitals.
+fn check_on_enter(event: KeyEvent) {
+  if event.key != "Enter" { return }
+  event.prevent_default()
+  check_word()
+}
+
 pub view Desk() {
   <tabs.Tabs
     id="trails"
@@ -27,18 +34,18 @@ pub view Desk() {
     items={List.filled_by(game.field.tracks.size, index => index)}
     selected={game.chosen}
     on.select={game.choose(value)}
-    on.keydown={
-      if event.key == "Enter" {
-        event.prevent_default()
-        check_word()
-      }
-    }
+    on.keydown={check_on_enter(event)}
   >
     view label(index) {
       if game.field.tracks.get(index) is some(track) { <TrackLabel index={index} track={track}/> }
     }
   </tabs.Tabs>
-  <tabs.Panel id="trails" class="answer" style.--trail={trail_colors[game.chosen]}>
+  <tabs.Panel
+    id="trails"
+    class="answer"
+    style.--trail={trail_colors[game.chosen]}
+    on.keydown={if event.target_is_self { check_on_enter(event) }}
+  >
     <Slots/>
     <Reply/>
     if game.field.is_solved() { <Ending/> } else { <Controls/> }
@@ -83,7 +90,7 @@ view Slots() {
     class.solved={game.track.answer is not none}
     tabindex="-1"
     aria-label="Your word"
-    on.keydown.enter={game.submit()}
+    on.keydown={check_on_enter(event)}
   >
     for at, known in game.field.known_letters(game.track) key at {
       <li
