@@ -109,6 +109,15 @@ test "a screen reader is given a turned trail's hops as they look, which keeps t
     .starts_with("Tracks in the snow. Hop 2.01 right, 0.08 down.")
 }
 
+test "a screen reader isn't told that a solved trail's letters are missing" {
+  tab = open_morning("fourth")
+  choose_trail(tab, 4)
+  answer(tab, "spark")
+  choose_trail(tab, 4)
+  expect tab.name_of(css("#marks"))
+    == "Tracks in the snow. Hop 7.75 right, 1 up. Hop 8.75 left, 1 down. Hop 2.75 right, 1 up. Hop 4.25 right, 1 down."
+}
+
 test "a swept key's letter makes way for a print, and not for a letter that's missing" {
   picture = Picture { tab: open_morning("third"), letters: "stoveladlecook" }
   answer(picture.tab, "stove")
