@@ -58,7 +58,7 @@ pub fn Picture.color_on_key(self, letter: u8, right: F64, down: F64) -> TestColo
   @color(letter, dx: right * cos - down * sin, dy: right * sin + down * cos)
 }
 
-fn Picture.hop(self, from: u8, to: u8) -> (F64, F64) {
+pub fn Picture.hop(self, from: u8, to: u8) -> (F64, F64) {
   (start, end) = (@turned_key(from), @turned_key(to))
   (end.0 - start.0, end.1 - start.1)
 }

@@ -1,5 +1,7 @@
 import test_tabs { TestColor, css, wait }
-import ./helpers { Picture, answer, choose_trail, open_game, open_morning, slots, type_letters }
+import ./helpers {
+  Picture, answer, choose_trail, first_snowfalls, open_game, open_morning, slots, type_letters,
+}
 
 with test_tabs
 
@@ -116,6 +118,46 @@ test "a screen reader isn't told that a solved trail's letters are missing" {
   choose_trail(tab, 4)
   expect tab.name_of(css("#marks"))
     == "Tracks in the snow. Hop 7.75 right, 1 up. Hop 8.75 left, 1 down. Hop 2.75 right, 1 up. Hop 4.25 right, 1 down."
+}
+
+// The text for screen readers has just the hops between these letters, as the picture shows them.
+fn expect_described(picture: Picture, letters: Str, is_interrupted: Bool) {
+  text = picture.tab.name_of(css("#marks"))
+  expect text.ends_with("missing.") == is_interrupted
+  told = text.split_text(" Hop ").list()[1..].map(hop => hop.words().list())
+  landings =
+    List.filled_by(letters.size - 1, at => at + 1).filter(at => letters[at] != letters[at - 1])
+  expect told.size == landings.size
+  for index, at in landings {
+    (dx, dy) = picture.hop(letters[at - 1], letters[at])
+    expect signed(told[index][0], told[index][1] == "left,").is_near(dx, 0.006)
+    expect signed(told[index][2], told[index][3] == "up.").is_near(dy, 0.006)
+  }
+}
+
+fn signed(number: Str, is_negative: Bool) -> F64 {
+  (number.to_float() else panic("that isn't a number")) * if is_negative { -1.0 } else { 1.0 }
+}
+
+test "a screen reader is given what the picture shows, from a field's first move to its last" {
+  set_time_limit(120s)
+  day = each(first_snowfalls[4], first_snowfalls[9])
+  picture = day.open()
+  words = day.trails.replace("-", "").words().list().map(word => "{word}")
+  for at, word in words {
+    expect_described(picture, day.landed()[at], day.landed()[at] != word)
+    answer(picture.tab, word)
+    choose_trail(picture.tab, at + 1)
+    if at == words.size - 1 { break }
+    expect_described(picture, word, false)
+    choose_trail(picture.tab, at + 2)
+  }
+
+  // A finished field is turned upright.
+  for at, word in words {
+    choose_trail(picture.tab, at + 1)
+    expect_described(Picture { ..picture, degrees: 0.0 }, word, false)
+  }
 }
 
 test "a swept key's letter makes way for a print, and not for a letter that's missing" {
