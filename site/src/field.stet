@@ -13,6 +13,11 @@ pub fn Track.open_end(self) -> Spot? {
   key_of(@trail.word[@trail.landed - 1])
 }
 
+// The trail that the picture has. Once it's solved, that's the whole of the word that was accepted.
+pub fn Track.shown(self) -> Trail {
+  if @answer is some(word) { Trail.whole(word) } else { @trail }
+}
+
 // A hint brushes the snow off one key. When every print is on a clear key, it tells a missing
 // letter.
 pub type Hint = brush(Letter) | tell(Letter)

@@ -30,7 +30,7 @@ pub view Snowfield() {
     <canvas
       id="marks"
       role="img"
-      aria-label={notices.describe_trail(game.track.trail, game.puzzle.degrees)}
+      aria-label={notices.describe_trail(game.track.shown(), game.puzzle.degrees_shown())}
       on.mount={await animate(element)}
     ></canvas>
     if game.morning == :first and game.field.swept.size == 0 {

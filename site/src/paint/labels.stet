@@ -4,19 +4,13 @@ import ../camera { Camera }
 import ../counts { Count, counts_on }
 import ../field { Field }
 import ../keyboard { Spot }
-import ../trail { Print, prints_of }
+import ../trail { Print }
 import ../vector { Vector }
 import ./pen { Pen, set_font, tag, tag_height }
 import ./trails { trail_colors }
 
 pub fn paint_labels(pen: Pen, camera: Camera, field: Field, chosen: Int) {
-  track = field.tracks[chosen]
-  paint_numbers(
-    pen,
-    camera,
-    prints_of(track.answer else track.trail.visible()),
-    trail_colors[chosen],
-  )
+  paint_numbers(pen, camera, field.tracks[chosen].shown().prints(), trail_colors[chosen])
   paint_missing_counts(pen, camera, field, chosen)
   if not field.is_solved() { paint_ruler(pen, camera) }
 }

@@ -1,5 +1,6 @@
 import test_tabs { BrowserTab, TestColor, css, wait }
 import ../helpers { Day, Picture, answer, first_snowfalls, inks, is_about }
+import ../trail { prints_of }
 
 test "a print is numbered by its letters, however often the trail comes back to it" {
   prints = prints_of("needle")

@@ -4,7 +4,7 @@ import ../camera { Camera }
 import ../field { Field }
 import ../keyboard { Spot }
 import ../marks { Mark, marks_beside, marks_of }
-import ../trail { Print, prints_of }
+import ../trail { Print }
 import ../vector { Vector }
 import ./pen { Pen, at, units_per_key }
 import ./prints { paint_print, paint_wing_marks }
@@ -26,7 +26,7 @@ pub fn paint_trails(pen: Pen, camera: Camera, field: Field, chosen: Int) {
 
   pen.global_alpha = 1
   if track.answer is none { paint_marks(pen, camera, marks_of(track.trail), swept) }
-  paint_hops(pen, camera, prints_of(track.answer else track.trail.visible()), trail_colors[chosen])
+  paint_hops(pen, camera, track.shown().prints(), trail_colors[chosen])
 }
 
 // A print on a swept key is a little patch of packed snow, beside the letter.
