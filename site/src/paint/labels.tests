@@ -146,3 +146,35 @@ test "the missing letters get no numbers, which would give away their keys" with
   tagged = "cokie".bytes.filter(letter => picture.color(letter, dy: 0.33) == inks[2])
   expect tagged == "cok".bytes
 }
+
+test "a count doesn't hide the number of a print on the next key" with test_tabs {
+  set_time_limit(120s)
+  picture = open_sharply(first_snowfalls[2])
+  picture.tab.resize(360, 640, pixel_ratio: 2.0)
+  wait(4s)
+
+  // The O of STOVE is up and to the right of the K where COOKIE stops.
+  expect picture.color('o', dx: -0.14, dy: 0.62) == inks[0]
+}
+
+test "on a phone, no tag hides a deep print or its neighbor" with test_tabs {
+  trails = "hawk parrot puff-in ospr-ey cardi-nal"
+  picture = Day { morning: "twelfth", snowfall: 6, degrees: 96, trails }.open()
+  picture.tab.resize(360, 640, pixel_ratio: 2.0)
+  picture.choose(2)
+  wait(4s)
+  expect is_about(picture.color('r'), 53, 72, 138)
+  expect is_about(picture.color('t'), 196, 209, 238)
+}
+
+test "a print's number doesn't hide the letter on its swept key, when that's upside down"
+    with test_tabs {
+  picture = first_snowfalls[9].open()
+  picture.tab.click("Hint")
+  wait(2s)
+
+  // The N of NIGHT is in this corner of its key.
+  for offset in [-0.28, -0.22, -0.16] {
+    expect not [inks[0], white].has(picture.color_on_key('n', offset, offset))
+  }
+}
