@@ -66,3 +66,22 @@ fn heading(prints: [Print], index: Int) -> F64 {
   from = min(index, prints.size - 2)
   (Vector.at(prints[from + 1].spot) - Vector.at(prints[from].spot)).angle()
 }
+
+// Where the letter on a swept key goes to make way for a print, in keys from the middle.
+pub const letter_corner = Vector { x: -0.22, y: -0.22 }
+
+// A hop that goes `length` keys along the x axis is drawn as a curve, which sets off from the edge of
+// the print and bows to its left, so that one there and one back don't hide each other. The
+// arrowhead is at its crest, away from the other hops' ends.
+pub data Curve { start: Vector, bow: Vector, crest: Vector }
+
+pub fn Curve.of(length: F64) -> Curve {
+  bow = Vector { x: length / 2.0, y: -min(0.14 + length * 0.16, 1.1) }
+  start = Vector.toward(bow.angle()) * 0.33
+  Curve { start, bow, crest: Vector { x: bow.x, y: (start.y + bow.y) / 2.0 } }
+}
+
+pub fn crest_between(from: Spot, to: Spot) -> Vector {
+  hop = Vector.at(to) - Vector.at(from)
+  Vector.at(from) + Curve.of(hop.length()).crest.turned(hop.angle())
+}

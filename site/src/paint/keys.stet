@@ -3,9 +3,10 @@ import browser
 import math { tau }
 import ../field { Field }
 import ../keyboard { Letter, alphabet, capital, key_of }
+import ../marks { letter_corner }
 import ../stage { Stage }
 import ../vector { Vector }
-import ./pen { Pen, at, disc, glow, set_font }
+import ./pen { Pen, at, disc, glow, set_font, units_per_key }
 
 // Each layer is drawn for every key before the next is, so that neighboring holes run together.
 pub fn paint_keys(pen: Pen, stage: Stage, field: Field) {
@@ -19,10 +20,10 @@ pub fn paint_keys(pen: Pen, stage: Stage, field: Field) {
 // The letters that have a print on them move to the corners of their keys.
 pub fn paint_letters(pen: Pen, stage: Stage, trodden: [u8]) {
   on_each_key(pen, stage, letter => {
-    (offset, size) = if trodden.has(letter) { (-22.0, 31.0) } else { (0.0, 44.0) }
+    (place, size) = if trodden.has(letter) { (letter_corner, 31.0) } else { (Vector {}, 44.0) }
     set_font(pen, size)
     pen.fill_style = "#2b2440"
-    pen.fill_text(capital(letter), offset, offset)
+    pen.fill_text(capital(letter), place.x * units_per_key, place.y * units_per_key)
   })
 }
 

@@ -1,47 +1,18 @@
 // The writing on the field: the order of the prints, the missing letters and the scale.
 import browser
 import ../camera { Camera }
-import ../counts { Count, counts_on }
 import ../field { Field }
-import ../keyboard { Spot }
-import ../trail { Print }
-import ../vector { Vector }
-import ./pen { Pen, set_font, tag, tag_height }
+import ../tags { Tag, tags_on }
+import ./pen { Pen, paint_tag, set_font }
 import ./trails { trail_colors }
 
+// The other trails' tags are hollow, since they may be beside a print of the chosen one.
 pub fn paint_labels(pen: Pen, camera: Camera, field: Field, chosen: Int) {
-  paint_numbers(pen, camera, field.tracks[chosen].shown().prints(), trail_colors[chosen])
-  paint_missing_counts(pen, camera, field, chosen)
+  for Tag { index, text, patch, .. } in tags_on(field, chosen, camera) {
+    paint_tag(pen, patch, text, trail_colors[index], is_hollow: index != chosen)
+  }
+
   if not field.is_solved() { paint_ruler(pen, camera) }
-}
-
-fn paint_numbers(pen: Pen, camera: Camera, prints: [Print], color: Str) {
-  for index, print in prints {
-    if prints[..index].any(earlier => earlier.spot == print.spot) { continue }
-    tag(pen, camera, below(camera, print.spot), numbers_at(prints, print.spot), color)
-  }
-}
-
-// Which of the word's letters landed on a spot, as in "2+3, 6".
-fn numbers_at(prints: [Print], spot: Spot) -> Text {
-  here = prints.filter(print => print.spot == spot)
-  here
-    .map(print => if print.is_deep() { "{print.from + 1}+{print.to}" } else { "{print.to}" })
-    .join(", ")
-}
-
-// Until it's solved, every interrupted trail says how many letters it lacks, chosen or not. The
-// other trails' tags are hollow, since they may be on a print of the chosen one.
-fn paint_missing_counts(pen: Pen, camera: Camera, field: Field, chosen: Int) {
-  for Count { index, text, place } in counts_on(field, camera, tag_height(camera)) {
-    tag(pen, camera, place, text, trail_colors[index], is_hollow: index != chosen)
-  }
-}
-
-// The place for a print's number.
-fn below(camera: Camera, spot: Spot) -> Vector {
-  camera.to_screen(Vector.at(spot))
-    + Vector { y: camera.key_size * 0.3 + tag_height(camera) * 0.55 }
 }
 
 // A bar as long as the step from one key to the next, since nothing else gives the scale.

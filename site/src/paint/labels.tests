@@ -1,11 +1,5 @@
 import test_tabs { BrowserTab, TestColor, css, wait }
 import ../helpers { Day, Picture, answer, first_snowfalls, inks, is_about }
-import ../trail { prints_of }
-
-test "a print is numbered by its letters, however often the trail comes back to it" {
-  prints = prints_of("needle")
-  expect prints.map(print => numbers_at(prints, print.spot)) == ["1", "2+3, 6", "4", "5", "2+3, 6"]
-}
 
 // The first and last pixels of the ruler's bar, which is near the bottom left corner.
 fn ruler_ends(tab: BrowserTab) -> (Int, Int) {

@@ -2,6 +2,7 @@
 import browser
 import math { tau }
 import ../camera { Camera }
+import ../tags { Patch }
 import ../vector { Vector }
 
 pub type Pen = CanvasRenderingContext2D
@@ -44,33 +45,22 @@ pub fn set_font(pen: Pen, size: F64) {
   pen.text_baseline = :middle
 }
 
-// Text on a pill, which stays upright, on the canvas and large enough to read.
-pub fn tag(
-  pen: Pen,
-  camera: Camera,
-  place: Vector,
-  text: Str,
-  color: Str,
-  is_hollow: Bool = false,
-) {
+// Text on a pill that just fills the patch. In a wide font, the text is squeezed to fit.
+pub fn paint_tag(pen: Pen, patch: Patch, text: Str, color: Str, is_hollow: Bool = false) {
   (ground, ink) = if is_hollow { ("#fff", color) } else { (color, "#fff") }
-  height = tag_height(camera)
-  set_font(pen, height * 0.66)
-  width = max(height, pen.measure_text(text).width + height * 0.6)
-  middle = camera.keep_in_view(place, Vector { x: width, y: height })
-  (left, top) = (middle.x - width / 2.0, middle.y - height / 2.0)
+  (width, height) = (2.0 * (patch.radius + patch.stretch), 2.0 * patch.radius)
+  (left, top) = (patch.middle.x - width / 2.0, patch.middle.y - height / 2.0)
   pen.begin_path()
-  pen.round_rect(left, top, width, height, height / 2.0)
+  pen.round_rect(left, top, width, height, patch.radius)
   pen.stroke_style = ink
   pen.line_width = 3
   pen.stroke()
   pen.fill_style = ground
   pen.fill()
+  set_font(pen, height * 0.66)
   pen.fill_style = ink
-  pen.fill_text(text, left + width / 2.0, top + height * 0.54)
+  pen.fill_text(text, patch.middle.x, top + height * 0.54, max_width: width - height * 0.3)
 }
-
-pub fn tag_height(camera: Camera) -> F64 { (camera.key_size * 0.26).clamp(15.0, 22.0) }
 
 // Sizes a canvas for the screen's density, which also wipes it, and returns a pen that counts in
 // CSS pixels.

@@ -4,8 +4,9 @@ import math { tau }
 import ../camera { Camera }
 import ../keyboard { capital }
 import ../sketch { Ring }
+import ../tags { Patch, tag_height }
 import ../vector { Vector }
-import ./pen { Pen, tag, tag_height }
+import ./pen { Pen, paint_tag }
 
 const ink = "#1b2447"
 const ring_radius = 0.38
@@ -21,10 +22,16 @@ pub fn paint_sketch(pen: Pen, camera: Camera, rings: [Ring]) {
     if ring.is_deep { paint_circle(pen, places[at], radius * 1.16) }
   }
 
-  for at, ring in rings {
-    letters = capital(ring.letter).repeat(if ring.is_deep { 2 } else { 1 })
-    tag(pen, camera, places[at] - Vector { y: radius + tag_height(camera) * 0.3 }, letters, ink)
-  }
+  for at, ring in rings { paint_letter(pen, camera, ring, places[at] - Vector { y: radius }) }
+}
+
+// The letter stays on the canvas, even if its ring doesn't.
+fn paint_letter(pen: Pen, camera: Camera, ring: Ring, top: Vector) {
+  height = tag_height(camera)
+  (times, width) = if ring.is_deep { (2, 1.8 * height) } else { (1, 1.1 * height) }
+  middle = camera.keep_in_view(top - Vector { y: height * 0.3 }, Vector { x: width, y: height })
+  patch = Patch { middle, radius: height / 2.0, stretch: (width - height) / 2.0 }
+  paint_tag(pen, patch, capital(ring.letter).repeat(times), ink)
 }
 
 fn paint_circle(pen: Pen, place: Vector, radius: F64) {

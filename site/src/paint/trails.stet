@@ -3,7 +3,7 @@ import browser
 import ../camera { Camera }
 import ../field { Field }
 import ../keyboard { Spot }
-import ../marks { Mark, marks_beside, marks_of }
+import ../marks { Curve, Mark, marks_beside, marks_of }
 import ../trail { Print }
 import ../vector { Vector }
 import ./pen { Pen, at, units_per_key }
@@ -51,21 +51,18 @@ fn paint_hops(pen: Pen, camera: Camera, prints: [Print], color: Str) {
       camera,
       from,
       camera.angle + hop.angle(),
-      () => paint_hop(pen, hop.length() * units_per_key, width, color),
+      () => paint_hop(pen, hop.length(), width, color),
     )
   }
 }
 
-// A hop bows to its left, so that one there and one back don't hide each other.
 fn paint_hop(pen: Pen, length: F64, width: F64, color: Str) {
-  bow = Vector { x: length / 2.0, y: -min(14.0 + length * 0.16, 110.0) }
-  start = Vector.toward(bow.angle()) * 33.0
+  curve = Curve.of(length)
+  (start, bow) = (curve.start * units_per_key, curve.bow * units_per_key)
   pen.begin_path()
   pen.move_to(start.x, start.y)
-  pen.quadratic_curve_to(bow.x, bow.y, length - start.x, start.y)
-
-  // The arrowhead is at the top of the curve, away from the tags and the other hops' ends.
-  tip = Vector { x: bow.x + 2.0 * width, y: (start.y + bow.y) / 2.0 }
+  pen.quadratic_curve_to(bow.x, bow.y, length * units_per_key - start.x, start.y)
+  tip = curve.crest * units_per_key + Vector { x: 2.0 * width }
   for side in [-1.0, 1.0] {
     pen.move_to(tip.x - 3.5 * width, tip.y + side * 2.4 * width)
     pen.line_to(tip.x, tip.y)

@@ -1,0 +1,134 @@
+// The tags that number the chosen trail's prints and count the interrupted trails' missing letters,
+// and where on the canvas they go.
+import ./camera { Camera }
+import ./field { Field, Track }
+import ./keyboard { Spot }
+import ./marks { crest_between, letter_corner }
+import ./notices { missing_count }
+import ./trail { Print }
+import ./vector { Vector }
+
+// A part of the canvas that's a disc, or a pill if its middle is stretched to either side.
+pub data Patch { middle: Vector, radius: F64, stretch: F64 = 0.0 }
+
+// In keys. This takes in the dark middle of a deep print.
+const print_radius = 0.3
+
+pub type Kind = number | count
+
+// A tag for the track at this index.
+pub data Tag { kind: Kind, index: Int, text: Text, patch: Patch }
+
+pub fn tag_height(camera: Camera) -> F64 { (camera.key_size * 0.26).clamp(15.0, 22.0) }
+
+spec fn needs_a_count(track: Track) -> Bool {
+  track.answer is none and track.trail.landed < track.trail.word.size
+}
+
+spec fn is_true_of(count: Tag, field: Field) -> Bool {
+  track = field.tracks.get(count.index) else return false
+  needs_a_count(track) and count.text == "+{track.trail.word.size - track.trail.landed}"
+}
+
+spec fn hides(top: Patch, bottom: Patch) -> Bool {
+  across = max((top.middle.x - bottom.middle.x).abs() - top.stretch - bottom.stretch, 0.0)
+  across.hypot(top.middle.y - bottom.middle.y) < top.radius + bottom.radius
+}
+
+pub fn tags_on(field: Field, chosen: Int, camera: Camera) -> List<Tag> {
+  require 0 <= chosen < field.tracks.size
+
+  // Every interrupted trail has a count until it's solved.
+  claim every index, track in field.tracks {
+    if needs_a_count(track) {
+      any tag in result { tag.kind == :count and tag.index == index }
+    }
+  }
+
+  // No other trail has one, and each has its own trail's count.
+  claim every tag in result { tag.kind != :count or is_true_of(tag, field) }
+
+  // No tag hides another, or anything that the chosen trail is read by.
+  claim every later in 0..result.size {
+    every earlier in 0..later { not hides(result[later].patch, result[earlier].patch) }
+  }
+
+  claim every tag in result {
+    every clue in clues_to(field.tracks[chosen], field, camera) { not hides(tag.patch, clue) }
+  }
+
+  prints = field.tracks[chosen].shown().prints()
+  var tags = List<Tag>()
+  for at, print in prints {
+    if prints[..at].any(earlier => earlier.spot == print.spot) { continue }
+    text = numbers_at(prints, print.spot)
+    patch = room_for(text, print.spot, :number, camera, tags)
+    tags.push(Tag { kind: :number, index: chosen, text, patch })
+  }
+
+  for index, track in field.tracks {
+    spot = track.open_end() else continue
+    text = missing_count(track.trail)
+    patch = room_for(text, spot, :count, camera, tags)
+    tags.push(Tag { kind: :count, index, text, patch })
+  }
+
+  tags
+}
+
+// Which of the word's letters landed on a spot, as in "2+3, 6".
+fn numbers_at(prints: [Print], spot: Spot) -> Text {
+  here = prints.filter(print => print.spot == spot)
+  here
+    .map(print => if print.is_deep() { "{print.from + 1}+{print.to}" } else { "{print.to}" })
+    .join(", ")
+}
+
+// Where a trail's prints and arrowheads are, and the letters beside those prints on swept keys.
+fn clues_to(track: Track, field: Field, camera: Camera) -> List<Patch> {
+  claim every print in track.shown().prints() {
+    any clue in result {
+      identical(clue, disc_at(Vector.at(print.spot), print_radius, camera))
+    }
+  }
+
+  prints = track.shown().prints()
+  swept = field.swept_spots()
+  lettered = prints.filter(print => track.answer is none and swept.has(print.spot))
+  prints.map(print => disc_at(Vector.at(print.spot), print_radius, camera))
+    + lettered.map(print => disc_at(Vector.at(print.spot) + letter_corner, 0.15, camera))
+    + List.filled_by(prints.size - 1, at => {
+      disc_at(crest_between(prints[at].spot, prints[at + 1].spot), 0.12, camera)
+    })
+}
+
+fn disc_at(point: Vector, keys: F64, camera: Camera) -> Patch {
+  Patch { middle: camera.to_screen(point), radius: keys * camera.key_size }
+}
+
+fn room_for(text: Str, spot: Spot, kind: Kind, camera: Camera, tags: [Tag]) -> Patch {
+  radius = tag_height(camera) / 2.0
+  stretch = radius * 0.55 * F64(text.bytes.count(byte => byte != ' ') - 1)
+  offset = match kind {
+    :number => Vector { y: 0.3 * camera.key_size + 1.1 * radius }
+    :count => Vector { x: 0.3, y: -0.3 } * camera.key_size + Vector { x: 8.0 }
+  }
+
+  size = Vector { x: radius + stretch, y: radius } * 2.0
+  middle = camera.keep_in_view(camera.to_screen(Vector.at(spot)) + offset, size)
+  var patch = Patch { middle, radius, stretch }
+
+  // A count makes way toward the middle of the canvas, so that it's never pushed off the edge.
+  drop = radius * if middle.y < camera.size.y / 2.0 { 2.2 } else { -2.2 }
+  while kind == :count and tags.any(tag => tag.kind == :count and overlap(patch, tag.patch)) {
+    patch.middle.y += drop
+  }
+
+  patch
+}
+
+fn overlap(a: Patch, b: Patch) -> Bool {
+  gap = a.middle - b.middle
+  Vector { x: max(gap.x.abs() - a.stretch - b.stretch, 0.0), y: gap.y }.length()
+    < a.radius + b.radius
+}

@@ -1,0 +1,108 @@
+import ./keyboard { key_of }
+import ./marks { crest_between }
+import ./mornings { Morning, Puzzle }
+import ./trail { Trail, prints_of }
+
+// The canvas on a small phone, on one that's on its side, and on a laptop.
+const canvases: List<Vector> = [
+  Vector { x: 360.0, y: 240.0 },
+  Vector { x: 240.0, y: 320.0 },
+  Vector { x: 857.0, y: 800.0 },
+]
+
+// How many pixels a place is outside a tag.
+fn gap(tag: Tag, place: Vector) -> F64 {
+  Patch { middle, radius, stretch } = tag.patch
+  nearest = Vector { x: place.x.clamp(middle.x - stretch, middle.x + stretch), y: middle.y }
+  (place - nearest).length() - radius
+}
+
+// The tag is at most so many pixels from the edge of a print.
+fn is_beside(tag: Tag, spot: Spot, pixels: F64, camera: Camera) -> Bool {
+  gap(tag, camera.to_screen(Vector.at(spot))) < 0.3 * camera.key_size + pixels
+}
+
+// Each point of the keyboard that the trail is read by, with the room that it needs, in keys.
+fn things_to_see(trail: Trail, field: Field) -> List<(Vector, F64)> {
+  var things = List<(Vector, F64)>()
+  for at, letter in trail.visible().bytes {
+    point = Vector.at(key_of(letter))
+    things.push((point, 0.29))
+    if field.swept.has(letter) { things.push((point - Vector { x: 0.22, y: 0.22 }, 0.14)) }
+    if at > 0 and trail.word[at - 1] != letter {
+      things.push((crest_between(key_of(trail.word[at - 1]), key_of(letter)), 0.11))
+    }
+  }
+
+  things
+}
+
+fn expect_legible(puzzle: Puzzle, chosen: Int, size: Vector) {
+  camera = Camera.on_field(puzzle.field, F64(puzzle.degrees).to_radians(), size)
+  tags = tags_on(puzzle.field, chosen, camera)
+  trail = puzzle.field.tracks[chosen].trail
+  for at, tag in tags {
+    Patch { middle, radius, stretch } = tag.patch
+    expect radius >= 7.5
+    expect radius + stretch <= middle.x <= size.x - radius - stretch
+    expect radius <= middle.y <= size.y - radius
+    for (point, room) in things_to_see(trail, puzzle.field) {
+      expect gap(tag, camera.to_screen(point)) > room * camera.key_size
+    }
+
+    for other in tags[..at] {
+      for end in [-stretch, 0.0, stretch] {
+        expect gap(other, middle + Vector { x: end }) > radius - 0.01
+      }
+    }
+
+    if tag.kind == :count {
+      last = puzzle.field.tracks[tag.index].open_end() else panic("it has no count")
+      expect is_beside(tag, last, 30.0, camera)
+    }
+  }
+
+  // Each letter's number is on one tag, which is beside its print.
+  for at, letter in trail.visible().bytes {
+    own = tags.filter(tag => tag.kind == :number and tag.text.contains("{at + 1}"))
+    expect own.size == 1 and is_beside(own[0], key_of(letter), 15.0, camera)
+  }
+}
+
+// Each trail is looked at before and after hints sweep its keys.
+fn expect_all_legible(puzzle: Puzzle) {
+  for chosen in 0..puzzle.field.tracks.size {
+    var hinted = copy puzzle
+    for _ in 0..8 { hinted.field.take_hint(chosen) }
+    for size in canvases {
+      expect_legible(puzzle, chosen, size)
+      expect_legible(hinted, chosen, size)
+    }
+  }
+}
+
+test "a print is numbered by its letters, however often the trail comes back to it" {
+  prints = prints_of("needle")
+  expect prints.map(print => numbers_at(prints, print.spot)) == ["1", "2+3, 6", "4", "5", "2+3, 6"]
+}
+
+test "a count that makes way for one on its key doesn't cover one on the next key" {
+  (morning, snowfall) = each((Morning.eleventh, 28), (Morning.twelfth, 172))
+  expect_all_legible(morning.puzzle(snowfall))
+}
+
+test "three counts on one key stay apart and in view, at whichever edge that key is" {
+  trails = ["qmpxx", "zmpxx", "aqpxx"].map(word => Trail { word, landed: 3 })
+  field = Field.of(trails, trails.map(trail => trail.word)) else panic("unfair")
+  for degrees in 0..360 { expect_legible(Puzzle { field, degrees }, 0, canvases[0]) }
+}
+
+test "after any snowfall, the tags are beside their prints and hide nothing" (snowfall: u32) {
+  set_time_limit(120s)
+  for morning in Morning.all { expect_all_legible(morning.puzzle(snowfall)) }
+}
+
+test "a canvas with no room for the tags still gets them all" {
+  field = Morning.twelfth.puzzle(0).field
+  expect tags_on(field, 1, Camera.on_field(field, 0.0, Vector { x: 1.0, y: 1.0 })).size == 9
+}
