@@ -78,10 +78,14 @@ test "an interrupted trail has a tag for its missing letters, chosen or not, unt
   expect picture.color('k', dx: 0.39, dy: -0.39) == white
   choose_trail(picture.tab, 3)
   wait(400ms)
-  expect picture.color('k', dx: 0.39, dy: -0.39) == amber
+
+  // It makes way for the arrowhead of the hop from O to K.
+  expect picture.color('k', dx: 0.5, dy: 0.01) == amber
   answer(picture.tab, "cookie")
   wait(4s)
-  expect not [white, amber].has(picture.color('k', dx: 0.39, dy: -0.39))
+  for (dx, dy) in [(0.39, -0.39), (0.5, 0.01)] {
+    expect not [white, amber].has(picture.color('k', dx: dx, dy: dy))
+  }
 }
 
 test "clicking a print chooses its trail, and clicking a shared one goes through them" {

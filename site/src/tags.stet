@@ -57,19 +57,20 @@ pub fn tags_on(field: Field, chosen: Int, camera: Camera) -> List<Tag> {
     every clue in clues_to(field.tracks[chosen], field, camera) { not hides(tag.patch, clue) }
   }
 
+  clues = clues_to(field.tracks[chosen], field, camera)
   prints = field.tracks[chosen].shown().prints()
   var tags = List<Tag>()
   for at, print in prints {
     if prints[..at].any(earlier => earlier.spot == print.spot) { continue }
     text = numbers_at(prints, print.spot)
-    patch = room_for(text, print.spot, :number, camera, tags)
+    patch = room_for(text, print.spot, :number, camera, clues, tags)
     tags.push(Tag { kind: :number, index: chosen, text, patch })
   }
 
   for index, track in field.tracks {
     spot = track.open_end() else continue
     text = missing_count(track.trail)
-    patch = room_for(text, spot, :count, camera, tags)
+    patch = room_for(text, spot, :count, camera, clues, tags)
     tags.push(Tag { kind: :count, index, text, patch })
   }
 
@@ -106,29 +107,53 @@ fn disc_at(point: Vector, keys: F64, camera: Camera) -> Patch {
   Patch { middle: camera.to_screen(point), radius: keys * camera.key_size }
 }
 
-fn room_for(text: Str, spot: Spot, kind: Kind, camera: Camera, tags: [Tag]) -> Patch {
+// The sides of a print that a tag may go on, best first, in degrees clockwise from the right.
+table sides_for(kind: Kind) -> [F64; 12] {
+  :number => [90.0, 0.0, 180.0, 60.0, 120.0, 30.0, 150.0, -30.0, -150.0, -60.0, -120.0, -90.0]
+  :count  => [-45.0, -15.0, 15.0, 45.0, -135.0, -165.0, 165.0, 135.0, -75.0, -105.0, 75.0, 105.0]
+}
+
+// Goes round a print in widening circles, until it finds a place that hides nothing.
+fn room_for(
+  text: Str,
+  spot: Spot,
+  kind: Kind,
+  camera: Camera,
+  clues: [Patch],
+  tags: [Tag],
+) -> Patch {
+  claim every clue in clues { not hides(result, clue) }
+  claim every tag in tags { not hides(result, tag.patch) }
+
   radius = tag_height(camera) / 2.0
   stretch = radius * 0.55 * F64(text.bytes.count(byte => byte != ' ') - 1)
-  offset = match kind {
-    :number => Vector { y: 0.3 * camera.key_size + 1.1 * radius }
-    :count => Vector { x: 0.3, y: -0.3 } * camera.key_size + Vector { x: 8.0 }
+  var distance = print_radius * camera.key_size + 1.1 * radius
+  loop {
+    // Only a canvas that's hardly bigger than the tags has no room for them.
+    may_leave = distance > camera.size.length()
+    for degrees in sides_for(kind) {
+      way = Vector.toward(degrees.to_radians())
+
+      // A pill that's to one side has its end toward the print.
+      aside = Vector { x: (2.0 * way.x).clamp(-1.0, 1.0) * stretch }
+      middle = camera.to_screen(Vector.at(spot)) + way * distance + aside
+      patch = Patch { middle, radius, stretch }
+      is_taken =
+        clues.any(clue => overlap(patch, clue)) or tags.any(tag => overlap(patch, tag.patch))
+      if not is_taken and (may_leave or is_in_view(patch, camera)) { return patch }
+    }
+
+    distance += radius / 2.0
   }
-
-  size = Vector { x: radius + stretch, y: radius } * 2.0
-  middle = camera.keep_in_view(camera.to_screen(Vector.at(spot)) + offset, size)
-  var patch = Patch { middle, radius, stretch }
-
-  // A count makes way toward the middle of the canvas, so that it's never pushed off the edge.
-  drop = radius * if middle.y < camera.size.y / 2.0 { 2.2 } else { -2.2 }
-  while kind == :count and tags.any(tag => tag.kind == :count and overlap(patch, tag.patch)) {
-    patch.middle.y += drop
-  }
-
-  patch
 }
 
 fn overlap(a: Patch, b: Patch) -> Bool {
   gap = a.middle - b.middle
   Vector { x: max(gap.x.abs() - a.stretch - b.stretch, 0.0), y: gap.y }.length()
     < a.radius + b.radius
+}
+
+fn is_in_view(patch: Patch, camera: Camera) -> Bool {
+  size = Vector { x: patch.radius + patch.stretch, y: patch.radius } * 2.0
+  camera.keep_in_view(patch.middle, size) == patch.middle
 }

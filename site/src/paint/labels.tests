@@ -77,10 +77,15 @@ fn digit_of(rows: [List<Int>]) -> Int? {
   }
 }
 
-// The count that's written in this ink beside a letter's print, or in the row below that.
-fn count_beside(picture: Picture, letter: u8, ink: TestColor, row: Int = 0) -> Int? {
-  (x, y) = picture.place(letter, dx: 0.3, dy: -0.3)
-  digit_of(inked_rows(picture, x + 8.0, y + F64(row) * 1.1 * height_of_tags(picture), ink))
+// The count that's written in this ink beside a letter's print, so many degrees clockwise from its
+// right.
+fn count_beside(picture: Picture, letter: u8, ink: TestColor, degrees: F64 = -45.0) -> Int? {
+  (x, y) = picture.place(letter)
+  (angle, height) = (degrees.to_radians(), height_of_tags(picture))
+  distance = 0.3 * picture.key_size() + 0.55 * height
+  digit_of(
+    inked_rows(picture, x + distance * angle.cos() + 0.3 * height, y + distance * angle.sin(), ink)
+  )
 }
 
 fn number_below(picture: Picture, letter: u8) -> Int? {
@@ -116,14 +121,14 @@ test "two trails that end on one key both show their counts" with test_tabs {
   trails = "wren eagle parr-ot ostr-ich fin-ch"
   picture = open_sharply(Day { morning: "twelfth", snowfall: 2, degrees: 93, trails })
   expect count_beside(picture, 'r', inks[2]) == 2
-  expect count_beside(picture, 'r', inks[3], row: 1) == 3
+  expect count_beside(picture, 'r', inks[3], degrees: 15.0) == 3
 
-  // Once the first is solved, the second takes its place.
+  // Once the first is solved, its count goes, and the second keeps clear of the letter on the key.
   picture.choose(3)
   answer(picture.tab, "parrot")
   wait(4s)
-  expect count_beside(picture, 'r', white) == 3
-  expect count_beside(picture, 'r', inks[2], row: 1) is none
+  expect count_beside(picture, 'r', white, degrees: 15.0) == 3
+  expect count_beside(picture, 'r', inks[2]) is none
 }
 
 test "the chosen trail's prints are numbered in order, on a turned keyboard too" with test_tabs {
@@ -136,8 +141,13 @@ test "the missing letters get no numbers, which would give away their keys" with
   picture = first_snowfalls[2].open()
   picture.choose(3)
 
-  // These are the letters of COOKIE.
-  tagged = "cokie".bytes.filter(letter => picture.color(letter, dy: 0.33) == inks[2])
+  // These are the letters of COOKIE. A number may be to either side, and the hop to O passes just
+  // under the places that are read beside I.
+  sides = [(0.0, 0.33), (0.45, -0.1), (-0.45, -0.1)]
+  tagged = "cokie".bytes.filter(letter => {
+    sides.any(((dx, dy)) => picture.color(letter, dx: dx, dy: dy) == inks[2])
+  })
+
   expect tagged == "cok".bytes
 }
 
