@@ -182,3 +182,13 @@ test "a print's number doesn't hide the letter on its swept key, when that's ups
     expect not [inks[0], white].has(picture.color_on_key('n', offset, offset))
   }
 }
+
+test "on a phone, \"Angle unknown\" isn't written over a print" with test_tabs {
+  picture = first_snowfalls[11].open()
+  picture.tab.resize(360, 640)
+  (field, caption) =
+    (picture.tab.bounding_box(css("#marks")), picture.tab.bounding_box(css(".turned")))
+
+  // The A of PEACOCK is in the bottom right corner.
+  expect field.y + picture.place('a', dy: 0.3).1 <= caption.y
+}
