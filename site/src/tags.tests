@@ -41,11 +41,18 @@ fn expect_legible(puzzle: Puzzle, chosen: Int, size: Vector) {
   camera = Camera.on_field(puzzle.field, F64(puzzle.degrees).to_radians(), size)
   tags = tags_on(puzzle.field, chosen, camera)
   trail = puzzle.field.tracks[chosen].trail
+
+  // The ruler and "Angle unknown" are written below this.
+  strip = size.y - 15.0
+  for print in trail.prints() {
+    expect camera.to_screen(Vector.at(print.spot)).y + 0.3 * camera.key_size <= strip
+  }
+
   for at, tag in tags {
     Patch { middle, radius, stretch } = tag.patch
     expect radius >= 7.5
     expect radius + stretch <= middle.x <= size.x - radius - stretch
-    expect radius <= middle.y <= size.y - radius
+    expect radius <= middle.y <= strip - radius
     for (point, room) in things_to_see(trail, puzzle.field) {
       expect gap(tag, camera.to_screen(point)) > room * camera.key_size
     }

@@ -192,3 +192,22 @@ test "on a phone, \"Angle unknown\" isn't written over a print" with test_tabs {
   // The A of PEACOCK is in the bottom right corner.
   expect field.y + picture.place('a', dy: 0.3).1 <= caption.y
 }
+
+// tags.tests holds that no print or tag is ever in that strip.
+test "the ruler and the caption keep to the bottom 15 pixels of the field" with test_tabs {
+  set_time_limit(120s)
+  tab = first_snowfalls[10].open().tab
+  for (width, height) in [(1280, 800), (360, 640)] {
+    tab.resize(width, height)
+    wait(4s)
+    field = tab.bounding_box(css("#marks"))
+    expect tab.bounding_box(css(".turned")).y >= field.y + field.height - 15.0
+
+    // This morning's prints run down the middle, so there's only the ruler in this corner.
+    for up in 16..40 by 2 {
+      for x in 10..110 by 3 {
+        expect tab.color_at(css("#marks"), F64(x), field.height - F64(up)).a == 0
+      }
+    }
+  }
+}
