@@ -46,7 +46,10 @@ header h2 { margin: 0; font: 700 2.1rem/1.15 var(--font-heading); }
 
 .story, .turned { position: absolute; margin: 0; color: #34467e; pointer-events: none; }
 .story { inset: 9% 1rem auto; max-width: 32em; margin: auto; font: italic 1.45rem/1.4 var(--font-heading); text-align: center; text-wrap: balance; }
-.turned { right: 1rem; bottom: 0.75rem; display: flex; align-items: center; gap: 0.35rem; font-size: 0.85rem; font-weight: 700; }
+
+/* This is in pixels, to stay in the strip that tags.stet keeps clear for it. */
+.turned { right: 12px; bottom: 2px; display: flex; align-items: center; gap: 4px; font-size: 12px; font-weight: 700; line-height: 1; }
+.turned svg { width: 12px; height: 12px; }
 
 .desk {
   grid-area: desk;

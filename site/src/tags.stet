@@ -14,6 +14,10 @@ pub data Patch { middle: Vector, radius: F64, stretch: F64 = 0.0 }
 // In keys. This takes in the dark middle of a deep print.
 const print_radius = 0.3
 
+// The ruler and "Angle unknown" have this many pixels at the bottom of the canvas to themselves.
+// Even on the smallest phone, the camera's margin keeps the prints out of them.
+const caption_height = 15.0
+
 pub type Kind = number | count
 
 // A tag for the track at this index.
@@ -156,4 +160,5 @@ fn overlap(a: Patch, b: Patch) -> Bool {
 fn is_in_view(patch: Patch, camera: Camera) -> Bool {
   size = Vector { x: patch.radius + patch.stretch, y: patch.radius } * 2.0
   camera.keep_in_view(patch.middle, size) == patch.middle
+    and patch.middle.y + patch.radius <= camera.size.y - caption_height
 }

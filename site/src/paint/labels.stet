@@ -17,7 +17,7 @@ pub fn paint_labels(pen: Pen, camera: Camera, field: Field, chosen: Int) {
 
 // A bar as long as the step from one key to the next, since nothing else gives the scale.
 fn paint_ruler(pen: Pen, camera: Camera) {
-  (left, y) = (20.0, camera.size.y - 16.0)
+  (left, y) = (12.0, camera.size.y - 6.0)
   pen.begin_path()
   pen.move_to(left, y - 5.0)
   pen.line_to(left, y)
@@ -28,5 +28,6 @@ fn paint_ruler(pen: Pen, camera: Camera) {
   pen.stroke()
   set_font(pen, 12.0)
   pen.fill_style = "#3c5391"
-  pen.fill_text("1 key", left + camera.key_size / 2.0, y - 13.0)
+  pen.text_align = :left
+  pen.fill_text("1 key", left + camera.key_size + 6.0, y - 2.0)
 }

@@ -3,9 +3,9 @@ import ../helpers { Day, Picture, answer, first_snowfalls, inks, is_about }
 
 // The first and last pixels of the ruler's bar, which is near the bottom left corner.
 fn ruler_ends(tab: BrowserTab) -> (Int, Int) {
-  y = tab.bounding_box(css("#marks")).height - 16.0
+  y = tab.bounding_box(css("#marks")).height - 6.0
   bar = List.filled_by(300, x => x).filter(x => {
-    color = tab.color_at(css("#marks"), F64(x), y)
+    color = tab.color_at(css("#marks"), F64(x) + 0.5, y)
     color.a > 200 and is_about(TestColor { ..color, a: 255 }, 76, 102, 168)
   })
 
