@@ -70,8 +70,8 @@ fn heading(prints: [Print], index: Int) -> F64 {
 // Where the letter on a swept key goes to make way for a print, in keys from the middle.
 pub const letter_corner = Vector { x: -0.22, y: -0.22 }
 
-// A hop that goes `length` keys along the x axis is drawn as a curve, which sets off from the edge of
-// the print and bows to its left, so that one there and one back don't hide each other. The
+// A hop that goes `length` keys along the x axis is drawn as a curve, which sets off from the edge
+// of the print and bows to its left, so that one there and one back don't hide each other. The
 // arrowhead is at its crest, away from the other hops' ends.
 pub data Curve { start: Vector, bow: Vector, crest: Vector }
 

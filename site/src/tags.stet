@@ -20,8 +20,15 @@ const caption_height = 15.0
 
 pub type Kind = number | count
 
-// A tag for the track at this index.
-pub data Tag { kind: Kind, index: Int, text: Text, patch: Patch }
+// A tag for the track at this index, about its print on this spot.
+pub data Tag { kind: Kind, index: Int, spot: Spot, text: Text, patch: Patch }
+
+// A tag that found no room beside its print is tied by a line to this place on the print's edge.
+pub fn Tag.tie(self, camera: Camera) -> Vector? {
+  print = disc_at(Vector.at(@spot), print_radius, camera)
+  if overlap(print, Patch { ..@patch, radius: @patch.radius + 3.0 }) { return none }
+  print.middle + Vector.toward((@patch.middle - print.middle).angle()) * print.radius
+}
 
 pub fn tag_height(camera: Camera) -> F64 { (camera.key_size * 0.26).clamp(15.0, 22.0) }
 
@@ -68,14 +75,14 @@ pub fn tags_on(field: Field, chosen: Int, camera: Camera) -> List<Tag> {
     if prints[..at].any(earlier => earlier.spot == print.spot) { continue }
     text = numbers_at(prints, print.spot)
     patch = room_for(text, print.spot, :number, camera, clues, tags)
-    tags.push(Tag { kind: :number, index: chosen, text, patch })
+    tags.push(Tag { kind: :number, index: chosen, spot: print.spot, text, patch })
   }
 
   for index, track in field.tracks {
     spot = track.open_end() else continue
     text = missing_count(track.trail)
     patch = room_for(text, spot, :count, camera, clues, tags)
-    tags.push(Tag { kind: :count, index, text, patch })
+    tags.push(Tag { kind: :count, index, spot, text, patch })
   }
 
   tags

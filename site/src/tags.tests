@@ -17,9 +17,11 @@ fn gap(tag: Tag, place: Vector) -> F64 {
   (place - nearest).length() - radius
 }
 
-// The tag is at most so many pixels from the edge of a print.
-fn is_beside(tag: Tag, spot: Spot, pixels: F64, camera: Camera) -> Bool {
-  gap(tag, camera.to_screen(Vector.at(spot))) < 0.3 * camera.key_size + pixels
+// The tag all but touches the print on this spot, or is near it and tied to it.
+fn belongs_to(tag: Tag, spot: Spot, camera: Camera) -> Bool {
+  (print, radius) = (camera.to_screen(Vector.at(spot)), 0.3 * camera.key_size)
+  end = tag.tie(camera) else return gap(tag, print) < radius + 3.01
+  (end - print).length().is_near(radius, 0.01) and gap(tag, print) < 2.5 * camera.key_size
 }
 
 // Each point of the keyboard that the trail is read by, with the room that it needs, in keys.
@@ -65,14 +67,14 @@ fn expect_legible(puzzle: Puzzle, chosen: Int, size: Vector) {
 
     if tag.kind == :count {
       last = puzzle.field.tracks[tag.index].open_end() else panic("it has no count")
-      expect is_beside(tag, last, 30.0, camera)
+      expect belongs_to(tag, last, camera)
     }
   }
 
   // Each letter's number is on one tag, which is beside its print.
   for at, letter in trail.visible().bytes {
     own = tags.filter(tag => tag.kind == :number and tag.text.contains("{at + 1}"))
-    expect own.size == 1 and is_beside(own[0], key_of(letter), 15.0, camera)
+    expect own.size == 1 and belongs_to(own[0], key_of(letter), camera)
   }
 }
 
@@ -96,6 +98,11 @@ test "a print is numbered by its letters, however often the trail comes back to 
 test "a count that makes way for one on its key doesn't cover one on the next key" {
   (morning, snowfall) = each((Morning.eleventh, 28), (Morning.twelfth, 172))
   expect_all_legible(morning.puzzle(snowfall))
+}
+
+test "a number that's crowded away from its print is still seen to belong to it" {
+  expect_all_legible(Morning.eleventh.puzzle(11_176))
+  for morning in Morning.all { expect_all_legible(morning.puzzle(2067)) }
 }
 
 test "three counts on one key stay apart and in view, at whichever edge that key is" {

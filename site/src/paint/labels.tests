@@ -211,3 +211,14 @@ test "the ruler and the caption keep to the bottom 15 pixels of the field" with 
     }
   }
 }
+
+test "a tag that's crowded away from its print is tied to it by a line" with test_tabs {
+  picture = first_snowfalls[10].open()
+  picture.tab.resize(360, 640, pixel_ratio: 2.0)
+  picture.choose(2)
+  wait(4s)
+
+  // The count for WIZARD is up and to the left of its A.
+  across = List.filled_by(9, step => -0.2 + 0.01 * F64(step))
+  expect across.any(dx => picture.color('a', dx: dx, dy: -0.46) == inks[1])
+}

@@ -22,7 +22,9 @@ pub fn paint_sketch(pen: Pen, camera: Camera, rings: [Ring]) {
     if ring.is_deep { paint_circle(pen, places[at], radius * 1.16) }
   }
 
-  for at, ring in rings { paint_letter(pen, camera, ring, places[at] - Vector { y: radius }) }
+  for at, ring in rings {
+    paint_letter(pen, camera, ring, places[at] - Vector { y: radius })
+  }
 }
 
 // The letter stays on the canvas, even if its ring doesn't.
