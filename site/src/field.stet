@@ -64,6 +64,8 @@ pub fn Field.of(trails: [Trail], built_in: List<Letters>) -> Field? {
   claim if result is some(field) {
     field.built_in == Frozen.of(built_in)
       and field.swept.size == 0
+      and field.misses.size == 0
+      and field.hints == 0
       and field.tracks == trails.map(trail => Track { trail })
   }
 

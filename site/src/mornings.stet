@@ -60,6 +60,8 @@ pub fn Morning.puzzle(self, snowfall: Int) -> Puzzle {
 spec fn is_fresh(field: Field, morning: Morning) -> Bool {
   field.tracks.size == morning.trails
     and field.swept.size == 0
+    and field.misses.size == 0
+    and field.hints == 0
     and every track in field.tracks { track.answer is none and track.told == 0 }
 }
 

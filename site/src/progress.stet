@@ -66,7 +66,12 @@ pub fn Progress.diary(self, morning: Morning) -> Diary { @diaries.get(morning) e
 
 pub fn Progress.total_stars(self) -> Int { Morning.all.sum(morning => Int(@diary(morning).best)) }
 
-pub fn Progress.open(edit self, morning: Morning) { @last_morning = morning }
+pub fn Progress.open(edit self, morning: Morning) {
+  // Going to another morning loses none of the player's moves.
+  claim every any_morning: Morning { @diary(any_morning) == (old self).diary(any_morning) }
+
+  @last_morning = morning
+}
 
 pub fn Progress.record(edit self, morning: Morning, move: Move) {
   // The move is added to this morning's, and no other morning changes.
