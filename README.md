@@ -10,7 +10,7 @@ trails. A hint uncovers one key, or tells a missing letter once all the trail's 
 There are twelve mornings, each with a theme as its clue, and they can be played in any order. From
 the third, the robin may fly off partway through a word. From the sixth, the keyboard is turned to
 an unknown angle. A morning earns a star for being finished, one for no misses and one for no hints,
-and "Fresh snow" then gives it new trails. Progress is saved in the browser.
+and "Fresh snow" then draws its trails again. Progress is saved in the browser.
 
     stet run --watch    # serves it at http://127.0.0.1:8080, and needs Node 22.15 or later
     stet prove          # proves the claims
@@ -25,20 +25,19 @@ It's written in Stet, whose pages are experimental. It has only been tried in Ch
 |-|-|-|
 | Every footprint lies on the key for its letter. | Each print is at its letter's place, no two letters share a place, and this holds for whichever word is accepted. A trail's marks in the picture are on the keys that the robin landed on, all of them and no others. Another trail's are left off just the chosen trail's keys and the swept ones. | That the places are QWERTY's, and that the canvas draws the marks there. They're read back for every trail of each morning's first snowfall, and at three more turns. |
 | A doubled letter leaves a deeper print. | A key's mark is deep exactly when the robin landed there twice running, even if the trail comes back to it. No trail stops in the middle of a doubled letter. | That it's drawn deeper, on snow and on a swept key. |
-| Each hop's direction and length can be seen. | Nothing. | That the arrows and toes point the right way, that the prints are numbered in order, and that the ruler is one key long. |
+| Each hop's direction and length can be seen. | No print's number or missing count covers another, or a print of the chosen trail. | That they keep off its arrowheads and its keys' letters, and stay in view and by their own prints. That the arrows and toes point the right way, that the prints are numbered in order, that the ruler is one key long, and that a screen reader is told the same hops. |
 | Any built-in word that fits the visible trail and the uncovered keys is accepted. | For an unsolved trail, a word is accepted exactly then. A word fits exactly when it has the trail's length, and sliding and turning it, with no mirror or stretch, puts its first keys under the prints. | That the page passes on what was typed, and that a morning's field has the whole word list. |
-| Interrupted trails show how many letters are missing. | The count is the word's letters less those that left prints. Each unsolved interrupted trail is given a tag with its own count, and no two of those tags overlap, taking a tag to be 1.9 times as wide as it's high. | That the tags are beside their trails and on the canvas, where their digits are read back, and that the count is on the trail's tab. |
+| Interrupted trails show how many letters are missing. | The count is the word's letters less those that left prints. Each unsolved interrupted trail is given a tag with its own count. | That the tags' digits are drawn, and that the count is on the trail's tab. |
 | A solved word sweeps its keys. | It sweeps all of its keys and no others, and solves no other trail. No move changes a trail, takes back an answer or covers a key again. | That the canvas uncovers just those, until the field is finished. Only S and O have their letters read back. |
 | An unsolved trail's letters stay hidden. | A letter is known to the player exactly when its print's key is swept, or a hint has told it. A hint is counted only if it uncovers something, and there's one for as long as a letter is unknown. | That the tabs and boxes show just the known letters, and that the picture doesn't give away the missing ones. |
 | Later mornings turn the keyboard. | It's straight for five mornings, and then turned by 15° to 180°, one way or the other. | That the prints, arrows and keys turn together, and that the rings and the text for screen readers don't give the angle away. |
 | A field can always be finished. | For every morning and snowfall, making the field ends without a panic, and gives the morning's number of trails. Whatever has been played, the robin's own words then finish it. | That the trails suit the morning's theme, lengths and number of flights, and help each other. |
-| Playing again never costs a star. | Nothing that's done to the progress lowers a morning's best. A field has a star for being finished, one for no misses and one for no hints, and a miss is as it's described below. A move or fresh snow changes no other morning. | That a morning's best rises with its stars, and saving. |
+| Playing again never costs a star. | Nothing that's done to the progress lowers a morning's best. A field has a star for being finished, one for no misses and one for no hints, and a miss is as it's described below. A move or fresh snow changes no other morning, and opening a morning changes none. | That a morning's best rises with its stars, and that saving and replaying the moves brings a field back. |
 
 The proofs stop where the painting and the views begin. Those about making and finishing a field
 rule out a panic, and the rest are about calls that return. What's drawn is tested by reading pixels
-back, nearly all in a laptop's window. On a small phone, a tag may cover part of a print or of a
-print's number. The tests check that the notes have the right pitch, but nobody has listened to
-them.
+back, nearly all in a laptop's window. The tests check that the notes have the right pitch, but
+nobody has listened to them.
 
 Two things are checked as they run. The build stops unless the very first trails and each morning's
 spare ones are fair, and a save is checked against its types as it's read.
@@ -50,9 +49,15 @@ spare ones are fair, and a save is checked against its types as it's read.
   Several can still fit an interrupted trail, such as SPADE and SPARK, and each is accepted.
 - **Trails are found by a random search.** If it ran out of its 20,000 tries, the morning would get
   its spare trails. No snowfall in the tests has needed them.
+- **Fresh snow doesn't look at the last field.** Each theme has about 40 words, so a word comes
+  again about two times in five, and very rarely they all do.
 - **A miss** is a built-in word of the right length that doesn't fit. The same one counts once. The
   list has about 6,500 words and few plurals, so a word that isn't in it costs nothing.
 - **A key that a trail comes back to** has one print, with each of its numbers.
+- **The chosen trail comes first.** Its numbers and the missing counts move to whichever side of a
+  print hides none of it, and a thin line ties one to its print if it has to go further. They may
+  cover other trails' prints and other keys' letters. The rings for what's typed may cover anything
+  but those tags.
 - **A save holds moves, and not fields.** Changing the themes or the word list can change a
   morning's trails, and its saved moves are then judged against the new ones. Stars are kept. A
   test pins the trails of fifteen fields, so that such a change is likely to be noticed.
@@ -63,7 +68,7 @@ It's all in site/src, with each file's tests beside it.
 
 - **The rules** have no vars or views: keyboard, trail, shape, fairness, field, mornings and
   progress. The words are in words.txt and themes, and turning has the proofs about shape.
-- **The picture:** camera, stage, robin, sketch, marks and counts work out what goes where, and
+- **The picture:** camera, stage, robin, sketch, marks and tags work out what goes where, and
   paint/ draws it.
 - **The page:** game has the state, and app, snowfield, desk, keypad, ending, calendar and help have
   the views.
