@@ -42,6 +42,21 @@ test "a save from the first release is still read, with its moves and its stars"
   expect tab.is_visible("Morning 1, Wintry things, 2 stars")
 }
 
+// Two of these words are in the morning's first field too.
+test "a save from when fresh snow repeated words has the same trails, angle, moves and stars" {
+  tab = open_game()
+  diaries = `[["ninth",{"snowfall":1,"moves":[{"guess":[0,"plane"]}],"best":2}]]`
+  tab.store(:local, "tracks", `{"last_morning":"ninth","diaries":` + diaries + "}")
+  tab.reload()
+  expect patterns(tab) == ["PLANE", "•••••E", "•••+2", "•A•L•+2"]
+  tab.click("Mornings")
+  expect tab.is_visible("Morning 9, Going places, 2 stars")
+  tab.press("escape")
+  for word in ["bridge", "route", "railway"] { answer(tab, word) }
+  expect patterns(tab) == ["PLANE", "BRIDGE", "ROUTE", "RAILWAY"]
+  expect tab.is_visible("The keyboard was turned 105° counterclockwise.")
+}
+
 test "the game starts afresh if what was saved can't be read" {
   tab = open_morning("thirteenth")
   expect tab.is_visible("Morning 1 of 12")

@@ -1,3 +1,4 @@
+import crc
 import ./helpers { first_snowfalls, other_turns }
 
 fn expect_as_planned(morning: Morning, puzzle: Puzzle) {
@@ -66,6 +67,18 @@ test "each snowfall has the trails that it had when players saved their moves" {
   puzzle = (Morning.from_name(day.morning) else panic("no such morning")).puzzle(day.snowfall)
   expect puzzle.field.tracks.map(track => written_out(track.trail)).join(" ") == day.trails
   expect puzzle.degrees == day.degrees
+}
+
+test "the first hundred snowfalls of every morning keep their trails and their angles" {
+  var fields = ""
+  for morning in Morning.all {
+    for snowfall in 0..100 {
+      Puzzle { field, degrees } = morning.puzzle(snowfall)
+      fields.add("{field.tracks.map(track => written_out(track.trail)).join(" ")} {degrees}\n")
+    }
+  }
+
+  expect crc.crc32(0, fields) == 1_876_257_527
 }
 
 test "a morning's trail accepts just the built-in words that start on its prints" {
