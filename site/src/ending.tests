@@ -1,5 +1,7 @@
-import test_tabs { css }
-import ./helpers { answer, open_game, open_morning, patterns, reply, slots, type_letters }
+import test_tabs { BrowserTab, css }
+import ./helpers {
+  answer, choose_trail, open_game, open_morning, patterns, reply, slots, type_letters,
+}
 
 with test_tabs
 
@@ -34,6 +36,35 @@ test "fresh snow brings new trails on the same theme" {
   expect tab.is_visible("Wintry things") and tab.count(css(".keypad .swept")) == 0
   expect patterns(tab).all(pattern => pattern.replace("•", "") == "")
   expect slots(tab).replace("_", "") == ""
+}
+
+// Hints tell all of a trail's letters, so this reads the robin's words without knowing them.
+fn words_by_hints(tab: BrowserTab) -> List<Text> {
+  List.filled_by(patterns(tab).size, at => {
+    choose_trail(tab, at + 1)
+    while not tab.is_disabled("Hint") { tab.click("Hint") }
+    slots(tab)
+  })
+}
+
+test "fresh snow brings none of the words just read, and is the same after a reload" {
+  set_time_limit(120s)
+  tab = open_morning("ninth")
+  for word in ["atlas", "route", "railway", "travel"] { answer(tab, word) }
+  tab.click("Fresh snow")
+  expect patterns(tab).map(pattern => pattern.has('+')) == [false, false, true, true]
+  tab.reload()
+  expect words_by_hints(tab) == ["GUIDE", "PLANE", "WAGON", "BACKPACK"]
+  tab.click("Mornings")
+  expect tab.is_visible("Morning 9, Going places, 3 stars")
+}
+
+test "fresh snow doesn't bring back all three words of the first morning's snowfall 83" {
+  set_time_limit(120s)
+  tab = open_morning("first", snowfall: 83)
+  for word in ["sled", "chill", "skate"] { answer(tab, word) }
+  tab.click("Fresh snow")
+  expect words_by_hints(tab).filter(word => ["SLED", "CHILL", "SKATE"].has(word)) == []
 }
 
 test "the last morning tells its angle and the winter's stars, and has no next" {
