@@ -1,7 +1,7 @@
 // What's kept between visits. A field isn't saved, but is made again from the player's moves, so
 // nothing in storage can give it a state that the rules wouldn't.
 import json { Json }
-import ./field { Field }
+import ./field { Field, Track }
 import ./keyboard { Letters }
 import ./mornings { Morning, Puzzle }
 
@@ -85,7 +85,16 @@ pub fn Progress.record(edit self, morning: Morning, move: Move) {
   diary.best = max(diary.best, stars(replay(morning.puzzle(diary.snowfall), diary.moves).field))
 }
 
+spec fn Progress.tracks_on(self, morning: Morning) -> List<Track> {
+  morning.puzzle(@diary(morning).snowfall).field.tracks
+}
+
 pub fn Progress.let_it_snow(edit self, morning: Morning) {
+  // The robin writes none of the words that it wrote in the field before.
+  claim every fresh in @tracks_on(morning) {
+    every covered in (old self).tracks_on(morning) { fresh.trail.word != covered.trail.word }
+  }
+
   claim every any_morning: Morning {
     @diary(any_morning).best == (old self).diary(any_morning).best
   }

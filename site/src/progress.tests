@@ -42,3 +42,25 @@ test "stars after fresh snow are earned on the new trails, and not on the old" {
 
   expect progress.total_stars() == 3
 }
+
+fn words_on(progress: Progress, morning: Morning) -> List<Letters> {
+  morning.puzzle(progress.diary(morning).snowfall).field.tracks.map(track => track.trail.word)
+}
+
+test "from any save, fresh snow brings new words, and the same ones whatever was played" (
+  morning: Morning,
+  diary: Diary,
+) {
+  var progress = Progress { diaries: Map.of([morning], it => (it, diary)) }
+  var newcomer = Progress {
+    diaries: Map.of([morning], it => (it, Diary { snowfall: diary.snowfall })),
+  }
+
+  for _ in 0..3 {
+    before = words_on(progress, morning)
+    progress.let_it_snow(morning)
+    newcomer.let_it_snow(morning)
+    expect words_on(progress, morning).filter(word => before.has(word)) == []
+    expect words_on(progress, morning) == words_on(newcomer, morning)
+  }
+}
