@@ -10,7 +10,7 @@ trails. A hint uncovers one key, or tells a missing letter once all the trail's 
 There are twelve mornings, each with a theme as its clue, and they can be played in any order. From
 the third, the robin may fly off partway through a word. From the sixth, the keyboard is turned to
 an unknown angle. A morning earns a star for being finished, one for no misses and one for no hints,
-and "Fresh snow" then draws its trails again. Progress is saved in the browser.
+and "Fresh snow" then brings a field with other words. Progress is saved in the browser.
 
     stet run --watch    # serves it at http://127.0.0.1:8080, and needs Node 22.15 or later
     stet prove          # proves the claims
@@ -32,6 +32,7 @@ It's written in Stet, whose pages are experimental. It has only been tried in Ch
 | An unsolved trail's letters stay hidden. | A letter is known to the player exactly when its print's key is swept, or a hint has told it. A hint is counted only if it uncovers something, and there's one for as long as a letter is unknown. | That the tabs and boxes show just the known letters, and that the picture doesn't give away the missing ones. |
 | Later mornings turn the keyboard. | It's straight for five mornings, and then turned by 15° to 180°, one way or the other. | That the prints, arrows and keys turn together, and that the rings and the text for screen readers don't give the angle away. |
 | A field can always be finished. | For every morning and snowfall, making the field ends without a panic, and gives the morning's number of trails. Whatever has been played, the robin's own words then finish it. | That the trails suit the morning's theme, lengths and number of flights, and help each other. |
+| Fresh snow has no word of the field before. | From any snowfall, the search for the next one ends without a panic, and its field has none of the words that the robin wrote in the last. | That it's found within a few dozen snowfalls, and that everyone gets the same ones in the same order. |
 | Playing again never costs a star. | Nothing that's done to the progress lowers a morning's best. A field has a star for being finished, one for no misses and one for no hints, and a miss is as it's described below. A move or fresh snow changes no other morning, and opening a morning changes none. | That a morning's best rises with its stars, and that saving and replaying the moves brings a field back. |
 
 The proofs stop where the painting and the views begin. Those about making and finishing a field
@@ -39,8 +40,9 @@ rule out a panic, and the rest are about calls that return. What's drawn is test
 back, nearly all in a laptop's window. The tests check that the notes have the right pitch, but
 nobody has listened to them.
 
-Two things are checked as they run. The build stops unless the very first trails and each morning's
-spare ones are fair, and a save is checked against its types as it's read.
+Some things are checked as they run. The build stops unless the very first trails and each morning's
+spare ones are fair, and unless the snowfalls that variety.stet lists have no word in common. A save
+is checked against its types as it's read.
 
 ## Where the brief was silent
 
@@ -49,8 +51,9 @@ spare ones are fair, and a save is checked against its types as it's read.
   Several can still fit an interrupted trail, such as SPADE and SPARK, and each is accepted.
 - **Trails are found by a random search.** If it ran out of its 20,000 tries, the morning would get
   its spare trails. No snowfall in the tests has needed them.
-- **Fresh snow doesn't look at the last field.** Each theme has about 40 words, so a word comes
-  again about two times in five, and very rarely they all do.
+- **Fresh snow passes over** each snowfall that has a word that the robin wrote in the last field.
+  Older words may come back. A save that's on a snowfall which others pass over keeps its field,
+  and goes on from there.
 - **A miss** is a built-in word of the right length that doesn't fit. The same one counts once. The
   list has about 6,500 words and few plurals, so a word that isn't in it costs nothing.
 - **A key that a trail comes back to** has one print, with each of its numbers.
@@ -60,14 +63,15 @@ spare ones are fair, and a save is checked against its types as it's read.
   but those tags.
 - **A save holds moves, and not fields.** Changing the themes or the word list can change a
   morning's trails, and its saved moves are then judged against the new ones. Stars are kept. A
-  test pins the trails of fifteen fields, so that such a change is likely to be noticed.
+  test pins the trails of 1,200 fields, so that such a change is likely to be noticed.
 
 ## The code
 
 It's all in site/src, with each file's tests beside it.
 
 - **The rules** have no vars or views: keyboard, trail, shape, fairness, field, mornings and
-  progress. The words are in words.txt and themes, and turning has the proofs about shape.
+  progress. The words are in words.txt and themes. Turning has the proofs about shape, and variety
+  the one about fresh snow.
 - **The picture:** camera, stage, robin, sketch, marks and tags work out what goes where, and
   paint/ draws it.
 - **The page:** game has the state, and app, snowfield, desk, keypad, ending, calendar and help have

@@ -8,6 +8,8 @@ import ./themes { Theme }
 import ./trail { Trail }
 import ./words { built_in }
 
+part variety
+
 // `flights` is how many of the trails are interrupted. The keyboard is turned one way or the other
 // by between `least_turn` and `most_turn` degrees.
 pub table Morning | theme: Theme | trails: Int | shortest: Int | longest: Int | flights: Int
@@ -55,6 +57,33 @@ pub fn Morning.puzzle(self, snowfall: Int) -> Puzzle {
 
   stock.puzzle(self, snowfall, most_tries)
 }
+
+// The snowfall that fresh snow brings: the next whose field has none of this one's words. The
+// others are passed over and not changed, since a save may be on any of them.
+pub fn Morning.snowfall_after(self, last: u32) -> u32 {
+  claim never panics
+  claim terminates
+  claim result != last
+  claim every fresh in @puzzle(result).field.tracks {
+    every covered in @puzzle(last).field.tracks { fresh.trail.word != covered.trail.word }
+  }
+
+  words = @words_in(last)
+  var next = last +% 1
+  while share_any(@words_in(next), words) {
+    decreases variety.way_out(self, words) -% next
+
+    next = next +% 1
+  }
+
+  next
+}
+
+fn Morning.words_in(self, snowfall: u32) -> List<Letters> {
+  @puzzle(snowfall).field.tracks.map(track => track.trail.word)
+}
+
+fn share_any(words: [Letters], others: [Letters]) -> Bool { words.any(word => others.has(word)) }
 
 // The field has all of the morning's trails, and nothing has been played in it.
 spec fn is_fresh(field: Field, morning: Morning) -> Bool {

@@ -36,6 +36,23 @@ test "fresh snow brings other trails" {
   expect Morning.third.puzzle(0).field.tracks != Morning.third.puzzle(1).field.tracks
 }
 
+test "fresh snow goes to the very next snowfall with new words, and soon finds it" (
+  morning: Morning,
+  last: u32,
+) {
+  words = morning.words_in(last)
+  steps = morning.snowfall_after(last) -% last
+  expect 1 <= steps <= 60
+  for step in 1..=steps {
+    expect morning.words_in(last +% step).any(word => words.has(word)) == (step < steps)
+  }
+}
+
+test "everyone gets a morning's snowfalls in this order, and the last is followed by the first" {
+  expect [u32(0), 1, 2].map(last => Morning.ninth.snowfall_after(last)) == [2, 4, 4]
+  expect Morning.all.map(morning => morning.snowfall_after(u32.max_value())).min() == 0
+}
+
 test "trails that share no key, or one that the others give away, aren't used together" {
   expect help_each_other([Trail.whole("snow"), Trail.whole("wind")])
   expect not help_each_other([Trail.whole("snow"), Trail.whole("hail")])

@@ -105,5 +105,5 @@ pub fn Progress.let_it_snow(edit self, morning: Morning) {
   claim every other: Morning { other == morning or @diary(other) == (old self).diary(other) }
 
   diary = @diary(morning)
-  @diaries[morning] = Diary { snowfall: diary.snowfall +% 1, best: diary.best }
+  @diaries[morning] = Diary { snowfall: morning.snowfall_after(diary.snowfall), best: diary.best }
 }

@@ -36,7 +36,7 @@ test "stars after fresh snow are earned on the new trails, and not on the old" {
   for move in solution { progress.record(:first, move) }
   expect progress.total_stars() == 0
   progress.let_it_snow(:first)
-  for at, track in Morning.first.puzzle(2).field.tracks {
+  for at, track in Morning.first.puzzle(progress.diary(:first).snowfall).field.tracks {
     progress.record(:first, :guess(at, track.trail.word))
   }
 
