@@ -1,5 +1,5 @@
-import test_tabs { css, wait }
-import ./helpers { answer, choose_trail, open_game, open_morning, type_letters }
+import test_tabs { BrowserTab, css, wait }
+import ./helpers { answer, choose_trail, open_game, open_morning, patterns, type_letters }
 
 with test_tabs
 
@@ -12,6 +12,44 @@ test "the busiest morning fits the window, on a phone either way up and on a lap
   check = tab.bounding_box("Check")
   expect check.y + check.height <= F64(height)
   expect tab.bounding_box(css("#marks")).height >= 240.0
+}
+
+// Every match is wholly inside a window of this size.
+fn expect_inside(tab: BrowserTab, target: Str, width: Int, height: Int) {
+  outside = tab.bounding_boxes(target).filter(box => {
+    box.x < 0.0 or box.y < 0.0 or box.x + box.width > F64(width) or box.y + box.height > F64(height)
+  })
+
+  expect (width, height, target, outside) == (width, height, target, [])
+}
+
+test "on a small phone, a word can be tapped out and checked without scrolling" {
+  set_time_limit(120s)
+  tab = open_game()
+  for (width, height) in [(320, 568), (360, 560), (568, 320), (667, 331), (375, 553)] {
+    tab.resize(width, height)
+    for button in ["Hint", "Check"] { expect_inside(tab, button, width, height) }
+  }
+
+  for key in ["S", "N", "O", "W", "Check"] {
+    expect_inside(tab, key, 375, 553)
+    tab.click(key)
+  }
+
+  expect patterns(tab)[0] == "SNOW"
+}
+
+test "on the smallest phone either way up, the last morning is in sight from start to finish" {
+  set_time_limit(120s)
+  (width, height) = each((568, 320), (320, 568))
+  tab = open_morning("twelfth")
+  tab.resize(width, height)
+  for part in ["#marks", "[role=tab]", ".slots li", ".reply", ".keypad button", ".actions button"] {
+    expect_inside(tab, css(part), width, height)
+  }
+
+  for word in ["dove", "peacock", "perch", "magpie", "toucan"] { answer(tab, word) }
+  for target in [css(".awards li"), "Fresh snow"] { expect_inside(tab, target, width, height) }
 }
 
 test "on a small phone that's on its side, the keypad is beside the field" {
