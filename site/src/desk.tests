@@ -1,5 +1,8 @@
 import test_tabs { BrowserTab, css, wait }
-import ./helpers { answer, choose_trail, open_game, open_morning, patterns, type_letters }
+import ./helpers {
+  answer, choose_trail, open_game, open_morning, patterns, reply, smallest_windows, tight_windows,
+  type_letters, first_snowfalls,
+}
 
 with test_tabs
 
@@ -50,6 +53,76 @@ test "on the smallest phone either way up, the last morning is in sight from sta
 
   for word in ["dove", "peacock", "perch", "magpie", "toucan"] { answer(tab, word) }
   for target in [css(".awards li"), "Fresh snow"] { expect_inside(tab, target, width, height) }
+}
+
+const blocks = ".game > header, #marks, [role=tab], .slots, .reply, .keypad, .ending, .actions"
+
+// There's nothing to scroll to, and no room was made by piling things up or squeezing them.
+fn expect_in_sight(tab: BrowserTab, windows: [(Int, Int)]) {
+  for (width, height) in windows {
+    tab.resize(width, height)
+    expect_inside(tab, css(".game, {blocks}, .game button, .game li, .game p"), width, height)
+    boxes = tab.bounding_boxes(css(blocks))
+    for at, box in boxes {
+      expect (width, height, boxes[..at].filter(other => other.overlaps(box)))
+        == (width, height, [])
+    }
+
+    expect (width, height, tab.overflows_horizontally(css("h1, h2, .track, .awards li")))
+      == (width, height, false)
+    expect tab.bounding_box(css("#marks")).height >= 180.0
+    expect tab.bounding_boxes(css(".keypad button, .actions button")).all(box => box.width >= 30.0)
+  }
+}
+
+// The last morning has the most to show, and this snowfall of it has the longest words of 3,000.
+const longest_words: List<Text> = ["starling", "feather", "pheasant", "bluebird", "warbler"]
+
+// A touch screen has larger buttons.
+test "the busiest field is in sight in every layout, when it's new, nearly read and finished" {
+  set_time_limit(240s)
+  tab = open_morning("twelfth", snowfall: 231, has_touch: each(false, true))
+  tab.set_reduced_motion(true)
+  expect_in_sight(tab, tight_windows())
+  for word in longest_words[..4] { answer(tab, word) }
+  expect_in_sight(tab, tight_windows())
+  answer(tab, longest_words[4])
+  expect tab.is_visible("Fresh snow")
+  expect_in_sight(tab, tight_windows())
+}
+
+test "on the smallest phones, every morning is in sight when it's new and when it's finished" {
+  set_time_limit(120s)
+  day = each(first_snowfalls)
+  tab = open_morning(day.morning, has_touch: true)
+  expect_in_sight(tab, smallest_windows)
+  for word in day.trails.replace("-", "").words() { answer(tab, word) }
+  expect tab.is_visible("Fresh snow")
+  expect_in_sight(tab, smallest_windows)
+}
+
+test "on the smallest phones, the game is in sight with each kind of reply" {
+  set_time_limit(120s)
+  tab = open_morning("twelfth", snowfall: 231, has_touch: true)
+  for word in ["w", "wwwwwwww", "mushroom", "starling", "seaweed"] {
+    tab.press("escape")
+    answer(tab, word)
+    expect_in_sight(tab, smallest_windows)
+  }
+
+  for number in [1, 4] {
+    choose_trail(tab, number)
+    expect_in_sight(tab, smallest_windows)
+  }
+
+  while not tab.is_disabled("Hint") {
+    tab.click("Hint")
+    expect_in_sight(tab, smallest_windows)
+  }
+
+  answer(tab, "bluebell")
+  expect reply(tab) == "BLUEBELL fits too! The robin was writing BLUEBIRD."
+  expect_in_sight(tab, smallest_windows)
 }
 
 test "on a small phone that's on its side, the keypad is beside the field" {

@@ -159,8 +159,9 @@ pub fn choose_trail(tab: BrowserTab, number: Int) {
 }
 
 // Opens the page for someone who was last on this morning, such as "sixth".
-pub fn open_morning(name: Str, snowfall: Int = 0) -> BrowserTab {
+pub fn open_morning(name: Str, snowfall: Int = 0, has_touch: Bool = false) -> BrowserTab {
   tab = open_blank_tab()
+  if has_touch { tab.add_touch_screen() }
   diary = "[\"{name}\",\{\"snowfall\":{snowfall}}]"
   tab.store(:local, "tracks", "\{\"last_morning\":\"{name}\",\"diaries\":[{diary}]}")
   tab.visit("/")
@@ -219,4 +220,16 @@ pub fn Day.landed(self) -> List<Text> { @trails.words().list().map(trail => "{tr
 pub fn Day.open(self) -> Picture {
   tab = open_morning(@morning, snowfall: @snowfall)
   Picture { tab, letters: @landed().join(""), degrees: F64(@degrees) }
+}
+
+// The game has to be in sight in a window that's at least as large as one of these.
+pub const smallest_windows: List<(Int, Int)> = [(320, 568), (360, 550), (568, 320)]
+
+// Those, and the windows that have least room in each of the style sheet's layouts.
+pub fn tight_windows() -> List<(Int, Int)> {
+  widths = [320, 360, 420, 559, 568, 608, 609, 667, 832, 833, 1500]
+  heights = [320, 385, 481, 550, 568, 625, 673, 769, 833]
+  widths
+    .flat_map(width => heights.map(height => (width, height)))
+    .filter(((width, height)) => smallest_windows.any(least => width >= least.0 and height >= least.1))
 }

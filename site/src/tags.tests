@@ -3,9 +3,11 @@ import ./marks { crest_between }
 import ./mornings { Morning, Puzzle }
 import ./trail { Trail, prints_of }
 
-// The canvas on a small phone, on one that's on its side, and on a laptop.
+// The canvas at its lowest, on a small phone, at its narrowest, on a phone's side and on a laptop.
 const canvases: List<Vector> = [
+  Vector { x: 320.0, y: 180.0 },
   Vector { x: 360.0, y: 240.0 },
+  Vector { x: 240.0, y: 240.0 },
   Vector { x: 240.0, y: 320.0 },
   Vector { x: 857.0, y: 800.0 },
 ]
@@ -46,7 +48,7 @@ fn expect_legible(puzzle: Puzzle, chosen: Int, size: Vector) {
 
   // The ruler and "Angle unknown" are written below this.
   strip = size.y - 15.0
-  for print in trail.prints() {
+  for print in puzzle.field.tracks.flat_map(track => track.trail.prints()) {
     expect camera.to_screen(Vector.at(print.spot)).y + 0.3 * camera.key_size <= strip
   }
 
@@ -108,7 +110,9 @@ test "a number that's crowded away from its print is still seen to belong to it"
 test "three counts on one key stay apart and in view, at whichever edge that key is" {
   trails = ["qmpxx", "zmpxx", "aqpxx"].map(word => Trail { word, landed: 3 })
   field = Field.of(trails, trails.map(trail => trail.word)) else panic("unfair")
-  for degrees in 0..360 { expect_legible(Puzzle { field, degrees }, 0, canvases[0]) }
+  for degrees in 0..360 {
+    for size in canvases[..2] { expect_legible(Puzzle { field, degrees }, 0, size) }
+  }
 }
 
 test "after any snowfall, the tags are beside their prints and hide nothing" (snowfall: u32) {
