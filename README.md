@@ -33,6 +33,7 @@ It's written in Stet, whose pages are experimental. It has only been tried in Ch
 | Later mornings turn the keyboard. | It's straight for five mornings, and then turned by 15° to 180°, one way or the other. | That the prints, arrows and keys turn together, and that the rings and the text for screen readers don't give the angle away. |
 | A field can always be finished. | For every morning and snowfall, making the field ends without a panic, and gives the morning's number of trails. Whatever has been played, the robin's own words then finish it. | That the trails suit the morning's theme, lengths and number of flights, and help each other. |
 | Fresh snow has no word of the field before. | From any snowfall, the search for the next one ends without a panic, and its field has none of the words that the robin wrote in the last. | That it's found within a few dozen snowfalls, and that everyone gets the same ones in the same order. |
+| The whole game is in sight. | Nothing. | That there's no scrolling in a window of at least 320 by 568, 360 by 550 or 568 by 320, on each morning, with each kind of reply and at the end. That the field is then at least 180 pixels high, the keypad's keys are 30 wide, and the story and the captions are clear of the prints. |
 | Playing again never costs a star. | Nothing that's done to the progress lowers a morning's best. A field has a star for being finished, one for no misses and one for no hints, and a miss is as it's described below. A move or fresh snow changes no other morning, and opening a morning changes none. | That a morning's best rises with its stars, and that saving and replaying the moves brings a field back. |
 
 The proofs stop where the painting and the views begin. Those about making and finishing a field
@@ -61,6 +62,7 @@ is checked against its types as it's read.
   print hides none of it, and a thin line ties one to its print if it has to go further. They may
   cover other trails' prints and other keys' letters. The rings for what's typed may cover anything
   but those tags.
+- **A smaller window may scroll,** and so may one whose text has been enlarged.
 - **A save holds moves, and not fields.** Changing the themes or the word list can change a
   morning's trails, and its saved moves are then judged against the new ones. Stars are kept. A
   test pins the trails of 1,200 fields, so that such a change is likely to be noticed.

@@ -41,14 +41,15 @@ header hgroup { display: grid; gap: 0.15rem; min-width: 0; }
 header hgroup p { margin: 0; color: var(--haze); font-size: 0.85rem; }
 header h2 { margin: 0; font: 700 2.1rem/1.15 var(--font-heading); }
 
-.field { grid-area: field; position: relative; min-height: 15rem; background: #edf2fb; }
+/* The story has the top quarter, where camera.stet puts no print. If it needs more, the field grows. */
+.field { grid-area: field; position: relative; display: grid; grid-template: 1fr 3fr / minmax(0, 1fr); container-type: inline-size; min-height: 180px; background: #edf2fb; }
 .field canvas { position: absolute; inset: 0; width: 100%; height: 100%; }
 
-.story, .turned { position: absolute; margin: 0; color: #34467e; pointer-events: none; }
-.story { inset: 9% 1rem auto; max-width: 32em; margin: auto; font: italic 1.45rem/1.4 var(--font-heading); text-align: center; text-wrap: balance; }
+.story, .turned { margin: 0; color: #34467e; pointer-events: none; }
+.story { position: relative; max-width: 34em; margin: auto; padding: 0.15em 0.5em; font: italic clamp(0.75rem, 4cqw, 1.45rem)/1.4 var(--font-heading); text-align: center; text-wrap: balance; }
 
-/* This is in pixels, to stay in the strip that tags.stet keeps clear for it. */
-.turned { right: 12px; bottom: 2px; display: flex; align-items: center; gap: 4px; font-size: 12px; font-weight: 700; line-height: 1; }
+/* This is in pixels, to stay in the strip that camera.stet keeps clear for it. */
+.turned { position: absolute; right: 12px; bottom: 2px; display: flex; align-items: center; gap: 4px; font-size: 12px; font-weight: 700; line-height: 1; }
 .turned svg { width: 12px; height: 12px; }
 
 .desk {
@@ -120,7 +121,7 @@ header h2 { margin: 0; font: 700 2.1rem/1.15 var(--font-heading); }
 .reply.bad { color: #ffb4a6; }
 
 .actions { display: flex; gap: 0.5rem; }
-.actions button { flex: 1; min-height: 2.75rem; font-size: 1rem; font-weight: 600; }
+.actions button { flex: 1; min-height: 2.75rem; padding-inline: 0.3rem; font-size: 1rem; font-weight: 600; }
 .actions button:not(.primary) { border-color: #4a598f; background: var(--dusk); color: var(--frost); }
 .actions .primary:disabled { background: var(--dusk); color: var(--frost); }
 .actions button:not(.primary):enabled:hover { background: #30406f; }
@@ -221,12 +222,24 @@ header h2 { margin: 0; font: 700 2.1rem/1.15 var(--font-heading); }
 .legend li { display: grid; align-content: start; gap: 0.4rem; margin: 0; font-size: 0.85rem; }
 .legend canvas { width: 100%; height: 5rem; border-radius: 0.6rem; background: #e6edfa; object-fit: contain; }
 
-/* Small windows. On an upright phone, the field goes between the header and the desk. */
+/* Small windows. From 320 by 568, 360 by 550 and 568 by 320 up, nothing has to be scrolled to. */
+
+@media (max-height: 48rem) {
+  .game > header { row-gap: 0.25rem; padding-top: 0.75rem; }
+  .desk { gap: 0.75rem; padding-block: 0.75rem; }
+  .desk .answer { gap: 0.6rem; }
+  .track { padding-block: 0.35rem; }
+  .ending { gap: 0.3rem; line-height: 1.3; }
+  .awards li { gap: 0.1rem; padding: 0.4rem 0; }
+}
+
+/* On an upright phone, the field goes between the header and the desk. The keypad's height follows
+   its width, so a low window has a narrower desk. */
 
 @media (max-width: 52rem) and (orientation: portrait), (max-width: 38rem) {
   .game { grid-template: "header" auto "field" 1fr "desk" auto / minmax(0, 1fr); }
   .calendar ol { grid-template-columns: 1fr 1fr; }
-  .desk { justify-self: center; width: min(100%, 36rem); }
+  .desk { justify-self: center; width: min(100%, clamp(24rem, 70dvh, 36rem)); }
 }
 
 @media (max-width: 52rem) and (orientation: portrait), (max-width: 38rem), (max-height: 39rem) {
@@ -237,7 +250,7 @@ header h2 { margin: 0; font: 700 2.1rem/1.15 var(--font-heading); }
   .game > header hgroup h2 { order: -1; }
   header hgroup p { font-size: 0.75rem; }
   header h2 { font-size: 1.25rem; }
-  .story { top: 0.5rem; font-size: 0.95rem; line-height: 1.25; }
+  .story { font-size: clamp(0.75rem, 4cqw, 0.95rem); line-height: 1.2; }
   .desk { gap: 0.6rem; padding: 0.6rem 0.5rem; }
   .desk [role=tablist] { display: flex; flex-wrap: wrap; gap: 0.3rem; }
   .desk [role=tab] { flex: 1 0 auto; }
@@ -246,14 +259,41 @@ header h2 { margin: 0; font: 700 2.1rem/1.15 var(--font-heading); }
   .pattern { font-size: 0.85rem; letter-spacing: 0.04em; }
   .desk .answer { gap: 0.4rem; }
   .slots li { flex-basis: 2.6rem; height: 2.6rem; font-size: 1.3rem; }
-  .awards li { padding: 0.5rem 0; }
   .reply { display: grid; place-items: center; min-height: 2.6em; font-size: 0.85rem; line-height: 1.3; }
+}
+
+/* On the lowest phones, everything but the keypad gives up some height. */
+
+@media (max-width: 38rem) and (max-height: 42rem), (max-height: 30rem) {
+  .game > header { row-gap: 0; padding: 0.25rem 0.25rem 0.25rem 0.5rem; }
+  .game > header nav button { width: 2.25rem; min-width: 0; height: 2.25rem; min-height: 0; }
+  h1 { font-size: 0.75rem; }
+  header h2 { font-size: 1rem; }
+  header hgroup p { font-size: 0.7rem; line-height: 1.2; }
+  .story { font-size: clamp(0.75rem, 3.5cqw, 0.95rem); }
+  .desk { gap: 0.3rem; padding-block: 0.3rem; }
+  .desk [role=tablist] { gap: 0.2rem; }
+  .track { padding-block: 0.3rem; }
+  .desk .answer { gap: 0.3rem; }
+  .slots li { flex-basis: 2.1rem; height: 2.1rem; font-size: 1.1rem; }
+  .reply { min-height: 2.4em; font-size: 0.8rem; line-height: 1.2; }
+  .actions button { min-height: 2.25rem; padding-block: 0; }
+  .ending p { font-size: 0.8rem; line-height: 1.2; }
+  .awards li { font-size: 0.85rem; padding-block: 0.25rem; }
+  .awards svg { width: 1.5rem; height: 1.5rem; }
 }
 
 /* On its side, even a small phone has the field beside the desk. */
 
-@media (max-height: 26rem) and (min-width: 35rem) {
+@media (max-height: 39rem) and (min-width: 35rem) {
   .game { grid-template: "field header" auto "field desk" 1fr / minmax(15rem, 1fr) min(24rem, 100% - 15rem); }
-  .desk { gap: 0.4rem; padding-block: 0 0.4rem; }
-  .actions button { min-height: 2.25rem; }
+  .desk { width: 100%; }
+}
+
+/* The lowest of those needs all of its height for the desk, so the header goes over the field. */
+
+@media (max-height: 24rem) and (min-width: 35rem) {
+  .game { grid-template-areas: "header desk" "field desk"; }
+  .game > header nav { grid-row: 2; }
+  h1 { grid-column: 1 / -1; }
 }

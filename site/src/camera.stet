@@ -7,6 +7,15 @@ import ./vector { Vector }
 const margin = 1.0
 const largest_key = 112.0
 
+// In keys. Writing stays this far from the middle of a print, which clears a deep one's rim.
+const print_room = 0.35
+
+// The ruler and "Angle unknown" have this many pixels at the bottom of the canvas to themselves.
+pub const caption_height = 15.0
+
+// The style sheet keeps the first morning's story to this share of the canvas, at the top.
+const story_share = 0.25
+
 // The point `focus` of the keyboard is in the middle of a canvas of this size. The keyboard is
 // turned by `angle`, and its keys are `key_size` pixels apart.
 pub data Camera { size: Vector, focus: Vector, angle: F64, key_size: F64 }
@@ -23,18 +32,21 @@ pub fn Camera.keep_in_view(self, place: Vector, size: Vector) -> Vector {
 }
 
 // Frames what the player can see. Framing the whole keyboard would give away where it lies.
-pub fn Camera.on_field(field: Field, angle: F64, size: Vector) -> Camera {
+pub fn Camera.on_field(field: Field, angle: F64, size: Vector, has_story: Bool = false) -> Camera {
   var points = List<Vector>()
   for track in field.tracks {
     for print in track.trail.prints() { points.push(Vector.at(print.spot)) }
   }
 
   for letter in field.swept { points.push(Vector.at(key_of(letter))) }
-  framing(points, angle, size)
+
+  // A canvas that's hidden is one pixel high, and its keys still need a size above zero.
+  most = story_share * size.y
+  framing(points, angle, size, if has_story { most } else { min(caption_height, most) })
 }
 
 pub fn Camera.on_keyboard(size: Vector) -> Camera {
-  framing(alphabet.map(letter => Vector.at(key_of(letter))), 0.0, size)
+  framing(alphabet.map(letter => Vector.at(key_of(letter))), 0.0, size, 0.0)
 }
 
 // The camera this fraction of the way to `goal`, or all the way if that wouldn't be noticed.
@@ -51,7 +63,8 @@ pub fn Camera.toward(self, goal: Camera, fraction: F64) -> Camera {
   }
 }
 
-fn framing(points: [Vector], angle: F64, size: Vector) -> Camera {
+// No print comes within `strip` pixels of the top or the bottom, which leaves room for writing.
+fn framing(points: [Vector], angle: F64, size: Vector, strip: F64) -> Camera {
   var low = points[0].turned(angle), high = points[0].turned(angle)
   for point in points {
     turned = point.turned(angle)
@@ -61,7 +74,8 @@ fn framing(points: [Vector], angle: F64, size: Vector) -> Camera {
 
   across = size.x / (high.x - low.x + 2.0 * margin)
   down = size.y / (high.y - low.y + 2.0 * margin)
-  key_size = min(min(across, down), largest_key)
+  between_strips = (size.y - 2.0 * strip) / (high.y - low.y + 2.0 * print_room)
+  key_size = min(min(across, down), min(between_strips, largest_key))
   Camera { size, focus: ((low + high) / 2.0).turned(-angle), angle, key_size }
 }
 

@@ -33,3 +33,13 @@ test "the camera makes room for keys that are swept beyond the prints" {
   camera = Camera.on_field(field, 0.0, Vector { x: 500.0, y: 500.0 })
   expect camera.to_screen(Vector.at(key_of('p'))).x.is_near(450.0, 0.001)
 }
+
+test "the keys have a size even on a canvas that's too low for its writing" {
+  size = Vector { x: 1.0, y: each(1.0, 30.0) }
+  expect Camera.on_field(
+    Morning.first.puzzle(0).field,
+    0.0,
+    size,
+    has_story: each(false, true),
+  ).key_size > 0.0
+}

@@ -83,12 +83,17 @@ test "the busiest field is in sight in every layout, when it's new, nearly read 
   set_time_limit(240s)
   tab = open_morning("twelfth", snowfall: 231, has_touch: each(false, true))
   tab.set_reduced_motion(true)
-  expect_in_sight(tab, tight_windows())
+  expect_in_sight(tab, tight_windows)
   for word in longest_words[..4] { answer(tab, word) }
-  expect_in_sight(tab, tight_windows())
+  expect_in_sight(tab, tight_windows)
   answer(tab, longest_words[4])
   expect tab.is_visible("Fresh snow")
-  expect_in_sight(tab, tight_windows())
+  expect_in_sight(tab, tight_windows)
+}
+
+test "the first morning's story doesn't push anything out of sight, in any layout" {
+  set_time_limit(120s)
+  expect_in_sight(open_morning("first", has_touch: true), tight_windows)
 }
 
 test "on the smallest phones, every morning is in sight when it's new and when it's finished" {
@@ -132,17 +137,17 @@ test "on a small phone that's on its side, the keypad is beside the field" {
   expect q.x >= field.x + field.width and q.y + q.height <= 320.0
 }
 
-// These are on both sides of each size at which the style sheet changes the layout.
+// These are on both sides of each size at which the style sheet rearranges the page.
 test "in any window the field and the desk share its width, and the keys are big enough to tap" {
   set_time_limit(120s)
   tab = open_morning("twelfth")
   for width in [320, 480, 559, 560, 608, 609, 832, 833, 1280] {
-    for height in [200, 320, 416, 417, 624, 625, 900] {
+    for height in [200, 320, 384, 385, 416, 417, 624, 625, 900] {
       tab.resize(width, height)
       (field, desk) = (tab.bounding_box(css(".field")), tab.bounding_box(css(".desk")))
       expect not tab.overflows_horizontally(css("html"))
       expect max(field.x + field.width, desk.x + desk.width).is_near(F64(width), 1.0)
-      expect field.width >= 230.0 and field.height >= 240.0
+      expect field.width >= 230.0 and field.height >= 180.0
       expect tab.bounding_box("Q").width >= 30.0
     }
   }

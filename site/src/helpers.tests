@@ -8,8 +8,9 @@ pub fn open_game() -> BrowserTab {
 }
 
 // What the canvas should be showing: the letters whose prints or keys are in view, and how far the
-// keyboard is turned. The places are worked out here afresh, without the page's own geometry.
-pub data Picture { tab: BrowserTab, letters: Text, degrees: F64 = 0.0 }
+// keyboard is turned. The places are worked out here afresh, without the page's own geometry. The
+// story moves them only on a low canvas.
+pub data Picture { tab: BrowserTab, letters: Text, degrees: F64 = 0.0, has_story: Bool = false }
 
 fn Picture.turned_key(self, letter: u8) -> (F64, F64) {
   for row, (keys, indent) in [("qwertyuiop", 0.0), ("asdfghjkl", 0.25), ("zxcvbnm", 0.75)] {
@@ -39,7 +40,9 @@ pub fn Picture.place(self, letter: u8, dx: F64 = 0.0, dy: F64 = 0.0) -> (F64, F6
   box = @tab.bounding_box(css("#marks"))
   (left, right) = ends(@letters.bytes.map(other => @turned_key(other).0))
   (top, bottom) = ends(@letters.bytes.map(other => @turned_key(other).1))
-  key = min(min(box.width / (right - left + 2.0), box.height / (bottom - top + 2.0)), 112.0)
+  framed = min(min(box.width / (right - left + 2.0), box.height / (bottom - top + 2.0)), 112.0)
+  writing = if @has_story { box.height / 4.0 } else { 15.0 }
+  key = min(framed, (box.height - 2.0 * writing) / (bottom - top + 0.7))
   (x, y) = @turned_key(letter)
   (
     box.width / 2.0 + (x + dx - (left + right) / 2.0) * key,
@@ -225,11 +228,12 @@ pub fn Day.open(self) -> Picture {
 // The game has to be in sight in a window that's at least as large as one of these.
 pub const smallest_windows: List<(Int, Int)> = [(320, 568), (360, 550), (568, 320)]
 
-// Those, and the windows that have least room in each of the style sheet's layouts.
-pub fn tight_windows() -> List<(Int, Int)> {
-  widths = [320, 360, 420, 559, 568, 608, 609, 667, 832, 833, 1500]
-  heights = [320, 385, 481, 550, 568, 625, 673, 769, 833]
-  widths
-    .flat_map(width => heights.map(height => (width, height)))
-    .filter(((width, height)) => smallest_windows.any(least => width >= least.0 and height >= least.1))
-}
+// For each of the style sheet's layouts, the lowest such windows, at their narrowest and widest.
+pub const tight_windows: List<(Int, Int)> = [
+  // The field is above the desk.
+  (320, 568), (360, 550), (420, 550), (559, 550), (608, 625), (609, 625), (320, 673), (420, 673),
+  (672, 673), (320, 769), (768, 769), (832, 833),
+  // It's beside the desk.
+  (568, 320), (1500, 320), (568, 385), (1500, 385), (568, 481), (1500, 481), (626, 625),
+  (1500, 625), (770, 769), (1500, 769),
+]

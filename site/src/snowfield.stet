@@ -17,6 +17,8 @@ import ./vector { Vector }
 // Where the last frame was drawn from.
 var camera: Camera? = none
 
+live has_story = game.morning == :first and game.field.swept.size == 0
+
 fn choose_print(event: PointerEvent) {
   place = Vector { x: event.x, y: event.y }
   if @camera?.track_at(game.field, place, game.chosen) is some(index) { game.choose(index) }
@@ -33,7 +35,7 @@ pub view Snowfield() {
       aria-label={notices.describe_trail(game.track.shown(), game.puzzle.degrees_shown())}
       on.mount={await animate(element)}
     ></canvas>
-    if game.morning == :first and game.field.swept.size == 0 {
+    if @has_story {
       <p class="story">
         "Overnight, a robin hopped from key to key on a giant keyboard. The snow has hidden all but its tracks."
       </p>
@@ -61,7 +63,7 @@ fn keep_snow_painted(canvas: HTMLCanvasElement) {
 
 fn animate(canvas: HTMLCanvasElement) {
   var last_frame = await Window.next_frame()
-  var stage = Stage.at_rest(game.puzzle, size_of(canvas))
+  var stage = Stage.at_rest(game.puzzle, size_of(canvas), has_story: @has_story)
   var opening = game.openings
   var painted: Scene? = none
   loop {
@@ -69,11 +71,11 @@ fn animate(canvas: HTMLCanvasElement) {
     size = size_of(canvas)
     if opening != game.openings or Window.matches_media("(prefers-reduced-motion: reduce)") {
       opening = game.openings
-      stage = Stage.at_rest(game.puzzle, size)
+      stage = Stage.at_rest(game.puzzle, size, has_story: @has_story)
     }
 
     // A hidden tab gets no frames, so a long gap counts as a short one.
-    stage.advance(game.puzzle, size, min(now - last_frame, 250.0) / 1000.0)
+    stage.advance(game.puzzle, size, min(now - last_frame, 250.0) / 1000.0, has_story: @has_story)
     last_frame = now
 
     // Most of the time the player is thinking, and there's nothing new to paint.

@@ -1,6 +1,7 @@
 import test_tabs { TestColor, css, wait }
 import ./helpers {
-  Day, Picture, answer, choose_trail, first_snowfalls, open_game, open_morning, slots, tight_windows, type_letters,
+  Picture, answer, choose_trail, first_snowfalls, open_game, open_morning, slots, tight_windows,
+  type_letters,
 }
 
 with test_tabs
@@ -240,14 +241,15 @@ test "another trail's print doesn't cover a swept key" {
 
 // A field this narrow has the largest keys, which put its top row nearest to the story.
 test "the first morning's story is above the prints, in every layout" {
-  set_time_limit(240s)
-  picture = Day { morning: "first", snowfall: 251, trails: "chill igloo cold" }.open()
-  picture.tab.set_reduced_motion(true)
-  for (width, height) in tight_windows() {
-    picture.tab.resize(width, height)
+  set_time_limit(120s)
+  tab = open_morning("first", snowfall: 251)
+  picture = Picture { tab, letters: "chilligloocold", has_story: true }
+  tab.set_reduced_motion(true)
+  for (width, height) in tight_windows {
+    tab.resize(width, height)
     wait(400ms)
-    field = picture.tab.bounding_box(css("#marks"))
-    story = picture.tab.bounding_box(css(".story"))
+    field = tab.bounding_box(css("#marks"))
+    story = tab.bounding_box(css(".story"))
     is_above = story.y + story.height <= field.y + picture.place('i', dy: -0.3).1 + 0.01
     expect (width, height, is_above, picture.shallow_prints()) == (width, height, true, "chi")
   }

@@ -23,20 +23,20 @@ pub type Stage {
 }
 
 // The picture once everything has come to rest.
-pub fn Stage.at_rest(puzzle: Puzzle, size: Vector) -> Stage {
+pub fn Stage.at_rest(puzzle: Puzzle, size: Vector, has_story: Bool = false) -> Stage {
   field = puzzle.field
   cleared =
     alphabet.map(letter => if field.is_solved() or field.swept.has(letter) { 1.0 } else { 0.0 })
   Stage {
-    camera: resting_camera(puzzle, size),
+    camera: resting_camera(puzzle, size, has_story),
     cleared,
     answers: field.tracks.map(track => track.answer),
   }
 }
 
-fn resting_camera(puzzle: Puzzle, size: Vector) -> Camera {
+fn resting_camera(puzzle: Puzzle, size: Vector, has_story: Bool) -> Camera {
   if puzzle.field.is_solved() { return Camera.on_keyboard(size) }
-  Camera.on_field(puzzle.field, F64(puzzle.degrees).to_radians(), size)
+  Camera.on_field(puzzle.field, F64(puzzle.degrees).to_radians(), size, has_story: has_story)
 }
 
 pub fn Stage.clearing(self, letter: Letter) -> F64 { @cleared[letter - 'a'] }
@@ -53,7 +53,13 @@ pub fn Stage.robin(self) -> Pose? {
   if is_solved { perched } else { none }
 }
 
-pub fn Stage.advance(edit self, puzzle: Puzzle, size: Vector, seconds: F64) {
+pub fn Stage.advance(
+  edit self,
+  puzzle: Puzzle,
+  size: Vector,
+  seconds: F64,
+  has_story: Bool = false,
+) {
   @camera.size = size
   @move_robin(puzzle.field, seconds)
 
@@ -63,7 +69,7 @@ pub fn Stage.advance(edit self, puzzle: Puzzle, size: Vector, seconds: F64) {
   }
 
   if not puzzle.field.is_solved() or @visit is none {
-    @camera = @camera.toward(resting_camera(puzzle, size), 1.0 - (-2.5 * seconds).exp())
+    @camera = @camera.toward(resting_camera(puzzle, size, has_story), 1.0 - (-2.5 * seconds).exp())
   }
 
   for at, letter in alphabet {

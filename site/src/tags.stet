@@ -1,6 +1,6 @@
 // The tags that number the chosen trail's prints and count the interrupted trails' missing letters,
 // and where on the canvas they go.
-import ./camera { Camera }
+import ./camera { Camera, caption_height }
 import ./field { Field, Track }
 import ./keyboard { Spot }
 import ./marks { crest_between, letter_corner }
@@ -13,10 +13,6 @@ pub data Patch { middle: Vector, radius: F64, stretch: F64 = 0.0 }
 
 // In keys. This takes in the dark middle of a deep print.
 const print_radius = 0.3
-
-// The ruler and "Angle unknown" have this many pixels at the bottom of the canvas to themselves.
-// Even on the smallest phone, the camera's margin keeps the prints out of them.
-const caption_height = 15.0
 
 pub type Kind = number | count
 
