@@ -40,6 +40,55 @@ test "each kind of wrong answer is explained, and is left to be mended" {
   expect patterns(tab) == ["SNOW", "W•N•", "•••••"]
 }
 
+test "after a miss, typing starts a new word, and the miss is counted once" {
+  tab = open_game()
+  answer(tab, "snap")
+  type_letters(tab, "s")
+  expect slots(tab) == "S___"
+  answer(tab, "now")
+  expect reply(tab) == "SNOW fits, and its keys are swept clear."
+  for word in ["wind", "chill"] { answer(tab, word) }
+  expect tab.texts(css(".awards li")) == ["All read", "1 miss", "No hints"]
+}
+
+test "a typed or tapped letter starts a new word, after each kind of refusal of a full one" {
+  set_time_limit(120s)
+  tab = open_game()
+  answer(tab, "snow")
+  for (word, why) in [("wxyz", "word list"), ("wild", "swept keys"), ("wine", "different trail")] {
+    for is_tapped in [false, true] {
+      tab.press("escape")
+      answer(tab, word)
+      expect reply(tab).contains(why)
+      if is_tapped { tab.click("Q") } else { tab.press("q") }
+      expect slots(tab) == "Q_N_" and not reply(tab).contains(why)
+    }
+  }
+}
+
+test "Erase takes one letter off a refused word, and one that was too short is added to" {
+  tab = open_game()
+  answer(tab, "snap")
+  for _ in 0..2 { tab.click("Erase") }
+  expect slots(tab) == "SN__"
+  tab.press("enter")
+  expect reply(tab) == "This trail needs 4 letters."
+  type_letters(tab, "ow")
+  expect slots(tab) == "SNOW"
+}
+
+test "once its refusal has gone, a full word is kept from a stray letter" {
+  tab = open_game()
+  answer(tab, "snap")
+  for number in [2, 1] { choose_trail(tab, number) }
+  type_letters(tab, "x")
+  expect slots(tab) == "SNAP"
+  tab.press("enter")
+  tab.click("Hint")
+  type_letters(tab, "x")
+  expect slots(tab) == "SNAP"
+}
+
 test "capitals are letters, and other keys and extra letters are ignored" {
   tab = open_game()
   for key in ["backspace", "enter", "shift+s", "7", "ctrl+b", "é"] { tab.press(key) }

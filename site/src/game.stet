@@ -61,9 +61,11 @@ pub fn choose(index: Int) {
   @reply = none
 }
 
+// A full word takes no more letters, but while its refusal is showing, a letter starts a new one.
 pub fn add_letter(letter: Letter) {
-  if @track.answer is not none or @draft.size == @track.trail.word.size { return }
-  set_draft("{@draft}{Char(letter)}")
+  is_full = @draft.size == @track.trail.word.size
+  if @track.answer is not none or (is_full and @reply?.tone != :bad) { return }
+  set_draft("{if is_full { "" } else { @draft }}{Char(letter)}")
   sound.tap(letter)
 }
 
