@@ -1,5 +1,6 @@
-import test_tabs { TestColor }
-import ../helpers { answer, first_snowfalls, letters_of, other_turns }
+import test_tabs { TestColor, css, wait }
+import ../helpers { Day, Picture, answer, first_snowfalls, letters_of, other_turns }
+import ./reader { capitals }
 
 with test_tabs
 
@@ -22,4 +23,74 @@ test "at any turn, a solved word uncovers just its own keys, and they lie at the
     lip = [-0.3, -0.15, 0.0, 0.15, 0.3].map(right => picture.color_on_key(letter, right, 0.385))
     expect lip.any(is_tan)
   }
+}
+
+// The letters are a dark purple, and the prints and the holes in the snow are blue.
+fn is_lettering(color: TestColor) -> Bool { color.g < color.r < 110 and color.b < 130 }
+
+// What's written on these letters' keys, read the way up that they lie. A letter that has made way
+// for a print is smaller, and in the top left corner.
+fn read_keys(picture: Picture, letters: Str, is_trodden: Bool = false) -> Text {
+  (middle, step) = if is_trodden { (-0.22, 0.0175) } else { (0.0, 0.025) }
+  (key, angle) = (picture.key_size(), picture.degrees.to_radians())
+  var writing = ""
+  for letter in letters.bytes {
+    (x, y) = picture.place(letter)
+    writing.add(capitals.read(21, 19, (column, row) => {
+      right = key * (middle + step * F64(column - 10))
+      down = key * (middle + step * F64(row - 9))
+      (dx, dy) =
+        (right * angle.cos() - down * angle.sin(), right * angle.sin() + down * angle.cos())
+      is_lettering(picture.tab.color_at(css("#marks"), x + dx, y + dy))
+    }))
+  }
+
+  writing
+}
+
+fn open_sharply(day: Day) -> Picture {
+  picture = day.open()
+  picture.tab.set_reduced_motion(true)
+  picture.tab.resize(1280, 800, pixel_ratio: 2.0)
+  picture
+}
+
+test "the keys that LLAMA sweeps read L, A and M" {
+  set_time_limit(120s)
+  picture = open_sharply(first_snowfalls[1])
+  answer(picture.tab, "llama")
+  picture.choose(1)
+  expect read_keys(picture, "lam") == "LAM"
+}
+
+test "each of the 26 keys shows its own letter, once a finished field is blown clear" {
+  set_time_limit(120s)
+  tab = open_sharply(first_snowfalls[1]).tab
+  for word in ["llama", "weasel", "wolf"] { answer(tab, word) }
+  wait(400ms)
+  row = each("QWERTYUIOP", "ASDFGHJKL", "ZXCVBNM")
+  expect read_keys(Picture { tab, letters: "qpzm" }, row.lower_ascii()) == row
+}
+
+// Between them, these trails have a print on each of the 26 keys.
+test "on a turned keyboard, a key shows its own letter beside a print, and without one" {
+  set_time_limit(120s)
+  (morning, snowfall, degrees, trails, wanted) = each(
+    ("eighth", 34, 71, "harp fiddle violin wal-tz", "hpfdva"),
+    ("ninth", 47, 87, "journey postcard holid-ay backp-ack", "jounybk"),
+    ("tenth", 25, -162, "earth galaxy clo-ud plan-et", "rtexlc"),
+    ("eleventh", 77, -26, "quest wiz-ard mag-ic prin-ce", "qswizmg"),
+  )
+  day = Day { morning, snowfall, degrees, trails }
+  picture = open_sharply(day)
+  for at, landed in day.landed() {
+    picture.choose(at + 1)
+    while not picture.tab.is_disabled("Hint") { picture.tab.click("Hint") }
+    wait(400ms)
+    letters = wanted.bytes.filter(letter => landed.has(letter)).utf8_lossy()
+    expect read_keys(picture, letters, is_trodden: true) == letters.upper_ascii()
+  }
+
+  // The last trail has no print on the first of them.
+  expect read_keys(picture, wanted[..1]) == wanted[..1].upper_ascii()
 }
