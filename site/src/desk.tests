@@ -159,6 +159,18 @@ test "the keypad has the buried keyboard's shape, so that hops can be compared b
   expect ((m.x - q.x) / q.width).is_near(6.75, 0.02) and ((m.y - q.y) / q.width).is_near(2.0, 0.02)
 }
 
+test "each key of the keypad is labeled with the letter that it types" {
+  set_time_limit(120s)
+  tab = open_game()
+  letters = "QWERTYUIOPASDFGHJKLZXCVBNM"
+  expect tab.texts(css(".keypad button")).join("") == letters
+  for four in letters.bytes.chunks(4) {
+    tab.press("escape")
+    for letter in four { tab.click("{Char(letter)}") }
+    expect tab.texts(css(".slots .typed")).join("") == four.utf8_lossy()
+  }
+}
+
 test "clicking and typing at random breaks nothing" {
   set_time_limit(120s)
   tab = open_morning("eleventh")

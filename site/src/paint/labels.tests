@@ -1,5 +1,7 @@
 import test_tabs { BrowserTab, TestColor, css, wait }
 import ../helpers { Day, Picture, answer, first_snowfalls, inks, is_about }
+import ../mornings { Morning }
+import ./reader { Chart, capitals, figures }
 
 // The first and last pixels of the ruler's bar, which is near the bottom left corner.
 fn ruler_ends(tab: BrowserTab) -> (Int, Int) {
@@ -39,59 +41,46 @@ fn open_sharply(day: Day) -> Picture {
 
 fn height_of_tags(picture: Picture) -> F64 { (picture.key_size() * 0.26).clamp(15.0, 22.0) }
 
-// The rows of a box that have this ink in them, each as the columns that do, in half pixels.
-fn inked_rows(picture: Picture, left: F64, middle: F64, ink: TestColor) -> List<List<Int>> {
+// What's written in this ink on a pill, whose middle is stretched so far to either side.
+fn read_pill(picture: Picture, chart: Chart, middle: Vector, stretch: F64, ink: TestColor) -> Text {
   height = height_of_tags(picture)
-  (columns, rows) = ((height * 1.1).to_int_clamped(), (height * 1.3).to_int_clamped())
-  inked = List.filled_by(rows, row => {
-    y = middle + F64(row - rows / 2) / 2.0
-    List.filled_by(columns, column => column).filter(column => {
-      is_about(
-        picture.tab.color_at(css("#marks"), left + F64(column) / 2.0, y),
-        ink.r,
-        ink.g,
-        ink.b,
-      )
-    })
+  (across, down) =
+    ((2.0 * stretch + 0.7 * height).to_int_clamped(), (0.8 * height).to_int_clamped())
+  chart.read(2 * across, 2 * down, (column, row) => {
+    (dx, dy) = (F64(column - across) / 2.0, F64(row - down) / 2.0)
+    if max(dx.abs() - stretch, 0.0).hypot(dy) > 0.44 * height { return false }
+    color = picture.tab.color_at(css("#marks"), middle.x + dx, middle.y + dy)
+    color.a == 255
+      and [color.r - ink.r, color.g - ink.g, color.b - ink.b].all(gap => gap.abs() < 60)
   })
-
-  inked.filter(row => not row.is_empty())
-}
-
-// Tells a 2, a 3 and a 4 from each other and from the other digits, by the sides that their strokes
-// reach, which are much the same in any bold font.
-fn digit_of(rows: [List<Int>]) -> Int? {
-  columns = rows.flat_map(row => row)
-  (left, right) = (try columns.min(), try columns.max())
-  sides = [30, 63, 95].map(percent => {
-    row = rows[rows.size * percent / 100]
-    margin = (right - left) / 4
-    (row[0] <= left + margin, row[row.size - 1] >= right - margin)
-  })
-
-  match sides {
-    [(false, true), (_, false), (true, true)] => 2
-    [(false, true), (false, true), _] => 3
-    [(_, true), (true, true), (false, true)] => 4
-    else => none
-  }
 }
 
 // The count that's written in this ink beside a letter's print, so many degrees clockwise from its
 // right.
-fn count_beside(picture: Picture, letter: u8, ink: TestColor, degrees: F64 = -45.0) -> Int? {
+fn count_beside(picture: Picture, letter: u8, ink: TestColor, degrees: F64 = -45.0) -> Text {
   (x, y) = picture.place(letter)
-  (angle, height) = (degrees.to_radians(), height_of_tags(picture))
-  distance = 0.3 * picture.key_size() + 0.55 * height
-  digit_of(
-    inked_rows(picture, x + distance * angle.cos() + 0.3 * height, y + distance * angle.sin(), ink)
-  )
+  height = height_of_tags(picture)
+  way = Vector.toward(degrees.to_radians()) * (0.3 * picture.key_size() + 0.55 * height)
+  read_pill(picture, figures, Vector { x: x + 0.275 * height, y } + way, 0.275 * height, ink)
 }
 
-fn number_below(picture: Picture, letter: u8) -> Int? {
+fn number_below(picture: Picture, letter: u8) -> Text {
   (x, y) = picture.place(letter, dy: 0.3)
-  height = height_of_tags(picture)
-  digit_of(inked_rows(picture, x - 0.28 * height, y + 0.55 * height, white))
+  read_pill(picture, figures, Vector { x, y: y + 0.55 * height_of_tags(picture) }, 0.0, white)
+}
+
+// Every tag of a field that's untouched, in order. Only their places come from the page's own code.
+fn read_tags(day: Day, chosen: Int) -> List<Text> {
+  picture = open_sharply(day)
+  picture.choose(chosen + 1)
+  box = picture.tab.bounding_box(css("#marks"))
+  field = (Morning.from_name(day.morning) else panic("no such morning")).puzzle(day.snowfall).field
+  camera =
+    Camera.on_field(field, picture.degrees.to_radians(), Vector { x: box.width, y: box.height })
+  tags_on(field, chosen, camera).map(tag => {
+    ink = if tag.index == chosen { white } else { inks[tag.index] }
+    read_pill(picture, figures, tag.patch.middle, tag.patch.stretch, ink)
+  })
 }
 
 test "each interrupted trail's tag has its own count, whichever trail is chosen" with test_tabs {
@@ -100,7 +89,8 @@ test "each interrupted trail's tag has its own count, whichever trail is chosen"
   for chosen in [0, 1, 3] {
     picture.choose(chosen + 1)
     for (at, letter, count) in [(1, 'a', 2), (2, 'n', 2), (3, 'c', 3)] {
-      expect count_beside(picture, u8(letter), if at == chosen { white } else { inks[at] }) == count
+      expect count_beside(picture, u8(letter), if at == chosen { white } else { inks[at] })
+        == "+{count}"
     }
   }
 }
@@ -109,32 +99,62 @@ test "the largest count is shown, and stays while hints tell its letters" with t
   set_time_limit(120s)
   trails = "queen thr-one treasu-re prin-cess"
   picture = open_sharply(Day { morning: "eleventh", snowfall: 6, degrees: -106, trails })
-  expect count_beside(picture, 'n', inks[3]) == 4
+  expect count_beside(picture, 'n', inks[3]) == "+4"
   picture.choose(4)
   for _ in 0..6 { picture.tab.click("Hint") }
   wait(2s)
-  expect count_beside(picture, 'n', white) == 4
+  expect count_beside(picture, 'n', white) == "+4"
 }
 
 test "two trails that end on one key both show their counts" with test_tabs {
   set_time_limit(120s)
   trails = "wren eagle parr-ot ostr-ich fin-ch"
   picture = open_sharply(Day { morning: "twelfth", snowfall: 2, degrees: 93, trails })
-  expect count_beside(picture, 'r', inks[2]) == 2
-  expect count_beside(picture, 'r', inks[3], degrees: 15.0) == 3
+  expect count_beside(picture, 'r', inks[2]) == "+2"
+  expect count_beside(picture, 'r', inks[3], degrees: 15.0) == "+3"
 
   // Once the first is solved, its count goes, and the second keeps clear of the letter on the key.
   picture.choose(3)
   answer(picture.tab, "parrot")
   wait(4s)
-  expect count_beside(picture, 'r', white, degrees: 15.0) == 3
-  expect count_beside(picture, 'r', inks[2]) is none
+  expect count_beside(picture, 'r', white, degrees: 15.0) == "+3"
+  expect count_beside(picture, 'r', inks[2]) == ""
 }
 
 test "the chosen trail's prints are numbered in order, on a turned keyboard too" with test_tabs {
   set_time_limit(120s)
   picture = open_sharply(each(first_snowfalls[0], first_snowfalls[11]))
-  expect picture.letters.bytes[..4].map(letter => number_below(picture, letter)) == [none, 2, 3, 4]
+  expect picture.letters.bytes[..4].map(letter => number_below(picture, letter))
+    == ["1", "2", "3", "4"]
+}
+
+test "the longest trail's prints have each of the numbers up to 8" with test_tabs {
+  set_time_limit(120s)
+  trails = "starling feather phea-sant blue-bird warbl-er"
+  day = Day { morning: "twelfth", snowfall: 231, degrees: -102, trails }
+  expect read_tags(day, 0) == ["1", "2", "3", "4", "5", "6", "7", "8", "+4", "+4", "+2"]
+}
+
+// What's written on the ring round the first print of CHILL, which has no tag above it.
+fn first_ring(picture: Picture, stretch: F64) -> Text {
+  wait(400ms)
+  (x, y) = picture.place('c', dy: -0.38)
+  read_pill(picture, capitals, Vector { x, y: y - 0.3 * height_of_tags(picture) }, stretch, white)
+}
+
+test "a ring shows the letter that was typed, and a doubled one twice" with test_tabs {
+  set_time_limit(120s)
+  picture = open_sharply(first_snowfalls[0])
+  picture.choose(3)
+  for letter in each("qwertyuiop", "asdfghjkl", "zxcvbnm").chars {
+    picture.tab.press("escape")
+    picture.tab.press("{letter}")
+    expect first_ring(picture, 1.1) == "{letter}".upper_ascii()
+    if letter == 'l' {
+      picture.tab.press("l")
+      expect first_ring(picture, 8.8) == "LL"
+    }
+  }
 }
 
 test "the missing letters get no numbers, which would give away their keys" with test_tabs {

@@ -22,6 +22,17 @@ pub const capitals = Chart.of("""
   #o.## .###. #o... ...#o #o.o# o###o .o#o. .###. .o#o. .#.#. #o.o# ..#.. #####
   """)
 
+pub const figures = Chart.of("""
+    0     1     2     3     4     5     6     7     8     9     +
+  .###. o##o. o###o o###o ..##o ####o .o##o ##### o###o o###. ..#..
+  ##.## oo#o. o..## o..## .o##o #o... o#... ...#o #o.o# #o.#o ..#..
+  #o.o# ..#o. ...## ..o#o .#o#o ####. ####o ..o#o o#o#o #o.## .o#o.
+  #o.o# ..#o. ..o#o .###o #..#o oo.## ##.## ..##. o###o o#### #####
+  #o.o# ..#o. .o#o. ...## ##### ...## #o.o# .o#o. #o.o# ..o## .o#o.
+  ##.## .o#o. o#o.. o..## oo### o..## o#.## .##.. ##.## ..o#o ..#..
+  .###. ##### ##### o###o ...#o o###. .###o o#o.. o###o o##o. ..#..
+  """)
+
 const columns = 5
 const rows = 7
 
