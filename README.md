@@ -27,8 +27,8 @@ It's written in Stet, whose pages are experimental. It has only been tried in Ch
 | A doubled letter leaves a deeper print. | A key's mark is deep exactly when the robin landed there twice running, even if the trail comes back to it. No trail stops in the middle of a doubled letter. | That it's drawn deeper, on snow and on a swept key. |
 | Each hop's direction and length can be seen. | No print's number or missing count covers another, or a print of the chosen trail. | That they keep off its arrowheads and its keys' letters, and stay in view and by their own prints. That the arrows and toes point the right way, that the prints are numbered in order, that the ruler is one key long, and that a screen reader is told the same hops. |
 | Any built-in word that fits the visible trail and the uncovered keys is accepted. | For an unsolved trail, a word is accepted exactly then. A word fits exactly when it has the trail's length, and sliding and turning it, with no mirror or stretch, puts its first keys under the prints. | That the page passes on what was typed, and that a morning's field has the whole word list. |
-| Interrupted trails show how many letters are missing. | The count is the word's letters less those that left prints. Each unsolved interrupted trail is given a tag with its own count. | That the tags' digits are drawn, and that the count is on the trail's tab. |
-| A solved word sweeps its keys. | It sweeps all of its keys and no others, and solves no other trail. No move changes a trail, takes back an answer or covers a key again. | That the canvas uncovers just those, until the field is finished. Only S and O have their letters read back. |
+| Interrupted trails show how many letters are missing. | The count is the word's letters less those that left prints. Each unsolved interrupted trail is given a tag with its own count, and no other tag has a plus sign. | That the tags' digits and signs are drawn, and that the count is on the trail's tab. |
+| A solved word sweeps its keys. | It sweeps all of its keys and no others, and solves no other trail. No move changes a trail, takes back an answer or covers a key again. | That the canvas uncovers just those, until the field is finished. That each of the 26 shows its own letter, with a print on it or without. |
 | An unsolved trail's letters stay hidden. | A letter is known to the player exactly when its print's key is swept, or a hint has told it. A hint is counted only if it uncovers something, and there's one for as long as a letter is unknown. | That the tabs and boxes show just the known letters, and that the picture doesn't give away the missing ones. |
 | Later mornings turn the keyboard. | It's straight for five mornings, and then turned by 15° to 180°, one way or the other. | That the prints, arrows and keys turn together, and that the rings and the text for screen readers don't give the angle away. |
 | A field can always be finished. | For every morning and snowfall, making the field ends without a panic, and gives the morning's number of trails. Whatever has been played, the robin's own words then finish it. | That the trails suit the morning's theme, lengths and number of flights, and help each other. |
@@ -59,7 +59,8 @@ is checked against its types as it's read.
   list has about 6,500 words and few plurals, so a word that isn't in it costs nothing.
 - **A refused word** stays in its boxes, and Erase takes off its last letter. If it's full, a letter
   starts a new word for as long as the refusal is showing. One that was too short is added to.
-- **A key that a trail comes back to** has one print, with each of its numbers.
+- **A key that a trail comes back to** has one print, with each of its numbers. Those are listed
+  with commas, as a doubled letter's are, so a plus sign only ever means missing letters.
 - **The chosen trail comes first.** Its numbers and the missing counts move to whichever side of a
   print hides none of it, and a thin line ties one to its print if it has to go further. They may
   cover other trails' prints and other keys' letters. The rings for what's typed may cover anything

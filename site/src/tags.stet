@@ -55,6 +55,9 @@ pub fn tags_on(field: Field, chosen: Int, camera: Camera) -> List<Tag> {
   // No other trail has one, and each has its own trail's count.
   claim every tag in result { tag.kind != :count or is_true_of(tag, field) }
 
+  // A plus sign only ever means missing letters.
+  claim every tag in result { tag.kind == :count or not tag.text.has('+') }
+
   // No tag hides another, or anything that the chosen trail is read by.
   claim every later in 0..result.size {
     every earlier in 0..later { not hides(result[later].patch, result[earlier].patch) }
@@ -84,12 +87,20 @@ pub fn tags_on(field: Field, chosen: Int, camera: Camera) -> List<Tag> {
   tags
 }
 
-// Which of the word's letters landed on a spot, as in "2+3, 6".
+// Which of the word's letters landed on a spot, as in "2, 3, 6".
 fn numbers_at(prints: [Print], spot: Spot) -> Text {
-  here = prints.filter(print => print.spot == spot)
-  here
-    .map(print => if print.is_deep() { "{print.from + 1}+{print.to}" } else { "{print.to}" })
-    .join(", ")
+  claim not result.has('+')
+
+  var text = ""
+  for print in prints {
+    if print.spot != spot { continue }
+    for at in print.from..print.to {
+      if not text.is_empty() { text.add(", ") }
+      text.add("{at + 1}")
+    }
+  }
+
+  text
 }
 
 // Where a trail's prints and arrowheads are, and the letters beside those prints on swept keys.

@@ -94,7 +94,14 @@ fn expect_all_legible(puzzle: Puzzle) {
 
 test "a print is numbered by its letters, however often the trail comes back to it" {
   prints = prints_of("needle")
-  expect prints.map(print => numbers_at(prints, print.spot)) == ["1", "2+3, 6", "4", "5", "2+3, 6"]
+  expect prints.map(print => numbers_at(prints, print.spot))
+    == ["1", "2, 3, 6", "4", "5", "2, 3, 6"]
+}
+
+test "MIRROR's prints are tagged with commas, and its count with a plus sign" {
+  field = Morning.seventh.puzzle(0).field
+  expect tags_on(field, 2, Camera.on_field(field, 0.0, canvases[0])).map(tag => tag.text)
+    == ["1", "2", "3, 4", "+2"]
 }
 
 test "a count that makes way for one on its key doesn't cover one on the next key" {

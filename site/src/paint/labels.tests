@@ -135,6 +135,12 @@ test "the longest trail's prints have each of the numbers up to 8" with test_tab
   expect read_tags(day, 0) == ["1", "2", "3", "4", "5", "6", "7", "8", "+4", "+4", "+2"]
 }
 
+// The reader skips spaces, which tags.tests checks.
+test "a deep print's numbers have a comma between them, and only the count has a plus sign" with test_tabs {
+  set_time_limit(120s)
+  expect read_tags(first_snowfalls[6], 2) == ["1", "2", "3,4", "+2"]
+}
+
 // What's written on the ring round the first print of CHILL, which has no tag above it.
 fn first_ring(picture: Picture, stretch: F64) -> Text {
   wait(400ms)
