@@ -1,5 +1,7 @@
 import test_tabs { css, open_tab, wait }
-import ./helpers { answer, open_game, open_morning, patterns, reply, slots, type_letters }
+import ./helpers {
+  answer, choose_trail, open_game, open_morning, patterns, reply, slots, type_letters,
+}
 
 with test_tabs
 
@@ -55,6 +57,37 @@ test "a save from when fresh snow repeated words has the same trails, angle, mov
   for word in ["bridge", "route", "railway"] { answer(tab, word) }
   expect patterns(tab) == ["PLANE", "BRIDGE", "ROUTE", "RAILWAY"]
   expect tab.is_visible("The keyboard was turned 105° counterclockwise.")
+}
+
+test "a hint on the fifth trail counts, comes back after a reload, and costs a star" {
+  set_time_limit(120s)
+  tab = open_morning("twelfth")
+  for word in ["dove", "peacock"] { answer(tab, word) }
+  choose_trail(tab, 5)
+  tab.click("Hint")
+  expect patterns(tab)[4] == "TO•C+2" and tab.texts(css(".keypad .swept")).has("T")
+  tab.reload()
+  expect patterns(tab)[4] == "TO•C+2"
+  for word in ["perch", "magpie", "toucan"] { answer(tab, word) }
+  expect tab.texts(css(".awards li")) == ["All read", "No misses", "1 hint"]
+  expect tab.count(css(".awards .won")) == 2
+}
+
+test "a miss, a hint and an answer count on each of five trails, and come back after a reload" {
+  set_time_limit(120s)
+  tab = open_morning("twelfth")
+  misses = ["wren", "ostrich", "robin", "parrot", "pigeon"]
+  for at, miss in misses {
+    choose_trail(tab, at + 1)
+    answer(tab, miss)
+    tab.click("Hint")
+  }
+
+  tab.reload()
+  expect tab.texts(css(".keypad .swept")) == ["E", "T", "P", "D", "M"]
+  for word in ["dove", "peacock", "perch", "magpie", "toucan"] { answer(tab, word) }
+  tab.reload()
+  expect tab.texts(css(".awards li")) == ["All read", "5 misses", "5 hints"]
 }
 
 test "the game starts afresh if what was saved can't be read" {

@@ -44,7 +44,28 @@ spec fn has_the_trails_of(field: Field, other: Field) -> Bool {
     and every at, track in other.tracks { field.tracks[at].trail == track.trail }
 }
 
+// The field of a player who made these moves one at a time, and never left the page.
+spec fn as_played(start: Field, moves: [Move]) -> Field {
+  latest = moves.last() else return start
+  after_one(as_played(start, moves[..moves.size - 1]), latest)
+}
+
+// Only the claims use this, so that a slip in `replay` can't change them too.
+fn after_one(take field: Field, move: Move) -> Field {
+  if move is :guess(at, word) and field.tracks.get(at) is not none { _ = field.guess(at, word) }
+  if move is :hint(at) and field.tracks.get(at) is not none { field.take_hint(at) }
+  field
+}
+
 pub fn replay(take puzzle: Puzzle, moves: [Move]) -> Puzzle {
+  // Every move counts, once and in its turn, on whichever trail it was made.
+  claim identical(result.field, as_played((old puzzle).field, moves))
+
+  // Nobody has to read a trail twice. One that was given the robin's word is still solved.
+  claim every at, track in (old puzzle).field.tracks {
+    not moves.has(:guess(at, track.trail.word)) or result.field.tracks[at].answer is not none
+  }
+
   // No saved moves, however they were edited, change the trails or the keyboard's angle.
   claim result.degrees == (old puzzle).degrees
     and has_the_trails_of(result.field, (old puzzle).field)
@@ -79,6 +100,10 @@ pub fn Progress.record(edit self, morning: Morning, move: Move) {
   claim @diary(morning).moves == before.moves + [move]
     and @diary(morning).snowfall == before.snowfall
   claim every other: Morning { other == morning or @diary(other) == (old self).diary(other) }
+
+  // Its best rises to the stars that its moves have earned, and no higher.
+  claim @diary(morning).best
+    == max(before.best, stars(replay(morning.puzzle(before.snowfall), @diary(morning).moves).field))
 
   edit diary = @diaries.get_or_insert(morning, Diary {})
   diary.moves.push(move)

@@ -64,3 +64,34 @@ test "from any save, fresh snow brings new words, and the same ones whatever was
     expect words_on(progress, morning) == words_on(newcomer, morning)
   }
 }
+
+// Moves that mean something in any field, which random words and numbers seldom do.
+type Play = ask_for_hint | give_own_word | give_theme_word(u8)
+type Place = Int where 0 <= it <= 4
+
+test "a field comes back from its save just as it was played, and its stars are counted" (
+  morning: Morning,
+  plays: List<(Place, Play)>,
+) {
+  set_time_limit(120s)
+  fresh = morning.puzzle(0)
+  var field = copy fresh.field, progress = Progress()
+  ending = List.filled_by(5, at => (Place(at), Play.give_own_word))
+  for (place, play) in plays + ending {
+    at = place % field.tracks.size
+    own = copy field.tracks[at].trail.word
+    alike = morning.theme.words().filter(word => word.size == own.size)
+    if play == :ask_for_hint {
+      field.take_hint(at)
+      progress.record(morning, :hint(at))
+    } else {
+      word = if play is :give_theme_word(pick) { alike[Int(pick) % alike.size] } else { own }
+      _ = field.guess(at, word)
+      progress.record(morning, :guess(at, word))
+    }
+
+    progress = json.try_decode<Progress>(json.encode(progress)) else panic("it can't be read")
+    expect replay(fresh, progress.diary(morning).moves).field == field
+    expect progress.diary(morning).best == stars(field)
+  }
+}

@@ -136,7 +136,8 @@ test "the longest trail's prints have each of the numbers up to 8" with test_tab
 }
 
 // The reader skips spaces, which tags.tests checks.
-test "a deep print's numbers have a comma between them, and only the count has a plus sign" with test_tabs {
+test "a deep print's numbers have a comma between them, and only the count has a plus sign"
+    with test_tabs {
   set_time_limit(120s)
   expect read_tags(first_snowfalls[6], 2) == ["1", "2", "3,4", "+2"]
 }
