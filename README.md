@@ -39,7 +39,8 @@ It's written in Stet, whose pages are experimental. It has only been tried in Ch
 
 The proofs stop where the painting and the views begin. Those about making and finishing a field
 rule out a panic, and the rest are about calls that return. What's drawn is tested by reading pixels
-back, nearly all in a laptop's window. The tests check that the notes have the right pitch, but
+back, nearly all in a laptop's window. The layout is measured in the tightest windows of each
+of its forms, in the fonts that the test machine has. The tests check that the notes have the right pitch, but
 nobody has listened to them.
 
 Some things are checked as they run. The build stops unless the very first trails and each morning's
@@ -66,6 +67,8 @@ is checked against its types as it's read.
   print hides none of it, and a thin line ties one to its print if it has to go further. They may
   cover other trails' prints and other keys' letters. The rings for what's typed may cover anything
   but those tags.
+- **Typing needs a Latin layout.** With another, the keys on the screen still work, but they're out
+  of the tab order, so someone who has only a keyboard has to switch layouts.
 - **A smaller window may scroll,** and so may one whose text has been enlarged.
 - **A save holds moves, and not fields.** Changing the themes or the word list can change a
   morning's trails, and its saved moves are then judged against the new ones. Stars are kept. A
