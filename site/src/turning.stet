@@ -78,6 +78,8 @@ proof fn a_turn_keeps_products(turn: Turn, a: Step, b: Step, to_a: Step, to_b: S
   )
   prove dot(p, q) == (c * c + s * s) * dot(a, b) and cross(p, q) == (c * c + s * s) * cross(a, b)
   scaling(n, to_a, to_b, p, q)
+
+  // Both sides are scaled alike, so the dot products are equal.
   cancel(n * n, c * c + s * s, dot(to_a, to_b), dot(a, b))
 
   // The cross product's sign is what tells a turn from a mirror.
