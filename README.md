@@ -37,11 +37,11 @@ It's written in Stet, whose pages are experimental. It has only been tried in Ch
 | Playing again never costs a star. | Nothing that's done to the progress lowers a morning's best. A field has a star for being finished, one for no misses and one for no hints, and a miss is as it's described below. A move or fresh snow changes no other morning, and opening a morning changes none. | That the ending and the calendar show those stars. |
 | Every move counts, and comes back from a save. | A recorded move is added to its morning's, and the best rises to the stars that they've earned. Replaying them gives the field that making each in turn would, on every trail. | That the page records each move, and that the moves are read back from storage as they were written. |
 
-The proofs stop where the painting and the views begin. Those about making and finishing a field
-rule out a panic, and the rest are about calls that return. What's drawn is tested by reading pixels
-back, nearly all in a laptop's window. The layout is measured in the tightest windows of each
-of its forms, in the fonts that the test machine has. The tests check that the notes have the right pitch, but
-nobody has listened to them.
+The proofs stop where the painting and the views begin. Those about choosing, making and finishing a
+field rule out a panic, and the rest are about calls that return. What's drawn is tested by reading
+pixels back, nearly all in a laptop's window. Each layout is measured in its tightest windows, in the
+fonts that the test machine has. The tests check that the notes have the right pitch, but nobody has
+listened to them.
 
 Some things are checked as they run. The build stops unless the very first trails and each morning's
 spare ones are fair, and unless the snowfalls that variety.stet lists have no word in common. A save
@@ -65,8 +65,8 @@ is checked against its types as it's read.
   with commas, as a doubled letter's are, so a plus sign only ever means missing letters.
 - **The chosen trail comes first.** Its numbers and the missing counts move to whichever side of a
   print hides none of it, and a thin line ties one to its print if it has to go further. They may
-  cover other trails' prints and other keys' letters. The rings for what's typed may cover anything
-  but those tags.
+  cover other trails' prints and other keys' letters. The rings for what's typed, and their letters,
+  may cover anything but those tags.
 - **Typing needs a Latin layout.** With another, the keys on the screen still work, but they're out
   of the tab order, so someone who has only a keyboard has to switch layouts.
 - **A smaller window may scroll,** and so may one whose text has been enlarged.

@@ -268,8 +268,8 @@ header h2 { margin: 0; font: 700 2.1rem/1.15 var(--font-heading); }
   .game > header { row-gap: 0; padding: 0.25rem 0.25rem 0.25rem 0.5rem; }
   .game > header nav button { width: 2.25rem; min-width: 0; height: 2.25rem; min-height: 0; }
   h1 { font-size: 0.75rem; }
-  header h2 { font-size: 1rem; }
-  header hgroup p { font-size: 0.7rem; line-height: 1.2; }
+  .game > header h2 { font-size: 1rem; }
+  .game > header hgroup p { font-size: 0.7rem; line-height: 1.2; }
   .story { font-size: clamp(0.75rem, 3.5cqw, 0.95rem); }
   .desk { gap: 0.3rem; padding-block: 0.3rem; }
   .desk [role=tablist] { gap: 0.2rem; }
