@@ -19,6 +19,23 @@ and "Fresh snow" then brings a field with other words. Progress is saved in the 
 
 It's written in Stet, whose pages are experimental. It has only been tried in Chromium.
 
+## Moving the view
+
+| To | Buttons | Keys | Mouse or fingers |
+|-|-|-|-|
+| Turn it, from the sixth morning | Turn left and Turn right go 5° at a time, and repeat while held | comma and period | Drag round the middle, with the whole field in view |
+| Lay the keyboard like the keypad, once a key is uncovered | Upright | | |
+| Look up to three times closer | Closer and Further go in halves | + or =, and - | The wheel, or a pinch |
+| Slide it while closer, as far as the whole field showed | | Shift and an arrow | Drag |
+
+While closer, a number goes out of view with its print, and a missing count waits at the nearest
+edge. A hint or an accepted word brings the whole field back, at the same turn. Each morning keeps
+its turn until fresh snow, but always opens on the whole field. A finished field is upright and
+whole, and can't be moved.
+
+Looking is free, and until a key is uncovered it gives nothing away. The field only ever slides,
+turns and scales as one piece.
+
 ## The rules that it keeps
 
 | Rule | Proved | Only tested |
