@@ -8,6 +8,7 @@ import ./desk { Desk }
 import ./game
 import ./help { Help }
 import ./keyboard { Letter }
+import ./looking
 import ./mornings { Morning }
 import ./snowfield { Snowfield }
 import ./sound
@@ -41,6 +42,10 @@ fn run(shortcut: Shortcut) {
     :next_trail => game.choose((game.chosen + 1) % count)
     :previous_trail => game.choose((game.chosen + count - 1) % count)
     :clear_word => game.set_draft("")
+    :look(shift) => {
+      looking.move(shift)
+      Window.focus("word")
+    }
     :help => @open_sheet = :help
   }
 }

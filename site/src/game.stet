@@ -16,7 +16,7 @@ pub var morning = @so_far.last_morning
 // This goes up whenever the field is replaced, so that the picture knows to start again.
 pub var openings = 0
 
-live snowfall = @so_far.diary(@morning).snowfall
+pub live snowfall = @so_far.diary(@morning).snowfall
 live untouched = @morning.puzzle(@snowfall)
 pub live puzzle = replay(@untouched, @so_far.diary(@morning).moves)
 pub live field = @puzzle.field

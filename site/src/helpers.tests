@@ -237,3 +237,14 @@ pub const tight_windows: List<(Int, Int)> = [
   (568, 320), (1500, 320), (568, 385), (1500, 385), (568, 481), (1500, 481), (626, 625),
   (1500, 625), (770, 769), (1500, 769),
 ]
+
+// What a screen reader is told of the chosen trail's first hop, such as "2 right, 1 up".
+pub fn first_hop(tab: BrowserTab) -> Text {
+  hop = tab.name_of(css("#marks")).split_text(" Hop ").list()[1]
+  "{"{hop} ".cut_text(". ").0}"
+}
+
+pub fn press_times(tab: BrowserTab, key: Str, times: Int) {
+  for _ in 0..times { tab.press(key) }
+  wait(400ms)
+}

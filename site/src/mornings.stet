@@ -37,11 +37,6 @@ pub fn Morning.next(self) -> Morning? { Morning.all.get(Int(self) + 1) }
 // A field as the player finds it. The keyboard is turned clockwise by `degrees`.
 pub data Puzzle { field: Field, degrees: Int }
 
-// A finished field is turned upright.
-pub fn Puzzle.degrees_shown(self) -> Int {
-  if @field.is_solved() { 0 } else { @degrees }
-}
-
 // Even the hardest morning takes a few hundred tries at most.
 const most_tries = 20_000
 

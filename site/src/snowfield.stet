@@ -5,6 +5,7 @@ import icons { Icon }
 import ./camera { Camera }
 import ./game
 import ./keyboard { Letters }
+import ./looking
 import ./mornings { Morning }
 import ./notices
 import ./paint/pen { fresh_pen }
@@ -32,7 +33,7 @@ pub view Snowfield() {
     <canvas
       id="marks"
       role="img"
-      aria-label={notices.describe_trail(game.track.shown(), game.puzzle.degrees_shown())}
+      aria-label={notices.describe_trail(game.track.shown(), looking.viewpoint.degrees_shown(game.puzzle))}
       on.mount={await animate(element)}
     ></canvas>
     if @has_story {
@@ -61,9 +62,13 @@ fn keep_snow_painted(canvas: HTMLCanvasElement) {
   }
 }
 
+fn stage_at_rest(size: Vector) -> Stage {
+  Stage.at_rest(game.puzzle, size, viewpoint: looking.viewpoint, has_story: @has_story)
+}
+
 fn animate(canvas: HTMLCanvasElement) {
   var last_frame = await Window.next_frame()
-  var stage = Stage.at_rest(game.puzzle, size_of(canvas), has_story: @has_story)
+  var stage = stage_at_rest(size_of(canvas))
   var opening = game.openings
   var painted: Scene? = none
   loop {
@@ -71,11 +76,12 @@ fn animate(canvas: HTMLCanvasElement) {
     size = size_of(canvas)
     if opening != game.openings or Window.matches_media("(prefers-reduced-motion: reduce)") {
       opening = game.openings
-      stage = Stage.at_rest(game.puzzle, size, has_story: @has_story)
+      stage = stage_at_rest(size)
     }
 
     // A hidden tab gets no frames, so a long gap counts as a short one.
-    stage.advance(game.puzzle, size, min(now - last_frame, 250.0) / 1000.0, has_story: @has_story)
+    seconds = min(now - last_frame, 250.0) / 1000.0
+    stage.advance(game.puzzle, size, seconds, viewpoint: looking.viewpoint, has_story: @has_story)
     last_frame = now
 
     // Most of the time the player is thinking, and there's nothing new to paint.

@@ -5,6 +5,7 @@ import ./keyboard { Letter, Letters, alphabet, key_of }
 import ./mornings { Puzzle }
 import ./robin { Pose, Visit, perched }
 import ./vector { Vector }
+import ./viewpoint { Viewpoint }
 
 const seconds_to_clear_a_key = 0.45
 
@@ -14,6 +15,8 @@ const wind_speed = 8.0
 
 pub type Stage {
   pub readonly camera: Camera,
+  // The viewpoint that the camera has already been moved to.
+  viewpoint: Viewpoint,
   // How much of the snow has gone from each key, from 0 to 1, in the order of the alphabet.
   cleared: List<F64>,
   // The answers that the robin has already come back for.
@@ -23,20 +26,26 @@ pub type Stage {
 }
 
 // The picture once everything has come to rest.
-pub fn Stage.at_rest(puzzle: Puzzle, size: Vector, has_story: Bool = false) -> Stage {
+pub fn Stage.at_rest(
+  puzzle: Puzzle,
+  size: Vector,
+  viewpoint: Viewpoint = Viewpoint {},
+  has_story: Bool = false,
+) -> Stage {
   field = puzzle.field
   cleared =
     alphabet.map(letter => if field.is_solved() or field.swept.has(letter) { 1.0 } else { 0.0 })
   Stage {
-    camera: resting_camera(puzzle, size, has_story),
+    camera: resting_camera(puzzle, size, viewpoint, has_story),
+    viewpoint,
     cleared,
     answers: field.tracks.map(track => track.answer),
   }
 }
 
-fn resting_camera(puzzle: Puzzle, size: Vector, has_story: Bool) -> Camera {
+fn resting_camera(puzzle: Puzzle, size: Vector, viewpoint: Viewpoint, has_story: Bool) -> Camera {
   if puzzle.field.is_solved() { return Camera.on_keyboard(size) }
-  Camera.on_field(puzzle.field, F64(puzzle.degrees).to_radians(), size, has_story: has_story)
+  viewpoint.camera(puzzle, size, has_story: has_story)
 }
 
 pub fn Stage.clearing(self, letter: Letter) -> F64 { @cleared[letter - 'a'] }
@@ -58,8 +67,15 @@ pub fn Stage.advance(
   puzzle: Puzzle,
   size: Vector,
   seconds: F64,
+  viewpoint: Viewpoint = Viewpoint {},
   has_story: Bool = false,
 ) {
+  // The camera doesn't lag behind the player's hand.
+  if viewpoint != @viewpoint {
+    @viewpoint = viewpoint
+    @camera = viewpoint.camera(puzzle, size, has_story: has_story)
+  }
+
   @camera.size = size
   @move_robin(puzzle.field, seconds)
 
@@ -69,7 +85,8 @@ pub fn Stage.advance(
   }
 
   if not puzzle.field.is_solved() or @visit is none {
-    @camera = @camera.toward(resting_camera(puzzle, size, has_story), 1.0 - (-2.5 * seconds).exp())
+    goal = resting_camera(puzzle, size, viewpoint, has_story)
+    @camera = @camera.toward(goal, 1.0 - (-2.5 * seconds).exp())
   }
 
   for at, letter in alphabet {

@@ -62,3 +62,18 @@ test "a change of size doesn't cut the robin's visit short" {
   run(edit stage, puzzle, 1)
   expect stage.camera.size == size and cleared_letters(stage) == "ns"
 }
+
+test "the camera keeps up with a turn, and a finished field comes upright by the shorter way" {
+  var puzzle = Morning.sixth.puzzle(0)
+  var stage = Stage.at_rest(puzzle, size)
+  viewpoint = Viewpoint { turn: 300 }
+  stage.advance(puzzle, size, 0.01, viewpoint: viewpoint)
+  expect stage.camera.angle.to_degrees().is_near(-28.0, 0.001)
+  for at, track in copy puzzle.field.tracks { _ = puzzle.field.guess(at, track.trail.word) }
+  for _ in 0..200 {
+    stage.advance(puzzle, size, 0.05, viewpoint: viewpoint)
+    expect -28.001 < stage.camera.angle.to_degrees() <= 0.0
+  }
+
+  expect stage.camera == Camera.on_keyboard(size)
+}
