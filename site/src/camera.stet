@@ -16,23 +16,42 @@ pub const caption_height = 15.0
 // The style sheet keeps the first morning's story to this share of the canvas, at the top.
 const story_share = 0.25
 
+// The view's buttons are in a column at the right, above the caption. With the gaps round them,
+// they take up this much of the bottom right corner.
+pub fn corner_for(buttons: Int) -> Vector { Vector { x: 38.0, y: 19.0 + 32.0 * F64(buttons) } }
+
 // The point `focus` of the keyboard is in the middle of a canvas of this size. The keyboard is
-// turned by `angle`, and its keys are `key_size` pixels apart.
-pub data Camera { size: Vector, focus: Vector, angle: F64, key_size: F64 }
+// turned by `angle`, and its keys are `key_size` pixels apart. Buttons lie over the `corner`.
+pub data Camera {
+  size: Vector,
+  focus: Vector,
+  angle: F64,
+  key_size: F64,
+  corner: Vector = Vector {},
+}
 
 pub fn Camera.to_screen(self, point: Vector) -> Vector {
   @size / 2.0 + (point - @focus).turned(@angle) * @key_size
 }
 
-// The nearest place to this one at which something of this size is wholly on the canvas.
+// The nearest place to this one at which something of this size is wholly on the canvas. If that's
+// under the buttons, it goes to their left.
 pub fn Camera.keep_in_view(self, place: Vector, size: Vector) -> Vector {
   low = size / 2.0 + Vector { x: 2.0, y: 2.0 }
   high = @size - low
-  Vector { x: max(low.x, min(place.x, high.x)), y: max(low.y, min(place.y, high.y)) }
+  y = max(low.y, min(place.y, high.y))
+  right = if y > high.y - @corner.y { high.x - @corner.x } else { high.x }
+  Vector { x: max(low.x, min(place.x, right)), y }
 }
 
 // Frames what the player can see. Framing the whole keyboard would give away where it lies.
-pub fn Camera.on_field(field: Field, angle: F64, size: Vector, has_story: Bool = false) -> Camera {
+pub fn Camera.on_field(
+  field: Field,
+  angle: F64,
+  size: Vector,
+  has_story: Bool = false,
+  corner: Vector = Vector {},
+) -> Camera {
   var points = List<Vector>()
   for track in field.tracks {
     for print in track.trail.prints() { points.push(Vector.at(print.spot)) }
@@ -42,7 +61,21 @@ pub fn Camera.on_field(field: Field, angle: F64, size: Vector, has_story: Bool =
 
   // A canvas that's hidden is one pixel high, and its keys still need a size above zero.
   most = story_share * size.y
-  framing(points, angle, size, if has_story { most } else { min(caption_height, most) })
+  strip = if has_story { most } else { min(caption_height, most) }
+  var camera = Camera { ..framing(points, angle, size, strip), corner }
+  for point in points {
+    camera.key_size = min(camera.key_size, camera.key_size_clear_of_corner(point))
+  }
+
+  camera
+}
+
+// The largest keys with which a print at this point is to the left of the buttons, or above them.
+fn Camera.key_size_clear_of_corner(self, point: Vector) -> F64 {
+  reach = (point - @focus).turned(@angle) + Vector { x: print_room, y: print_room }
+  room = @size / 2.0 - @corner
+  if room.x <= 0.0 or reach.x <= 0.0 or (reach.y <= 0.0 and room.y > 0.0) { return largest_key }
+  if room.y > 0.0 { max(room.x / reach.x, room.y / reach.y) } else { room.x / reach.x }
 }
 
 pub fn Camera.on_keyboard(size: Vector) -> Camera {
@@ -56,7 +89,7 @@ pub fn Camera.toward(self, goal: Camera, fraction: F64) -> Camera {
   if drift.all(pixels => pixels < 0.3) { return goal }
 
   Camera {
-    size: goal.size,
+    ..goal,
     focus: @focus + (goal.focus - @focus) * fraction,
     angle: @angle + (goal.angle - @angle) * fraction,
     key_size: @key_size + (goal.key_size - @key_size) * fraction,

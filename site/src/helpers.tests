@@ -9,8 +9,8 @@ pub fn open_game() -> BrowserTab {
 
 // What the canvas should be showing: the letters whose prints or keys are in view, and how far the
 // keyboard is turned. The places are worked out here afresh, without the page's own geometry. The
-// story moves them only on a low canvas.
-pub data Picture { tab: BrowserTab, letters: Text, degrees: F64 = 0.0, has_story: Bool = false }
+// story and the buttons move them only on a small canvas.
+pub data Picture { tab: BrowserTab, letters: Text, degrees: F64 = 0.0, has_story: Bool = false, buttons: Int = 2 }
 
 fn Picture.turned_key(self, letter: u8) -> (F64, F64) {
   for row, (keys, indent) in [("qwertyuiop", 0.0), ("asdfghjkl", 0.25), ("zxcvbnm", 0.75)] {
@@ -42,7 +42,17 @@ pub fn Picture.place(self, letter: u8, dx: F64 = 0.0, dy: F64 = 0.0) -> (F64, F6
   (top, bottom) = ends(@letters.bytes.map(other => @turned_key(other).1))
   framed = min(min(box.width / (right - left + 2.0), box.height / (bottom - top + 2.0)), 112.0)
   writing = if @has_story { box.height / 4.0 } else { 15.0 }
-  key = min(framed, (box.height - 2.0 * writing) / (bottom - top + 0.7))
+  var key = min(framed, (box.height - 2.0 * writing) / (bottom - top + 0.7))
+
+  // The keys shrink until each print is beside the buttons or above them.
+  (beside, above) = (box.width / 2.0 - 38.0, box.height / 2.0 - 19.0 - 32.0 * F64(@buttons))
+  for (x, y) in @letters.bytes.map(other => @turned_key(other)) {
+    (across, down) = (x - (left + right) / 2.0 + 0.35, y - (top + bottom) / 2.0 + 0.35)
+    if across * key > beside and (above <= 0.0 or down * key > above) {
+      key = if above > 0.0 { max(beside / across, above / down) } else { beside / across }
+    }
+  }
+
   (x, y) = @turned_key(letter)
   (
     box.width / 2.0 + (x + dx - (left + right) / 2.0) * key,
@@ -109,6 +119,8 @@ pub fn Picture.letters_where(self, dx: F64, dy: F64, is_match: fn(TestColor) -> 
 pub fn is_about(color: TestColor, r: Int, g: Int, b: Int) -> Bool {
   color.a == 255 and [color.r - r, color.g - g, color.b - b].all(gap => gap.abs() <= 8)
 }
+
+pub fn is_ink(color: TestColor) -> Bool { color.a > 200 and color.r < 60 and color.b < 100 }
 
 type Look = shallow | deep | faint
 
@@ -222,7 +234,7 @@ pub fn Day.landed(self) -> List<Text> { @trails.words().list().map(trail => "{tr
 
 pub fn Day.open(self) -> Picture {
   tab = open_morning(@morning, snowfall: @snowfall)
-  Picture { tab, letters: @landed().join(""), degrees: F64(@degrees) }
+  Picture { tab, letters: @landed().join(""), degrees: F64(@degrees), buttons: if @degrees == 0 { 2 } else { 5 } }
 }
 
 // The game has to be in sight in a window that's at least as large as one of these.

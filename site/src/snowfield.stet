@@ -14,6 +14,7 @@ import ./paint/snow { paint_snow }
 import ./sketch { sketch }
 import ./stage { Stage }
 import ./vector { Vector }
+import ./view_buttons { ViewButtons }
 
 // Where the last frame was drawn from.
 var camera: Camera? = none
@@ -28,12 +29,13 @@ fn choose_print(event: PointerEvent) {
 
 // A click is only a shortcut here. The tabs choose a trail from the keyboard.
 pub view Snowfield() {
-  <div class="field" role="presentation" on.click={choose_print(event)}>
+  <div class="field">
     <canvas id="snow" aria-hidden="true" on.mount={await keep_snow_painted(element)}></canvas>
     <canvas
       id="marks"
       role="img"
       aria-label={notices.describe_trail(game.track.shown(), looking.viewpoint.degrees_shown(game.puzzle))}
+      on.click={choose_print(event)}
       on.mount={await animate(element)}
     ></canvas>
     if @has_story {
@@ -44,6 +46,7 @@ pub view Snowfield() {
     if not game.is_angle_known {
       <p class="turned"><Icon name={icons.rotate_cw}/>"Angle unknown"</p>
     }
+    if not game.field.is_solved() { <ViewButtons/> }
   </div>
 }
 

@@ -1,6 +1,6 @@
 import test_tabs { TestColor, css, wait }
 import ./helpers {
-  Picture, answer, choose_trail, first_snowfalls, open_game, open_morning, slots, tight_windows,
+  Picture, answer, choose_trail, first_snowfalls, is_ink, open_game, open_morning, slots, tight_windows,
   type_letters,
 }
 
@@ -37,8 +37,6 @@ test "a solved word's keys appear under its prints, and the next trail's prints 
   expect picture.swept_keys() == "nosw"
   expect picture.shallow_prints() == "dinw"
 }
-
-fn is_ink(color: TestColor) -> Bool { color.a > 200 and color.r < 60 and color.b < 100 }
 
 test "typed letters are sketched from the first print, and ring the prints that they land on" {
   picture = Picture { tab: open_game(), letters: "snowwindchill" }

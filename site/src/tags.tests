@@ -2,6 +2,7 @@ import ./keyboard { key_of }
 import ./marks { crest_between }
 import ./mornings { Morning, Puzzle }
 import ./trail { Trail, prints_of }
+import ./viewpoint { Turn, Viewpoint }
 
 // The canvas at its lowest, on a small phone, at its narrowest, on a phone's side and on a laptop.
 const canvases: List<Vector> = [
@@ -41,15 +42,20 @@ fn things_to_see(trail: Trail, field: Field) -> List<(Vector, F64)> {
   things
 }
 
-fn expect_legible(puzzle: Puzzle, chosen: Int, size: Vector) {
-  camera = Camera.on_field(puzzle.field, F64(puzzle.degrees).to_radians(), size)
+fn expect_legible(puzzle: Puzzle, chosen: Int, size: Vector, turn: Turn = 0) {
+  camera = Viewpoint { turn }.camera(puzzle, size)
   tags = tags_on(puzzle.field, chosen, camera)
   trail = puzzle.field.tracks[chosen].trail
 
   // The ruler and "Angle unknown" are written below this.
   strip = size.y - 15.0
+
+  // The buttons are below this and to its right.
+  buttons = size - Vector { x: 37.0, y: if puzzle.degrees == 0 { 82.0 } else { 178.0 } }
   for print in puzzle.field.tracks.flat_map(track => track.trail.prints()) {
-    expect camera.to_screen(Vector.at(print.spot)).y + 0.3 * camera.key_size <= strip
+    (place, radius) = (camera.to_screen(Vector.at(print.spot)), 0.33 * camera.key_size)
+    expect radius <= place.x <= size.x - radius and radius <= place.y <= strip - radius
+    expect place.x + radius <= buttons.x or place.y + radius <= buttons.y
   }
 
   for at, tag in tags {
@@ -57,6 +63,7 @@ fn expect_legible(puzzle: Puzzle, chosen: Int, size: Vector) {
     expect radius >= 7.5
     expect radius + stretch <= middle.x <= size.x - radius - stretch
     expect radius <= middle.y <= strip - radius
+    expect middle.x + stretch + radius <= buttons.x or middle.y + radius <= buttons.y
     for (point, room) in things_to_see(trail, puzzle.field) {
       expect gap(tag, camera.to_screen(point)) > room * camera.key_size
     }
@@ -81,13 +88,13 @@ fn expect_legible(puzzle: Puzzle, chosen: Int, size: Vector) {
 }
 
 // Each trail is looked at before and after hints sweep its keys.
-fn expect_all_legible(puzzle: Puzzle) {
+fn expect_all_legible(puzzle: Puzzle, turn: Turn = 0) {
   for chosen in 0..puzzle.field.tracks.size {
     var hinted = copy puzzle
     for _ in 0..8 { hinted.field.take_hint(chosen) }
     for size in canvases {
-      expect_legible(puzzle, chosen, size)
-      expect_legible(hinted, chosen, size)
+      expect_legible(puzzle, chosen, size, turn: turn)
+      expect_legible(hinted, chosen, size, turn: turn)
     }
   }
 }
@@ -125,6 +132,14 @@ test "three counts on one key stay apart and in view, at whichever edge that key
 test "after any snowfall, the tags are beside their prints and hide nothing" (snowfall: u32) {
   set_time_limit(120s)
   for morning in Morning.all { expect_all_legible(morning.puzzle(snowfall)) }
+}
+
+test "at any turn, the prints and tags are in sight and clear of the buttons" (
+  snowfall: u32,
+  turn: Turn,
+) {
+  set_time_limit(120s)
+  for morning in Morning.all[5..] { expect_all_legible(morning.puzzle(snowfall), turn: turn) }
 }
 
 test "a canvas with no room for the tags still gets them all" {

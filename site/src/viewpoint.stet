@@ -1,5 +1,5 @@
 // How the player has moved the view. The rules here read the puzzle, and have no way to change it.
-import ./camera { Camera }
+import ./camera { Camera, corner_for }
 import ./mornings { Puzzle }
 import ./vector { Vector }
 
@@ -10,7 +10,7 @@ pub type Turn = Int where 0 <= it < 360
 pub data Viewpoint { turn: Turn = 0 }
 
 // Something that the player does to the view.
-pub type Shift = turn(degrees: Int)
+pub type Shift = turn(degrees: Int) | upright
 
 // A press of a button or a key turns the view by this many degrees.
 pub const turn_step = 5
@@ -27,8 +27,14 @@ pub fn Viewpoint.after(self, shift: Shift, puzzle: Puzzle) -> Viewpoint {
     (result.turn - @turn - degrees) % 360 == 0
   }
 
+  // Upright lays the keyboard like the keypad, but does nothing until a key is uncovered.
+  claim if shift == :upright and puzzle.degrees != 0 {
+    if puzzle.field.swept.size == 0 { identical(result, self) } else { result.degrees_shown(puzzle) == 0 }
+  }
+
   match shift {
     :turn(degrees) if can_turn(puzzle) => Viewpoint { turn: (@turn + degrees.floor_mod(360)) % 360 }
+    :upright if can_turn(puzzle) and puzzle.field.swept.size > 0 => Viewpoint { turn: (360 - puzzle.degrees.floor_mod(360)) % 360 }
     else => self
   }
 }
@@ -46,5 +52,6 @@ pub fn Viewpoint.degrees_shown(self, puzzle: Puzzle) -> Int {
 
 pub fn Viewpoint.camera(self, puzzle: Puzzle, size: Vector, has_story: Bool = false) -> Camera {
   angle = F64(@keyboard_degrees(puzzle)).to_radians()
-  Camera.on_field(puzzle.field, angle, size, has_story: has_story)
+  corner = corner_for(if puzzle.degrees == 0 { 2 } else { 5 })
+  Camera.on_field(puzzle.field, angle, size, has_story: has_story, corner: corner)
 }

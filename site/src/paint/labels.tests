@@ -1,6 +1,7 @@
 import test_tabs { BrowserTab, TestColor, css, wait }
 import ../helpers { Day, Picture, answer, first_snowfalls, inks, is_about }
 import ../mornings { Morning }
+import ../viewpoint { Viewpoint }
 import ./reader { Chart, capitals, figures }
 
 // The first and last pixels of the ruler's bar, which is near the bottom left corner.
@@ -74,10 +75,9 @@ fn read_tags(day: Day, chosen: Int) -> List<Text> {
   picture = open_sharply(day)
   picture.choose(chosen + 1)
   box = picture.tab.bounding_box(css("#marks"))
-  field = (Morning.from_name(day.morning) else panic("no such morning")).puzzle(day.snowfall).field
-  camera =
-    Camera.on_field(field, picture.degrees.to_radians(), Vector { x: box.width, y: box.height })
-  tags_on(field, chosen, camera).map(tag => {
+  puzzle = (Morning.from_name(day.morning) else panic("no such morning")).puzzle(day.snowfall)
+  camera = Viewpoint {}.camera(puzzle, Vector { x: box.width, y: box.height })
+  tags_on(puzzle.field, chosen, camera).map(tag => {
     ink = if tag.index == chosen { white } else { inks[tag.index] }
     read_pill(picture, figures, tag.patch.middle, tag.patch.stretch, ink)
   })

@@ -1,0 +1,85 @@
+// The buttons that move the view. They lie in a corner of the field that the camera keeps clear.
+import icons { Icon }
+import ./game
+import ./looking
+import ./viewpoint { Shift, can_turn, turn_step }
+
+const wait_before_repeating = 400ms
+const time_between_repeats = 60ms
+
+pub view ViewButtons() {
+  <div class="view-buttons" role="group" aria-label="View">
+    if can_turn(game.puzzle) {
+      <TurnButton label="Turn left" icon={icons.rotate_ccw} degrees={-turn_step}/>
+      <TurnButton label="Turn right" icon={icons.rotate_cw} degrees={turn_step}/>
+      <ViewButton
+        label="Upright"
+        icon={icons.keyboard}
+        disabled={not game.is_angle_known}
+        on.click={press(:upright, event)}
+      />
+    }
+  </div>
+}
+
+// A pointer gives the focus back to the word, so that Enter checks it. Someone who came by Tab
+// stays on the button, to press it again.
+fn press(shift: Shift, event: PointerEvent) {
+  looking.move(shift)
+  if event.click_count > 0 { Window.focus("word") }
+}
+
+view TurnButton(label: Str, icon: icons.Drawing, degrees: Int) {
+  var is_held = false
+  var has_repeated = false
+
+  task repeat {
+    run while @is_held
+
+    await sleep(wait_before_repeating)
+    @has_repeated = true
+    Window.focus("word")
+    loop {
+      looking.move(:turn(degrees))
+      await sleep(time_between_repeats)
+    }
+  }
+
+  // A button that's let go in another window is never reported.
+  task let_go {
+    run while @is_held
+
+    await Window.wait_for(["pointerup", "pointercancel", "blur"])
+    @is_held = false
+  }
+
+  <ViewButton
+    label={label}
+    icon={icon}
+    on.pointerdown={
+      @is_held = event.button == 0
+      @has_repeated = false
+    }
+    on.pointerleave={@is_held = false}
+    on.contextmenu.prevent={}
+    on.click={
+      if @has_repeated and event.click_count > 0 {
+        Window.focus("word")
+      } else {
+        press(:turn(degrees), event)
+      }
+
+      @has_repeated = false
+    }
+    on.keydown={
+      if event.repeat and event.key is "Enter" | " " {
+        event.prevent_default()
+        looking.move(:turn(degrees))
+      }
+    }
+  />
+}
+
+view ViewButton(label: Str, icon: icons.Drawing, ...button) {
+  <button class="plain" aria-label={label} data-tip={label} ...><Icon name={icon}/></button>
+}
