@@ -1,9 +1,10 @@
 // A word game in which the player reads a robin's tracks across a snow-covered keyboard.
+import browser
 import icons { Icon }
 import widgets/shortcuts
 import widgets/tooltips
 import ./calendar { Calendar }
-import ./commands { Shortcut, commands }
+import ./commands { Shortcut, commands, other_pluses, slide_for }
 import ./desk { Desk }
 import ./game
 import ./help { Help }
@@ -25,7 +26,7 @@ fn type_key(event: KeyEvent) {
   if key == "backspace" {
     game.erase_letter()
   } else if key == "enter" and event.target_is_self {
-    game.submit()
+    if not event.repeat { game.submit() }
   } else if key.size == 1 and Letter.of(key[0]) is some(letter) {
     game.add_letter(letter)
   } else {
@@ -42,19 +43,30 @@ fn run(shortcut: Shortcut) {
     :next_trail => game.choose((game.chosen + 1) % count)
     :previous_trail => game.choose((game.chosen + count - 1) % count)
     :clear_word => game.set_draft("")
-    :look(shift) => {
-      looking.move(shift)
+    :look(change) => {
+      looking.move(change)
       Window.focus("word")
     }
     :help => @open_sheet = :help
   }
 }
 
+// This hears a key before the tabs do, since they'd take it for a plain arrow.
+fn slide_by_arrow(event: KeyboardEvent) {
+  if not event.shift_key or event.ctrl_key or event.meta_key or event.alt_key { return }
+  if @open_sheet is not none or looking.viewpoint.is_whole() { return }
+  looking.move(slide_for(event.key) else return)
+  event.prevent_default()
+  event.stop_propagation()
+  Window.focus("word")
+}
+
 view Page() {
   <main
     class="dark game"
+    on.mount={window.on_keydown(key => slide_by_arrow(key), capture: true)}
     on.keydown={
-      if @listener.press(event, commands) is some(shortcut) {
+      if @listener.press(event, commands + other_pluses) is some(shortcut) {
         run(shortcut)
       } else {
         type_key(event)

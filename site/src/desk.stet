@@ -21,10 +21,11 @@ fn take_hint() {
 }
 
 // Unlike `on.keydown.enter`, this runs while Shift is down, as it is for someone typing capitals.
+// An Enter that's held may have been pressed on Closer or Further, so its repeats check nothing.
 fn check_on_enter(event: KeyEvent) {
   if event.key != "Enter" { return }
   event.prevent_default()
-  check_word()
+  if not event.repeat { check_word() }
 }
 
 pub view Desk() {

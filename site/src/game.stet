@@ -1,6 +1,7 @@
 // The state of the game, and the things that a player can do to it.
 import storage
 import ./keyboard { Letter, Letters }
+import ./looking
 import ./mornings { Morning }
 import ./notices
 import ./progress { Move, Progress, replay }
@@ -41,6 +42,7 @@ fn first_unsolved() -> Int { @field.next_unsolved(-1) else 0 }
 fn look_again() {
   @openings += 1
   @reply = none
+  looking.show_whole_field()
 }
 
 pub fn open(next: Morning) {
@@ -88,6 +90,7 @@ pub fn submit() {
   if verdict == :accepted {
     set_draft("")
     choose(@field.next_unsolved(@chosen) else @chosen)
+    looking.show_whole_field()
     sound.sing(word)
   } else {
     sound.refuse()
@@ -100,6 +103,7 @@ pub fn take_hint() {
   hint = @next_hint else return
   record(:hint(@chosen))
   @reply = notices.of_hint(hint)
+  looking.show_whole_field()
 }
 
 fn record(move: Move) {

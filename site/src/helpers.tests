@@ -10,7 +10,16 @@ pub fn open_game() -> BrowserTab {
 // What the canvas should be showing: the letters whose prints or keys are in view, and how far the
 // keyboard is turned. The places are worked out here afresh, without the page's own geometry. The
 // story and the buttons move them only on a small canvas.
-pub data Picture { tab: BrowserTab, letters: Text, degrees: F64 = 0.0, has_story: Bool = false, buttons: Int = 2 }
+pub data Picture {
+  tab: BrowserTab,
+  letters: Text,
+  degrees: F64 = 0.0,
+  has_story: Bool = false,
+  buttons: Int = 2,
+  // How many times closer it is, and how far it's slid, as shares of the whole field's view.
+  scale: F64 = 1.0,
+  slid: (F64, F64) = (0.0, 0.0),
+}
 
 fn Picture.turned_key(self, letter: u8) -> (F64, F64) {
   for row, (keys, indent) in [("qwertyuiop", 0.0), ("asdfghjkl", 0.25), ("zxcvbnm", 0.75)] {
@@ -55,8 +64,8 @@ pub fn Picture.place(self, letter: u8, dx: F64 = 0.0, dy: F64 = 0.0) -> (F64, F6
 
   (x, y) = @turned_key(letter)
   (
-    box.width / 2.0 + (x + dx - (left + right) / 2.0) * key,
-    box.height / 2.0 + (y + dy - (top + bottom) / 2.0) * key,
+    box.width / 2.0 + ((x + dx - (left + right) / 2.0) * key - @slid.0 * box.width) * @scale,
+    box.height / 2.0 + ((y + dy - (top + bottom) / 2.0) * key - @slid.1 * box.height) * @scale,
   )
 }
 
@@ -152,6 +161,34 @@ pub fn Picture.swept_keys(self) -> Text {
 
 fn is_cream(color: TestColor) -> Bool { color.a == 255 and color.r > 240 and color.b < 225 }
 
+// The first and last pixels of the ruler's bar, which is near the bottom left corner.
+pub fn ruler_ends(tab: BrowserTab) -> (Int, Int) {
+  y = tab.bounding_box(css("#marks")).height - 6.0
+  var bar = List<Int>()
+  for x in 0..300 {
+    color = tab.color_at(css("#marks"), F64(x) + 0.5, y)
+    is_bar = color.a > 200 and is_about(TestColor { ..color, a: 255 }, 76, 102, 168)
+
+    // While closer, a print further along may have the same color.
+    if is_bar { bar.push(x) } else if not bar.is_empty() { break }
+  }
+
+  (bar.first() else 0, bar.last() else 0)
+}
+
+// Those of these letters that are well inside the canvas each have one of the chosen trail's
+// prints, and there's at least one.
+pub fn Picture.has_prints_on(self, letters: Str) -> Bool {
+  box = @tab.bounding_box(css("#marks"))
+  room = 0.25 * @key_size()
+  in_view = letters.bytes.filter(letter => {
+    (x, y) = @place(letter)
+    room < x < box.width - room and room < y < box.height - room
+  })
+
+  not in_view.is_empty() and in_view.all(letter => @print_on(letter) == :shallow)
+}
+
 pub fn type_letters(tab: BrowserTab, letters: Str) {
   for letter in letters.chars { tab.press("{letter}") }
 }
@@ -234,7 +271,12 @@ pub fn Day.landed(self) -> List<Text> { @trails.words().list().map(trail => "{tr
 
 pub fn Day.open(self) -> Picture {
   tab = open_morning(@morning, snowfall: @snowfall)
-  Picture { tab, letters: @landed().join(""), degrees: F64(@degrees), buttons: if @degrees == 0 { 2 } else { 5 } }
+  Picture {
+    tab,
+    letters: @landed().join(""),
+    degrees: F64(@degrees),
+    buttons: if @degrees == 0 { 2 } else { 5 },
+  }
 }
 
 // The game has to be in sight in a window that's at least as large as one of these.

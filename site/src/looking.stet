@@ -1,16 +1,30 @@
 // Where the player is looking from. Nothing here changes the game.
 import storage
+import extra/zoomable/zoom { Zoom }
 import ./game
 import ./turns { Turns }
-import ./viewpoint { Shift, Viewpoint }
+import ./vector { Vector }
+import ./viewpoint { Change, Viewpoint }
 
 live saved = storage.slot("turns", Turns())
-pub live viewpoint = Viewpoint { turn: @saved.value.on(game.morning, game.snowfall) }
+var closeness = Zoom()
 
-pub fn move(shift: Shift) {
-  next = @viewpoint.after(shift, game.puzzle)
+pub live viewpoint = Viewpoint {
+  turn: @saved.value.on(game.morning, game.snowfall),
+  zoom: @closeness,
+}
+
+var canvas_size = Vector { x: 1.0, y: 1.0 }
+
+pub fn fit_to(size: Vector) { @canvas_size = size }
+
+pub fn move(change: Change) {
+  next = @viewpoint.after(change, game.puzzle, @canvas_size)
+  @closeness = next.zoom
   if next.turn != @viewpoint.turn {
     (morning, snowfall) = (game.morning, game.snowfall)
     @saved.change(it => it.keep(morning, snowfall, next.turn))
   }
 }
+
+pub fn show_whole_field() { @closeness = Zoom() }

@@ -82,3 +82,85 @@ test "a turn that can't be read costs no progress, and the view turns when stora
   press_times(tab, ",", 6)
   expect first_hop(tab) == "1.78 right, 0.94 up"
 }
+
+test "Shift and an arrow slide a closer view as far as its edge, and choose no trail" {
+  set_time_limit(120s)
+  picture = first_snowfalls[11].open()
+  tab = picture.tab
+  press_times(tab, "shift+left", 2)
+  expect picture.has_prints_on("dove")
+  press_times(tab, "+", 2)
+  for (key, times, slid) in [
+    ("right", 1, (0.05, 0.0)),
+    ("down", 7, (0.05, 0.25)),
+    ("left", 3, (-0.1, 0.25)),
+    ("up", 12, (-0.1, -0.25)),
+    ("left", 7, (-0.25, -0.25)),
+  ] {
+    // The tabs have arrow keys of their own.
+    tab.focus(css("[aria-selected=true]"))
+    press_times(tab, "shift+{key}", times)
+    expect Picture { ..picture, scale: 2.0, slid }.has_prints_on("dove")
+    expect first_hop(tab) == "3.58 left, 4.61 up"
+  }
+}
+
+test "typing, a miss and choosing a trail leave the view alone, and it leaves them alone" {
+  set_time_limit(120s)
+  picture = first_snowfalls[11].open()
+  tab = picture.tab
+  answer(tab, "wren")
+  for key in ["+", ".", "+", "shift+up", "-", "shift+down", ",", "-"] {
+    tab.press(key)
+    expect slots(tab) == "WREN" and reply(tab) == "WREN would leave a different trail."
+  }
+
+  press_times(tab, ".", 6)
+  tab.press("+")
+  answer(tab, "hawk")
+  picture.choose(3)
+  expect Picture { ..picture, degrees: -88.0, scale: 1.5 }.has_prints_on("per")
+}
+
+test "a hint, an accepted word, a reload and a visit bring back the whole field, at the same turn" {
+  set_time_limit(120s)
+  picture = Picture { ..first_snowfalls[11].open(), degrees: -88.0 }
+  tab = picture.tab
+  press_times(tab, ".", 6)
+  for way in ["reload", "visit", "hint", "answer"] {
+    press_times(tab, "+", 3)
+    tab.press("shift+up")
+    expect tab.is_enabled("Further")
+    match way {
+      "reload" => tab.reload()
+      "visit" => for number in [1, 12] { visit(tab, number) }
+      "hint" => tab.click("Hint")
+      else => {
+        picture.choose(1)
+        answer(tab, "dove")
+      }
+    }
+
+    picture.choose(4)
+    expect tab.is_disabled("Further") and picture.shallow_prints() == "agmp"
+  }
+}
+
+test "an old save opens unturned, and after Upright and Closer it reloads upright and whole" {
+  set_time_limit(120s)
+  tab = open_game()
+  diaries = `[["ninth",{"snowfall":1,"moves":[{"guess":[0,"plane"]}],"best":2}]]`
+  tab.store(:local, "tracks", `{"last_morning":"ninth","diaries":` + diaries + "}")
+  tab.reload()
+  wait(400ms)
+  picture = Picture { tab, letters: "planebridgerourailw", degrees: -105.0, buttons: 5 }
+  expect picture.swept_keys() == "aelnp"
+  for label in ["Upright", "Closer"] { tab.click(label) }
+  tab.reload()
+  wait(400ms)
+  expect Picture { ..picture, degrees: 0.0 }.swept_keys() == "aelnp"
+  expect tab.is_disabled("Further") and patterns(tab)[0] == "PLANE"
+  for word in ["bridge", "route", "railway"] { answer(tab, word) }
+  expect tab.texts(css(".awards .won")) == ["All read", "No misses", "No hints"]
+  expect tab.is_visible("The keyboard was turned 105° counterclockwise.")
+}

@@ -34,7 +34,10 @@ pub view Snowfield() {
     <canvas
       id="marks"
       role="img"
-      aria-label={notices.describe_trail(game.track.shown(), looking.viewpoint.degrees_shown(game.puzzle))}
+      aria-label={notices.describe_trail(
+        game.track.shown(),
+        looking.viewpoint.degrees_shown(game.puzzle),
+      )}
       on.click={choose_print(event)}
       on.mount={await animate(element)}
     ></canvas>
@@ -93,6 +96,7 @@ fn animate(canvas: HTMLCanvasElement) {
     paint_scene(fresh_pen(canvas, size) else return, scene, now / 1000.0)
     painted = scene
     @camera = stage.camera
+    looking.fit_to(size)
   }
 }
 

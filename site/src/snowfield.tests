@@ -1,7 +1,7 @@
 import test_tabs { TestColor, css, wait }
 import ./helpers {
-  Picture, answer, choose_trail, first_snowfalls, is_ink, open_game, open_morning, slots, tight_windows,
-  type_letters,
+  Picture, answer, choose_trail, first_snowfalls, is_ink, open_game, open_morning, slots,
+  tight_windows, type_letters,
 }
 
 with test_tabs

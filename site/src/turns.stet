@@ -26,7 +26,9 @@ pub fn Turns.on(self, morning: Morning, snowfall: u32) -> Turn {
 
 pub fn Turns.keep(edit self, morning: Morning, snowfall: u32, turn: Turn) {
   // The turn is for this field alone, so fresh snow starts unturned.
-  claim every other: u32 { @on(morning, other) == if other == snowfall { turn } else { 0 } }
+  claim every other: u32 {
+    @on(morning, other) == if other == snowfall { turn } else { 0 }
+  }
 
   // Each morning keeps its own.
   claim every other: Morning {

@@ -2,7 +2,7 @@
 import icons { Icon }
 import ./game
 import ./looking
-import ./viewpoint { Shift, can_turn, turn_step }
+import ./viewpoint { Change, can_turn, turn_step }
 
 const wait_before_repeating = 400ms
 const time_between_repeats = 60ms
@@ -19,14 +19,32 @@ pub view ViewButtons() {
         on.click={press(:upright, event)}
       />
     }
+    <ViewButton
+      label="Closer"
+      icon={icons.zoom_in}
+      disabled={looking.viewpoint.is_closest()}
+      on.click={press(:closer, event)}
+    />
+    <ViewButton
+      label="Further"
+      icon={icons.zoom_out}
+      disabled={looking.viewpoint.is_whole()}
+      on.click={press(:further, event)}
+    />
   </div>
 }
 
 // A pointer gives the focus back to the word, so that Enter checks it. Someone who came by Tab
-// stays on the button, to press it again.
-fn press(shift: Shift, event: PointerEvent) {
-  looking.move(shift)
-  if event.click_count > 0 { Window.focus("word") }
+// stays on the button, to press it again, until it's disabled.
+fn press(change: Change, event: PointerEvent) {
+  looking.move(change)
+  is_spent = match change {
+    :closer => looking.viewpoint.is_closest()
+    :further => looking.viewpoint.is_whole()
+    else => false
+  }
+
+  if event.click_count > 0 or is_spent { Window.focus("word") }
 }
 
 view TurnButton(label: Str, icon: icons.Drawing, degrees: Int) {

@@ -1,7 +1,7 @@
-import test_tabs { BrowserTab, css, wait }
+import test_tabs { BrowserTab, css, role, wait }
 import ./helpers {
-  Picture, answer, first_hop, first_snowfalls, is_ink, open_morning, patterns, reply, slots,
-  type_letters,
+  Picture, answer, first_hop, first_snowfalls, is_ink, open_morning, open_game, patterns,
+  press_times, reply, ruler_ends, slots, tight_windows, type_letters,
 }
 
 with test_tabs
@@ -83,4 +83,87 @@ test "Space and Enter press a turn button again and again, and repeat while held
   tab.key_up(key)
   expect first_hop(tab) == "1.78 right, 0.94 up" and tab.is_focused("Turn left")
   expect reply(tab).starts_with("The keyboard has turned")
+}
+
+test "Closer and Further step from the whole field to three times its size, with the ruler" {
+  set_time_limit(120s)
+  picture = first_snowfalls[11].open()
+  tab = picture.tab
+  tab.resize(320, 568, pixel_ratio: 2.0)
+  wait(4s)
+  (closer, further) = each(("Closer", "Further"), ("+", "-"), ("=", "-"))
+  for at, scale in [1.5, 2.0, 2.5, 3.0, 2.5, 2.0, 1.5, 1.0] {
+    control = if at < 4 { closer } else { further }
+    if control.size > 1 { tab.click(control) } else { tab.press(control) }
+    wait(400ms)
+    expect Picture { ..picture, scale }.has_prints_on("dove")
+    expect (tab.is_disabled("Closer"), tab.is_disabled("Further")) == (scale == 3.0, scale == 1.0)
+    if closer == "Closer" and at < 4 {
+      (first, last) = ruler_ends(tab)
+      expect F64(last - first).is_near(scale * picture.key_size(), 2.0)
+    }
+  }
+}
+
+test "the first morning has only Closer and Further" {
+  tab = open_game()
+  expect tab.count(css(".view-buttons button")) == 2
+  expect tab.is_enabled("Closer") and tab.is_disabled("Further")
+}
+
+test "Tab reaches each of the five buttons in turn" {
+  tab = open_morning("sixth")
+  tab.click("Hint")
+  tab.press("+")
+  tab.focus("How to play")
+  for label in ["Turn left", "Turn right", "Upright", "Closer", "Further"] {
+    tab.press("tab")
+    expect tab.is_focused(role(:button, label))
+  }
+}
+
+test "Enter checks the word after a click on any of the buttons" {
+  set_time_limit(120s)
+  tab = open_morning("sixth")
+  tab.click("Hint")
+  for label in ["Turn left", "Turn right", "Upright", "Closer", "Further"] {
+    tab.press("escape")
+    type_letters(tab, "gu")
+    tab.click(label)
+    tab.press("enter")
+    expect (label, reply(tab)) == (label, "This trail needs 5 letters.")
+  }
+}
+
+test "holding Enter on a button that reaches its limit doesn't go on to check the word" {
+  tab = open_morning("sixth")
+  type_letters(tab, "grape")
+  tab.press("+")
+  tab.focus("Further")
+  tab.key_down("enter")
+  for _ in 0..3 { tab.key_repeat("enter") }
+  tab.key_up("enter")
+  expect tab.is_disabled("Further") and reply(tab).starts_with("The keyboard has turned")
+  tab.press("enter")
+  expect reply(tab) == "GRAPE would leave a different trail."
+}
+
+// tags.tests holds that no print or tag is ever in that corner.
+test "in every layout, the buttons are big enough, and keep to their corner of the field" {
+  set_time_limit(120s)
+  (morning, count) = each(("first", 2), ("twelfth", 5))
+  tab = open_morning(morning, has_touch: each(false, true))
+  for (width, height) in tight_windows {
+    tab.resize(width, height)
+    field = tab.bounding_box(css("#marks"))
+    (right, bottom) = (field.x + field.width, field.y + field.height)
+    buttons = tab.bounding_boxes(css(".view-buttons button"))
+    expect buttons.size == count
+    for box in buttons {
+      expect box.width >= 30.0 and box.height >= 30.0
+      expect right - 37.0 <= box.x <= right - box.width
+      expect max(field.y, bottom - 18.0 - 32.0 * F64(count)) <= box.y <= bottom - 15.0 - box.height
+      expect not box.overlaps(tab.bounding_box(css(".story, .turned")))
+    }
+  }
 }

@@ -1,19 +1,8 @@
-import test_tabs { BrowserTab, TestColor, css, wait }
-import ../helpers { Day, Picture, answer, first_snowfalls, inks, is_about }
+import test_tabs { TestColor, css, wait }
+import ../helpers { Day, Picture, answer, first_snowfalls, inks, is_about, ruler_ends }
 import ../mornings { Morning }
 import ../viewpoint { Viewpoint }
 import ./reader { Chart, capitals, figures }
-
-// The first and last pixels of the ruler's bar, which is near the bottom left corner.
-fn ruler_ends(tab: BrowserTab) -> (Int, Int) {
-  y = tab.bounding_box(css("#marks")).height - 6.0
-  bar = List.filled_by(300, x => x).filter(x => {
-    color = tab.color_at(css("#marks"), F64(x) + 0.5, y)
-    color.a > 200 and is_about(TestColor { ..color, a: 255 }, 76, 102, 168)
-  })
-
-  (bar.first() else 0, bar.last() else 0)
-}
 
 test "the ruler is as long as the step from one key to the next, at any size" with test_tabs {
   set_time_limit(120s)
