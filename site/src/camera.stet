@@ -34,6 +34,11 @@ pub fn Camera.to_screen(self, point: Vector) -> Vector {
   @size / 2.0 + (point - @focus).turned(@angle) * @key_size
 }
 
+pub fn Camera.shows(self, point: Vector) -> Bool {
+  place = @to_screen(point)
+  0.0 <= place.x <= @size.x and 0.0 <= place.y <= @size.y
+}
+
 // The nearest place to this one at which something of this size is wholly on the canvas. If that's
 // under the buttons, it goes to their left.
 pub fn Camera.keep_in_view(self, place: Vector, size: Vector) -> Vector {

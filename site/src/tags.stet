@@ -55,6 +55,12 @@ pub fn tags_on(field: Field, chosen: Int, camera: Camera) -> List<Tag> {
   // No other trail has one, and each has its own trail's count.
   claim every tag in result { tag.kind != :count or is_true_of(tag, field) }
 
+  // A print of the chosen trail is numbered just while it's in view.
+  claim every print in field.tracks[chosen].shown().prints() {
+    camera.shows(Vector.at(print.spot))
+      == any tag in result { tag.kind == :number and tag.spot == print.spot }
+  }
+
   // A plus sign only ever means missing letters.
   claim every tag in result { tag.kind == :count or not tag.text.has('+') }
 
@@ -72,6 +78,7 @@ pub fn tags_on(field: Field, chosen: Int, camera: Camera) -> List<Tag> {
   var tags = List<Tag>()
   for at, print in prints {
     if prints[..at].any(earlier => earlier.spot == print.spot) { continue }
+    if not camera.shows(Vector.at(print.spot)) { continue }
     text = numbers_at(prints, print.spot)
     patch = room_for(text, print.spot, :number, camera, clues, tags)
     tags.push(Tag { kind: :number, index: chosen, spot: print.spot, text, patch })
@@ -131,7 +138,9 @@ table sides_for(kind: Kind) -> [F64; 12] {
   :count  => [-45.0, -15.0, 15.0, 45.0, -135.0, -165.0, 165.0, 135.0, -75.0, -105.0, 75.0, 105.0]
 }
 
-// Goes round a print in widening circles, until it finds a place that hides nothing.
+// Goes round a print in widening circles, until it finds a place that hides nothing. Once that's
+// far from the print, or if the print is out of view, a place that can't be seen is brought to the
+// nearest that can.
 fn room_for(
   text: Str,
   spot: Spot,
@@ -145,20 +154,29 @@ fn room_for(
 
   radius = tag_height(camera) / 2.0
   stretch = radius * 0.55 * F64(text.bytes.count(byte => byte != ' ') - 1)
-  var distance = print_radius * camera.key_size + 1.1 * radius
+  print = camera.to_screen(Vector.at(spot))
+  is_shown = camera.shows(Vector.at(spot))
+  center = if is_shown {
+    print
+  } else {
+    behind_the_edge(Patch { middle: print, radius, stretch }, camera)
+  }
+
+  var distance = if is_shown { print_radius * camera.key_size + 1.1 * radius } else { 0.0 }
   loop {
     // Only a canvas that's hardly bigger than the tags has no room for them.
     may_leave = distance > camera.size.length()
+    is_near = is_shown and distance < 2.0 * camera.key_size
     for degrees in sides_for(kind) {
       way = Vector.toward(degrees.to_radians())
 
       // A pill that's to one side has its end toward the print.
-      aside = Vector { x: (2.0 * way.x).clamp(-1.0, 1.0) * stretch }
-      middle = camera.to_screen(Vector.at(spot)) + way * distance + aside
-      patch = Patch { middle, radius, stretch }
+      aside = Vector { x: if is_shown { (2.0 * way.x).clamp(-1.0, 1.0) * stretch } else { 0.0 } }
+      beside = Patch { middle: center + way * distance + aside, radius, stretch }
+      patch = if is_near or may_leave { beside } else { brought_into_view(beside, camera) }
       is_taken =
         clues.any(clue => overlap(patch, clue)) or tags.any(tag => overlap(patch, tag.patch))
-      if not is_taken and (may_leave or is_in_view(patch, camera)) { return patch }
+      if not is_taken and (may_leave or patch == brought_into_view(patch, camera)) { return patch }
     }
 
     distance += radius / 2.0
@@ -171,8 +189,19 @@ fn overlap(a: Patch, b: Patch) -> Bool {
     < a.radius + b.radius
 }
 
-fn is_in_view(patch: Patch, camera: Camera) -> Bool {
+// The place that circles go round for a tag that's out of view. It's a little way outside where the
+// tag would come into view, so that it tries along the edge before it leaves it.
+fn behind_the_edge(patch: Patch, camera: Camera) -> Vector {
+  edge = brought_into_view(patch, camera).middle
+  edge + Vector.toward((patch.middle - edge).angle()) * (2.0 * patch.radius)
+}
+
+// The nearest patch that's wholly on the canvas, and clear of the caption and the buttons.
+fn brought_into_view(patch: Patch, camera: Camera) -> Patch {
   size = Vector { x: patch.radius + patch.stretch, y: patch.radius } * 2.0
-  camera.keep_in_view(patch.middle, size) == patch.middle
-    and patch.middle.y + patch.radius <= camera.size.y - caption_height
+  lowest = camera.size.y - caption_height - patch.radius
+  Patch {
+    ..patch,
+    middle: camera.keep_in_view(Vector { x: patch.middle.x, y: min(patch.middle.y, lowest) }, size),
+  }
 }

@@ -2,7 +2,7 @@ import ./keyboard { key_of }
 import ./marks { crest_between }
 import ./mornings { Morning, Puzzle }
 import ./trail { Trail, prints_of }
-import ./viewpoint { Turn, Viewpoint }
+import ./viewpoint { Change, Turn, Viewpoint }
 
 // The canvas at its lowest, on a small phone, at its narrowest, on a phone's side and on a laptop.
 const canvases: List<Vector> = [
@@ -42,6 +42,11 @@ fn things_to_see(trail: Trail, field: Field) -> List<(Vector, F64)> {
   things
 }
 
+// view_buttons.tests holds that the page's buttons are in this corner.
+fn top_left_of_buttons(puzzle: Puzzle, size: Vector) -> Vector {
+  size - Vector { x: 37.0, y: if puzzle.degrees == 0 { 82.0 } else { 178.0 } }
+}
+
 fn expect_legible(puzzle: Puzzle, chosen: Int, size: Vector, turn: Turn = 0) {
   camera = Viewpoint { turn }.camera(puzzle, size)
   tags = tags_on(puzzle.field, chosen, camera)
@@ -49,9 +54,7 @@ fn expect_legible(puzzle: Puzzle, chosen: Int, size: Vector, turn: Turn = 0) {
 
   // The ruler and "Angle unknown" are written below this.
   strip = size.y - 15.0
-
-  // The buttons are below this and to its right.
-  buttons = size - Vector { x: 37.0, y: if puzzle.degrees == 0 { 82.0 } else { 178.0 } }
+  buttons = top_left_of_buttons(puzzle, size)
   for print in puzzle.field.tracks.flat_map(track => track.trail.prints()) {
     (place, radius) = (camera.to_screen(Vector.at(print.spot)), 0.33 * camera.key_size)
     expect radius <= place.x <= size.x - radius and radius <= place.y <= strip - radius
@@ -121,6 +124,11 @@ test "a number that's crowded away from its print is still seen to belong to it"
   for morning in Morning.all { expect_all_legible(morning.puzzle(2067)) }
 }
 
+test "a tag that's crowded against the buttons stays near its print" {
+  expect_all_legible(Morning.eleventh.puzzle(17), turn: each(328, 329))
+  expect_all_legible(Morning.tenth.puzzle(165), turn: 112)
+}
+
 test "three counts on one key stay apart and in view, at whichever edge that key is" {
   trails = ["qmpxx", "zmpxx", "aqpxx"].map(word => Trail { word, landed: 3 })
   field = Field.of(trails, trails.map(trail => trail.word)) else panic("unfair")
@@ -145,4 +153,97 @@ test "at any turn, the prints and tags are in sight and clear of the buttons" (
 test "a canvas with no room for the tags still gets them all" {
   field = Morning.twelfth.puzzle(0).field
   expect tags_on(field, 1, Camera.on_field(field, 0.0, Vector { x: 1.0, y: 1.0 })).size == 9
+}
+
+type Tenths = Int where -10 <= it <= 10
+
+// Looks at each step closer, slid so far, on each canvas and with each trail chosen.
+fn each_closer_view(puzzle: Puzzle, turn: Turn, slide: Change, look: fn(Camera, Int)) {
+  for size in canvases {
+    var viewpoint = Viewpoint { turn }
+    for _ in 0..4 {
+      viewpoint = viewpoint.after(:closer, puzzle, size)
+      camera = viewpoint.after(slide, puzzle, size).camera(puzzle, size)
+      for chosen in 0..puzzle.field.tracks.size { look(camera, chosen) }
+    }
+  }
+}
+
+fn expect_tagged(puzzle: Puzzle, chosen: Int, camera: Camera) {
+  (tags, size) = (tags_on(puzzle.field, chosen, camera), camera.size)
+  buttons = top_left_of_buttons(puzzle, size)
+  for tag in tags {
+    Patch { middle, radius, stretch } = tag.patch
+    expect radius + stretch <= middle.x <= size.x - radius - stretch
+    expect radius <= middle.y <= size.y - 14.99 - radius
+    expect middle.x + stretch + radius <= buttons.x or middle.y + radius <= buttons.y
+  }
+
+  expect tags.count(tag => tag.kind == :count)
+    == puzzle.field.tracks.count(track => track.trail.missing() > 0)
+  for at, letter in puzzle.field.tracks[chosen].trail.visible().bytes {
+    place = camera.to_screen(Vector.at(key_of(letter)))
+    is_in_view = 0.0 <= place.x <= size.x and 0.0 <= place.y <= size.y
+    expect tags.any(tag => tag.kind == :number and tag.text.contains("{at + 1}")) == is_in_view
+  }
+}
+
+test "while closer, a number goes out of view with its print, and a count stays in sight" (
+  snowfall: u32,
+  turn: Turn,
+  right: Tenths,
+  down: Tenths,
+) {
+  set_time_limit(120s)
+  for morning in [Morning.fifth, Morning.eleventh, Morning.twelfth] {
+    puzzle = morning.puzzle(snowfall)
+    each_closer_view(
+      puzzle,
+      turn,
+      :slide(F64(right), F64(down)),
+      (camera, chosen) => expect_tagged(puzzle, chosen, camera),
+    )
+  }
+}
+
+test "a count whose print is out of view is at the nearest edge, level with it" {
+  puzzle = Morning.third.puzzle(0)
+  size = Vector { x: 800.0, y: 600.0 }
+  whole = Viewpoint {}.camera(puzzle, size)
+  (print, middle) = each(
+    ((-900.0, 250.0), (19.05, 250.0)),
+    ((1700.0, 250.0), (780.95, 250.0)),
+    ((330.0, -900.0), (330.0, 13.0)),
+    ((330.0, 1500.0), (330.0, 574.0)),
+    ((-900.0, -900.0), (19.05, 13.0)),
+    // The buttons are here.
+    ((1700.0, 550.0), (742.95, 550.0)),
+  )
+  focus = Vector.at(key_of('k')) - (Vector { x: print.0, y: print.1 } - size / 2.0) / 200.0
+  tags = tags_on(puzzle.field, 0, Camera { ..whole, focus, key_size: 200.0 })
+  count = tags.first_where(tag => tag.kind == :count) else panic("there's no count")
+  expect count.patch.middle.x.is_near(middle.0, 0.01)
+    and count.patch.middle.y.is_near(middle.1, 0.01)
+}
+
+// Prints, numbers and other counts may be in the way. A random search found these crowded edges.
+test "a count doesn't go far from the nearest place to its print that can be seen" {
+  (morning, snowfall) = each(
+    (Morning.fifth, 128),
+    (Morning.eleventh, 119),
+    (Morning.eleventh, 238),
+    (Morning.twelfth, 238),
+  )
+  puzzle = morning.puzzle(snowfall)
+  for slide in [Change.slide(-4.0, -7.0), :slide(-7.0, 0.0), :slide(0.0, -5.0), :slide(9.0, 9.0)] {
+    each_closer_view(puzzle, 0, slide, (camera, chosen) => {
+      buttons = top_left_of_buttons(puzzle, camera.size)
+      for tag in tags_on(puzzle.field, chosen, camera) {
+        print = camera.to_screen(Vector.at(tag.spot))
+        y = print.y.clamp(0.0, camera.size.y - 15.0)
+        x = print.x.clamp(0.0, if y > buttons.y { buttons.x } else { camera.size.x })
+        expect gap(tag, Vector { x, y }) < 80.0 + 0.3 * camera.key_size
+      }
+    })
+  }
 }
