@@ -44,6 +44,7 @@ header h2 { margin: 0; font: 700 2.1rem/1.15 var(--font-heading); }
 /* The story has the top quarter, where camera.stet puts no print. If it needs more, the field grows. */
 .field { grid-area: field; position: relative; display: grid; grid-template: 1fr 3fr / minmax(0, 1fr); container-type: inline-size; min-height: 180px; background: #edf2fb; }
 .field canvas { position: absolute; inset: 0; width: 100%; height: 100%; }
+.field .movable { touch-action: none; }
 
 .story, .turned { margin: 0; color: #34467e; pointer-events: none; }
 .story { position: relative; max-width: 34em; margin: auto; padding: 0.15em 0.5em; font: italic clamp(0.75rem, 4cqw, 1.45rem)/1.4 var(--font-heading); text-align: center; text-wrap: balance; }

@@ -302,3 +302,18 @@ pub fn press_times(tab: BrowserTab, key: Str, times: Int) {
   for _ in 0..times { tab.press(key) }
   wait(400ms)
 }
+
+pub fn drag(tab: BrowserTab, from: (F64, F64), to: (F64, F64), is_touch: Bool = false) {
+  if is_touch {
+    tab.finger_down(css("#marks"), from.0, from.1)
+    tab.finger_move(css("#marks"), to.0, to.1)
+    tab.finger_up()
+  } else {
+    tab.point_at(css("#marks"), from.0, from.1)
+    tab.pointer_down()
+    tab.point_at(css("#marks"), to.0, to.1)
+    tab.pointer_up()
+  }
+
+  wait(400ms)
+}

@@ -11,6 +11,7 @@ import ./notices
 import ./paint/pen { fresh_pen }
 import ./paint/scene { Scene, paint_scene }
 import ./paint/snow { paint_snow }
+import ./pointing
 import ./sketch { sketch }
 import ./stage { Stage }
 import ./vector { Vector }
@@ -21,15 +22,15 @@ var camera: Camera? = none
 
 live has_story = game.morning == :first and game.field.swept.size == 0
 
-fn choose_print(event: PointerEvent) {
+fn lift_pointer(event: PointerEvent) {
   place = Vector { x: event.x, y: event.y }
-  if @camera?.track_at(game.field, place, game.chosen) is some(index) { game.choose(index) }
+  if pointing.lift(event) and @camera?.track_at(game.field, place, game.chosen) is some(index) { game.choose(index) }
   Window.focus("word")
 }
 
-// A click is only a shortcut here. The tabs choose a trail from the keyboard.
+// The pointer is only a shortcut here. The keys can choose a trail and move the view too.
 pub view Snowfield() {
-  <div class="field">
+  <div class="field" on.wheel={pointing.roll_wheel(event)}>
     <canvas id="snow" aria-hidden="true" on.mount={await keep_snow_painted(element)}></canvas>
     <canvas
       id="marks"
@@ -38,7 +39,12 @@ pub view Snowfield() {
         game.track.shown(),
         looking.viewpoint.degrees_shown(game.puzzle),
       )}
-      on.click={choose_print(event)}
+      class.movable={not game.field.is_solved()}
+      on.pointerdown={pointing.press(event)}
+      on.pointermove={pointing.move(event)}
+      on.pointerup={lift_pointer(event)}
+      on.pointercancel={pointing.cancel(event)}
+      on.mousedown.prevent={}
       on.mount={await animate(element)}
     ></canvas>
     if @has_story {

@@ -1,5 +1,6 @@
 // How the player has moved the view. The rules here read the puzzle, and have no way to change it.
-import extra/zoomable/zoom { Zoom }
+import extra/gestures { Motion }
+import extra/zoomable/zoom { Extent, Zoom }
 import ./camera { Camera, corner_for }
 import ./mornings { Puzzle }
 import ./vector { Vector }
@@ -12,7 +13,13 @@ pub type Turn = Int where 0 <= it < 360
 pub data Viewpoint { turn: Turn = 0, zoom: Zoom = Zoom() }
 
 // Something that the player does to the view. A slide is in tenths of what's in view.
-pub type Change = turn(degrees: Int) | upright | closer | further | slide(right: F64, down: F64)
+pub type Change =
+  | turn(degrees: Int)
+  | upright
+  | closer
+  | further
+  | slide(right: F64, down: F64)
+  | follow(Motion)
 
 // A press of a button or a key turns the view by this many degrees.
 pub const turn_step = 5
@@ -68,7 +75,18 @@ pub fn Viewpoint.after(self, change: Change, puzzle: Puzzle, size: Vector) -> Vi
     :closer => @zoomed(scale_steps.first_where(step => step > scale) else closest, x, y)
     :further => @zoomed(scale_steps.last_where(step => step < scale) else 1.0, x, y)
     :slide(right, down) => @zoomed(scale, x + right / 10.0 / scale, y + down / 10.0 / scale)
+    :follow(motion) => {
+      var moved = copy @zoom
+      moved.follow(motion, Extent(size.x, size.x), Extent(size.y, size.y), closest)
+      @zoomed(on_step(moved.scale), moved.x, moved.y)
+    }
   }
+}
+
+// Going in and out again by the wheel can miss a step by a rounding error, and the view would then
+// look whole without being so.
+fn on_step(scale: F64) -> F64 {
+  scale_steps.first_where(step => (step - scale).abs() < 1e-6) else scale
 }
 
 // The nearest zoom to this that's in bounds.

@@ -1,5 +1,5 @@
 import test_tabs { TestColor, css, wait }
-import ../helpers { Day, Picture, answer, first_snowfalls, inks, is_about, ruler_ends }
+import ../helpers { Day, Picture, answer, drag, first_snowfalls, inks, is_about, ruler_ends }
 import ../mornings { Morning }
 import ../viewpoint { Viewpoint }
 import ./reader { Chart, capitals, figures }
@@ -150,6 +150,31 @@ test "a ring shows the letter that was typed, and a doubled one twice" with test
       picture.tab.press("l")
       expect first_ring(picture, 8.8) == "LL"
     }
+  }
+}
+
+test "on a phone, all three counts can be read at each end of the closest view" with test_tabs {
+  set_time_limit(120s)
+  picture = Picture { ..first_snowfalls[11].open(), scale: 3.0 }
+  picture.tab.resize(320, 568, pixel_ratio: 2.0)
+  (puzzle, size) = (Morning.twelfth.puzzle(0), Vector { x: 320.0, y: 242.0 })
+  var viewpoint = Viewpoint {}
+  for _ in 0..4 {
+    picture.tab.click("Closer")
+    viewpoint = viewpoint.after(:closer, puzzle, size)
+  }
+
+  for (right, down) in [(1.0, 0.0), (0.0, 1.0), (-1.0, 0.0), (0.0, -1.0)] {
+    for _ in 0..5 {
+      drag(picture.tab, (160.0, 120.0), (160.0 - 150.0 * right, 120.0 - 110.0 * down))
+    }
+
+    viewpoint = viewpoint.after(:slide(20.0 * right, 20.0 * down), puzzle, size)
+    counts =
+      tags_on(puzzle.field, 0, viewpoint.camera(puzzle, size)).filter(tag => tag.kind == :count)
+    expect counts.map(
+      tag => read_pill(picture, figures, tag.patch.middle, tag.patch.stretch, inks[tag.index])
+    ) == ["+2", "+2", "+2"]
   }
 }
 
