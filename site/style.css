@@ -226,6 +226,8 @@ header h2 { margin: 0; font: 700 2.1rem/1.15 var(--font-heading); }
 .calendar small { color: var(--haze); }
 
 .help { width: 38rem; }
+.help .tool { white-space: nowrap; }
+.help .tool svg { display: inline; margin-right: 0.25em; vertical-align: -0.15em; }
 .legend { display: grid; grid-template-columns: repeat(3, 1fr); gap: 0.75rem; padding: 0; list-style: none; }
 .legend li { display: grid; align-content: start; gap: 0.4rem; margin: 0; font-size: 0.85rem; }
 .legend canvas { width: 100%; height: 5rem; border-radius: 0.6rem; background: #e6edfa; object-fit: contain; }

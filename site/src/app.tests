@@ -189,6 +189,16 @@ test "closing the help with Escape keeps the word" {
   expect tab.count(css(".legend li")) == 0 and slots(tab) == "SN__"
 }
 
+test "the help tells of each way to move the view" {
+  tab = open_game()
+  tab.press("?")
+  expect tab.texts(css(".help .tool"))
+    == ["Turn left", "Turn right", "Upright", "Closer", "Further"]
+  for way in ["dragging", "wheel", "pinch", "Shift with an arrow"] {
+    expect tab.has_text(css(".help"), way)
+  }
+}
+
 test "the angle is called unknown from the sixth morning, until a key is uncovered" {
   tab = open_morning("fifth")
   expect not tab.is_visible("Angle unknown")

@@ -39,8 +39,28 @@ pub view Help(on.close) {
     <p>
       "From the sixth morning on, the keyboard is turned to an unknown angle. Until a key is uncovered, your rings turn to follow the first hop."
     </p>
+    <p>
+      "On those mornings you can turn the view, with "
+      <Tool icon={icons.rotate_ccw} name="Turn left"/>
+      " and "
+      <Tool icon={icons.rotate_cw} name="Turn right"/>
+      " or by dragging round the middle of the field. Hold a button to keep turning. Once a key is uncovered, "
+      <Tool icon={icons.keyboard} name="Upright"/>
+      " lays the keyboard like the keypad. Each morning keeps its turn until fresh snow."
+    </p>
+    <p>
+      "On any morning, "
+      <Tool icon={icons.zoom_in} name="Closer"/>
+      " and "
+      <Tool icon={icons.zoom_out} name="Further"/>
+      " make the field up to three times its size and back, as does the wheel or a pinch. While you're closer, a drag slides the view, and so does Shift with an arrow key. A hint or an accepted word brings the whole field back. Looking never costs a star."
+    </p>
     <shortcuts.Sheet commands={commands}/>
   </dialog.Dialog>
+}
+
+view Tool(icon: icons.Drawing, name: Str) {
+  <strong class="tool"><Icon name={icon}/>{name}</strong>
 }
 
 fn paint_mark(canvas: HTMLCanvasElement, mark: Mark) {

@@ -24,7 +24,10 @@ live has_story = game.morning == :first and game.field.swept.size == 0
 
 fn lift_pointer(event: PointerEvent) {
   place = Vector { x: event.x, y: event.y }
-  if pointing.lift(event) and @camera?.track_at(game.field, place, game.chosen) is some(index) { game.choose(index) }
+  if pointing.lift(event) and @camera?.track_at(game.field, place, game.chosen) is some(index) {
+    game.choose(index)
+  }
+
   Window.focus("word")
 }
 
