@@ -55,10 +55,10 @@ header h2 { margin: 0; font: 700 2.1rem/1.15 var(--font-heading); }
 
 /* So are these, to stay in the corner that it keeps clear for them. */
 .view-buttons { position: absolute; right: 4px; bottom: 17px; display: grid; border-radius: 9px; background: rgb(255 255 255 / 0.85); box-shadow: 0 0 0 1px #b4c2e6; }
-.view-buttons button { display: grid; place-items: center; width: 32px; min-width: 0; height: 32px; min-height: 0; padding: 0; border-radius: 9px; color: #34467e; outline-color: #34467e; outline-offset: -2px; touch-action: none; user-select: none; }
+.view-buttons button { display: grid; place-content: center; width: 32px; margin: 0; min-width: 0; height: 32px; min-height: 0; padding: 0; border-radius: 9px; color: #34467e; outline-color: #34467e; outline-offset: -2px; touch-action: none; user-select: none; }
 .view-buttons button:enabled:hover { background: #dce5f8; }
 .view-buttons button:disabled { opacity: 0.35; }
-.view-buttons svg { width: 18px; height: 18px; }
+.view-buttons svg { width: 18px; height: 18px; margin: 0; }
 
 .desk {
   grid-area: desk;

@@ -263,3 +263,22 @@ test "a tag that's crowded away from its print is tied to it by a line" with tes
   across = List.filled_by(9, step => -0.2 + 0.01 * F64(step))
   expect across.any(dx => picture.color('a', dx: dx, dy: -0.46) == inks[1])
 }
+
+test "on a narrow field, the longest ruler doesn't run into \"Angle unknown\"" with test_tabs {
+  set_time_limit(120s)
+  tab = first_snowfalls[11].open().tab
+  tab.resize(568, each(320, 480))
+
+  // The keys are largest when this field lies the long way down the screen.
+  for _ in 0..6 { tab.press(".") }
+  for _ in 0..4 { tab.click("Closer") }
+
+  // This morning has no prints in the bottom left corner.
+  for _ in 0..5 { drag(tab, (20.0, 150.0), (190.0, 20.0)) }
+  (field, caption) = (tab.bounding_box(css("#marks")), tab.bounding_box(css(".turned")))
+  for x in 0..caption.width.to_int_clamped() by 2 {
+    for up in [4.0, 6.0, 9.0] {
+      expect tab.color_at(css("#marks"), caption.x - field.x + F64(x), field.height - up).a == 0
+    }
+  }
+}
