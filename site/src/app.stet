@@ -11,8 +11,13 @@ import ./help { Help }
 import ./keyboard { Letter }
 import ./looking
 import ./mornings { Morning }
+import ./progress { Progress }
 import ./snowfield { Snowfield }
 import ./sound
+
+// Looking is free. Misses, hints and stars all come from recorded moves, and only checking a word
+// or taking a hint records one.
+claim never uses Progress.record except [game.submit, game.take_hint]
 
 type Sheet = calendar | help
 

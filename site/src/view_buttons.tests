@@ -1,7 +1,8 @@
-import test_tabs { BrowserTab, css, role, wait }
+import test_tabs { BoundingBox, css, role, wait }
 import ./helpers {
-  Picture, answer, first_hop, first_snowfalls, is_ink, open_morning, open_game, patterns,
-  press_times, reply, ruler_ends, slots, tight_windows, type_letters,
+  Picture, answer, first_hop, first_snowfalls, is_about, is_ink, letters_of, open_morning,
+  open_game, patterns, press_times, reply, ruler_ends, slots, smallest_windows, tight_windows,
+  type_letters,
 }
 
 with test_tabs
@@ -164,6 +165,42 @@ test "in every layout, the buttons are big enough, and keep to their corner of t
       expect right - 37.0 <= box.x <= right - box.width
       expect max(field.y, bottom - 18.0 - 32.0 * F64(count)) <= box.y <= bottom - 15.0 - box.height
       expect not box.overlaps(tab.bounding_box(css(".story, .turned")))
+    }
+  }
+}
+
+test "on the smallest phones, at every 15°, each print is in sight and nothing is under a button" {
+  set_time_limit(240s)
+  picture = first_snowfalls[11].open()
+  (tab, (width, height)) = (picture.tab, each(smallest_windows))
+  tab.resize(width, height)
+  for box in tab.bounding_boxes(css(".view-buttons button, .actions button")) {
+    expect box.x + box.width <= F64(width) and box.y + box.height <= F64(height)
+  }
+
+  (field, buttons) = (tab.bounding_box(css("#marks")), tab.bounding_box(css(".view-buttons")))
+  for turn in 15..=360 by 15 {
+    press_times(tab, ".", 3)
+    turned = Picture { ..picture, degrees: picture.degrees + F64(turn) }
+    expect turned.has_prints_on("dove")
+    radius = 0.3 * turned.key_size()
+    for (x, y) in letters_of(picture.letters).bytes.map(letter => turned.place(letter)) {
+      print = BoundingBox {
+        x: field.x + x - radius,
+        y: field.y + y - radius,
+        width: 2.0 * radius,
+        height: 2.0 * radius,
+      }
+
+      expect radius < x < field.width - radius and radius < y < field.height - radius
+      expect not print.overlaps(buttons)
+    }
+
+    // A tag is at least 15 pixels high, and would cross this line on its way under the buttons.
+    for down in 0..160 by 7 {
+      color =
+        tab.color_at(css("#marks"), buttons.x - field.x + 1.0, buttons.y - field.y + F64(down))
+      expect not is_about(color, 255, 255, 255)
     }
   }
 }

@@ -94,3 +94,12 @@ test "on a turned keyboard, a key shows its own letter beside a print, and witho
   // The last trail has no print on the first of them.
   expect read_keys(picture, wanted[..1]) == wanted[..1].upper_ascii()
 }
+
+test "after Upright, NIGHT's keys read the right way up" {
+  set_time_limit(120s)
+  picture = open_sharply(first_snowfalls[9])
+  answer(picture.tab, "night")
+  picture.tab.click("Upright")
+  picture.choose(3)
+  expect read_keys(Picture { ..picture, degrees: 0.0 }, "night") == "NIGHT"
+}
