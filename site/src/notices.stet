@@ -75,8 +75,11 @@ pub fn describe_trail(trail: Trail, degrees: Int) -> Text {
       hop = (Vector.at(print.spot) - Vector.at(prints[at - 1].spot)).turned(
         F64(degrees).to_radians()
       )
-      across = "{hop.x.abs().round_to(2)} {if hop.x < 0.0 { "left" } else { "right" }}"
-      down = "{hop.y.abs().round_to(2)} {if hop.y < 0.0 { "up" } else { "down" }}"
+
+      // The sign of a rounding error, as in "0 up", would tell which way up the keyboard is.
+      (x, y) = (hop.x.round_to(2), hop.y.round_to(2))
+      across = "{x.abs()} {if x < 0.0 { "left" } else { "right" }}"
+      down = "{y.abs()} {if y < 0.0 { "up" } else { "down" }}"
       text.add(" Hop {across}, {down}.")
     }
 
