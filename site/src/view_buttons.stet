@@ -98,6 +98,9 @@ view TurnButton(label: Str, icon: icons.Drawing, degrees: Int) {
   />
 }
 
+// A tooltip in its usual place would cover the next button.
 view ViewButton(label: Str, icon: icons.Drawing, ...button) {
-  <button class="plain" aria-label={label} data-tip={label} ...><Icon name={icon}/></button>
+  <button class="plain" aria-label={label} data-tip={label} data-tip-side="left" ...>
+    <Icon name={icon}/>
+  </button>
 }

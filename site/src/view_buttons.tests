@@ -112,6 +112,13 @@ test "the first morning has only Closer and Further" {
   expect tab.is_enabled("Closer") and tab.is_disabled("Further")
 }
 
+test "a button's tooltip covers none of the others" {
+  tab = open_morning("sixth")
+  tab.hover("Turn left")
+  wait(1s)
+  expect not tab.bounding_box(role(:tooltip)).overlaps(tab.bounding_box(css(".view-buttons")))
+}
+
 test "Tab reaches each of the five buttons in turn" {
   tab = open_morning("sixth")
   tab.click("Hint")
