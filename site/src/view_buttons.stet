@@ -67,7 +67,7 @@ view TurnButton(label: Str, icon: icons.Drawing, degrees: Int) {
   task let_go {
     run while @is_held
 
-    await Window.wait_for(["pointerup", "pointercancel", "blur"])
+    await Window.wait_for(["blur"])
     @is_held = false
   }
 
@@ -78,6 +78,8 @@ view TurnButton(label: Str, icon: icons.Drawing, degrees: Int) {
       @is_held = event.button == 0
       @has_repeated = false
     }
+    on.pointerup={@is_held = false}
+    on.pointercancel={@is_held = false}
     on.pointerleave={@is_held = false}
     on.contextmenu.prevent={}
     on.click={
