@@ -93,8 +93,8 @@ is checked against its types as it's read.
 - **A ring's letter stays at the edge** when its ring is out of view, as a count does.
 - **Enter presses a view button that was reached by Tab,** until that's disabled. Moving the view in
   any other way leaves Enter to check the word. An Enter that's held checks it only once.
-- **Two tabs share a morning's turn,** but not how close they are. Whatever one saves of its progress
-  brings the other back to the whole field.
+- **Two tabs share a morning's turn,** but not how close they are. Whatever one saves of its
+  progress brings the other back to the whole field.
 - **Typing needs a Latin layout.** With another, the keys on the screen still work, but they're out
   of the tab order, so someone who has only a keyboard has to switch layouts.
 - **A smaller window may scroll,** and so may one whose text has been enlarged.
@@ -117,6 +117,7 @@ It's all in site/src, with each file's tests beside it.
   the views.
 
 It uses Stet's look, icons, tabs, dialog, tooltips, shortcuts and extra/gestures, and
-extra/zoomable's rules for a zoom. It leaves out that package's frame and buttons, since they enlarge
-a finished picture in steps of their own, while the tags and the ruler here have to be drawn afresh.
-It also leaves out toasts, since a reply belongs beside the word and should stay until the next move.
+extra/zoomable's rules for a zoom. It leaves out that package's frame and buttons, since they
+enlarge a finished picture in steps of their own, while the tags and the ruler here have to be drawn
+afresh. It also leaves out toasts, since a reply belongs beside the word and should stay until the
+next move.
