@@ -33,6 +33,14 @@ edge. A hint or an accepted word brings the whole field back, at the same turn. 
 its turn until fresh snow, but always opens on the whole field. A finished field is upright and
 whole, and can't be moved.
 
+## The grid
+
+Grid shows or hides squared paper on the snow, to count the hops by. Its squares are one key each
+way, and two of its lines cross on the chosen trail's first print, solved or not. It covers the
+field, under everything else, and slides and grows with it. Once a key is uncovered, its lines run
+along the keys' edges. It's off at first, and the choice holds for all mornings, through a reload or
+fresh snow. A finished field has no grid, and using it never costs a star.
+
 ## The rules that it keeps
 
 | Rule | Proved | Only tested |
@@ -95,6 +103,12 @@ is checked against its types as it's read.
   any other way leaves Enter to check the word. An Enter that's held checks it only once.
 - **Two tabs share a morning's turn,** but not how close they are. Whatever one saves of its
   progress brings the other back to the whole field.
+- **Until a key is uncovered, the grid is level with the screen,** and the prints turn over it.
+  Lines along the buried keys would give away the unknown angle.
+- **The Grid button is beside Hint,** since the smallest field has no room for a sixth button, and it
+  goes with Hint when the field is finished. Enter presses it again if it was reached by Tab. Two
+  tabs share the choice.
+- **The grid moves on as soon as a word is accepted,** while the robin is still hopping that word.
 - **Typing needs a Latin layout.** With another, the keys on the screen still work, but they're out
   of the tab order, so someone who has only a keyboard has to switch layouts.
 - **A smaller window may scroll,** and so may one whose text has been enlarged.
