@@ -133,6 +133,7 @@ header h2 { margin: 0; font: 700 2.1rem/1.15 var(--font-heading); }
 .actions button:not(.primary) { border-color: #4a598f; background: var(--dusk); color: var(--frost); }
 .actions .primary:disabled { background: var(--dusk); color: var(--frost); }
 .actions button:not(.primary):enabled:hover { background: #30406f; }
+.actions button[aria-pressed=true], .actions button[aria-pressed=true]:enabled:hover { border-color: var(--frost); background: var(--frost); color: var(--night); }
 
 .ending { display: grid; gap: 0.6rem; text-align: center; }
 .ending p { margin: 0; color: var(--haze); font-size: 0.9rem; }

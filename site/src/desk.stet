@@ -4,6 +4,7 @@ import widgets/tabs
 import ./ending { Ending }
 import ./field { Track }
 import ./game
+import ./grid_button { GridButton }
 import ./keyboard { capital }
 import ./keypad { Keypad }
 import ./notices
@@ -56,6 +57,7 @@ pub view Desk() {
 view Controls() {
   <Keypad/>
   <div class="actions">
+    <GridButton/>
     <button disabled={game.next_hint is none} on.click={take_hint()}>
       <Icon name={icons.brush}/>"Hint"
     </button>

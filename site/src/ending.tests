@@ -86,6 +86,7 @@ test "a double click doesn't press the button that takes the first one's place" 
   expect tab.is_visible("Morning 1 of 12") and tab.is_visible("All read")
   tab.double_click("Fresh snow")
   expect tab.is_visible("Hint") and tab.count(css(".keypad .swept")) == 0
+  expect tab.attribute("Grid", "aria-pressed") == "false"
   tab.double_click("Hint")
   expect tab.count(css(".keypad .swept")) == 2
 }

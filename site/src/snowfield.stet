@@ -4,6 +4,8 @@ import browser
 import icons { Icon }
 import ./camera { Camera }
 import ./game
+import ./grid { Grid }
+import ./grid_button
 import ./keyboard { Letters }
 import ./looking
 import ./mornings { Morning }
@@ -123,5 +125,10 @@ fn scene_on(stage: Stage) -> Scene {
     field: game.field,
     bold,
     rings: sketch(typed, game.track.trail, game.is_angle_known),
+    grid: if grid_button.has_grid {
+      Grid.on_field(game.field, game.chosen, stage.camera)
+    } else {
+      none
+    },
   }
 }

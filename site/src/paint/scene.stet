@@ -1,5 +1,6 @@
 // Everything that's drawn over the snow, from the bottom layer to the top.
 import ../field { Field }
+import ../grid { Grid }
 import ../sketch { Ring }
 import ../stage { Stage }
 import ./bird { paint_robin }
@@ -7,14 +8,16 @@ import ./keys { paint_keys, paint_letters, paint_puffs }
 import ./labels { paint_labels }
 import ./pen { Pen }
 import ./rings { paint_sketch }
+import ./squares { paint_grid }
 import ./trails { paint_trails }
 
 // `bold` is the index of the track that stands out.
-pub data Scene { stage: Stage, field: Field, bold: Int, rings: List<Ring> }
+pub data Scene { stage: Stage, field: Field, bold: Int, rings: List<Ring>, grid: Grid? }
 
 pub fn paint_scene(pen: Pen, scene: Scene, seconds: F64) {
-  Scene { stage, field, bold, rings } = scene
+  Scene { stage, field, bold, rings, grid } = scene
   track = field.tracks[bold]
+  if grid is some(shown) { paint_grid(pen, shown, stage.camera.size) }
   paint_keys(pen, stage, field)
   paint_trails(pen, stage.camera, field, bold)
   paint_letters(pen, stage, if track.answer is none { track.trail.visible() } else { "" })

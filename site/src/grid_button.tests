@@ -1,0 +1,140 @@
+import test_tabs { BrowserTab, TestColor, css, role, wait }
+import ./helpers {
+  Picture, answer, first_snowfalls, has_no_grid, open_game, open_morning, patterns, press_grid,
+  reply, slots, type_letters,
+}
+
+with test_tabs
+
+fn is_pressed(tab: BrowserTab) -> Bool {
+  pressed = tab.attribute(role(:button, "Grid"), "aria-pressed") else panic("it doesn't say")
+  pressed == "true"
+}
+
+// The pixels along a slanting line, which crosses the trails and several of the grid's lines.
+fn cross_section(tab: BrowserTab) -> List<TestColor> {
+  List.filled_by(300, step => tab.color_at(css("#marks"), 60.0 + F64(step), 270.0 + F64(step)))
+}
+
+test "a newcomer has no grid, and the button shows one and then puts the picture back" {
+  set_time_limit(120s)
+  picture = first_snowfalls[0].open()
+  tab = picture.tab
+  before = cross_section(tab)
+  expect has_no_grid(tab) and not is_pressed(tab)
+  press_grid(tab)
+  expect picture.has_grid_on('s') and not has_no_grid(tab) and is_pressed(tab)
+  expect cross_section(tab) != before
+  press_grid(tab)
+  expect cross_section(tab) == before and not is_pressed(tab)
+}
+
+test "the grid costs no star, follows the trails, and is away only while the field is finished" {
+  set_time_limit(120s)
+  picture = first_snowfalls[0].open()
+  tab = picture.tab
+  type_letters(tab, "sn")
+  press_grid(tab)
+  answer(tab, "ow")
+
+  // The robin is still hopping along SNOW.
+  wait(400ms)
+  expect patterns(tab)[0] == "SNOW" and picture.has_grid_on('w')
+  for word in ["wind", "chill"] { answer(tab, word) }
+  wait(400ms)
+  expect tab.count(css(".awards .won")) == 3 and has_no_grid(tab)
+  tab.click("Fresh snow")
+  wait(400ms)
+  expect is_pressed(tab) and not has_no_grid(tab)
+}
+
+test "the choice holds through a reload, and for another morning" {
+  set_time_limit(120s)
+  picture = first_snowfalls[0].open()
+  tab = picture.tab
+  press_grid(tab)
+  tab.reload()
+  wait(400ms)
+  expect picture.has_grid_on('s') and is_pressed(tab)
+  tab.click("Mornings")
+  tab.click("Morning 2, Animals, 0 stars")
+  wait(400ms)
+  llama = Picture { tab, letters: "llamaweaselwolf" }
+  expect llama.has_grid_on('l') and llama.deep_prints() == "l"
+  press_grid(tab)
+  tab.reload()
+  wait(400ms)
+  expect has_no_grid(tab) and not is_pressed(tab)
+}
+
+test "a save from before the grid opens with its answer, and no grid" {
+  set_time_limit(120s)
+  tab = open_game()
+  diaries = `[["fourth",{"snowfall":0,"moves":[{"guess":[0,"petal"]}],"best":0}]]`
+  tab.store(:local, "tracks", `{"last_morning":"fourth","diaries":` + diaries + "}")
+  tab.reload()
+  wait(400ms)
+  expect patterns(tab)[0] == "PETAL" and has_no_grid(tab) and not is_pressed(tab)
+}
+
+test "the button leaves the letters, the reply, the trail, the view and the save alone" {
+  set_time_limit(120s)
+  picture = first_snowfalls[11].open()
+  tab = picture.tab
+  picture.choose(3)
+  answer(tab, "robin")
+  for key in [".", ".", "+"] { tab.press(key) }
+  saves = ["tracks", "turns"].map(key => tab.stored(:local, key))
+  for _ in 0..2 {
+    press_grid(tab)
+    expect slots(tab) == "ROBIN" and reply(tab) == "ROBIN would leave a different trail."
+    expect Picture { ..picture, degrees: -108.0, scale: 1.5 }.has_prints_on("per")
+    expect ["tracks", "turns"].map(key => tab.stored(:local, key)) == saves
+  }
+}
+
+test "Enter checks the word after a click or a tap on the button" {
+  is_touch = each(false, true)
+  tab = open_morning("first", has_touch: is_touch)
+  type_letters(tab, "snow")
+  if is_touch { tab.tap("Grid") } else { tab.click("Grid") }
+  tab.press("enter")
+  expect patterns(tab)[0] == "SNOW" and is_pressed(tab)
+}
+
+test "Tab reaches the button, and Space or Enter then presses it, without checking the word" {
+  tab = open_game()
+  type_letters(tab, "snow")
+  tab.press("tab")
+  key = each("space", "enter")
+  for is_on in [true, false] {
+    expect tab.is_focused("Grid")
+    tab.press(key)
+    expect is_pressed(tab) == is_on and patterns(tab)[0] == "••••"
+  }
+}
+
+test "two tabs share the choice, and it leaves the other's reply, view and move alone" {
+  set_time_limit(120s)
+  (first, second) = (open_game(), open_game())
+  answer(second, "snap")
+  second.press("+")
+  press_grid(first)
+  expect is_pressed(second) and second.is_enabled("Further")
+  expect reply(second) == "SNAP would leave a different trail."
+
+  // Each acts before it has had a frame in which to draw the other's change.
+  answer(second, "snow")
+  press_grid(first)
+  for tab in [first, second] { expect patterns(tab)[0] == "SNOW" and not is_pressed(tab) }
+}
+
+test "a choice that can't be read is off, and the button works when storage is full" {
+  tab = open_game()
+  tab.store(:local, "has_grid", "maybe")
+  tab.reload()
+  expect not is_pressed(tab)
+  tab.set_storage_full(true)
+  press_grid(tab)
+  expect is_pressed(tab)
+}
