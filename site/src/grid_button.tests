@@ -1,7 +1,7 @@
 import test_tabs { BrowserTab, TestColor, css, role, wait }
 import ./helpers {
   Picture, answer, first_snowfalls, has_no_grid, open_game, open_morning, patterns, press_grid,
-  reply, slots, type_letters,
+  reply, slots, smallest_windows, type_letters,
 }
 
 with test_tabs
@@ -137,4 +137,25 @@ test "a choice that can't be read is off, and the button works when storage is f
   tab.set_storage_full(true)
   press_grid(tab)
   expect is_pressed(tab)
+}
+
+// Prints and tags are all on the canvas, so a button that's off it covers none.
+test "on the smallest phones, the button is big enough, off the field, and in sight with the rest" {
+  set_time_limit(120s)
+  tab = open_morning("twelfth", has_touch: each(false, true))
+  answer(tab, "dove")
+  press_grid(tab)
+  for (width, height) in smallest_windows {
+    tab.resize(width, height)
+    boxes = tab.bounding_boxes(css(".view-buttons button, .actions button"))
+    expect boxes.size == 8
+    for box in boxes {
+      expect 0.0 <= box.x <= F64(width) - box.width and 0.0 <= box.y <= F64(height) - box.height
+    }
+
+    button = tab.bounding_box("Grid")
+    expect button.width >= 30.0 and button.height >= 30.0
+    expect not button.overlaps(tab.bounding_box(css("#marks")))
+    expect not tab.overflows_horizontally(css("html, .actions button"))
+  }
 }
