@@ -189,11 +189,11 @@ test "closing the help with Escape keeps the word" {
   expect tab.count(css(".legend li")) == 0 and slots(tab) == "SN__"
 }
 
-test "the help tells of each way to move the view" {
+test "the help tells of each way to move the view, and of the grid" {
   tab = open_game()
   tab.press("?")
   expect tab.texts(css(".help .tool"))
-    == ["Turn left", "Turn right", "Upright", "Closer", "Further"]
+    == ["Turn left", "Turn right", "Upright", "Closer", "Further", "Grid"]
   for way in ["dragging", "wheel", "pinch", "Shift with an arrow"] {
     expect tab.has_text(css(".help"), way)
   }

@@ -55,6 +55,10 @@ pub view Help(on.close) {
       <Tool icon={icons.zoom_out} name="Further"/>
       " make the field up to three times its size and back, as does the wheel or a pinch. While you're closer, a drag slides the view, and so does Shift with an arrow key. A hint or an accepted word brings the whole field back. Looking never costs a star."
     </p>
+    <p>
+      <Tool icon={icons.grid_3x3} name="Grid"/>
+      " shows or hides squares of one key each, to count the hops by from the chosen trail's first print, and lines them up with the keys once one is uncovered."
+    </p>
     <shortcuts.Sheet commands={commands}/>
   </dialog.Dialog>
 }
