@@ -56,10 +56,12 @@ fresh snow. A finished field has no grid, and using it never costs a star.
 | Until a key is uncovered, the view gives nothing away. | A turn goes by just the degrees asked for, whatever the keyboard's angle. Upright does nothing until then, and no other change to the view turns it. | That the framing, zooming and sliding go by the prints alone. Three fields that look alike, on different keys and at different angles, still do after any run of changes. |
 | The view moves as one piece, and within its limits. | It stays between one and three times the whole field's size, and inside the whole-field view. Upright brings the keyboard's angle to zero. A straight keyboard can't be turned, and a finished field can't be moved. | That the camera goes by those numbers, and only slides, turns and scales. The sizes that Closer and Further step through, that the view follows the pointer, and when the whole field comes back. |
 | Looking is free. | Nothing on the page records a move except checking a word and taking a hint. | That moving the view does neither, and leaves the letters, the reply and the chosen trail alone. |
+| The grid counts keys from the chosen trail's first print. | Its square is the camera's key, and its crossing is where the camera puts that trail's first key, solved or not. It's at the keys' angle once one is uncovered, and level until then. There's a grid to show exactly while the field is unfinished. | That its lines go by those numbers and reach every edge, in any view. That it's drawn only when it's on, for the chosen trail, with squares as long as the ruler. That it's under the rest, fainter than a print, and stands out from each morning's snow. |
+| The grid is free. | Its button records no move. | That it leaves the letters, the reply, the chosen trail, the view and the saved progress alone, and that the choice is saved and read back. |
 | Each morning keeps its own turn. | Keeping a turn changes no other morning's, and it isn't given to any other snowfall. With none kept, every field is unturned. | That it's saved and read back, and that two tabs share it. |
 | A field can always be finished. | For every morning and snowfall, making the field ends without a panic, and gives the morning's number of trails. Whatever has been played, the robin's own words then finish it. | That the trails suit the morning's theme, lengths and number of flights, and help each other. |
 | Fresh snow has no word of the field before. | From any snowfall, the search for the next one ends without a panic, and its field has none of the words that the robin wrote in the last. | That it's found within a few dozen snowfalls, and that everyone gets the same ones in the same order. |
-| The whole game is in sight. | Nothing. | That there's no scrolling in a window of at least 320 by 568, 360 by 550 or 568 by 320, on each morning, with each kind of reply and at the end. That the field is then at least 180 pixels high, the keypad's keys are 30 wide, and the view's buttons are 30 each way. That with the whole field in view, at any turn, the story, the captions and the buttons are clear of the prints, and the buttons of the tags. |
+| The whole game is in sight. | Nothing. | That there's no scrolling in a window of at least 320 by 568, 360 by 550 or 568 by 320, on each morning, with each kind of reply and at the end. That the field is then at least 180 pixels high, the keypad's keys are 30 wide, and Grid and the view's buttons are 30 each way. That with the whole field in view, at any turn, the story, the captions and the buttons are clear of the prints, and the buttons of the tags. |
 | Playing again never costs a star. | Nothing that's done to the progress lowers a morning's best. A field has a star for being finished, one for no misses and one for no hints, and a miss is as it's described below. A move or fresh snow changes no other morning, and opening a morning changes none. | That the ending and the calendar show those stars. |
 | Every move counts, and comes back from a save. | A recorded move is added to its morning's, and the best rises to the stars that they've earned. Replaying them gives the field that making each in turn would, on every trail. | That the page records each move, and that the moves are read back from storage as they were written. |
 
@@ -125,10 +127,10 @@ It's all in site/src, with each file's tests beside it.
   the one about fresh snow.
 - **The view:** viewpoint has its rules, turns what's saved of it, and dial a drag's angle. Looking
   has its state, and pointing and view_buttons change it.
-- **The picture:** camera, stage, robin, sketch, marks and tags work out what goes where, and
+- **The picture:** camera, stage, robin, sketch, marks, tags and grid work out what goes where, and
   paint/ draws it.
 - **The page:** game has the state, and app, snowfield, desk, keypad, ending, calendar and help have
-  the views.
+  the views. Grid_button has that button and its saved choice.
 
 It uses Stet's look, icons, tabs, dialog, tooltips, shortcuts and extra/gestures, and
 extra/zoomable's rules for a zoom. It leaves out that package's frame and buttons, since they
