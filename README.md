@@ -107,9 +107,9 @@ is checked against its types as it's read.
   progress brings the other back to the whole field.
 - **Until a key is uncovered, the grid is level with the screen,** and the prints turn over it.
   Lines along the buried keys would give away the unknown angle.
-- **The Grid button is beside Hint,** since the smallest field has no room for a sixth button, and it
-  goes with Hint when the field is finished. Enter presses it again if it was reached by Tab. Two
-  tabs share the choice.
+- **The Grid button is beside Hint,** since the smallest field has no room for a sixth button. Like
+  Hint, it's gone from a finished field. Enter presses it if it was reached by Tab. Two tabs share
+  the choice.
 - **The grid moves on as soon as a word is accepted,** while the robin is still hopping that word.
 - **Typing needs a Latin layout.** With another, the keys on the screen still work, but they're out
   of the tab order, so someone who has only a keyboard has to switch layouts.
