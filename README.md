@@ -43,32 +43,44 @@ fresh snow. A finished field has no grid, and using it never costs a star.
 
 ## The rules that it keeps
 
+The proofs are about the rules, and the numbers that the picture is drawn from. Three things are
+only tested, for every rule below:
+
+- **The picture and the page:** that a place on the keyboard goes to the right pixel, and that the
+  canvas, the boxes, the tabs and the stars show what the rules worked out.
+- **The controls:** that a key, a click or a drag asks the rules for the right thing.
+- **Saving:** that the moves, the stars, the turns and the grid's choice are stored, come back, and
+  are shared between tabs. If the saved progress can't be read, the game starts afresh with no
+  stars, and doesn't say so.
+
+A *move* is checking a word or taking a hint. A *tag* is a print's number, or a count of missing
+letters such as +2.
+
 | Rule | Proved | Only tested |
 |-|-|-|
-| Every footprint lies on the key for its letter. | Each print is at its letter's place, no two letters share a place, and this holds for whichever word is accepted. A trail's marks in the picture are on the keys that the robin landed on, all of them and no others. Another trail's are left off just the chosen trail's keys and the swept ones. | That the places are QWERTY's, and that the canvas draws the marks there. They're read back for every trail of each morning's first snowfall, and at three more turns. |
-| A doubled letter leaves a deeper print. | A key's mark is deep exactly when the robin landed there twice running, even if the trail comes back to it. No trail stops in the middle of a doubled letter. | That it's drawn deeper, on snow and on a swept key. |
-| Each hop's direction and length can be seen. | No print's number or missing count covers another, or a print of the chosen trail. Each of that trail's prints has a number exactly while its middle is on the canvas. | That they keep off its arrowheads and its keys' letters, and stay in view and by their own prints. That the arrows and toes point the right way, that the prints are numbered in order, that the ruler is one key long, and that a screen reader is told the same hops, as they now lie. |
-| Any built-in word that fits the visible trail and the uncovered keys is accepted. | For an unsolved trail, a word is accepted exactly then. A word fits exactly when it has the trail's length, and sliding and turning it, with no mirror or stretch, puts its first keys under the prints. | That the page passes on what was typed, and that a morning's field has the whole word list. |
-| Interrupted trails show how many letters are missing. | The count is the word's letters less those that left prints. Each unsolved interrupted trail is given a tag with its own count, and no other tag has a plus sign. | That the tags' digits and signs are drawn, that the count is on the trail's tab, and that it stays in sight while closer, by the nearest edge. |
-| A solved word sweeps its keys. | It sweeps all of its keys and no others, and solves no other trail. No move changes a trail, takes back an answer or covers a key again. | That the canvas uncovers just those, until the field is finished. That each of the 26 shows its own letter, with a print on it or without. |
-| An unsolved trail's letters stay hidden. | A letter is known to the player exactly when its print's key is swept, or a hint has told it. A hint is counted only if it uncovers something, and there's one for as long as a letter is unknown. | That the tabs and boxes show just the known letters, and that the picture doesn't give away the missing ones. |
+| Every footprint lies on the key for its letter. | Each letter that the robin landed on has a print on its key, whichever word is accepted. There are no other prints, and no two letters share a key. A print of a trail that isn't chosen is left out only on a swept key, or under the chosen trail's. | That the keys are laid out as QWERTY. |
+| A doubled letter leaves a deeper print. | A print is deep exactly when the robin landed there twice running, even if the trail comes back to that key. No trail stops in the middle of a doubled letter. | That it looks deeper, on snow and on a swept key. |
+| Each hop's direction and length can be seen. | The room set aside for a tag never overlaps another tag's, or the room for a print of the chosen trail. That trail's prints have numbers exactly while they count as in view. | That the room is big enough, and which prints are in view. That tags stay in sight, by their own prints, and off the chosen trail's arrowheads and letters. That the numbers are in order, the arrows and toes point the right way, the ruler is one key long, and a screen reader is told the same hops. |
+| Any built-in word that fits the visible trail and the uncovered keys is accepted. | An unsolved trail accepts all such words, and no others. A word fits when it's the right length, and its first keys can be slid and turned to lie under the prints, with no mirroring or stretching. | That each field is given the whole word list. |
+| Interrupted trails show how many letters are missing. | Until it's solved, each has a tag that counts the letters that left no print. No other tag has a plus sign. | That the count stays in sight while closer, by the nearest edge. |
+| A solved word sweeps its keys. | It sweeps all of its keys and no others, and solves no other trail. No move changes a trail, takes back an answer or covers a key again. | That each of the 26 keys shows its own letter. |
+| An unsolved trail's letters stay hidden. | A letter is given away only once its print's key is swept, or a hint has told it. There's a hint for as long as a letter is unknown, and a hint is counted only if it shows one. | That the picture doesn't give away the missing letters. |
 | Later mornings turn the keyboard. | It's straight for five mornings, and then turned by 15° to 180°, one way or the other. | That the prints, arrows and keys turn together, and that the rings and the text for screen readers don't give the angle away. |
-| Until a key is uncovered, the view gives nothing away. | A turn goes by just the degrees asked for, whatever the keyboard's angle. Upright does nothing until then, and no other change to the view turns it. | That the framing, zooming and sliding go by the prints alone. Three fields that look alike, on different keys and at different angles, still do after any run of changes. |
-| The view moves as one piece, and within its limits. | It stays between one and three times the whole field's size, and inside the whole-field view. Upright brings the keyboard's angle to zero. A straight keyboard can't be turned, and a finished field can't be moved. | That the camera goes by those numbers, and only slides, turns and scales. The sizes that Closer and Further step through, that the view follows the pointer, and when the whole field comes back. |
-| Looking is free. | Nothing on the page records a move except checking a word and taking a hint. | That moving the view does neither, and leaves the letters, the reply and the chosen trail alone. |
-| The grid counts keys from the chosen trail's first print. | Its square is the camera's key, and its crossing is where the camera puts that trail's first key, solved or not. It's at the keys' angle once one is uncovered, and level until then. There's a grid to show exactly while the field is unfinished. | That its lines go by those numbers and reach every edge, in any view. That it's drawn only when it's on, for the chosen trail, with squares as long as the ruler. That it's under the rest, fainter than a print, and stands out from each morning's snow. |
-| The grid is free. | Its button records no move. | That it leaves the letters, the reply, the chosen trail, the view and the saved progress alone, and that the choice is saved and read back. |
-| Each morning keeps its own turn. | Keeping a turn changes no other morning's, and it isn't given to any other snowfall. With none kept, every field is unturned. | That it's saved and read back, and that two tabs share it. |
-| A field can always be finished. | For every morning and snowfall, making the field ends without a panic, and gives the morning's number of trails. Whatever has been played, the robin's own words then finish it. | That the trails suit the morning's theme, lengths and number of flights, and help each other. |
-| Fresh snow has no word of the field before. | From any snowfall, the search for the next one ends without a panic, and its field has none of the words that the robin wrote in the last. | That it's found within a few dozen snowfalls, and that everyone gets the same ones in the same order. |
-| The whole game is in sight. | Nothing. | That there's no scrolling in a window of at least 320 by 568, 360 by 550 or 568 by 320, on each morning, with each kind of reply and at the end. That the field is then at least 180 pixels high, the keypad's keys are 30 wide, and Grid and the view's buttons are 30 each way. That with the whole field in view, at any turn, the story, the captions and the buttons are clear of the prints, and the buttons of the tags. |
-| Playing again never costs a star. | Nothing that's done to the progress lowers a morning's best. A field has a star for being finished, one for no misses and one for no hints, and a miss is as it's described below. A move or fresh snow changes no other morning, and opening a morning changes none. | That the ending and the calendar show those stars. |
-| Every move counts, and comes back from a save. | A recorded move is added to its morning's, and the best rises to the stars that they've earned. Replaying them gives the field that making each in turn would, on every trail. | That the page records each move, and that the moves are read back from storage as they were written. |
+| Until a key is uncovered, the view gives nothing away. | A turn goes by just the degrees asked for, whatever the keyboard's angle. Upright does nothing yet, and zooming and sliding never turn the view. | That the framing, zooming and sliding go by the prints alone. |
+| The view moves as one piece, and within its limits. | No change takes it outside one to three times the whole field's size, or past the whole field's edges. Once a key is uncovered, Upright lays the keyboard straight. A straight morning can't be turned, and a finished field can't be moved. | That it moves as one piece. That Closer, Further and the pointer move it as far as they should, and when the whole field comes back. |
+| Looking and the grid are free. | Nothing but checking a word or taking a hint records a move, and the Grid button records none. | That moving the view records none. That neither changes the letters, the reply or the chosen trail, and that Grid leaves the view and the progress alone. |
+| The grid counts keys from the chosen trail's first print. | A square is one key long, and a crossing is on that print, solved or not. The grid is level until a key is uncovered, and then at the keys' angle. A finished field has none, and any other can show one. | That it shows only when it's on, reaches every edge and matches the ruler. That it's under the rest, fainter than a print, and stands out from each morning's snow. |
+| Each morning keeps its own turn. | Turning one morning changes no other, and the turn doesn't carry over to fresh snow. Every field starts unturned. | |
+| A field can always be finished. | Making a field never crashes or hangs, and gives the morning's number of trails. Whatever has been played, the robin's own words finish it. | That the trails suit the morning's theme, lengths and number of flights, and help each other. |
+| Fresh snow brings new words. | Finding the next field never crashes or hangs, and it has none of the words that the robin wrote in the last. | That it's found within a few dozen snowfalls, and that everyone gets the same fields in the same order. |
+| Playing again never costs a star. | No move, fresh snow or change of morning lowers a morning's best, or touches another morning's moves. A finished field earns one star, another for no misses and another for no hints. A miss is just what's described below. | That the page changes the progress in no other way. |
+| Every move counts. | A recorded move is added to its morning's, and the best rises to the stars earned. Replaying the moves gives the same field as making them did. | That the page records each move. |
+| The whole game is in sight. | Nothing. | That there's no scrolling in a window of at least 320 by 568, 360 by 550 or 568 by 320. That the field is then at least 180 pixels high, the keypad's keys are 30 wide, and Grid and the view's buttons are 30 each way. That in the whole-field view, at any turn, the story, the captions and the buttons cover no print, and the buttons no tag. |
 
-The proofs stop where the painting and the views begin. Those about choosing, making and finishing a
-field rule out a panic, and the rest are about calls that return. What's drawn is tested by reading
-pixels back, nearly all in a laptop's window. Each layout is measured in its tightest windows, in the
-fonts that the test machine has. The tests check that the notes have the right pitch, but nobody has
+A proof rules out a crash or a hang only where the table says so. What's drawn is tested by reading
+pixels back, nearly all in a laptop's window. The prints are read for every trail of each morning's
+first field, and at three more turns. Each layout is measured in its tightest windows, in the fonts
+that the test machine has. The tests check that the notes have the right pitch, but nobody has
 listened to them.
 
 Some things are checked as they run. The build stops unless the very first trails and each morning's
