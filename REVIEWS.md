@@ -47,3 +47,59 @@ These follow README.md, or fall where it's silent, but each could hurt a player.
    does nothing, the page doesn't say why, and Tab passes over the keypad.
 6. **A reload goes to the morning that any tab opened last.** Play morning 1 in one tab, open morning
    7 in another, make a move in the first and reload it: it's on morning 7. No move is lost.
+
+## 2027-01-09, a second review, at e142716
+
+One small bug found. It loses no progress.
+
+### Bug
+
+1. **The field goes blank when the browser's graphics restart, and stays blank.**
+   - *Input:* open morning 3 and leave it at rest. Then have Chromium lose and restore its canvases,
+     as it does when its graphics process restarts. I forced that with the DevTools protocol's
+     `Browser.crashGpuProcess`, with and without an accelerated canvas. I don't know how often a
+     player would meet it.
+   - *Right answer:* the same picture comes back once the canvases are restored. The trails are the
+     whole puzzle, and README.md has the game in sight.
+   - *What it did:* the field was a plain pale rectangle with no prints, arrows, tags or ruler, and
+     was still so 30 seconds later. The tabs and keypad looked normal, and nothing said what to do.
+     Typing a letter brought the trails back, but not the snow's drifts and shadow.
+
+### What was tried
+
+All on the built site, in Chromium, where the first review hadn't looked.
+
+- **The grid and tags, measured.** The canvas's drawing calls were compared with a separate model in
+  12,829 views: about 140 fields in each of four windows, turned, closer and slid, before and after
+  an answer. Prints, depths, swept keys, the ruler and the grid all agreed. Every count was in sight,
+  and no tag was under a button. On a phone, a number can lie midway between two prints.
+- **With the robin moving.** On every morning: answers, a hint, turns, zooms and a resize in quick
+  succession. Each came to rest on just the picture that a reload gives.
+- **The browser's side.** Blocked storage, high-contrast colors, a right click during a drag, the
+  tab order, the accessibility tree, and scrolling both dialogs in the smallest windows.
+- **Doing it twice.** Double clicks and taps on Check, and two quick presses of Enter.
+- **Time.** Fresh snow took under 0.1 s on 40 fields. Memory stayed level over four idle minutes.
+- **Words.** The list has no repeat or stray character, and has every theme's words.
+
+Not tried: another browser, a real phone, a screen reader, or listening to the sound.
+
+### For the owner to decide
+
+These are besides the first review's six, which I didn't try again. The likeliest to hurt is first.
+
+1. **A double click on Check also checks the next trail's letters, and can cost a star.** On morning
+   1, choose the second trail, type COLD and don't check it. Choose the first, type SNOW and
+   double-click Check. SNOW is accepted, but 80 ms later COLD is checked too, and the field ends with
+   "1 miss". With one click, it ends with none. A double tap or two quick Enters also check COLD.
+   It isn't listed as a bug because an owner could want every press to count, as a test has it do
+   for Hint. But a held Enter, and a double click on the last word's Check, count only once.
+2. **In high-contrast colors, a known letter looks just like a typed one.** With forced colors, answer
+   SNOW on morning 1 and type WI. The boxes read WIN, all alike, and none is marked as next. Typing D
+   then makes WID. The keypad doesn't mark swept keys either, and in a dark theme, today's title in
+   Mornings is black on dark blue.
+3. **With storage blocked, the warning covers the controls on a small phone.** At 375 by 553, after
+   the first answer, "Your changes couldn't be saved on this device" lies over the keypad's last row,
+   Grid, Hint and Check. Once it's dismissed, play goes on, and the next answer gives no warning.
+4. **After a click in the header, Enter presses that button again.** Type SNOW, click the sound
+   button and press Enter: the sound comes back on, and SNOW isn't checked. After closing How to play
+   or Mornings, Enter opens it again. A click on Grid or a view button leaves Enter to check the word.
