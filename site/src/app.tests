@@ -77,6 +77,41 @@ test "Erase takes one letter off a refused word, and one that was too short is a
   expect slots(tab) == "SNOW"
 }
 
+test "a word that's typed or tapped after a hint takes the place of a full one" {
+  set_time_limit(120s)
+  is_tapped = each(false, true)
+  tab = open_game()
+  for step in ["COLD", "Hint", "SNOW", "Check", "WIND", "Check", "CHILL", "Check"] {
+    if step == "Hint" or (step == "Check" and is_tapped) {
+      tab.click(step)
+    } else if step == "Check" {
+      tab.press("enter")
+    } else if is_tapped {
+      for letter in step.chars { tab.click("{letter}") }
+    } else {
+      type_letters(tab, step.lower_ascii())
+    }
+  }
+
+  expect tab.texts(css(".awards li")) == ["All read", "No misses", "1 hint"]
+}
+
+test "one letter too many starts a new word, as does one after a look at another trail" {
+  set_time_limit(120s)
+  tab = open_game()
+  type_letters(tab, "snowy")
+  expect slots(tab) == "Y___"
+  tab.press("enter")
+  expect reply(tab) == "This trail needs 4 letters."
+  tab.press("escape")
+  type_letters(tab, "cold")
+  for number in [2, 1] { choose_trail(tab, number) }
+  type_letters(tab, "s")
+  expect slots(tab) == "S___"
+  for word in ["now", "wind", "chill"] { answer(tab, word) }
+  expect tab.texts(css(".awards li")) == ["All read", "No misses", "No hints"]
+}
+
 test "once its refusal has gone, a full word is kept from a stray letter" {
   tab = open_game()
   answer(tab, "snap")
