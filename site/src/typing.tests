@@ -1,0 +1,124 @@
+// Whatever a player does at the desk, the boxes hold what they typed, and that's what is checked.
+import test_tabs { BrowserTab, css }
+import ./helpers { choose_trail, open_game, type_letters }
+import ./words { built_in }
+
+with test_tabs
+
+const answers: List<Text> = ["snow", "wind", "chill"]
+
+// These are the right length, so each is a miss if it's checked.
+const wrong_words: List<Text> = ["cold", "warm", "frost"]
+
+type TrailIndex = Int where 0 <= it < 3
+
+type Step =
+  | type_answer
+  | type_wrong_word
+  | type_letter
+  | tap_letter
+  | erase
+  | clear
+  | hint
+  | choose(TrailIndex)
+  | enter
+  | check
+
+type Steps = List<Step> where it.size <= 16
+
+// The first morning, as README.md tells it. It knows nothing of the reply.
+type Model {
+  chosen: Int = 0,
+  typed: List<Text> = ["", "", ""],
+  solved: Set<Int> = Set(),
+  misses: Set<(Int, Text)> = Set(),
+}
+
+fn Model.add(edit self, letters: Str) {
+  if @solved.has(@chosen) { return }
+  for letter in letters.chars {
+    if @typed[@chosen].size == answers[@chosen].size { @typed[@chosen] = "" }
+    @typed[@chosen].push_char(letter)
+  }
+}
+
+fn Model.check(edit self) {
+  word = copy @typed[@chosen]
+  if word == answers[@chosen] {
+    @solved.add(@chosen)
+    @typed[@chosen] = ""
+    onward = [1, 2].map(step => (@chosen + step) % 3)
+    @chosen = onward.first_where(at => not @solved.has(at)) else @chosen
+  } else if word.size == answers[@chosen].size and built_in.any(known => known == word) {
+    @misses.add((@chosen, word))
+  }
+}
+
+fn press_if_enabled(tab: BrowserTab, button: Str) {
+  if tab.is_enabled(button) { tab.click(button) }
+}
+
+// Takes the step on the page and in the model, which then have to agree.
+fn Model.play(edit self, tab: BrowserTab, step: Step) {
+  match step {
+    :type_answer => @type(tab, answers[@chosen])
+    :type_wrong_word => @type(tab, wrong_words[@chosen])
+    :type_letter => @type(tab, "x")
+    :tap_letter => {
+      tab.click("Q")
+      @add("q")
+    }
+    :erase => {
+      tab.press("backspace")
+      @typed[@chosen].truncate(max(@typed[@chosen].size - 1, 0))
+    }
+    :clear => {
+      tab.press("escape")
+      @typed[@chosen] = ""
+    }
+    :hint => press_if_enabled(tab, "Hint")
+    :choose(index) => {
+      choose_trail(tab, index + 1)
+      @chosen = index
+    }
+    :enter => {
+      tab.press("enter")
+      @check()
+    }
+    :check => {
+      press_if_enabled(tab, "Check")
+      @check()
+    }
+  }
+
+  expect tab.has_text(css("[aria-selected=true] .sr-only"), "Trail {@chosen + 1}")
+  expect tab.texts(css(".slots .typed")).join("") == @typed[@chosen].upper_ascii()
+}
+
+fn Model.type(edit self, tab: BrowserTab, letters: Str) {
+  type_letters(tab, letters)
+  @add(letters)
+}
+
+// Each trail starts with a wrong word left in it, which is what could cost an unearned miss.
+test "the boxes and the misses agree with a plain model, whatever is pressed" (steps: Steps) {
+  set_time_limit(120s)
+  tab = open_game()
+  var model = Model {}
+  for index in [2, 1, 0] {
+    for step in [Step.choose(TrailIndex(index)), :type_wrong_word] { model.play(tab, step) }
+  }
+
+  for step in steps {
+    if model.solved.size < 3 { model.play(tab, step) }
+  }
+
+  for index in 0..3 {
+    if model.solved.has(index) { continue }
+    for step in [Step.choose(index), :clear, :type_answer, :enter] { model.play(tab, step) }
+  }
+
+  count = model.misses.size
+  expect tab.texts(css(".awards li"))[1]
+    == if count == 0 { "No misses" } else { count.with_noun("miss", "misses") }
+}
