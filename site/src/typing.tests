@@ -1,4 +1,5 @@
 // Whatever a player does at the desk, the boxes hold what they typed, and that's what is checked.
+import random
 import test_tabs { BrowserTab, css }
 import ./helpers { choose_trail, open_game, type_letters }
 import ./words { built_in }
@@ -10,8 +11,6 @@ const answers: List<Text> = ["snow", "wind", "chill"]
 // These are the right length, so each is a miss if it's checked.
 const wrong_words: List<Text> = ["cold", "warm", "frost"]
 
-type TrailIndex = Int where 0 <= it < 3
-
 type Step =
   | type_answer
   | type_wrong_word
@@ -20,11 +19,14 @@ type Step =
   | erase
   | clear
   | hint
-  | choose(TrailIndex)
+  | choose(Int)
   | enter
   | check
 
-type Steps = List<Step> where it.size <= 16
+const steps: List<Step> = [
+  :type_answer, :type_wrong_word, :type_letter, :tap_letter, :erase, :clear, :hint, :choose(0),
+  :choose(1), :choose(2), :enter, :check,
+]
 
 // The first morning, as README.md tells it. It knows nothing of the reply.
 type Model {
@@ -101,16 +103,17 @@ fn Model.type(edit self, tab: BrowserTab, letters: Str) {
 }
 
 // Each trail starts with a wrong word left in it, which is what could cost an unearned miss.
-test "the boxes and the misses agree with a plain model, whatever is pressed" (steps: Steps) {
+test "the boxes and the misses agree with a plain model, whatever is pressed" {
   set_time_limit(120s)
+  var rng = random.new(each(0..8))
   tab = open_game()
   var model = Model {}
   for index in [2, 1, 0] {
-    for step in [Step.choose(TrailIndex(index)), :type_wrong_word] { model.play(tab, step) }
+    for step in [Step.choose(index), :type_wrong_word] { model.play(tab, step) }
   }
 
-  for step in steps {
-    if model.solved.size < 3 { model.play(tab, step) }
+  for _ in 0..40 {
+    if model.solved.size < 3 { model.play(tab, steps[rng.below(steps.size)]) }
   }
 
   for index in 0..3 {
