@@ -99,8 +99,9 @@ is checked against its types as it's read.
   and goes on from there.
 - **A miss** is a built-in word of the right length that doesn't fit. The same one counts once. The
   list has about 6,500 words and few plurals, so a word that isn't in it costs nothing.
-- **A refused word** stays in its boxes, and Erase takes off its last letter. If it's full, a letter
-  starts a new word for as long as the refusal is showing. One that was too short is added to.
+- **A word stays in its boxes** until it's accepted, and Erase takes off its last letter. If it's
+  full, a letter starts a new word, whatever the reply says. One that isn't full is added to. A
+  known letter that hasn't been typed doesn't fill its box.
 - **A key that a trail comes back to** has one print, with each of its numbers. Those are listed
   with commas, as a doubled letter's are, so a plus sign only ever means missing letters.
 - **The chosen trail comes first.** Its numbers and the missing counts move to whichever side of a

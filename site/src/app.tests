@@ -112,23 +112,25 @@ test "one letter too many starts a new word, as does one after a look at another
   expect tab.texts(css(".awards li")) == ["All read", "No misses", "No hints"]
 }
 
-test "once its refusal has gone, a full word is kept from a stray letter" {
+test "a letter starts a new word even once the last one's refusal has gone" {
   tab = open_game()
   answer(tab, "snap")
   for number in [2, 1] { choose_trail(tab, number) }
   type_letters(tab, "x")
-  expect slots(tab) == "SNAP"
-  tab.press("enter")
+  expect slots(tab) == "X___"
+  tab.press("escape")
+  answer(tab, "snap")
   tab.click("Hint")
   type_letters(tab, "x")
-  expect slots(tab) == "SNAP"
+  expect slots(tab) == "X___"
 }
 
-test "capitals are letters, and other keys and extra letters are ignored" {
+test "capitals are letters, and other keys are ignored" {
   tab = open_game()
   for key in ["backspace", "enter", "shift+s", "7", "ctrl+b", "é"] { tab.press(key) }
   expect slots(tab) == "S___"
-  type_letters(tab, "nowy")
+  type_letters(tab, "now")
+  for key in ["7", "ctrl+b", "é"] { tab.press(key) }
   expect slots(tab) == "SNOW"
 }
 

@@ -63,10 +63,10 @@ pub fn choose(index: Int) {
   @reply = none
 }
 
-// A full word takes no more letters, but while its refusal is showing, a letter starts a new one.
+// When every box is full, a letter starts a new word.
 pub fn add_letter(letter: Letter) {
+  if @track.answer is not none { return }
   is_full = @draft.size == @track.trail.word.size
-  if @track.answer is not none or (is_full and @reply?.tone != :bad) { return }
   set_draft("{if is_full { "" } else { @draft }}{Char(letter)}")
   sound.tap(letter)
 }
