@@ -1,4 +1,4 @@
-import test_tabs { css }
+import test_tabs { BrowserTab, css, wait }
 import ./helpers {
   answer, choose_trail, open_game, open_morning, patterns, reply, slots, type_letters,
 }
@@ -154,6 +154,47 @@ test "a second Enter changes nothing, and a solved trail takes no letters" {
   choose_trail(tab, 3)
   type_letters(tab, "x")
   expect slots(tab) == "CHILL"
+}
+
+// SNOW is ready to be checked, and COLD has been left in the trail after it.
+fn open_with_two_words() -> BrowserTab {
+  tab = open_morning("first", has_touch: true)
+  choose_trail(tab, 2)
+  type_letters(tab, "cold")
+  choose_trail(tab, 1)
+  type_letters(tab, "snow")
+  tab
+}
+
+test "a double click, a double tap or two quick Enters check only one trail" {
+  set_time_limit(120s)
+  tab = open_with_two_words()
+  match each("click", "tap", "enter") {
+    "click" => tab.double_click("Check")
+    "tap" => for _ in 0..2 { tab.tap("Check") }
+    else => {
+      tab.press("enter")
+      wait(200ms)
+      tab.press("enter")
+    }
+  }
+
+  expect reply(tab) == "SNOW fits, and its keys are swept clear."
+  expect patterns(tab)[0] == "SNOW" and slots(tab) == "COLD"
+  answer(tab, "wind")
+  expect reply(tab) == "WIND fits, and its keys are swept clear."
+  answer(tab, "chill")
+  expect tab.texts(css(".awards li")) == ["All read", "No misses", "No hints"]
+}
+
+test "a second press of Check, a second later, checks the next trail" {
+  tab = open_with_two_words()
+  tab.click("Check")
+  wait(1s)
+  tab.click("Check")
+  expect reply(tab) == "Letter 1 of COLD disagrees with the swept keys."
+  for word in ["wind", "chill"] { answer(tab, word) }
+  expect tab.texts(css(".awards li")) == ["All read", "1 miss", "No hints"]
 }
 
 test "Enter checks the word after going to another trail and back" {
