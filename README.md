@@ -102,6 +102,9 @@ is checked against its types as it's read.
 - **A word stays in its boxes** until it's accepted, and Erase takes off its last letter. If it's
   full, a letter starts a new word, whatever the reply says. One that isn't full is added to. A
   known letter that hasn't been typed doesn't fill its box.
+- **For half a second after a word is accepted,** Check and Enter do nothing, so a double press
+  doesn't check the next trail's letters. Typing, erasing, clearing the word or choosing a trail
+  ends that pause. A hint still counts, and neither it nor moving the view ends the pause.
 - **A key that a trail comes back to** has one print, with each of its numbers. Those are listed
   with commas, as a doubled letter's are, so a plus sign only ever means missing letters.
 - **The chosen trail comes first.** Its numbers and the missing counts move to whichever side of a

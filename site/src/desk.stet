@@ -36,6 +36,8 @@ pub view Desk() {
     items={List.filled_by(game.field.tracks.size, index => index)}
     selected={game.chosen}
     on.select={game.choose(value)}
+    // The tabs don't report a press on the one that's already chosen.
+    on.pointerdown={game.end_pause()}
     on.keydown={check_on_enter(event)}
   >
     view label(index) {

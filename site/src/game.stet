@@ -37,6 +37,16 @@ pub live draft: Letters = if @track.answer is none { @drafts.get(@track.trail) e
 // The answer to the player's last move, until they start on another.
 pub var reply: notices.Notice? = none
 
+// An accepted word moves on to the next trail, whose letters a double press would then check. So
+// nothing is checked while this runs, and typing, erasing or choosing a trail stops it.
+action pause_checking() {
+  restart if running
+
+  await sleep(500ms)
+}
+
+pub fn end_pause() { pause_checking.stop() }
+
 fn first_unsolved() -> Int { @field.next_unsolved(-1) else 0 }
 
 fn look_again() {
@@ -61,6 +71,7 @@ pub fn let_it_snow() {
 pub fn choose(index: Int) {
   @chosen = index
   @reply = none
+  end_pause()
 }
 
 // When every box is full, a letter starts a new word.
@@ -78,11 +89,12 @@ pub fn erase_letter() {
 pub fn set_draft(letters: Letters) {
   @drafts[@track.trail] = letters
   @reply = none
+  end_pause()
 }
 
 pub fn submit() {
   word = @draft
-  if word.is_empty() { return }
+  if word.is_empty() or pause_checking.running { return }
   var after = copy @field
   verdict = after.guess(@chosen, word)
   if after != @field { record(:guess(@chosen, word)) }
@@ -90,6 +102,7 @@ pub fn submit() {
   if verdict == :accepted {
     set_draft("")
     choose(@field.next_unsolved(@chosen) else @chosen)
+    pause_checking()
     looking.show_whole_field()
     sound.sing(word)
   } else {
