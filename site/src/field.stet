@@ -2,6 +2,7 @@
 import ./fairness { is_fair, stands_on }
 import ./keyboard { Letter, Letters, Spot, key_of }
 import ./shape { fits }
+import ./sketch { sketch }
 import ./trail { Trail }
 
 // A trail, the word that was accepted for it, and how many missing letters hints have given away.
@@ -116,6 +117,23 @@ fn Field.judge(self, track: Track, word: Letters) -> Verdict {
   if @first_clash(track.trail, word) is some(position) { return :off_the_swept_keys(position) }
   if not fits(word, track.trail) { return :wrong_shape }
   :accepted
+}
+
+// A miss can always be seen coming, and the right word never looks like one.
+pub proof fn the_rings_foretell_the_verdict(
+  field: Field,
+  at: Int,
+  word: Letters,
+  is_angle_known: Bool,
+) {
+  require 0 <= at < field.tracks.size
+
+  spec track = field.tracks[at]
+
+  require track.answer is none and field.built_in.has(word) and word.size == track.trail.word.size
+
+  claim (field.judge(track, word) == :accepted)
+    == every ring in sketch(word, track.trail, is_angle_known) { not ring.is_broken }
 }
 
 fn sweep(edit swept: Set<Letter>, word: Letters) {

@@ -3,7 +3,8 @@ import ./keyboard { Letters }
 import ./trail { Print, Trail, prints_of }
 import ./vector { Vector }
 
-pub data Ring { point: Vector, letter: u8, is_deep: Bool }
+// A ring is broken unless it's exactly on the print that has its letter's number, or each of them.
+pub data Ring { point: Vector, letter: u8, is_deep: Bool, is_broken: Bool = false }
 
 // The sketch starts on the trail's first print, whatever its first letter is. While the keyboard's
 // angle is a secret, it's also turned to set off the same way. So it shows only what the player
