@@ -134,6 +134,22 @@ pub proof fn the_rings_foretell_the_verdict(
 
   claim (field.judge(track, word) == :accepted)
     == every ring in sketch(word, track.trail, is_angle_known) { not ring.is_broken }
+
+  if every position in 0..track.trail.landed {
+    shape.lands(word, track.trail, position, is_angle_known)
+  } {
+    shape.a_word_whose_letters_all_land_fits(word, track.trail, is_angle_known)
+  }
+
+  // The trail is fair, so a word that fits has the very letters that left the prints.
+  if fits(word, track.trail) {
+    prove stands_on(word, track.trail)
+    prove every position in 0..track.trail.landed {
+      shape.lands(word, track.trail, position, is_angle_known)
+    } by {
+      shape.letters_on_their_own_prints_land(word, track.trail, position, is_angle_known)
+    }
+  }
 }
 
 fn sweep(edit swept: Set<Letter>, word: Letters) {

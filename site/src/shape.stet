@@ -1,7 +1,8 @@
 // Whether a word could have left a trail, judging only by what can be seen in the snow.
-import ./keyboard { Letter, Letters, key_of }
+import ./keyboard { Letter, Letters, key_of, no_two_letters_share_a_key }
 import ./trail { Trail }
 
+part landing
 part turning
 
 // The way from one key to the next, which is at most from Q to P. A doubled letter goes nowhere.

@@ -1,0 +1,221 @@
+// Whether a typed letter lands exactly on the print that has its number. A near miss can be a tiny
+// part of a key, so this compares whole numbers, and not the places that the rings are drawn at.
+part of shape
+
+// The way from the first letter's key to this one's.
+fn reach(letters: Letters, at: Int) -> Hop {
+  require 0 <= at < letters.size
+
+  (from, to) = (key_of(letters[0]), key_of(letters[at]))
+  Hop { dx: to.x - from.x, dy: to.y - from.y }
+}
+
+// The position of the first letter that leaves the first key, or 0 if none has by `last`.
+fn first_move(letters: Letters, last: Int) -> Int {
+  require 0 <= last < letters.size
+  claim 0 <= result <= last and (result == 0 or letters[result] != letters[0])
+  claim every at in 0..(if result == 0 { last + 1 } else { result }) { letters[at] == letters[0] }
+
+  for at in 1..=last {
+    if letters[at] != letters[0] { return at }
+  }
+
+  0
+}
+
+// How far a letter's key is ahead and to the right, for someone on the first key who faces along
+// the first hop. Both are multiplied by that hop's length, which keeps them whole.
+fn bearing(letters: Letters, at: Int) -> (Int, Int) {
+  require 0 <= at < letters.size
+  spec first = offset(letters, first_move(letters, at))
+  claim result.0 == dot(first, offset(letters, at))
+    and result.1 == cross(first, offset(letters, at))
+
+  (facing, way) = (reach(letters, first_move(letters, at)), reach(letters, at))
+  (facing.dx * way.dx + facing.dy * way.dy, facing.dx * way.dy - facing.dy * way.dx)
+}
+
+// The typed letters start on the first print. While the angle is a secret, they also set off the
+// trail's way, so a letter has to be as far from the start as its print, and on the same bearing.
+pub fn lands(typed: Letters, trail: Trail, at: Int, is_angle_known: Bool) -> Bool {
+  require 0 <= at < typed.size and at < trail.landed
+
+  (own, real) = (reach(typed, at), reach(trail.word, at))
+  if is_angle_known { return own == real }
+  ((own_ahead, own_right), (ahead, right)) = (bearing(typed, at), bearing(trail.word, at))
+  own.dx * own.dx + own.dy * own.dy == real.dx * real.dx + real.dy * real.dy
+    and own_ahead * right == own_right * ahead
+    and own_ahead * ahead + own_right * right >= 0
+}
+
+spec fn offset(letters: Letters, at: Int) -> Step {
+  if 0 <= at < letters.size { between(letters[0], letters[at]) } else { Step { x: 0, y: 0 } }
+}
+
+spec fn square(step: Step) -> Int { dot(step, step) }
+
+// Whether sliding alone could put a word's first keys under the prints.
+pub spec fn slides_over(word: Letters, trail: Trail) -> Bool {
+  every at in 0..trail.landed { offset(word, at) == offset(trail.word, at) }
+}
+
+pub proof fn a_word_whose_letters_all_land_fits(word: Letters, trail: Trail, is_angle_known: Bool) {
+  require word.size == trail.word.size
+  require every at in 0..trail.landed { lands(word, trail, at, is_angle_known) }
+  claim fits(word, trail)
+
+  spec straight = Turn { cos: 1, sin: 0, scale: 1 }
+  if is_angle_known {
+    prove every at in 0..trail.landed { places(straight, word, trail, at) } by {
+      prove lands(word, trail, at, true)
+    }
+
+    a_word_that_can_be_laid_over_a_trail_fits(word, trail, straight)
+    return
+  }
+
+  prove every at in 0..trail.landed {
+    square(offset(word, at)) == square(offset(trail.word, at))
+  } by {
+    prove lands(word, trail, at, false)
+  }
+
+  they_move_off_together(word, trail.word, trail.landed - 1)
+  spec first = first_move(word, trail.landed - 1)
+  if first == 0 {
+    a_word_that_can_be_laid_over_a_trail_fits(word, trail, straight)
+    return
+  }
+
+  // The turn is the one that takes the trail's first hop onto the word's.
+  spec (a, to_a) = (offset(trail.word, first), offset(word, first))
+  no_two_letters_share_a_key(trail.word[0], trail.word[first])
+  one_hop_settles_the_turn(a, a, to_a, to_a)
+  prove every at in 0..trail.landed { places(turn_between(a, to_a), word, trail, at) } by {
+    spec (b, to_b) = (offset(trail.word, at), offset(word, at))
+    if at >= first {
+      prove first_move(word, at) == first and first_move(trail.word, at) == first
+      prove lands(word, trail, at, false)
+      prove square(to_a) == square(a) and square(to_b) == square(b)
+      one_bearing_is_one_place(word, trail, at)
+      one_hop_settles_the_turn(a, b, to_a, to_b)
+    }
+  }
+
+  a_word_that_can_be_laid_over_a_trail_fits(word, trail, turn_between(a, to_a))
+}
+
+pub proof fn letters_on_their_own_prints_land(
+  word: Letters,
+  trail: Trail,
+  at: Int,
+  is_angle_known: Bool,
+) {
+  require 0 <= at < trail.landed <= word.size
+  require every earlier in 0..=at { word[earlier] == trail.word[earlier] }
+  claim lands(word, trail, at, is_angle_known)
+
+  prove first_move(word, at) == first_move(trail.word, at)
+  prove bearing(word, at) == bearing(trail.word, at)
+}
+
+pub proof fn trails_that_look_alike_are_landed_on_alike(
+  typed: Letters,
+  trail: Trail,
+  other: Trail,
+  at: Int,
+  is_angle_known: Bool,
+) {
+  require 0 <= at < typed.size and at < trail.landed and other.landed == trail.landed
+  require fits(other.word, trail) and (not is_angle_known or slides_over(other.word, trail))
+  claim lands(typed, trail, at, is_angle_known) == lands(typed, other, at, is_angle_known)
+
+  if is_angle_known {
+    prove offset(other.word, at) == offset(trail.word, at)
+    return
+  }
+
+  a_word_that_fits_can_be_laid_over_the_trail(other.word, trail)
+  prove every one in 0..=at {
+    every two in 0..=at {
+      dot(offset(other.word, one), offset(other.word, two))
+          == dot(offset(trail.word, one), offset(trail.word, two))
+        and cross(offset(other.word, one), offset(other.word, two))
+          == cross(offset(trail.word, one), offset(trail.word, two))
+    }
+  } by {
+    a_fit_keeps_products(other.word, trail, one, two)
+  }
+
+  they_move_off_together(other.word, trail.word, at)
+  prove bearing(other.word, at) == bearing(trail.word, at)
+}
+
+proof fn a_fit_keeps_products(word: Letters, trail: Trail, one: Int, two: Int) {
+  require fits(word, trail) and 0 <= one < trail.landed and 0 <= two < trail.landed
+
+  spec (a, b) = (offset(trail.word, one), offset(trail.word, two))
+  spec (to_a, to_b) = (offset(word, one), offset(word, two))
+  claim dot(to_a, to_b) == dot(a, b) and cross(to_a, to_b) == cross(a, b)
+
+  a_word_that_fits_can_be_laid_over_the_trail(word, trail)
+  prove every turn: Turn {
+    not lays_over(turn, word, trail)
+      or (dot(to_a, to_b) == dot(a, b) and cross(to_a, to_b) == cross(a, b))
+  } by {
+    if lays_over(turn, word, trail) {
+      prove places(turn, word, trail, one) and places(turn, word, trail, two)
+      a_turn_keeps_products(turn, a, b, to_a, to_b)
+    }
+  }
+}
+
+// Words whose letters are equally far from their first keys leave those keys at the same letter.
+proof fn they_move_off_together(one: Letters, other: Letters, last: Int) {
+  require 0 <= last < one.size and last < other.size
+  require every at in 0..=last { square(offset(one, at)) == square(offset(other, at)) }
+  claim first_move(one, last) == first_move(other, last)
+
+  prove every at in 0..=last { (one[at] == one[0]) == (other[at] == other[0]) } by {
+    only_the_same_key_is_no_way_off(one[0], one[at])
+    only_the_same_key_is_no_way_off(other[0], other[at])
+    prove square(offset(one, at)) == square(offset(other, at))
+  }
+}
+
+proof fn only_the_same_key_is_no_way_off(from: Letter, to: Letter) {
+  claim (square(between(from, to)) == 0) == (from == to)
+}
+
+// With first hops of the same length, bearings are in the same units.
+proof fn one_bearing_is_one_place(word: Letters, trail: Trail, at: Int) {
+  require 0 <= at < word.size and at < trail.landed and lands(word, trail, at, false)
+
+  spec (a, b) = (offset(trail.word, first_move(trail.word, at)), offset(trail.word, at))
+  spec (to_a, to_b) = (offset(word, first_move(word, at)), offset(word, at))
+
+  require square(to_a) == square(a)
+
+  claim dot(to_a, to_b) == dot(a, b) and cross(to_a, to_b) == cross(a, b)
+
+  spec p = Step { x: bearing(word, at).0, y: bearing(word, at).1 }
+  spec q = Step { x: bearing(trail.word, at).0, y: bearing(trail.word, at).1 }
+  prove square(to_b) == square(b)
+  products_make_up_lengths(to_a, to_b, p)
+  products_make_up_lengths(a, b, q)
+  parallel_steps_of_one_length_are_equal(p, q)
+}
+
+proof fn products_make_up_lengths(a: Step, b: Step, products: Step) {
+  require products == Step { x: dot(a, b), y: cross(a, b) }
+  claim square(products) == square(a) * square(b)
+}
+
+proof fn parallel_steps_of_one_length_are_equal(p: Step, q: Step) {
+  require square(p) == square(q) and cross(p, q) == 0 and dot(p, q) >= 0
+  claim p == q
+
+  prove dot(p, q) * dot(p, q) + cross(p, q) * cross(p, q) == square(p) * square(q)
+  prove dot(p, q) == square(p)
+  prove (p.x - q.x) * (p.x - q.x) + (p.y - q.y) * (p.y - q.y) == 0
+}
