@@ -3,9 +3,10 @@
 A word game on a canvas. Overnight, a robin hopped out some words on a giant QWERTY keyboard, and
 snow has hidden everything but its tracks. Read each word from the direction and length of its hops.
 
-Choose a trail and type, or tap the keys on the screen. Rings show where your letters would hop.
-Press Enter, and if the word fits, the robin sweeps its keys clear, which helps with the other
-trails. A hint uncovers one key, or tells a missing letter once all the trail's keys are clear.
+Choose a trail and type, or tap the keys on the screen. Rings show where your letters would hop,
+and one is broken unless it's exactly on the print with its letter's number. Press Enter, and if the
+word fits, the robin sweeps its keys clear, which helps with the other trails. A hint uncovers one
+key, or tells a missing letter once all the trail's keys are clear.
 
 There are twelve mornings, each with a theme as its clue, and they can be played in any order. From
 the third, the robin may fly off partway through a word. From the sixth, the keyboard is turned to
@@ -62,6 +63,8 @@ letters such as +2.
 | A doubled letter leaves a deeper print. | A print is deep exactly when the robin landed there twice running, even if the trail comes back to that key. No trail stops in the middle of a doubled letter. | That it looks deeper, on snow and on a swept key. |
 | Each hop's direction and length can be seen. | The room set aside for a tag never overlaps another tag's, or the room for a print of the chosen trail. That trail's prints have numbers exactly while they count as in view. | That the room is big enough, and which prints are in view. That tags stay in sight, by their own prints, and off the chosen trail's arrowheads and letters. That the numbers are in order, the arrows and toes point the right way, the ruler is one key long, and a screen reader is told the same hops. |
 | Any built-in word that fits the visible trail and the uncovered keys is accepted. | An unsolved trail accepts all such words, and no others. A word fits when it's the right length, and its first keys can be slid and turned to lie under the prints, with no mirroring or stretching. | That each field is given the whole word list. |
+| A miss can be seen coming. | An unsolved trail accepts a built-in word of the right length exactly when none of its rings is broken. | Which rings are the broken ones: those that aren't exactly on the print with their letter's number, or both numbers for a doubled letter. That they're drawn with gaps, at 320 by 568 too. |
+| A broken ring tells nothing that the prints don't. | Two trails with the same prints and length break the same rings, whatever their missing letters are, wherever they lie on the keyboard and, until the angle is known, however they're turned. | That the angle counts as known just when it should. |
 | Interrupted trails show how many letters are missing. | Until it's solved, each has a tag that counts the letters that left no print. No other tag has a plus sign. | That the count stays in sight while closer, by the nearest edge. |
 | A solved word sweeps its keys. | It sweeps all of its keys and no others, and solves no other trail. No move changes a trail, takes back an answer or covers a key again. | That each of the 26 keys shows its own letter. |
 | An unsolved trail's letters stay hidden. | A letter is given away only once its print's key is swept, or a hint has told it. There's a hint for as long as a letter is unknown, and a hint is counted only if it shows one. | That the picture doesn't give away the missing letters. |
@@ -111,6 +114,9 @@ is checked against its types as it's read.
   print hides none of it, and a thin line ties one to its print if it has to go further. They may
   cover other trails' prints and other keys' letters. The rings for what's typed, and their letters,
   may cover anything but those tags.
+- **A broken ring is drawn over the whole ones** and their letters, on a white band that keeps its
+  gaps plain. So where a word comes back to a key, and only one of its rings there has landed, the
+  broken one shows.
 - **The view's buttons** lie over the field's bottom right corner. On a small field, the whole-field
   view shrinks a little where a print would otherwise be under them. A finished field has none.
 - **The view jumps** to where it's put, with no easing, and so does going back to the whole field.
@@ -140,7 +146,7 @@ It's all in site/src, with each file's tests beside it.
 
 - **The rules** have no vars or views: keyboard, trail, shape, fairness, field, mornings and
   progress. The words are in words.txt and themes. Turning has the proofs about shape, and variety
-  the one about fresh snow.
+  the one about fresh snow. Landing says whether a typed letter is on its print.
 - **The view:** viewpoint has its rules, turns what's saved of it, and dial a drag's angle. Looking
   has its state, and pointing and view_buttons change it.
 - **The picture:** camera, stage, robin, sketch, marks, tags and grid work out what goes where, and

@@ -277,6 +277,15 @@ test "the help tells of each way to move the view, and of the grid" {
   }
 }
 
+test "the help says what a broken ring means" {
+  tab = open_game()
+  tab.press("?")
+  expect tab.has_text(
+    css(".help"),
+    "A broken ring isn't exactly on the print with its letter's number",
+  )
+}
+
 test "the angle is called unknown from the sixth morning, until a key is uncovered" {
   tab = open_morning("fifth")
   expect not tab.is_visible("Angle unknown")

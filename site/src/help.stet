@@ -34,7 +34,7 @@ pub view Help(on.close) {
       }
     </ul>
     <p>
-      "As you type, rings show where your letters would hop, starting from the first print. Press Enter when they all land. Any word in the game's list that fits is accepted, and sweeps its keys clear."
+      "As you type, rings show where your letters would hop, starting from the first print. A broken ring isn't exactly on the print with its letter's number, however close it looks. Press Enter when every ring is whole. Any word in the game's list that fits is accepted, and sweeps its keys clear."
     </p>
     <p>
       "From the sixth morning on, the keyboard is turned to an unknown angle. Until a key is uncovered, your rings turn to follow the first hop."

@@ -11,19 +11,40 @@ import ./pen { Pen, paint_tag }
 const ink = "#1b2447"
 const ring_radius = 0.38
 
+// With more than this, a broken ring's gaps would be too small to see on a phone.
+const gaps = 6.0
+
 pub fn paint_sketch(pen: Pen, camera: Camera, rings: [Ring]) {
   radius = ring_radius * camera.key_size
   places = rings.map(ring => camera.to_screen(ring.point))
-  pen.line_width = (camera.key_size * 0.03).clamp(1.5, 3.0)
+  pen.line_width = line_width(camera)
   pen.stroke_style = ink
   for at in 1..places.size { paint_dashes(pen, places[at - 1], places[at], radius) }
-  for at, ring in rings {
-    paint_circle(pen, places[at], radius)
-    if ring.is_deep { paint_circle(pen, places[at], radius * 1.16) }
+
+  // The broken rings go on top, so that a whole one on the same key can't fill their gaps, and its
+  // letter can't hide them.
+  paint_rings(pen, camera, rings.filter(ring => not ring.is_broken))
+  paint_rings(pen, camera, rings.filter(ring => ring.is_broken))
+}
+
+fn line_width(camera: Camera) -> F64 { (camera.key_size * 0.03).clamp(1.5, 3.0) }
+
+fn paint_rings(pen: Pen, camera: Camera, rings: [Ring]) {
+  radius = ring_radius * camera.key_size
+  for ring in rings {
+    place = camera.to_screen(ring.point)
+    radii: List<F64> = if ring.is_deep { [radius, radius * 1.16] } else { [radius] }
+    if ring.is_broken {
+      paint_broken_circles(pen, place, radii, line_width(camera) + 1.0)
+    } else {
+      for each_radius in radii {
+        paint_circle(pen, place, each_radius, line_width(camera), ink)
+      }
+    }
   }
 
-  for at, ring in rings {
-    paint_letter(pen, camera, ring, places[at] - Vector { y: radius })
+  for ring in rings {
+    paint_letter(pen, camera, ring, camera.to_screen(ring.point) - Vector { y: radius })
   }
 }
 
@@ -36,10 +57,27 @@ fn paint_letter(pen: Pen, camera: Camera, ring: Ring, top: Vector) {
   paint_tag(pen, patch, capital(ring.letter).repeat(times), ink)
 }
 
-fn paint_circle(pen: Pen, place: Vector, radius: F64) {
+fn paint_circle(pen: Pen, place: Vector, radius: F64, width: F64, color: Str) {
+  pen.line_width = width
+  pen.stroke_style = color
   pen.begin_path()
   pen.arc(place.x, place.y, radius, 0, tau)
   pen.stroke()
+}
+
+// The pieces lie on a white band, so that the gaps show over a print, an arrow or another ring.
+fn paint_broken_circles(pen: Pen, place: Vector, radii: [F64], width: F64) {
+  for radius in radii { paint_circle(pen, place, radius, width + 1.5, "#fff") }
+  pen.save()
+  pen.line_cap = :butt
+  for radius in radii {
+    piece = tau * radius / (2.0 * gaps)
+    pen.set_line_dash([piece, piece])
+    pen.line_dash_offset = piece / 2.0
+    paint_circle(pen, place, radius, width, ink)
+  }
+
+  pen.restore()
 }
 
 // The line runs between the edges of two rings.
