@@ -16,6 +16,7 @@ and "Fresh snow" then brings a field with other words. Progress is saved in the 
     stet run --watch    # serves it at http://127.0.0.1:8080, and needs Node 22.15 or later
     stet prove          # proves the claims
     stet test           # runs the tests, of which the page's need Chromium
+    stet test --scripts # also runs those in test/, which drive the built site
     stet release        # writes the site to site/dist
 
 It's written in Stet, whose pages are experimental. It has only been tried in Chromium.
@@ -78,6 +79,7 @@ letters such as +2.
 | Fresh snow brings new words. | Finding the next field never crashes or hangs, and it has none of the words that the robin wrote in the last. | That it's found within a few dozen snowfalls, and that everyone gets the same fields in the same order. |
 | Playing again never costs a star. | No move, fresh snow or change of morning lowers a morning's best, or touches another morning's moves. A finished field earns one star, another for no misses and another for no hints. A miss is just what's described below. | That the page changes the progress in no other way. |
 | Every move counts. | A recorded move is added to its morning's, and the best rises to the stars earned. Replaying the moves gives the same field as making them did. | That the page records each move. |
+| The picture comes back after the browser's graphics restart. | Nothing. | That a second after the canvases are restored, each is as it was, with no move recorded. That includes those in How to play. |
 | The whole game is in sight. | Nothing. | That there's no scrolling in a window of at least 320 by 568, 360 by 550 or 568 by 320. That the field is then at least 180 pixels high, the keypad's keys are 30 wide, and Grid and the view's buttons are 30 each way. That in the whole-field view, at any turn, the story, the captions and the buttons cover no print, and the buttons no tag. |
 
 A proof rules out a crash or a hang only where the table says so. What's drawn is tested by reading

@@ -28,7 +28,7 @@ pub view Help(on.close) {
     <ul class="legend">
       for mark in Mark.all {
         <li>
-          <canvas aria-hidden="true" on.mount={paint_mark(element, mark)}></canvas>
+          <canvas aria-hidden="true" on.mount={keep_mark_painted(element, mark)}></canvas>
           <span><strong>{mark.name_shown}</strong>" {mark.meaning}"</span>
         </li>
       }
@@ -65,6 +65,12 @@ pub view Help(on.close) {
 
 view Tool(icon: icons.Drawing, name: Str) {
   <strong class="tool"><Icon name={icon}/>{name}</strong>
+}
+
+// The browser gives a canvas back blank after its graphics restart.
+fn keep_mark_painted(canvas: HTMLCanvasElement, mark: Mark) {
+  paint_mark(canvas, mark)
+  canvas.on_contextrestored(_ => paint_mark(canvas, mark))
 }
 
 fn paint_mark(canvas: HTMLCanvasElement, mark: Mark) {

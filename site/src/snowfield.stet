@@ -22,6 +22,9 @@ import ./view_buttons { ViewButtons }
 // Where the last frame was drawn from.
 var camera: Camera? = none
 
+// This goes up when the browser gives a canvas back blank, as it does after its graphics restart.
+var wipes = 0
+
 live has_story = game.morning == :first and game.field.swept.size == 0
 
 fn lift_pointer(event: PointerEvent) {
@@ -69,13 +72,14 @@ fn size_of(canvas: HTMLCanvasElement) -> Vector {
 }
 
 fn keep_snow_painted(canvas: HTMLCanvasElement) {
-  var painted: (Vector, Morning)? = none
+  canvas.on_contextrestored(_ => @wipes += 1)
+  var painted: (Vector, Morning, Int)? = none
   loop {
     _ = await Window.next_frame()
     size = size_of(canvas)
-    if painted == (size, game.morning) { continue }
+    if painted == (size, game.morning, @wipes) { continue }
     paint_snow(fresh_pen(canvas, size) else return, size, game.morning)
-    painted = (size, game.morning)
+    painted = (size, game.morning, @wipes)
   }
 }
 
@@ -84,10 +88,11 @@ fn stage_at_rest(size: Vector) -> Stage {
 }
 
 fn animate(canvas: HTMLCanvasElement) {
+  canvas.on_contextrestored(_ => @wipes += 1)
   var last_frame = await Window.next_frame()
   var stage = stage_at_rest(size_of(canvas))
   var opening = game.openings
-  var painted: Scene? = none
+  var painted: (Scene, Int)? = none
   loop {
     now = await Window.next_frame()
     size = size_of(canvas)
@@ -103,9 +108,9 @@ fn animate(canvas: HTMLCanvasElement) {
 
     // Most of the time the player is thinking, and there's nothing new to paint.
     scene = scene_on(stage)
-    if painted == scene { continue }
+    if painted == (scene, @wipes) { continue }
     paint_scene(fresh_pen(canvas, size) else return, scene, now / 1000.0)
-    painted = scene
+    painted = (scene, @wipes)
     @camera = stage.camera
     looking.fit_to(size)
   }
