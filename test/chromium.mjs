@@ -81,10 +81,11 @@ class Tab {
     await this.settle();
   }
 
+  // Takes a button's label, up to its first comma.
   async click(label) {
     await this.run((label) => {
       const buttons = [...document.querySelectorAll("button")];
-      buttons.find((button) => (button.ariaLabel ?? button.textContent).startsWith(label)).click();
+      buttons.find((it) => (it.ariaLabel ?? it.textContent).split(",")[0] === label).click();
     }, label);
     await this.settle();
   }

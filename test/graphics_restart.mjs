@@ -32,7 +32,7 @@ async function expectToComeBack(tab, name, meanwhile) {
 }
 
 await withGame({ flags }, async (tab) => {
-  for (const button of ["Mornings", "Morning 3,", "Grid", "Closer"]) await tab.click(button);
+  for (const button of ["Mornings", "Morning 3", "Grid", "Closer"]) await tab.click(button);
   await tab.press(..."st");
   await expectToComeBack(tab, "morning 3, closer, with the grid and two rings");
 });
@@ -47,7 +47,7 @@ await withGame({ width: 320, height: 568, media, flags }, async (tab) => {
     await tab.click("Close");
   }
 
-  for (const button of ["Mornings", "Morning 6,", "Turn right", "Hint"]) await tab.click(button);
+  for (const button of ["Mornings", "Morning 6", "Turn right", "Hint"]) await tab.click(button);
   await expectToComeBack(tab, "a turned field with a swept key");
 
   // What's painted while there's nothing to paint on is lost too.
