@@ -92,7 +92,16 @@ class Tab {
 
   // A PNG of the window, in base 64.
   async screenshot() {
-    return (await this.send("Page.captureScreenshot")).data;
+    return (await this.send("Page.captureScreenshot", { optimizeForSpeed: true })).data;
+  }
+}
+
+// They would otherwise go on writing to the profile for a moment.
+function endHelpers(browser) {
+  try {
+    process.kill(-browser.pid, "SIGKILL");
+  } catch (error) {
+    if (error.code !== "ESRCH") throw error;
   }
 }
 
@@ -106,7 +115,8 @@ export async function withGame({ width = 1280, height = 800, media = {}, flags =
 
   // Chromium won't start its sandbox as root.
   if (process.getuid?.() === 0) options.push("--no-sandbox");
-  const browser = spawn(program, options, { stdio: ["ignore", "ignore", "ignore", "pipe", "pipe"] });
+  const stdio = ["ignore", "ignore", "ignore", "pipe", "pipe"];
+  const browser = spawn(program, options, { stdio, detached: true });
   const exit = once(browser, "exit");
   const toBrowser = connect(browser);
 
@@ -134,7 +144,8 @@ export async function withGame({ width = 1280, height = 800, media = {}, flags =
   } finally {
     browser.kill();
     await exit;
+    endHelpers(browser);
     server.close();
-    fs.rmSync(profile, { recursive: true, force: true, maxRetries: 10 });
+    await fs.promises.rm(profile, { recursive: true, force: true, maxRetries: 10 });
   }
 }

@@ -27,32 +27,36 @@ async function luminances(tab, boxes) {
 
 const contrast = (a, b) => (Math.max(a, b) + 0.05) / (Math.min(a, b) + 0.05);
 
-// Takes a mark, which is a class or an ARIA state, off each match in turn. That has to make a plain
-// difference, to at least a twentieth of the element and the 3 pixels round it.
+// Takes a mark, which is a class or an ARIA state, off the matches. That has to make a plain
+// difference to each of them: to 100 pixels, or a twentieth of a small one.
 async function expectMarked(tab, screen, selector, mark) {
-  const boxes = await tab.run((selector) => {
+  // The next box may be marked outside its edge.
+  const room = mark === "next" ? 3 : 0;
+  const boxes = await tab.run((selector, room) => {
     window.matches = [...document.querySelectorAll(selector)];
     return matches.map((element) => {
       const { x, y, width, height } = element.getBoundingClientRect();
-      return { x: x - 3, y: y - 3, width: width + 6, height: height + 6, text: element.textContent };
+      const text = element.textContent;
+      return { x: x - room, y: y - room, width: width + 2 * room, height: height + 2 * room, text };
     });
-  }, selector);
+  }, selector, room);
 
-  const toggle = async (at) => {
-    await tab.run((at, mark) => {
-      if (!mark.startsWith("aria-")) return matches[at].classList.toggle(mark);
-      matches[at].setAttribute(mark, matches[at].getAttribute(mark) !== "true");
-    }, at, mark);
-    await tab.settle();
-  };
+  const setMark = (isOn) => tab.run((mark, isOn) => {
+    for (const element of matches) {
+      if (mark.startsWith("aria-")) element.setAttribute(mark, isOn);
+      else element.classList.toggle(mark, isOn);
+    }
+  }, mark, isOn);
 
+  if (boxes.length === 0) return [];
   const marked = await luminances(tab, boxes);
-  for (const [at, box] of boxes.entries()) {
-    await toggle(at);
-    const [plain] = await luminances(tab, [box]);
-    await toggle(at);
-    const changed = plain.filter((pixel, index) => contrast(pixel, marked[at][index]) >= 3);
-    if (changed.length < plain.length / 20) faults.push(`${screen}: "${box.text}" isn't marked ${mark}`);
+  await setMark(false);
+  const unmarked = await luminances(tab, boxes);
+  await setMark(true);
+  for (const [at, pixels] of marked.entries()) {
+    const changed = pixels.filter((pixel, index) => contrast(pixel, unmarked[at][index]) >= 3);
+    const isPlain = changed.length >= Math.min(pixels.length / 20, 100);
+    if (!isPlain) faults.push(`${screen}: "${boxes[at].text}" isn't marked ${mark}`);
   }
 
   return boxes.map((box) => box.text);
@@ -83,14 +87,14 @@ async function expectLegible(tab, screen, selector) {
   return boxes.map((box) => box.text);
 }
 
-function inForcedColors(theme, window, test) {
+function inForcedColors(theme, size, test) {
   const media = {
     "forced-colors": "active",
     "prefers-color-scheme": theme,
     "prefers-reduced-motion": "reduce",
   };
 
-  return withGame({ ...window, media }, test);
+  return withGame({ ...size, media }, test);
 }
 
 for (const theme of ["light", "dark"]) {
@@ -104,6 +108,50 @@ for (const theme of ["light", "dark"]) {
     await tab.click("Mornings");
     assert.ok((await expectLegible(tab, theme, ".calendar strong")).includes("Wintry things"));
   });
+}
+
+// Each state that the page shows by its styles alone, and what has it.
+const marks = [
+  ...["typed", "next", "deep", "flown"].map((mark) => [`.slots:not(.solved) .${mark}`, mark]),
+  [".slots.solved", "solved"],
+  ...["typed", "swept"].map((mark) => [`.keypad .${mark}`, mark]),
+  [".won", "won"],
+  ...["aria-selected", "aria-pressed", "aria-current"].map((mark) => [`[${mark}=true]`, mark]),
+];
+
+// On each screen, every one of those has to show, and all the text has to be legible.
+async function tour(tab, name) {
+  const seen = new Set();
+  async function look(screen, top = ".game") {
+    assert.ok((await expectLegible(tab, `${name}, ${screen}`, top)).length > 5);
+    for (const [selector, mark] of marks) {
+      const found = await expectMarked(tab, `${name}, ${screen}`, `${top} ${selector}`, mark);
+      if (found.length > 0) seen.add(selector);
+    }
+  }
+
+  await tab.click("Grid");
+  await tab.press("ArrowUp", ..."chil");
+  await look("a doubled letter");
+  await tab.press("l", "Enter", "ArrowUp");
+  await look("a solved trail");
+  await tab.press("ArrowDown", ..."snow", "Enter", ..."wind", "Enter");
+  await look("the ending");
+  await tab.click("How to play");
+  await look("How to play", "dialog");
+  for (const button of ["Close", "Mornings"]) await tab.click(button);
+  await look("Mornings", "dialog");
+  await tab.click("Morning 7");
+  await tab.press("ArrowUp", ..."mirro");
+  await look("missing letters");
+  assert.equal(seen.size, marks.length);
+}
+
+for (const theme of ["light", "dark"]) {
+  const windows = [{ width: 1280, height: 800 }, { width: 320, height: 568 }];
+  await Promise.all(
+    windows.map((size) => inForcedColors(theme, size, (tab) => tour(tab, `${theme}, ${size.width}`))),
+  );
 }
 
 assert.ok(faults.length === 0, `\n${faults.join("\n")}`);
