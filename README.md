@@ -80,6 +80,7 @@ letters such as +2.
 | Playing again never costs a star. | No move, fresh snow or change of morning lowers a morning's best, or touches another morning's moves. A finished field earns one star, another for no misses and another for no hints. A miss is just what's described below. | That the page changes the progress in no other way. |
 | Every move counts. | A recorded move is added to its morning's, and the best rises to the stars earned. Replaying the moves gives the same field as making them did. | That the page records each move. |
 | The picture comes back after the browser's graphics restart. | Nothing. | That a second after the canvases are restored, each is as it was, with no move recorded. That includes those in How to play. |
+| It can be played in high-contrast colors. | Nothing. | That in Chromium's forced colors, light and dark, the text is legible and each state is marked: typed, next, doubled and missing letters, swept and typed keys, the chosen tab, Grid, today and the stars. |
 | The whole game is in sight. | Nothing. | That there's no scrolling in a window of at least 320 by 568, 360 by 550 or 568 by 320. That the field is then at least 180 pixels high, the keypad's keys are 30 wide, and Grid and the view's buttons are 30 each way. That in the whole-field view, at any turn, the story, the captions and the buttons cover no print, and the buttons no tag. |
 
 A proof rules out a crash or a hang only where the table says so. What's drawn is tested by reading
@@ -135,6 +136,9 @@ is checked against its types as it's read.
   Hint, it's gone from a finished field. Enter presses it if it was reached by Tab. Two tabs share
   the choice.
 - **The grid moves on as soon as a word is accepted,** while the robin is still hopping that word.
+- **In forced colors,** a typed letter's box and a swept key are filled in, and a known letter is
+  thin and slanted. The next box has an outline, and a doubled letter's boxes and a typed key have
+  a second edge. The field keeps its own colors.
 - **Typing needs a Latin layout.** With another, the keys on the screen still work, but they're out
   of the tab order, so someone who has only a keyboard has to switch layouts.
 - **A smaller window may scroll,** and so may one whose text has been enlarged.
@@ -144,7 +148,8 @@ is checked against its types as it's read.
 
 ## The code
 
-It's all in site/src, with each file's tests beside it.
+It's all in site/src, with each file's tests beside it. Typing.tests has a model of the desk, and the
+scripts in test/ do what a page test can't: restart the graphics, and force the colors.
 
 - **The rules** have no vars or views: keyboard, trail, shape, fairness, field, mornings and
   progress. The words are in words.txt and themes. Turning has the proofs about shape, and variety

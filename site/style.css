@@ -308,3 +308,42 @@ header h2 { margin: 0; font: 700 2.1rem/1.15 var(--font-heading); }
   .game > header nav { grid-row: 2; }
   h1 { grid-column: 1 / -1; }
 }
+
+/* With the system's colors forced, ours are gone, and so are shadows. So each state has a shape, or
+   a pair of the system's colors. Stet's look lets a chosen control keep whatever colors it's given. */
+
+@media (forced-colors: active) {
+  .slots li, .slots .next { border-color: CanvasText; color: GrayText; font-style: italic; font-weight: 400; }
+  .slots .deep { border-style: double; border-width: 5px; }
+  .slots:not(.solved) .next { outline: 3px solid Highlight; }
+
+  .slots .typed, .slots.solved li, .keypad .swept {
+    forced-color-adjust: none;
+    border-color: CanvasText;
+    background: CanvasText padding-box;
+    box-shadow: none;
+    color: Canvas;
+    font-style: normal;
+    font-weight: 700;
+  }
+
+  /* A key can be both swept and typed. */
+  .keypad .typed { outline: 2px solid; outline-offset: -5px; }
+
+  .desk [aria-selected=true], .calendar li button[aria-current=true],
+  .actions button[aria-pressed=true], .actions button[aria-pressed=true]:enabled:hover {
+    forced-color-adjust: none;
+    border-color: Highlight;
+    outline-color: CanvasText;
+    background: Highlight;
+    color: HighlightText;
+  }
+
+  .desk [aria-selected=true] .track { background: none; box-shadow: none; color: inherit; }
+  .desk [role=tab] .track svg, .calendar .stars, .calendar small { color: inherit; }
+  .won svg { fill: currentColor; color: inherit; }
+
+  /* These lie on snow, which keeps its own colors. */
+  .turned { background: Canvas; }
+  .legend canvas { forced-color-adjust: none; }
+}
