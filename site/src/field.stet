@@ -2,7 +2,7 @@
 import ./fairness { is_fair, stands_on }
 import ./keyboard { Letter, Letters, Spot, key_of }
 import ./shape { fits }
-import ./sketch { sketch }
+import ./sketch { no_ring_is_broken_just_when_every_letter_lands, sketch }
 import ./trail { Trail }
 
 // A trail, the word that was accepted for it, and how many missing letters hints have given away.
@@ -135,6 +135,7 @@ pub proof fn the_rings_foretell_the_verdict(
   claim (field.judge(track, word) == :accepted)
     == every ring in sketch(word, track.trail, is_angle_known) { not ring.is_broken }
 
+  no_ring_is_broken_just_when_every_letter_lands(word, track.trail, is_angle_known)
   if every position in 0..track.trail.landed {
     shape.lands(word, track.trail, position, is_angle_known)
   } {

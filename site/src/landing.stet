@@ -39,6 +39,8 @@ fn bearing(letters: Letters, at: Int) -> (Int, Int) {
 // trail's way, so a letter has to be as far from the start as its print, and on the same bearing.
 pub fn lands(typed: Letters, trail: Trail, at: Int, is_angle_known: Bool) -> Bool {
   require 0 <= at < typed.size and at < trail.landed
+  claim never panics
+  claim terminates
 
   (own, real) = (reach(typed, at), reach(trail.word, at))
   if is_angle_known { return own == real }
@@ -64,39 +66,22 @@ pub proof fn a_word_whose_letters_all_land_fits(word: Letters, trail: Trail, is_
   require every at in 0..trail.landed { lands(word, trail, at, is_angle_known) }
   claim fits(word, trail)
 
-  spec straight = Turn { cos: 1, sin: 0, scale: 1 }
+  // With the angle known, sliding is enough.
   if is_angle_known {
-    prove every at in 0..trail.landed { places(straight, word, trail, at) } by {
-      prove lands(word, trail, at, true)
-    }
-
-    a_word_that_can_be_laid_over_a_trail_fits(word, trail, straight)
+    a_word_that_can_be_laid_over_a_trail_fits(word, trail, Turn { cos: 1, sin: 0, scale: 1 })
     return
-  }
-
-  prove every at in 0..trail.landed {
-    square(offset(word, at)) == square(offset(trail.word, at))
-  } by {
-    prove lands(word, trail, at, false)
   }
 
   they_move_off_together(word, trail.word, trail.landed - 1)
   spec first = first_move(word, trail.landed - 1)
-  if first == 0 {
-    a_word_that_can_be_laid_over_a_trail_fits(word, trail, straight)
-    return
-  }
+  if first == 0 { return }
 
   // The turn is the one that takes the trail's first hop onto the word's.
   spec (a, to_a) = (offset(trail.word, first), offset(word, first))
-  no_two_letters_share_a_key(trail.word[0], trail.word[first])
   one_hop_settles_the_turn(a, a, to_a, to_a)
   prove every at in 0..trail.landed { places(turn_between(a, to_a), word, trail, at) } by {
     spec (b, to_b) = (offset(trail.word, at), offset(word, at))
     if at >= first {
-      prove first_move(word, at) == first and first_move(trail.word, at) == first
-      prove lands(word, trail, at, false)
-      prove square(to_a) == square(a) and square(to_b) == square(b)
       one_bearing_is_one_place(word, trail, at)
       one_hop_settles_the_turn(a, b, to_a, to_b)
     }
@@ -163,10 +148,7 @@ proof fn a_fit_keeps_products(word: Letters, trail: Trail, one: Int, two: Int) {
     not lays_over(turn, word, trail)
       or (dot(to_a, to_b) == dot(a, b) and cross(to_a, to_b) == cross(a, b))
   } by {
-    if lays_over(turn, word, trail) {
-      prove places(turn, word, trail, one) and places(turn, word, trail, two)
-      a_turn_keeps_products(turn, a, b, to_a, to_b)
-    }
+    if lays_over(turn, word, trail) { a_turn_keeps_products(turn, a, b, to_a, to_b) }
   }
 }
 
@@ -177,9 +159,9 @@ proof fn they_move_off_together(one: Letters, other: Letters, last: Int) {
   claim first_move(one, last) == first_move(other, last)
 
   prove every at in 0..=last { (one[at] == one[0]) == (other[at] == other[0]) } by {
+    // Being no way off means being the first letter again, in either word.
     only_the_same_key_is_no_way_off(one[0], one[at])
     only_the_same_key_is_no_way_off(other[0], other[at])
-    prove square(offset(one, at)) == square(offset(other, at))
   }
 }
 
@@ -201,6 +183,8 @@ proof fn one_bearing_is_one_place(word: Letters, trail: Trail, at: Int) {
   spec p = Step { x: bearing(word, at).0, y: bearing(word, at).1 }
   spec q = Step { x: bearing(trail.word, at).0, y: bearing(trail.word, at).1 }
   prove square(to_b) == square(b)
+
+  // Each bearing is as long as its two steps multiplied, so they're equally long.
   products_make_up_lengths(to_a, to_b, p)
   products_make_up_lengths(a, b, q)
   parallel_steps_of_one_length_are_equal(p, q)
@@ -215,7 +199,5 @@ proof fn parallel_steps_of_one_length_are_equal(p: Step, q: Step) {
   require square(p) == square(q) and cross(p, q) == 0 and dot(p, q) >= 0
   claim p == q
 
-  prove dot(p, q) * dot(p, q) + cross(p, q) * cross(p, q) == square(p) * square(q)
   prove dot(p, q) == square(p)
-  prove (p.x - q.x) * (p.x - q.x) + (p.y - q.y) * (p.y - q.y) == 0
 }

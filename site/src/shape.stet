@@ -1,5 +1,5 @@
 // Whether a word could have left a trail, judging only by what can be seen in the snow.
-import ./keyboard { Letter, Letters, key_of, no_two_letters_share_a_key }
+import ./keyboard { Letter, Letters, key_of }
 import ./trail { Trail }
 
 part landing

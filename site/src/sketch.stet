@@ -17,9 +17,6 @@ pub fn sketch(typed: Letters, trail: Trail, is_angle_known: Bool) -> List<Ring> 
       == any at in print.from..print.to { not lands(typed, trail, at, is_angle_known) }
   }
 
-  claim result.all(ring => not ring.is_broken)
-    == every at in 0..min(typed.size, trail.landed) { lands(typed, trail, at, is_angle_known) }
-
   own = prints_of(typed[..min(typed.size, trail.landed)])
   real = trail.prints()
   turn = if is_angle_known { 0.0 } else { first_heading(real) - first_heading(own) }
@@ -29,6 +26,24 @@ pub fn sketch(typed: Letters, trail: Trail, is_angle_known: Bool) -> List<Ring> 
     is_deep: print.is_deep(),
     is_broken: not all_land(typed, trail, print, is_angle_known),
   })
+}
+
+pub proof fn no_ring_is_broken_just_when_every_letter_lands(
+  typed: Letters,
+  trail: Trail,
+  is_angle_known: Bool,
+) {
+  spec rings = sketch(typed, trail, is_angle_known)
+  spec count = min(typed.size, trail.landed)
+  claim (every ring in rings { not ring.is_broken })
+    == every at in 0..count { lands(typed, trail, at, is_angle_known) }
+
+  spec prints = prints_of(typed[..count])
+  if every ring in rings { not ring.is_broken } {
+    prove every index, print in prints {
+      every at in print.from..print.to { lands(typed, trail, at, is_angle_known) }
+    }
+  }
 }
 
 // Two trails that look alike break the same rings, whatever their missing letters are, wherever
