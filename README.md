@@ -64,6 +64,7 @@ letters such as +2.
 | A doubled letter leaves a deeper print. | A print is deep exactly when the robin landed there twice running, even if the trail comes back to that key. No trail stops in the middle of a doubled letter. | That it looks deeper, on snow and on a swept key. |
 | Each hop's direction and length can be seen. | The room set aside for a tag never overlaps another tag's, or the room for a print of the chosen trail. That trail's prints have numbers exactly while they count as in view. | That the room is big enough, and which prints are in view. That tags stay in sight, by their own prints, and off the chosen trail's arrowheads and letters. That the numbers are in order, the arrows and toes point the right way, the ruler is one key long, and a screen reader is told the same hops. |
 | Any built-in word that fits the visible trail and the uncovered keys is accepted. | An unsolved trail accepts all such words, and no others. A word fits when it's the right length, and its first keys can be slid and turned to lie under the prints, with no mirroring or stretching. | That each field is given the whole word list. |
+| Check is for the word that was just typed. | Nothing. | That a letter over a full word starts a new one, and that nothing is checked in the half second after a word is accepted. The boxes and the misses are compared with a model. |
 | A miss can be seen coming. | An unsolved trail accepts a built-in word of the right length exactly when none of its rings is broken. | Which rings are the broken ones: those that aren't exactly on the print with their letter's number, or both numbers for a doubled letter. That they're drawn with gaps, at 320 by 568 too. |
 | A broken ring tells nothing that the prints don't. | Two trails with the same prints and length break the same rings, whatever their missing letters are, wherever they lie on the keyboard and, until the angle is known, however they're turned. | That the angle counts as known just when it should. |
 | Interrupted trails show how many letters are missing. | Until it's solved, each has a tag that counts the letters that left no print. No other tag has a plus sign. | That the count stays in sight while closer, by the nearest edge. |
@@ -148,7 +149,7 @@ is checked against its types as it's read.
 
 ## The code
 
-It's all in site/src, with each file's tests beside it. Typing.tests has a model of the desk, and the
+It's all in site/src, with each file's tests beside it, and a model of the desk in typing.tests. The
 scripts in test/ do what a page test can't: restart the graphics, and force the colors.
 
 - **The rules** have no vars or views: keyboard, trail, shape, fairness, field, mornings and
