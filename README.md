@@ -106,9 +106,9 @@ is checked against its types as it's read.
   and goes on from there.
 - **A miss** is a built-in word of the right length that doesn't fit. The same one counts once. The
   list has about 6,500 words and few plurals, so a word that isn't in it costs nothing.
-- **A word stays in its boxes** until it's accepted, and Erase takes off its last letter. If it's
-  full, a letter starts a new word, whatever the reply says. One that isn't full is added to. A
-  known letter that hasn't been typed doesn't fill its box.
+- **A refused word** stays in its boxes, and Erase takes off its last letter.
+- **When every box is full,** a letter starts a new word, whatever the reply says. A word that isn't
+  full is added to, and a known letter that hasn't been typed doesn't fill its box.
 - **For half a second after a word is accepted,** Check and Enter do nothing, so a double press
   doesn't check the next trail's letters. Typing, erasing, clearing the word or choosing a trail
   ends that pause. A hint still counts, and neither it nor moving the view ends the pause.
