@@ -19,6 +19,9 @@ and "Fresh snow" then brings a field with other words. Progress is saved in the 
     stet test --scripts # also runs those in test/, which drive the built site
     stet release        # writes the site to site/dist
 
+The two scripts in test/ are skipped, with the reason, where there's no Chromium or it won't start,
+as it won't for root. Nothing then tests the forced colors or the painting of a restored canvas.
+
 It's written in Stet, whose pages are experimental. It has only been tried in Chromium.
 
 ## Moving the view

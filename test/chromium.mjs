@@ -10,12 +10,30 @@ import { setTimeout as sleep } from "node:timers/promises";
 export { sleep };
 
 const { CHROME, CHROME_PATH, SITE, SKIP_FILE } = process.env;
-const names = [CHROME, CHROME_PATH, "chromium", "chromium-browser", "google-chrome"];
-const program = names.find((name) => name && spawnSync(name, ["--version"]).status === 0);
-if (!program) {
-  fs.writeFileSync(SKIP_FILE, "It needs Chromium.");
+
+function skip(reason) {
+  fs.writeFileSync(SKIP_FILE, reason);
   process.exit(0);
 }
+
+const names = [CHROME, CHROME_PATH, "chromium", "chromium-browser", "google-chrome"];
+const program = names.find((name) => name && spawnSync(name, ["--version"]).status === 0);
+if (!program) skip("It needs Chromium.");
+
+// Chromium won't start where it can't have its sandbox, as when it's run as root. This is tried
+// once, on a blank page, so that a browser that hangs or dies during a test still fails it.
+function skipUnlessItStarts() {
+  const profile = fs.mkdtempSync(path.join(os.tmpdir(), "tracks-"));
+  const options = ["--headless", `--user-data-dir=${profile}`, "--dump-dom", "about:blank"];
+  const trial = spawnSync(program, options, { encoding: "utf8", timeout: 30_000 });
+  fs.rmSync(profile, { recursive: true, force: true, maxRetries: 10 });
+  if (trial.status === 0 || trial.error?.code === "ETIMEDOUT") return;
+  const lines = trial.stderr.trim().split("\n");
+  const complaint = lines.find((line) => line.includes(":FATAL:")) ?? lines.at(-1);
+  skip(`Chromium won't start: ${complaint || `it ended with ${trial.signal ?? trial.status}.`}`);
+}
+
+skipUnlessItStarts();
 
 const types = { ".html": "text/html", ".js": "text/javascript", ".svg": "image/svg+xml" };
 
@@ -112,9 +130,6 @@ export async function withGame({ width = 1280, height = 800, media = {}, flags =
   await once(server, "listening");
   const profile = fs.mkdtempSync(path.join(os.tmpdir(), "tracks-"));
   const options = ["--headless", "--remote-debugging-pipe", `--user-data-dir=${profile}`, ...flags];
-
-  // Chromium won't start its sandbox as root.
-  if (process.getuid?.() === 0) options.push("--no-sandbox");
   const stdio = ["ignore", "ignore", "ignore", "pipe", "pipe"];
   const browser = spawn(program, options, { stdio, detached: true });
   const exit = once(browser, "exit");
