@@ -1,8 +1,9 @@
 import test_tabs { BrowserTab, css, wait }
-import ./helpers {
-  answer, choose_trail, open_game, open_morning, patterns, reply, smallest_windows, tight_windows,
-  type_letters, first_snowfalls,
+import ./helpers/fields { first_snowfalls }
+import ./helpers/page {
+  answer, choose_trail, open_game, open_morning, patterns, reply, type_letters,
 }
+import ./helpers/windows { smallest_windows, tight_windows }
 
 with test_tabs
 

@@ -1,5 +1,5 @@
 import test_tabs { BrowserTab, css }
-import ./helpers {
+import ./helpers/page {
   answer, choose_trail, open_game, open_morning, patterns, reply, slots, type_letters,
 }
 

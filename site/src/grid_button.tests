@@ -1,8 +1,12 @@
 import test_tabs { BrowserTab, TestColor, css, role, wait }
-import ./helpers {
-  Picture, answer, first_snowfalls, has_no_grid, open_game, open_morning, patterns, press_grid,
-  reply, slots, smallest_windows, type_letters,
+import ./helpers/fields { first_snowfalls }
+import ./helpers/grid_lines { has_grid_on, has_no_grid }
+import ./helpers/page {
+  answer, open_game, open_morning, patterns, press_grid, reply, slots, type_letters,
 }
+import ./helpers/picture { Picture }
+import ./helpers/pixels { deep_prints, has_prints_on }
+import ./helpers/windows { smallest_windows }
 
 with test_tabs
 
@@ -23,7 +27,7 @@ test "a newcomer has no grid, and the button shows one and then puts the picture
   before = cross_section(tab)
   expect has_no_grid(tab) and not is_pressed(tab)
   press_grid(tab)
-  expect picture.has_grid_on('s') and not has_no_grid(tab) and is_pressed(tab)
+  expect has_grid_on(picture, 's') and not has_no_grid(tab) and is_pressed(tab)
   expect cross_section(tab) != before
   press_grid(tab)
   expect cross_section(tab) == before and not is_pressed(tab)
@@ -39,7 +43,7 @@ test "the grid costs no star, follows the trails, and is away only while the fie
 
   // The robin is still hopping along SNOW.
   wait(400ms)
-  expect patterns(tab)[0] == "SNOW" and picture.has_grid_on('w')
+  expect patterns(tab)[0] == "SNOW" and has_grid_on(picture, 'w')
   for word in ["wind", "chill"] { answer(tab, word) }
   wait(400ms)
   expect tab.count(css(".awards .won")) == 3 and has_no_grid(tab)
@@ -55,12 +59,12 @@ test "the choice holds through a reload, and for another morning" {
   press_grid(tab)
   tab.reload()
   wait(400ms)
-  expect picture.has_grid_on('s') and is_pressed(tab)
+  expect has_grid_on(picture, 's') and is_pressed(tab)
   tab.click("Mornings")
   tab.click("Morning 2, Animals, 0 stars")
   wait(400ms)
   llama = Picture { tab, letters: "llamaweaselwolf" }
-  expect llama.has_grid_on('l') and llama.deep_prints() == "l"
+  expect has_grid_on(llama, 'l') and deep_prints(llama) == "l"
   press_grid(tab)
   tab.reload()
   wait(400ms)
@@ -88,7 +92,7 @@ test "the button leaves the letters, the reply, the trail, the view and the save
   for _ in 0..2 {
     press_grid(tab)
     expect slots(tab) == "ROBIN" and reply(tab) == "ROBIN would leave a different trail."
-    expect Picture { ..picture, degrees: -108.0, scale: 1.5 }.has_prints_on("per")
+    expect has_prints_on(Picture { ..picture, degrees: -108.0, scale: 1.5 }, "per")
     expect ["tracks", "turns"].map(key => tab.stored(:local, key)) == saves
   }
 }

@@ -1,8 +1,10 @@
 import test_tabs { BrowserTab, css, wait }
-import ./helpers {
-  Picture, answer, first_hop, first_snowfalls, open_game, open_morning, patterns, press_times,
-  reply, slots, type_letters,
+import ./helpers/fields { first_snowfalls }
+import ./helpers/page {
+  answer, first_hop, open_game, open_morning, patterns, press_times, reply, slots,
 }
+import ./helpers/picture { Picture }
+import ./helpers/pixels { has_prints_on, shallow_prints, swept_keys }
 
 with test_tabs
 
@@ -20,18 +22,18 @@ test "the period key goes round without end, and each morning keeps its own turn
   expect first_hop(tab) == "3.58 left, 4.61 up"
   for presses in [6, 72] {
     press_times(tab, ".", presses)
-    expect first_hop(tab) == "0.8 left, 5.78 up" and turned.shallow_prints() == "deov"
+    expect first_hop(tab) == "0.8 left, 5.78 up" and shallow_prints(turned) == "deov"
   }
 
   tab.reload()
   wait(400ms)
-  expect first_hop(tab) == "0.8 left, 5.78 up" and turned.shallow_prints() == "deov"
+  expect first_hop(tab) == "0.8 left, 5.78 up" and shallow_prints(turned) == "deov"
   visit(tab, 6)
   expect first_hop(tab) == "2.01 right, 0.08 down"
   press_times(tab, ",", 6)
   expect first_hop(tab) == "1.78 right, 0.94 up"
   visit(tab, 12)
-  expect first_hop(tab) == "0.8 left, 5.78 up" and turned.shallow_prints() == "deov"
+  expect first_hop(tab) == "0.8 left, 5.78 up" and shallow_prints(turned) == "deov"
 }
 
 test "a key that's held goes on turning" {
@@ -88,7 +90,7 @@ test "Shift and an arrow slide a closer view as far as its edge, and choose no t
   picture = first_snowfalls[11].open()
   tab = picture.tab
   press_times(tab, "shift+left", 2)
-  expect picture.has_prints_on("dove")
+  expect has_prints_on(picture, "dove")
   press_times(tab, "+", 2)
   for (key, times, slid) in [
     ("right", 1, (0.05, 0.0)),
@@ -100,7 +102,7 @@ test "Shift and an arrow slide a closer view as far as its edge, and choose no t
     // The tabs have arrow keys of their own.
     tab.focus(css("[aria-selected=true]"))
     press_times(tab, "shift+{key}", times)
-    expect Picture { ..picture, scale: 2.0, slid }.has_prints_on("dove")
+    expect has_prints_on(Picture { ..picture, scale: 2.0, slid }, "dove")
     expect first_hop(tab) == "3.58 left, 4.61 up"
   }
 }
@@ -119,7 +121,7 @@ test "typing, a miss and choosing a trail leave the view alone, and it leaves th
   tab.press("+")
   answer(tab, "hawk")
   picture.choose(3)
-  expect Picture { ..picture, degrees: -88.0, scale: 1.5 }.has_prints_on("per")
+  expect has_prints_on(Picture { ..picture, degrees: -88.0, scale: 1.5 }, "per")
 }
 
 test "a hint, an accepted word, a reload and a visit bring back the whole field, at the same turn" {
@@ -142,7 +144,7 @@ test "a hint, an accepted word, a reload and a visit bring back the whole field,
     }
 
     picture.choose(4)
-    expect tab.is_disabled("Further") and picture.shallow_prints() == "agmp"
+    expect tab.is_disabled("Further") and shallow_prints(picture) == "agmp"
   }
 }
 
@@ -154,11 +156,11 @@ test "an old save opens unturned, and after Upright and Closer it reloads uprigh
   tab.reload()
   wait(400ms)
   picture = Picture { tab, letters: "planebridgerourailw", degrees: -105.0, buttons: 5 }
-  expect picture.swept_keys() == "aelnp"
+  expect swept_keys(picture) == "aelnp"
   for label in ["Upright", "Closer"] { tab.click(label) }
   tab.reload()
   wait(400ms)
-  expect Picture { ..picture, degrees: 0.0 }.swept_keys() == "aelnp"
+  expect swept_keys(Picture { ..picture, degrees: 0.0 }) == "aelnp"
   expect tab.is_disabled("Further") and patterns(tab)[0] == "PLANE"
   for word in ["bridge", "route", "railway"] { answer(tab, word) }
   expect tab.texts(css(".awards .won")) == ["All read", "No misses", "No hints"]

@@ -1,5 +1,5 @@
 import crc
-import ./helpers { first_snowfalls, other_turns }
+import ./helpers/fields { first_snowfalls, other_turns }
 
 fn expect_as_planned(morning: Morning, puzzle: Puzzle) {
   trails = puzzle.field.tracks.map(track => track.trail)

@@ -1,8 +1,10 @@
 import test_tabs { BrowserTab, css, wait }
-import ./helpers {
-  Picture, answer, drag, first_hop, first_snowfalls, open_game, patterns, press_times, reply, slots,
-  type_letters,
+import ./helpers/fields { first_snowfalls }
+import ./helpers/page {
+  answer, drag, first_hop, open_game, patterns, press_times, reply, slots, type_letters,
 }
+import ./helpers/picture { Picture }
+import ./helpers/pixels { has_prints_on, shallow_prints, swept_keys }
 
 with test_tabs
 
@@ -31,7 +33,7 @@ test "a drag turns the field about its middle and chooses nothing, and a tap the
   expect chosen(tab) == "Trail 1" and first_hop(tab) == "4.61 right, 3.58 up"
   expect slots(tab) == "WREN" and reply(tab) == "WREN would leave a different trail."
   turned = Picture { ..picture, degrees: -28.0 }
-  expect turned.shallow_prints() == "deov"
+  expect shallow_prints(turned) == "deov"
   if is_touch {
     tab.finger_down(css("#marks"), turned.place('m').0, turned.place('m').1)
     tab.finger_up()
@@ -64,7 +66,7 @@ test "while closer, a drag slides as far as the whole field showed, and no furth
   for _ in 0..4 { tab.click("Closer") }
   (x, y) = middle_of(tab)
   drag(tab, (x, y), (x - 48.0, y), is_touch: true)
-  expect Picture { ..picture, scale: 3.0, slid: (0.05, 0.0) }.has_prints_on("dove")
+  expect has_prints_on(Picture { ..picture, scale: 3.0, slid: (0.05, 0.0) }, "dove")
   third = 1.0 / 3.0
   for (right, down) in [(1.0, 1.0), (-1.0, 1.0), (-1.0, -1.0), (1.0, -1.0)] {
     for _ in 0..5 { drag(tab, (x, y), (x - 150.0 * right, y - 110.0 * down)) }
@@ -73,12 +75,12 @@ test "while closer, a drag slides as far as the whole field showed, and no furth
     // DOVE has no prints in the corners, so this comes back by a known distance to find one.
     back = ((third * right - 0.1) * 1.5 * x, (third * down - 0.1) * 1.5 * y)
     for _ in 0..4 { drag(tab, (x, y), (x + back.0, y + back.1)) }
-    expect Picture { ..picture, scale: 3.0, slid: (0.1, 0.1) }.has_prints_on("dove")
+    expect has_prints_on(Picture { ..picture, scale: 3.0, slid: (0.1, 0.1) }, "dove")
   }
 
   answer(tab, "dove")
   wait(4s)
-  expect tab.is_disabled("Further") and picture.swept_keys() == "deov"
+  expect tab.is_disabled("Further") and swept_keys(picture) == "deov"
 }
 
 test "on the first morning a drag does nothing, and the wheel goes closer about the pointer" {
@@ -86,7 +88,7 @@ test "on the first morning a drag does nothing, and the wheel goes closer about 
   picture = Picture { tab: open_game(), letters: "snowwindchill", has_story: true }
   tab = picture.tab
   drag(tab, picture.place('l'), picture.place('c'))
-  expect picture.shallow_prints() == "nosw" and chosen(tab) == "Trail 1"
+  expect shallow_prints(picture) == "nosw" and chosen(tab) == "Trail 1"
   for pixels in [-30.0, -70.0, 55.0, 45.0] { roll_over(tab, "#marks", pixels) }
   expect tab.is_disabled("Further")
   for _ in 0..9 { roll_over(tab, ".story", -100.0) }
@@ -94,13 +96,13 @@ test "on the first morning a drag does nothing, and the wheel goes closer about 
   // The story is an eighth of the way down, so the view has gone up by a quarter, above the prints.
   press_times(tab, "shift+down", 9)
   closer = Picture { ..picture, scale: 3.0, slid: (0.0, -0.25 + 0.3) }
-  expect tab.is_disabled("Closer") and closer.has_prints_on("snow")
+  expect tab.is_disabled("Closer") and has_prints_on(closer, "snow")
   closer.click('h')
   expect chosen(tab) == "Trail 3" and tab.is_disabled("Closer")
   picture.choose(1)
   tab.click("Hint")
   wait(1s)
-  expect tab.is_disabled("Further") and picture.swept_keys() == "s"
+  expect tab.is_disabled("Further") and swept_keys(picture) == "s"
 }
 
 test "a pinch gives any size about the fingers, and neither turns nor chooses" {
@@ -120,7 +122,7 @@ test "a pinch gives any size about the fingers, and neither turns nor chooses" {
   wait(400ms)
   share = (1.0 - 1.0 / 1.7) / 2.0
   slid = ((x - middle_x) / middle_x * share, (y - middle_y) / middle_y * share)
-  expect Picture { ..picture, scale: 1.7, slid }.has_prints_on("dove")
+  expect has_prints_on(Picture { ..picture, scale: 1.7, slid }, "dove")
 
   // The finger that's left goes on, once the whole field is back.
   for (finger, side) in [(1, -1.0), (2, 1.0)] {
@@ -145,5 +147,5 @@ test "a field that's finished while turned and closer comes upright and whole, a
   for key in [".", "+", "shift+left"] { tab.press(key) }
   drag(tab, (100.0, 100.0), (600.0, 100.0))
   roll_over(tab, "#marks", -300.0)
-  expect Picture { tab, letters: "qpzmguavaappleacorn", buttons: 0 }.swept_keys() == "aceglnopruv"
+  expect swept_keys(Picture { tab, letters: "qpzmguavaappleacorn", buttons: 0 }) == "aceglnopruv"
 }

@@ -1,64 +1,67 @@
 import test_tabs { TestColor, css, wait }
-import ./helpers {
-  Picture, answer, choose_trail, first_snowfalls, is_ink, open_game, open_morning, slots,
-  tight_windows, type_letters,
+import ./helpers/fields { first_snowfalls }
+import ./helpers/page { answer, choose_trail, open_game, open_morning, slots, type_letters }
+import ./helpers/picture { Picture }
+import ./helpers/pixels {
+  color_at, deep_prints, faint_prints, is_ink, letters_where, shallow_prints, swept_keys,
 }
+import ./helpers/windows { tight_windows }
 
 with test_tabs
 
 test "each print is drawn over the key for its letter, and the chosen trail's stand out" {
   picture = Picture { tab: open_game(), letters: "snowwindchill" }
-  expect picture.shallow_prints() == "nosw"
-  expect picture.deep_prints() == ""
-  expect picture.faint_prints() == "cdhil"
-  expect picture.color('e').a == 0 and picture.color('m').a == 0
+  expect shallow_prints(picture) == "nosw"
+  expect deep_prints(picture) == ""
+  expect faint_prints(picture) == "cdhil"
+  expect color_at(picture, 'e').a == 0 and color_at(picture, 'm').a == 0
 }
 
 test "the prints follow the canvas when the window changes size" {
   picture = Picture { tab: open_game(), letters: "snowwindchill" }
   picture.tab.resize(500, 800)
   wait(3s)
-  expect picture.shallow_prints() == "nosw"
+  expect shallow_prints(picture) == "nosw"
 }
 
 test "a doubled letter's print is drawn deeper" {
   picture = Picture { tab: open_game(), letters: "snowwindchill" }
   choose_trail(picture.tab, 3)
   wait(400ms)
-  expect picture.shallow_prints() == "chi"
-  expect picture.deep_prints() == "l"
+  expect shallow_prints(picture) == "chi"
+  expect deep_prints(picture) == "l"
 }
 
 test "a solved word's keys appear under its prints, and the next trail's prints lie on them" {
   picture = Picture { tab: open_game(), letters: "snowwindchill" }
-  expect picture.swept_keys() == ""
+  expect swept_keys(picture) == ""
   answer(picture.tab, "snow")
   wait(4s)
-  expect picture.swept_keys() == "nosw"
-  expect picture.shallow_prints() == "dinw"
+  expect swept_keys(picture) == "nosw"
+  expect shallow_prints(picture) == "dinw"
 }
 
 test "typed letters are sketched from the first print, and ring the prints that they land on" {
   picture = Picture { tab: open_game(), letters: "snowwindchill" }
   type_letters(picture.tab, "sni")
   wait(400ms)
-  expect picture.letters_where(-0.38, 0.0, is_ink) == "ins"
+  expect letters_where(picture, -0.38, 0.0, is_ink) == "ins"
   expect picture.tab.count(css(".typed-hops line")) == 2
 
   // D, M and P are each one key to the right of S, N and O.
   for _ in 0..3 { picture.tab.press("backspace") }
   type_letters(picture.tab, "dmp")
   wait(400ms)
-  expect picture.letters_where(-0.38, 0.0, is_ink) == "nos"
+  expect letters_where(picture, -0.38, 0.0, is_ink) == "nos"
 }
 
 test "on a turned morning the prints and the swept keys are turned together" {
   picture = Picture { tab: open_morning("sixth"), letters: "guavaappleacorn", degrees: 32.0 }
-  expect picture.shallow_prints() == "aguv"
+  expect shallow_prints(picture) == "aguv"
   answer(picture.tab, "guava")
   wait(4s)
-  expect picture.swept_keys() == "aguv"
-  expect picture.shallow_prints() == "ael" and picture.deep_prints() == "p"
+  expect swept_keys(picture) == "aguv"
+  expect shallow_prints(picture) == "ael" and deep_prints(picture) == "p"
 }
 
 test "the missing letters of an interrupted trail leave no prints" {
@@ -66,24 +69,24 @@ test "the missing letters of an interrupted trail leave no prints" {
   picture = Picture { tab: open_morning("third"), letters: "stoveladlecook" }
   choose_trail(picture.tab, 3)
   wait(400ms)
-  expect picture.shallow_prints() == "ck" and picture.deep_prints() == "o"
-  expect picture.color('i', dy: -0.2).a < 255
+  expect shallow_prints(picture) == "ck" and deep_prints(picture) == "o"
+  expect color_at(picture, 'i', dy: -0.2).a < 255
 }
 
 test "an interrupted trail has a tag for its missing letters, chosen or not, until it's solved" {
   picture = Picture { tab: open_morning("third"), letters: "stoveladlecook" }
   white = TestColor { r: 255, g: 255, b: 255, a: 255 }
   amber = TestColor { r: 181, g: 98, b: 10, a: 255 }
-  expect picture.color('k', dx: 0.39, dy: -0.39) == white
+  expect color_at(picture, 'k', dx: 0.39, dy: -0.39) == white
   choose_trail(picture.tab, 3)
   wait(400ms)
 
   // It makes way for the arrowhead of the hop from O to K.
-  expect picture.color('k', dx: 0.5, dy: 0.01) == amber
+  expect color_at(picture, 'k', dx: 0.5, dy: 0.01) == amber
   answer(picture.tab, "cookie")
   wait(4s)
   for (dx, dy) in [(0.39, -0.39), (0.5, 0.01)] {
-    expect not [white, amber].has(picture.color('k', dx: dx, dy: dy))
+    expect not [white, amber].has(color_at(picture, 'k', dx: dx, dy: dy))
   }
 }
 
@@ -170,9 +173,9 @@ test "a swept key's letter makes way for a print, and not for a letter that's mi
 
   // LADLE has a print on E, but the robin flew off before the E of COOKIE.
   corner = [-0.32, -0.29, -0.26, -0.23]
-  expect corner.any(dx => is_ink(picture.color('e', dx: dx, dy: -0.26)))
+  expect corner.any(dx => is_ink(color_at(picture, 'e', dx: dx, dy: -0.26)))
   picture.choose(3)
-  expect not corner.any(dx => is_ink(picture.color('e', dx: dx, dy: -0.26)))
+  expect not corner.any(dx => is_ink(color_at(picture, 'e', dx: dx, dy: -0.26)))
 }
 
 test "a doubled letter is sketched with a second ring" {
@@ -180,7 +183,7 @@ test "a doubled letter is sketched with a second ring" {
   picture.choose(3)
   type_letters(picture.tab, "chill")
   wait(400ms)
-  expect picture.letters_where(0.44, 0.0, is_ink) == "l"
+  expect letters_where(picture, 0.44, 0.0, is_ink) == "l"
 }
 
 test "with reduced motion, keys are uncovered at once" {
@@ -188,7 +191,7 @@ test "with reduced motion, keys are uncovered at once" {
   picture.tab.set_reduced_motion(true)
   answer(picture.tab, "snow")
   wait(400ms)
-  expect picture.swept_keys() == "nosw"
+  expect swept_keys(picture) == "nosw"
 }
 
 test "swept keys show their own letters, and an arrow shows which way a hop goes" {
@@ -196,16 +199,16 @@ test "swept keys show their own letters, and an arrow shows which way a hop goes
 
   // The hop from O to W bows to its left, which is down the screen.
   red = TestColor { r: 201, g: 47, b: 78, a: 255 }
-  expect picture.color('w', dx: 3.5, dy: 0.6) == red
-  expect picture.color('w', dx: 3.5, dy: -0.6).a == 0
+  expect color_at(picture, 'w', dx: 3.5, dy: 0.6) == red
+  expect color_at(picture, 'w', dx: 3.5, dy: -0.6).a == 0
 
   answer(picture.tab, "snow")
   wait(4s)
 
   // In any font, an S has a stroke near its middle, and an O doesn't.
   middle = [-0.08, -0.04, 0.0, 0.04]
-  expect middle.any(dy => is_ink(picture.color('s', dy: dy)))
-  expect not middle.any(dy => is_ink(picture.color('o', dy: dy)))
+  expect middle.any(dy => is_ink(color_at(picture, 's', dy: dy)))
+  expect not middle.any(dy => is_ink(color_at(picture, 'o', dy: dy)))
 }
 
 test "the rings don't give away a turned keyboard's angle, until a key does" {
@@ -214,10 +217,10 @@ test "the rings don't give away a turned keyboard's angle, until a key does" {
   // U to G is as long as G to U, which is this trail's first hop, but goes the other way.
   type_letters(picture.tab, "ug")
   wait(400ms)
-  expect picture.letters_where(-0.38, 0.0, is_ink) == "gu"
+  expect letters_where(picture, -0.38, 0.0, is_ink) == "gu"
   picture.tab.click("Hint")
   wait(1s)
-  expect not is_ink(picture.color('u', dx: -0.38))
+  expect not is_ink(color_at(picture, 'u', dx: -0.38))
 }
 
 test "wing marks are drawn beside the last print of an interrupted trail, and no other" {
@@ -225,8 +228,8 @@ test "wing marks are drawn beside the last print of an interrupted trail, and no
   choose_trail(picture.tab, 3)
   wait(400ms)
   around = [-0.2, -0.15, -0.1, -0.05]
-  expect around.any(dy => picture.color('k', dx: -0.55, dy: dy).a > 0)
-  expect not around.any(dy => picture.color('c', dx: -0.55, dy: dy).a > 0)
+  expect around.any(dy => color_at(picture, 'k', dx: -0.55, dy: dy).a > 0)
+  expect not around.any(dy => color_at(picture, 'c', dx: -0.55, dy: dy).a > 0)
 }
 
 test "another trail's print doesn't cover a swept key" {
@@ -234,7 +237,7 @@ test "another trail's print doesn't cover a swept key" {
   answer(picture.tab, "snow")
   choose_trail(picture.tab, 3)
   wait(4s)
-  expect picture.color('n', dy: 0.19) == TestColor { r: 248, g: 236, b: 210, a: 255 }
+  expect color_at(picture, 'n', dy: 0.19) == TestColor { r: 248, g: 236, b: 210, a: 255 }
 }
 
 // A field this narrow has the largest keys, which put its top row nearest to the story.
@@ -249,6 +252,6 @@ test "the first morning's story is above the prints, in every layout" {
     field = tab.bounding_box(css("#marks"))
     story = tab.bounding_box(css(".story"))
     is_above = story.y + story.height <= field.y + picture.place('i', dy: -0.3).1 + 0.01
-    expect (width, height, is_above, picture.shallow_prints()) == (width, height, true, "chi")
+    expect (width, height, is_above, shallow_prints(picture)) == (width, height, true, "chi")
   }
 }

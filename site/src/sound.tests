@@ -1,5 +1,5 @@
 import test_tabs
-import ./helpers { open_game }
+import ./helpers/page { open_game }
 
 test "the top row climbs from middle C to the A two octaves up" {
   pitches = "qwertyuiop".bytes.map(letter => pitch_of(Letter(letter)).round())

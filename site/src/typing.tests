@@ -1,7 +1,7 @@
 // Whatever a player does at the desk, the boxes hold what they typed, and that's what is checked.
 import random
 import test_tabs { BrowserTab, css, wait }
-import ./helpers { choose_trail, open_game, reply, type_letters }
+import ./helpers/page { choose_trail, open_game, reply, type_letters }
 import ./words { built_in }
 
 with test_tabs

@@ -1,9 +1,14 @@
 import test_tabs { BoundingBox, css, role, wait }
-import ./helpers {
-  Picture, answer, first_hop, first_snowfalls, is_about, is_ink, letters_of, open_morning,
-  open_game, patterns, press_times, reply, ruler_ends, slots, smallest_windows, tight_windows,
-  type_letters,
+import ./helpers/fields { first_snowfalls }
+import ./helpers/page {
+  answer, first_hop, open_game, open_morning, patterns, press_times, reply, type_letters,
 }
+import ./helpers/picture { Picture }
+import ./helpers/pixels {
+  has_prints_on, is_about, is_ink, letters_of, letters_where, ruler_ends, shallow_prints,
+  swept_keys,
+}
+import ./helpers/windows { smallest_windows, tight_windows }
 
 with test_tabs
 
@@ -16,8 +21,8 @@ test "the rings turn with the prints, the angle stays unknown, and turning costs
   for _ in 0..6 { tab.click("Turn left") }
   wait(400ms)
   turned = Picture { ..picture, degrees: 2.0 }
-  expect first_hop(tab) == "1.78 right, 0.94 up" and turned.shallow_prints() == "aguv"
-  expect turned.letters_where(-0.38, 0.0, is_ink) == "gu"
+  expect first_hop(tab) == "1.78 right, 0.94 up" and shallow_prints(turned) == "aguv"
+  expect letters_where(turned, -0.38, 0.0, is_ink) == "gu"
   expect tab.is_visible("Angle unknown") and tab.is_disabled("Upright")
   for word in ["ava", "apple", "acorn"] { answer(tab, word) }
   expect tab.count(css(".awards .won")) == 3 and not tab.is_visible("Turn left")
@@ -35,11 +40,11 @@ test "Upright lays the keyboard like the keypad, which an answer alone doesn't" 
   tab = picture.tab
   answer(tab, "night")
   wait(4s)
-  expect first_hop(tab) == "0.53 right, 2.07 up" and picture.swept_keys() == "ghint"
+  expect first_hop(tab) == "0.53 right, 2.07 up" and swept_keys(picture) == "ghint"
   tab.click("Upright")
   wait(400ms)
   expect first_hop(tab) == "0.75 right, 2 down"
-  expect Picture { ..picture, degrees: 0.0 }.swept_keys() == "ghint"
+  expect swept_keys(Picture { ..picture, degrees: 0.0 }) == "ghint"
   tab.click("Turn right")
   expect first_hop(tab) == "0.57 right, 2.06 down"
   tab.click("Upright")
@@ -97,7 +102,7 @@ test "Closer and Further step from the whole field to three times its size, with
     control = if at < 4 { closer } else { further }
     if control.size > 1 { tab.click(control) } else { tab.press(control) }
     wait(400ms)
-    expect Picture { ..picture, scale }.has_prints_on("dove")
+    expect has_prints_on(Picture { ..picture, scale }, "dove")
     expect (tab.is_disabled("Closer"), tab.is_disabled("Further")) == (scale == 3.0, scale == 1.0)
     if closer == "Closer" and at < 4 {
       (first, last) = ruler_ends(tab)
@@ -189,7 +194,7 @@ test "on the smallest phones, at every 15°, each print is in sight and nothing 
   for turn in 15..=360 by 15 {
     press_times(tab, ".", 3)
     turned = Picture { ..picture, degrees: picture.degrees + F64(turn) }
-    expect turned.has_prints_on("dove")
+    expect has_prints_on(turned, "dove")
     radius = 0.3 * turned.key_size()
     for (x, y) in letters_of(picture.letters).bytes.map(letter => turned.place(letter)) {
       print = BoundingBox {

@@ -1,6 +1,9 @@
 import test_tabs { TestColor, css, wait }
-import ../helpers { Day, Picture, answer, first_snowfalls, letters_of, other_turns }
-import ./reader { capitals }
+import ../helpers/fields { Day, first_snowfalls, other_turns }
+import ../helpers/page { answer }
+import ../helpers/picture { Picture }
+import ../helpers/pixels { color_on_key, letters_of, swept_keys }
+import ../helpers/reader { capitals }
 
 with test_tabs
 
@@ -15,12 +18,12 @@ test "at any turn, a solved word uncovers just its own keys, and they lie at the
   picture.tab.set_reduced_motion(true)
   answer(picture.tab, word)
   picture.choose(1)
-  expect picture.swept_keys() == letters_of(word)
+  expect swept_keys(picture) == letters_of(word)
 
   // A key's cap has a darker lip on the side that's nearest the space bar. Arrows and tags may
   // cover parts of it.
   for letter in word.bytes {
-    lip = [-0.3, -0.15, 0.0, 0.15, 0.3].map(right => picture.color_on_key(letter, right, 0.385))
+    lip = [-0.3, -0.15, 0.0, 0.15, 0.3].map(right => color_on_key(picture, letter, right, 0.385))
     expect lip.any(is_tan)
   }
 }

@@ -1,8 +1,11 @@
 import test_tabs { TestColor, css, wait }
-import ../helpers { Day, Picture, answer, drag, first_snowfalls, inks, is_about, ruler_ends }
+import ../helpers/fields { Day, first_snowfalls }
+import ../helpers/page { answer, drag }
+import ../helpers/picture { Picture }
+import ../helpers/pixels { color_at, color_on_key, inks, is_about, ruler_ends }
+import ../helpers/reader { Chart, capitals, figures }
 import ../mornings { Morning }
 import ../viewpoint { Viewpoint }
-import ./reader { Chart, capitals, figures }
 
 test "the ruler is as long as the step from one key to the next, at any size" with test_tabs {
   set_time_limit(120s)
@@ -186,7 +189,7 @@ test "the missing letters get no numbers, which would give away their keys" with
   // under the places that are read beside I.
   sides = [(0.0, 0.33), (0.45, -0.1), (-0.45, -0.1)]
   tagged = "cokie".bytes.filter(letter => {
-    sides.any(((dx, dy)) => picture.color(letter, dx: dx, dy: dy) == inks[2])
+    sides.any(((dx, dy)) => color_at(picture, letter, dx: dx, dy: dy) == inks[2])
   })
 
   expect tagged == "cok".bytes
@@ -199,7 +202,7 @@ test "a count doesn't hide the number of a print on the next key" with test_tabs
   wait(4s)
 
   // The O of STOVE is up and to the right of the K where COOKIE stops.
-  expect picture.color('o', dx: -0.14, dy: 0.62) == inks[0]
+  expect color_at(picture, 'o', dx: -0.14, dy: 0.62) == inks[0]
 }
 
 test "on a phone, no tag hides a deep print or its neighbor" with test_tabs {
@@ -208,8 +211,8 @@ test "on a phone, no tag hides a deep print or its neighbor" with test_tabs {
   picture.tab.resize(360, 640, pixel_ratio: 2.0)
   picture.choose(2)
   wait(4s)
-  expect is_about(picture.color('r'), 53, 72, 138)
-  expect is_about(picture.color('t'), 196, 209, 238)
+  expect is_about(color_at(picture, 'r'), 53, 72, 138)
+  expect is_about(color_at(picture, 't'), 196, 209, 238)
 }
 
 test "a print's number doesn't hide the letter on its swept key, when that's upside down"
@@ -220,7 +223,7 @@ test "a print's number doesn't hide the letter on its swept key, when that's ups
 
   // The N of NIGHT is in this corner of its key.
   for offset in [-0.28, -0.22, -0.16] {
-    expect not [inks[0], white].has(picture.color_on_key('n', offset, offset))
+    expect not [inks[0], white].has(color_on_key(picture, 'n', offset, offset))
   }
 }
 
@@ -261,7 +264,7 @@ test "a tag that's crowded away from its print is tied to it by a line" with tes
 
   // The count for WIZARD is up and to the left of its A.
   across = List.filled_by(9, step => -0.2 + 0.01 * F64(step))
-  expect across.any(dx => picture.color('a', dx: dx, dy: -0.46) == inks[1])
+  expect across.any(dx => color_at(picture, 'a', dx: dx, dy: -0.46) == inks[1])
 }
 
 test "on a narrow field, the longest ruler doesn't run into \"Angle unknown\"" with test_tabs {

@@ -1,5 +1,8 @@
 import test_tabs { TestColor, css, wait }
-import ../helpers { Day, Picture, first_snowfalls, is_ink, press_times, type_letters }
+import ../helpers/fields { Day, first_snowfalls }
+import ../helpers/page { press_times, type_letters }
+import ../helpers/picture { Picture }
+import ../helpers/pixels { is_ink }
 
 with test_tabs
 

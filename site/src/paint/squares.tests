@@ -1,8 +1,9 @@
 import test_tabs { TestColor, css, wait }
-import ../helpers {
-  Picture, answer, drag, first_snowfalls, is_about, press_grid, press_times, ruler_ends,
-  type_letters,
-}
+import ../helpers/fields { first_snowfalls }
+import ../helpers/grid_lines { has_grid_on, line_ends }
+import ../helpers/page { answer, drag, press_grid, press_times, type_letters }
+import ../helpers/picture { Picture }
+import ../helpers/pixels { color_at, color_on_key, has_prints_on, is_about, ruler_ends }
 
 with test_tabs
 
@@ -10,8 +11,8 @@ with test_tabs
 // Those are the keyboard's ways, and an arrow or a tag may hide one side.
 fn lines_into(picture: Picture, letter: u8) -> (Bool, Bool) {
   (
-    [-0.45, 0.45].any(far => is_line(picture.color_on_key(letter, 0.0, far))),
-    [-0.45, 0.45].any(far => is_line(picture.color_on_key(letter, far, 0.0))),
+    [-0.45, 0.45].any(far => is_line(color_on_key(picture, letter, 0.0, far))),
+    [-0.45, 0.45].any(far => is_line(color_on_key(picture, letter, far, 0.0))),
   )
 }
 
@@ -24,12 +25,12 @@ test "the lines cross on the chosen trail's first print, and its others can be c
   picture = first_snowfalls[0].open()
   press_grid(picture.tab)
   expect lines_into(picture, 's') == (true, true) and lines_into(picture, 'n') == (false, true)
-  for dx in [-0.5, 0.5] { expect is_line(picture.color('n', dx: dx, dy: 0.6)) }
+  for dx in [-0.5, 0.5] { expect is_line(color_at(picture, 'n', dx: dx, dy: 0.6)) }
   picture.choose(2)
-  expect picture.has_grid_on('w') and not picture.has_grid_on('s')
+  expect has_grid_on(picture, 'w') and not has_grid_on(picture, 's')
   expect lines_into(picture, 'w') == (true, true) and lines_into(picture, 'i') == (true, true)
   expect lines_into(picture, 'd') == (false, true)
-  expect is_line(picture.color('d', dx: -0.25, dy: 1.5))
+  expect is_line(color_at(picture, 'd', dx: -0.25, dy: 1.5))
 }
 
 test "the grid goes to a solved trail too" {
@@ -38,7 +39,7 @@ test "the grid goes to a solved trail too" {
   press_grid(picture.tab)
   answer(picture.tab, "snow")
   picture.choose(1)
-  expect picture.has_grid_on('s') and not picture.has_grid_on('w')
+  expect has_grid_on(picture, 's') and not has_grid_on(picture, 'w')
 }
 
 test "the squares grow with the ruler, and slide with the field as far as it goes" {
@@ -50,17 +51,17 @@ test "the squares grow with the ruler, and slide with the field as far as it goe
   wait(400ms)
   closer = Picture { ..whole, scale: 2.0 }
   (first, last) = ruler_ends(tab)
-  expect F64(last - first).is_near(2.0 * whole.key_size(), 2.0) and closer.has_grid_on('s')
+  expect F64(last - first).is_near(2.0 * whole.key_size(), 2.0) and has_grid_on(closer, 's')
 
   drag(tab, (20.0, 400.0), (820.0, 400.0))
   at_stove = Picture { ..closer, slid: (-0.25, 0.0) }
-  expect at_stove.has_prints_on("s") and lines_into(at_stove, 's') == (true, true)
+  expect has_prints_on(at_stove, "s") and lines_into(at_stove, 's') == (true, true)
   for (right, down) in [(1.0, 1.0), (-1.0, 1.0), (-1.0, -1.0), (1.0, -1.0)] {
     for _ in 0..3 {
       drag(tab, (400.0, 400.0), (400.0 - 350.0 * right, 400.0 - 350.0 * down))
     }
 
-    expect Picture { ..closer, slid: (0.25 * right, 0.25 * down) }.has_grid_on('s')
+    expect has_grid_on(Picture { ..closer, slid: (0.25 * right, 0.25 * down) }, 's')
   }
 }
 
@@ -77,19 +78,19 @@ test "the lines run along the uncovered keys at any turn, and none shows on a ke
     for _ in 0..presses { tab.click(label) }
     wait(400ms)
     turned = Picture { ..picture, degrees }
-    expect turned.has_grid_on('e', degrees: degrees)
+    expect has_grid_on(turned, 'e', degrees: degrees)
     expect lines_into(turned, 'p') == (true, true)
 
     // Lines from E run under the middle of T, and under N a quarter of a key from its middle.
     for (letter, right, down) in [("t", 0.3, 0.0), ("n", 0.25, 0.25)] {
-      expect turned.color_on_key(letter[0], right, down)
+      expect color_on_key(turned, letter[0], right, down)
         == TestColor { r: 248, g: 236, b: 210, a: 255 }
     }
   }
 
   upright = Picture { ..picture, degrees: 0.0 }
   expect lines_into(upright, 'c') == (false, true)
-  expect is_line(upright.color('c', dx: 0.25, dy: 1.5))
+  expect is_line(color_at(upright, 'c', dx: 0.25, dy: 1.5))
 }
 
 test "the grid is level however the view is turned, until a hint gives the angle away" {
@@ -97,13 +98,13 @@ test "the grid is level however the view is turned, until a hint gives the angle
   picture = first_snowfalls[5].open()
   tab = picture.tab
   press_grid(tab)
-  expect picture.has_grid_on('g')
+  expect has_grid_on(picture, 'g')
   press_times(tab, ".", 4)
   turned = Picture { ..picture, degrees: 52.0 }
-  expect turned.has_grid_on('g') and tab.is_visible("Angle unknown")
+  expect has_grid_on(turned, 'g') and tab.is_visible("Angle unknown")
   tab.click("Hint")
   wait(1s)
-  expect turned.has_grid_on('g', degrees: 52.0) and not turned.has_grid_on('g')
+  expect has_grid_on(turned, 'g', degrees: 52.0) and not has_grid_on(turned, 'g')
 }
 
 fn darkness(color: TestColor) -> F64 { F64((255 - color.g) * color.a) }
@@ -113,7 +114,7 @@ fn darkest_in_print(picture: Picture, letter: u8) -> F64 {
   var darkest = 0.0
   for step in -15..=15 {
     for (dx, dy) in [(F64(step) / 100.0, 0.0), (0.0, F64(step) / 100.0)] {
-      darkest = max(darkest, darkness(picture.color(letter, dx: dx, dy: dy)))
+      darkest = max(darkest, darkness(color_at(picture, letter, dx: dx, dy: dy)))
     }
   }
 
@@ -129,12 +130,12 @@ test "the grid changes nothing that's solid, and is fainter than the faintest pr
   // The lines through S pass under its print, its ring, its letter, its number and its arrow.
   steps = List.filled_by(81, step => F64(step - 40) / 50.0)
   offsets = steps.flat_map(far => [(far, 0.0), (0.0, far)])
-  before = offsets.map(((dx, dy)) => picture.color('s', dx: dx, dy: dy))
+  before = offsets.map(((dx, dy)) => color_at(picture, 's', dx: dx, dy: dy))
   prints = "cdhi".bytes.map(letter => darkest_in_print(picture, letter))
   press_grid(picture.tab)
   expect before.count(color => color.a == 255) > 40 and before.count(color => color.a == 0) > 20
   for at, (dx, dy) in offsets {
-    after = picture.color('s', dx: dx, dy: dy)
+    after = color_at(picture, 's', dx: dx, dy: dy)
     if before[at].a == 255 { expect after == before[at] }
     if before[at].a == 0 {
       expect is_line(after) and prints.all(print => darkness(after) < 0.6 * print)
@@ -147,7 +148,7 @@ test "on every morning, the lines stand out from the snow all round the field" {
   day = each(first_snowfalls)
   picture = day.open()
   press_grid(picture.tab)
-  ends = picture.line_ends(day.trails[0], 0.0, 0.0)
+  ends = line_ends(picture, day.trails[0], 0.0, 0.0)
   expect ends.size > 20
   for (x, y) in ends {
     (line, snow) =

@@ -1,5 +1,10 @@
 import test_tabs { wait }
-import ../helpers { Day, answer, first_snowfalls, inks, is_about, letters_of, other_turns }
+import ../helpers/fields { Day, first_snowfalls, other_turns }
+import ../helpers/page { answer }
+import ../helpers/pixels {
+  color_along_hop, color_at, color_facing, deep_prints, faint_prints, inks, is_about, letters_of,
+  letters_where, shallow_prints, swept_keys,
+}
 
 with test_tabs
 
@@ -17,9 +22,9 @@ test "on every morning, each trail's prints are on its keys, and only doubled le
   picture = day.open()
   for at, landed in day.landed() {
     picture.choose(at + 1)
-    expect picture.deep_prints() == doubled(landed)
-    expect picture.shallow_prints() == without(landed, doubled(landed))
-    expect picture.faint_prints() == without(picture.letters, landed)
+    expect deep_prints(picture) == doubled(landed)
+    expect shallow_prints(picture) == without(landed, doubled(landed))
+    expect faint_prints(picture) == without(picture.letters, landed)
   }
 }
 
@@ -28,14 +33,14 @@ test "a doubled letter's print stays deep once its key is swept" {
   picture.choose(3)
   for _ in 0..4 { picture.tab.click("Hint") }
   wait(2s)
-  expect picture.swept_keys() == "chil"
-  expect picture.deep_prints() == "l" and picture.shallow_prints() == "chi"
+  expect swept_keys(picture) == "chil"
+  expect deep_prints(picture) == "l" and shallow_prints(picture) == "chi"
 }
 
 test "a doubled letter's print stays deep when the trail comes back to its key" {
   picture = Day { morning: "third", snowfall: 24, trails: "stove cheese sau-cer" }.open()
   picture.choose(2)
-  expect picture.deep_prints() == "e" and picture.shallow_prints() == "chs"
+  expect deep_prints(picture) == "e" and shallow_prints(picture) == "chs"
 }
 
 test "a doubled letter's print is deep when the trail has been on its key before" {
@@ -46,7 +51,7 @@ test "a doubled letter's print is deep when the trail has been on its key before
     trails: "lullaby drum waltz bass-oon",
   }.open()
 
-  expect picture.deep_prints() == "l" and picture.shallow_prints() == "abuy"
+  expect deep_prints(picture) == "l" and shallow_prints(picture) == "abuy"
 }
 
 // A deep print is the wider, so it would show round the edge of a shallow one that covered it.
@@ -54,14 +59,14 @@ test "another trail's deep print doesn't show from under one of the chosen trail
   picture = first_snowfalls[1].open()
 
   // LLAMA's L is deep, and WOLF's isn't.
-  expect picture.color('l', dy: -0.36).a > 0
+  expect color_at(picture, 'l', dy: -0.36).a > 0
   picture.choose(3)
-  expect picture.color('l', dy: -0.36).a == 0
+  expect color_at(picture, 'l', dy: -0.36).a == 0
 }
 
 test "a doubled letter's print is the darker on a trail that isn't chosen, too" {
   picture = first_snowfalls[0].open()
-  expect picture.letters_where(0.0, 0.0, color => 80 < color.a < 250 and color.r < 130) == "l"
+  expect letters_where(picture, 0.0, 0.0, color => 80 < color.a < 250 and color.r < 130) == "l"
 }
 
 test "an arrow in the trail's color follows each hop, whichever way the keyboard is turned" {
@@ -71,7 +76,7 @@ test "an arrow in the trail's color follows each hop, whichever way the keyboard
   picture.choose(3)
   landed = day.landed()[2]
   for at in 1..landed.size {
-    expect picture.color_along_hop(landed[at - 1], landed[at]) == inks[2]
+    expect color_along_hop(picture, landed[at - 1], landed[at]) == inks[2]
   }
 }
 
@@ -84,12 +89,12 @@ test "the arrowheads and the toes point the way that the robin went" {
   picture.choose(1)
   word = day.landed()[0]
   for (from, to) in [(word[0], word[1]), (word[word.size - 2], word[word.size - 1])] {
-    expect picture.color_along_hop(from, to, ahead: -0.04, left: 0.075) == inks[0]
-    expect picture.color_along_hop(from, to, ahead: 0.17, left: 0.075) != inks[0]
+    expect color_along_hop(picture, from, to, ahead: -0.04, left: 0.075) == inks[0]
+    expect color_along_hop(picture, from, to, ahead: 0.17, left: 0.075) != inks[0]
 
     // These are along each foot's middle toe, which an arrow may cross.
     for left in [-0.122, 0.122] {
-      toe = [0.11, 0.14, 0.17].map(ahead => picture.color_facing(from, to, ahead, left))
+      toe = [0.11, 0.14, 0.17].map(ahead => color_facing(picture, from, to, ahead, left))
       expect toe.any(color => is_about(color, 76, 102, 168))
     }
   }
@@ -100,5 +105,5 @@ test "a solved trail's prints are swept away, even while it's chosen" {
   answer(picture.tab, "snow")
   wait(4s)
   picture.choose(1)
-  expect picture.shallow_prints() == "" and picture.swept_keys() == "nosw"
+  expect shallow_prints(picture) == "" and swept_keys(picture) == "nosw"
 }
