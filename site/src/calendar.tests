@@ -1,6 +1,6 @@
 import test_tabs { css, wait }
+import ./helpers/fields { known_field }
 import ./helpers/page { answer, open_game, patterns, reply, slots, type_letters }
-import ./helpers/picture { Picture }
 import ./helpers/pixels { swept_keys }
 
 with test_tabs
@@ -25,7 +25,7 @@ test "a morning that's left half done is found as it was, and none of it shows i
   tab.click("Morning 6, Fruit and nuts, 0 stars")
   expect slots(tab) == "_____" and reply(tab).starts_with("The keyboard has turned")
   wait(400ms)
-  expect swept_keys(Picture { tab, letters: "guavaappleacorn", degrees: 32.0 }) == ""
+  expect swept_keys(known_field("sixth").shown_in(tab)) == ""
   tab.click("Mornings")
   tab.click("Morning 1, Wintry things, 0 stars")
   expect patterns(tab) == ["SNOW", "W•N•", "•••••"] and slots(tab) == "WIN_"

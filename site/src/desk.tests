@@ -1,8 +1,6 @@
 import test_tabs { BrowserTab, css, wait }
-import ./helpers/fields { first_snowfalls }
-import ./helpers/page {
-  answer, choose_trail, open_game, open_morning, patterns, reply, type_letters,
-}
+import ./helpers/fields { first_fields }
+import ./helpers/page { answer, choose_trail, open_game, open_morning, patterns, reply, type_letters }
 import ./helpers/windows { smallest_windows, tight_windows }
 
 with test_tabs
@@ -99,10 +97,10 @@ test "the first morning's story doesn't push anything out of sight, in any layou
 
 test "on the smallest phones, every morning is in sight when it's new and when it's finished" {
   set_time_limit(120s)
-  day = each(first_snowfalls)
-  tab = open_morning(day.morning, has_touch: true)
+  known = each(first_fields)
+  tab = open_morning(known.morning, has_touch: true)
   expect_in_sight(tab, smallest_windows)
-  for word in day.trails.replace("-", "").words() { answer(tab, word) }
+  for word in known.words() { answer(tab, word) }
   expect tab.is_visible("Fresh snow")
   expect_in_sight(tab, smallest_windows)
 }

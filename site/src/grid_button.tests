@@ -1,5 +1,5 @@
 import test_tabs { BrowserTab, TestColor, css, role, wait }
-import ./helpers/fields { first_snowfalls }
+import ./helpers/fields { known_field }
 import ./helpers/grid_lines { has_grid_on, has_no_grid }
 import ./helpers/page {
   answer, open_game, open_morning, patterns, press_grid, reply, slots, type_letters,
@@ -22,7 +22,7 @@ fn cross_section(tab: BrowserTab) -> List<TestColor> {
 
 test "a newcomer has no grid, and the button shows one and then puts the picture back" {
   set_time_limit(120s)
-  picture = first_snowfalls[0].open()
+  picture = known_field("first").open()
   tab = picture.tab
   before = cross_section(tab)
   expect has_no_grid(tab) and not is_pressed(tab)
@@ -35,7 +35,7 @@ test "a newcomer has no grid, and the button shows one and then puts the picture
 
 test "the grid costs no star, follows the trails, and is away only while the field is finished" {
   set_time_limit(120s)
-  picture = first_snowfalls[0].open()
+  picture = known_field("first").open()
   tab = picture.tab
   type_letters(tab, "sn")
   press_grid(tab)
@@ -54,7 +54,7 @@ test "the grid costs no star, follows the trails, and is away only while the fie
 
 test "the choice holds through a reload, and for another morning" {
   set_time_limit(120s)
-  picture = first_snowfalls[0].open()
+  picture = known_field("first").open()
   tab = picture.tab
   press_grid(tab)
   tab.reload()
@@ -63,7 +63,7 @@ test "the choice holds through a reload, and for another morning" {
   tab.click("Mornings")
   tab.click("Morning 2, Animals, 0 stars")
   wait(400ms)
-  llama = Picture { tab, letters: "llamaweaselwolf" }
+  llama = known_field("second").shown_in(tab)
   expect has_grid_on(llama, 'l') and deep_prints(llama) == "l"
   press_grid(tab)
   tab.reload()
@@ -83,7 +83,7 @@ test "a save from before the grid opens with its answer, and no grid" {
 
 test "the button leaves the letters, the reply, the trail, the view and the save alone" {
   set_time_limit(120s)
-  picture = first_snowfalls[11].open()
+  picture = known_field("twelfth").open()
   tab = picture.tab
   picture.choose(3)
   answer(tab, "robin")

@@ -1,5 +1,5 @@
 import test_tabs { BrowserTab, css, wait }
-import ./helpers/fields { first_snowfalls }
+import ./helpers/fields { KnownField, known_field }
 import ./helpers/page {
   answer, first_hop, open_game, open_morning, patterns, press_times, reply, slots,
 }
@@ -16,7 +16,7 @@ fn visit(tab: BrowserTab, number: Int) {
 
 test "the period key goes round without end, and each morning keeps its own turn" {
   set_time_limit(120s)
-  picture = first_snowfalls[11].open()
+  picture = known_field("twelfth").open()
   tab = picture.tab
   turned = Picture { ..picture, degrees: -88.0 }
   expect first_hop(tab) == "3.58 left, 4.61 up"
@@ -87,7 +87,7 @@ test "a turn that can't be read costs no progress, and the view turns when stora
 
 test "Shift and an arrow slide a closer view as far as its edge, and choose no trail" {
   set_time_limit(120s)
-  picture = first_snowfalls[11].open()
+  picture = known_field("twelfth").open()
   tab = picture.tab
   press_times(tab, "shift+left", 2)
   expect has_prints_on(picture, "dove")
@@ -109,7 +109,7 @@ test "Shift and an arrow slide a closer view as far as its edge, and choose no t
 
 test "typing, a miss and choosing a trail leave the view alone, and it leaves them alone" {
   set_time_limit(120s)
-  picture = first_snowfalls[11].open()
+  picture = known_field("twelfth").open()
   tab = picture.tab
   answer(tab, "wren")
   for key in ["+", ".", "+", "shift+up", "-", "shift+down", ",", "-"] {
@@ -126,7 +126,7 @@ test "typing, a miss and choosing a trail leave the view alone, and it leaves th
 
 test "a hint, an accepted word, a reload and a visit bring back the whole field, at the same turn" {
   set_time_limit(120s)
-  picture = Picture { ..first_snowfalls[11].open(), degrees: -88.0 }
+  picture = Picture { ..known_field("twelfth").open(), degrees: -88.0 }
   tab = picture.tab
   press_times(tab, ".", 6)
   for way in ["reload", "visit", "hint", "answer"] {
@@ -155,7 +155,8 @@ test "an old save opens unturned, and after Upright and Closer it reloads uprigh
   tab.store(:local, "tracks", `{"last_morning":"ninth","diaries":` + diaries + "}")
   tab.reload()
   wait(400ms)
-  picture = Picture { tab, letters: "planebridgerourailw", degrees: -105.0, buttons: 5 }
+  trails = "plane bridge rou-te railw-ay"
+  picture = KnownField { morning: "ninth", snowfall: 1, degrees: -105, trails }.shown_in(tab)
   expect swept_keys(picture) == "aelnp"
   for label in ["Upright", "Closer"] { tab.click(label) }
   tab.reload()

@@ -1,5 +1,5 @@
 import crc
-import ./helpers/fields { first_snowfalls, other_turns }
+import ./helpers/fields { first_fields, other_turns }
 
 fn expect_as_planned(morning: Morning, puzzle: Puzzle) {
   trails = puzzle.field.tracks.map(track => track.trail)
@@ -80,10 +80,10 @@ fn written_out(trail: Trail) -> Text {
 // A save holds only moves, so if this fails, players will find other trails in mornings that they
 // had half finished.
 test "each snowfall has the trails that it had when players saved their moves" {
-  day = each(first_snowfalls + other_turns)
-  puzzle = (Morning.from_name(day.morning) else panic("no such morning")).puzzle(day.snowfall)
-  expect puzzle.field.tracks.map(track => written_out(track.trail)).join(" ") == day.trails
-  expect puzzle.degrees == day.degrees
+  known = each(first_fields + other_turns)
+  puzzle = known.puzzle()
+  expect puzzle.field.tracks.map(track => written_out(track.trail)).join(" ") == known.trails
+  expect puzzle.degrees == known.degrees
 }
 
 test "the first hundred snowfalls of every morning keep their trails and their angles" {

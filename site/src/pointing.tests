@@ -1,8 +1,6 @@
 import test_tabs { BrowserTab, css, wait }
-import ./helpers/fields { first_snowfalls }
-import ./helpers/page {
-  answer, drag, first_hop, open_game, patterns, press_times, reply, slots, type_letters,
-}
+import ./helpers/fields { known_field }
+import ./helpers/page { answer, drag, first_hop, patterns, press_times, reply, slots, type_letters }
 import ./helpers/picture { Picture }
 import ./helpers/pixels { has_prints_on, shallow_prints, swept_keys }
 
@@ -25,7 +23,7 @@ fn roll_over(tab: BrowserTab, selector: Str, pixels: F64) {
 
 test "a drag turns the field about its middle and chooses nothing, and a tap then finds a print" {
   set_time_limit(120s)
-  picture = first_snowfalls[11].open()
+  picture = known_field("twelfth").open()
   (tab, is_touch) = (picture.tab, each(false, true))
   answer(tab, "wren")
   ((x, y), (middle_x, middle_y)) = (picture.place('m'), middle_of(tab))
@@ -45,7 +43,7 @@ test "a drag turns the field about its middle and chooses nothing, and a tap the
 }
 
 test "a drag that comes back to its print chooses nothing, and Enter then checks the word" {
-  picture = first_snowfalls[11].open()
+  picture = known_field("twelfth").open()
   tab = picture.tab
   type_letters(tab, "dove")
   tab.focus("Mornings")
@@ -60,7 +58,7 @@ test "a drag that comes back to its print chooses nothing, and Enter then checks
 
 test "while closer, a drag slides as far as the whole field showed, and no further" {
   set_time_limit(240s)
-  picture = first_snowfalls[11].open()
+  picture = known_field("twelfth").open()
   tab = picture.tab
   tab.resize(320, 568, pixel_ratio: 2.0)
   for _ in 0..4 { tab.click("Closer") }
@@ -85,7 +83,7 @@ test "while closer, a drag slides as far as the whole field showed, and no furth
 
 test "on the first morning a drag does nothing, and the wheel goes closer about the pointer" {
   set_time_limit(120s)
-  picture = Picture { tab: open_game(), letters: "snowwindchill", has_story: true }
+  picture = Picture { ..known_field("first").open(), has_story: true }
   tab = picture.tab
   drag(tab, picture.place('l'), picture.place('c'))
   expect shallow_prints(picture) == "nosw" and chosen(tab) == "Trail 1"
@@ -107,7 +105,7 @@ test "on the first morning a drag does nothing, and the wheel goes closer about 
 
 test "a pinch gives any size about the fingers, and neither turns nor chooses" {
   set_time_limit(120s)
-  picture = first_snowfalls[11].open()
+  picture = known_field("twelfth").open()
   tab = picture.tab
   ((x, y), (middle_x, middle_y)) = (picture.place('m'), middle_of(tab))
   for (finger, side) in [(1, -1.0), (2, 1.0)] {
@@ -139,7 +137,7 @@ test "a pinch gives any size about the fingers, and neither turns nor chooses" {
 
 test "a field that's finished while turned and closer comes upright and whole, and stays there" {
   set_time_limit(120s)
-  tab = first_snowfalls[5].open().tab
+  tab = known_field("sixth").open().tab
   for word in ["guava", "apple"] { answer(tab, word) }
   for key in [".", "+"] { press_times(tab, key, 3) }
   answer(tab, "acorn")

@@ -1,6 +1,6 @@
 import test_tabs { TestColor, css, wait }
-import ./helpers/fields { first_snowfalls }
-import ./helpers/page { answer, choose_trail, open_game, open_morning, slots, type_letters }
+import ./helpers/fields { KnownField, known_field }
+import ./helpers/page { answer, choose_trail, open_morning, slots, type_letters }
 import ./helpers/picture { Picture }
 import ./helpers/pixels {
   color_at, deep_prints, faint_prints, is_ink, letters_where, shallow_prints, swept_keys,
@@ -10,7 +10,7 @@ import ./helpers/windows { tight_windows }
 with test_tabs
 
 test "each print is drawn over the key for its letter, and the chosen trail's stand out" {
-  picture = Picture { tab: open_game(), letters: "snowwindchill" }
+  picture = known_field("first").open()
   expect shallow_prints(picture) == "nosw"
   expect deep_prints(picture) == ""
   expect faint_prints(picture) == "cdhil"
@@ -18,14 +18,14 @@ test "each print is drawn over the key for its letter, and the chosen trail's st
 }
 
 test "the prints follow the canvas when the window changes size" {
-  picture = Picture { tab: open_game(), letters: "snowwindchill" }
+  picture = known_field("first").open()
   picture.tab.resize(500, 800)
   wait(3s)
   expect shallow_prints(picture) == "nosw"
 }
 
 test "a doubled letter's print is drawn deeper" {
-  picture = Picture { tab: open_game(), letters: "snowwindchill" }
+  picture = known_field("first").open()
   choose_trail(picture.tab, 3)
   wait(400ms)
   expect shallow_prints(picture) == "chi"
@@ -33,7 +33,7 @@ test "a doubled letter's print is drawn deeper" {
 }
 
 test "a solved word's keys appear under its prints, and the next trail's prints lie on them" {
-  picture = Picture { tab: open_game(), letters: "snowwindchill" }
+  picture = known_field("first").open()
   expect swept_keys(picture) == ""
   answer(picture.tab, "snow")
   wait(4s)
@@ -42,7 +42,7 @@ test "a solved word's keys appear under its prints, and the next trail's prints 
 }
 
 test "typed letters are sketched from the first print, and ring the prints that they land on" {
-  picture = Picture { tab: open_game(), letters: "snowwindchill" }
+  picture = known_field("first").open()
   type_letters(picture.tab, "sni")
   wait(400ms)
   expect letters_where(picture, -0.38, 0.0, is_ink) == "ins"
@@ -56,7 +56,7 @@ test "typed letters are sketched from the first print, and ring the prints that 
 }
 
 test "on a turned morning the prints and the swept keys are turned together" {
-  picture = Picture { tab: open_morning("sixth"), letters: "guavaappleacorn", degrees: 32.0 }
+  picture = known_field("sixth").open()
   expect shallow_prints(picture) == "aguv"
   answer(picture.tab, "guava")
   wait(4s)
@@ -66,7 +66,7 @@ test "on a turned morning the prints and the swept keys are turned together" {
 
 test "the missing letters of an interrupted trail leave no prints" {
   // The trails are STOVE, LADLE, and the COOK of COOKIE.
-  picture = Picture { tab: open_morning("third"), letters: "stoveladlecook" }
+  picture = known_field("third").open()
   choose_trail(picture.tab, 3)
   wait(400ms)
   expect shallow_prints(picture) == "ck" and deep_prints(picture) == "o"
@@ -74,7 +74,7 @@ test "the missing letters of an interrupted trail leave no prints" {
 }
 
 test "an interrupted trail has a tag for its missing letters, chosen or not, until it's solved" {
-  picture = Picture { tab: open_morning("third"), letters: "stoveladlecook" }
+  picture = known_field("third").open()
   white = TestColor { r: 255, g: 255, b: 255, a: 255 }
   amber = TestColor { r: 181, g: 98, b: 10, a: 255 }
   expect color_at(picture, 'k', dx: 0.39, dy: -0.39) == white
@@ -91,7 +91,7 @@ test "an interrupted trail has a tag for its missing letters, chosen or not, unt
 }
 
 test "clicking a print chooses its trail, and clicking a shared one goes through them" {
-  picture = Picture { tab: open_game(), letters: "snowwindchill" }
+  picture = known_field("first").open()
   chosen = css("[aria-selected=true] .sr-only")
   for (letter, number) in [("l", 3), ("i", 2), ("i", 3), ("e", 3), ("s", 1)] {
     picture.click(letter[0])
@@ -147,11 +147,11 @@ fn signed(number: Str, is_negative: Bool) -> F64 {
 
 test "a screen reader is given what the picture shows, from a field's first move to its last" {
   set_time_limit(120s)
-  day = each(first_snowfalls[4], first_snowfalls[9])
-  picture = day.open()
-  words = day.trails.replace("-", "").words().list().map(word => "{word}")
+  known = each(known_field("fifth"), known_field("tenth"))
+  picture = known.open()
+  words = known.words()
   for at, word in words {
-    expect_described(picture, day.landed()[at], day.landed()[at] != word)
+    expect_described(picture, known.landed()[at], known.landed()[at] != word)
     answer(picture.tab, word)
     choose_trail(picture.tab, at + 1)
     if at == words.size - 1 { break }
@@ -167,7 +167,7 @@ test "a screen reader is given what the picture shows, from a field's first move
 }
 
 test "a swept key's letter makes way for a print, and not for a letter that's missing" {
-  picture = Picture { tab: open_morning("third"), letters: "stoveladlecook" }
+  picture = known_field("third").open()
   answer(picture.tab, "stove")
   wait(4s)
 
@@ -179,7 +179,7 @@ test "a swept key's letter makes way for a print, and not for a letter that's mi
 }
 
 test "a doubled letter is sketched with a second ring" {
-  picture = Picture { tab: open_game(), letters: "snowwindchill" }
+  picture = known_field("first").open()
   picture.choose(3)
   type_letters(picture.tab, "chill")
   wait(400ms)
@@ -187,7 +187,7 @@ test "a doubled letter is sketched with a second ring" {
 }
 
 test "with reduced motion, keys are uncovered at once" {
-  picture = Picture { tab: open_game(), letters: "snowwindchill" }
+  picture = known_field("first").open()
   picture.tab.set_reduced_motion(true)
   answer(picture.tab, "snow")
   wait(400ms)
@@ -195,7 +195,7 @@ test "with reduced motion, keys are uncovered at once" {
 }
 
 test "swept keys show their own letters, and an arrow shows which way a hop goes" {
-  picture = Picture { tab: open_game(), letters: "snowwindchill" }
+  picture = known_field("first").open()
 
   // The hop from O to W bows to its left, which is down the screen.
   red = TestColor { r: 201, g: 47, b: 78, a: 255 }
@@ -212,7 +212,7 @@ test "swept keys show their own letters, and an arrow shows which way a hop goes
 }
 
 test "the rings don't give away a turned keyboard's angle, until a key does" {
-  picture = Picture { tab: open_morning("sixth"), letters: "guavaappleacorn", degrees: 32.0 }
+  picture = known_field("sixth").open()
 
   // U to G is as long as G to U, which is this trail's first hop, but goes the other way.
   type_letters(picture.tab, "ug")
@@ -224,7 +224,7 @@ test "the rings don't give away a turned keyboard's angle, until a key does" {
 }
 
 test "wing marks are drawn beside the last print of an interrupted trail, and no other" {
-  picture = Picture { tab: open_morning("third"), letters: "stoveladlecook" }
+  picture = known_field("third").open()
   choose_trail(picture.tab, 3)
   wait(400ms)
   around = [-0.2, -0.15, -0.1, -0.05]
@@ -233,7 +233,7 @@ test "wing marks are drawn beside the last print of an interrupted trail, and no
 }
 
 test "another trail's print doesn't cover a swept key" {
-  picture = Picture { tab: open_game(), letters: "snowwindchill" }
+  picture = known_field("first").open()
   answer(picture.tab, "snow")
   choose_trail(picture.tab, 3)
   wait(4s)
@@ -243,8 +243,9 @@ test "another trail's print doesn't cover a swept key" {
 // A field this narrow has the largest keys, which put its top row nearest to the story.
 test "the first morning's story is above the prints, in every layout" {
   set_time_limit(120s)
-  tab = open_morning("first", snowfall: 251)
-  picture = Picture { tab, letters: "chilligloocold", has_story: true }
+  known = KnownField { morning: "first", snowfall: 251, trails: "chill igloo cold" }
+  picture = Picture { ..known.open(), has_story: true }
+  tab = picture.tab
   tab.set_reduced_motion(true)
   for (width, height) in tight_windows {
     tab.resize(width, height)

@@ -1,20 +1,15 @@
 import test_tabs { BoundingBox, css, role, wait }
-import ./helpers/fields { first_snowfalls }
-import ./helpers/page {
-  answer, first_hop, open_game, open_morning, patterns, press_times, reply, type_letters,
-}
+import ./helpers/fields { known_field }
+import ./helpers/page { answer, first_hop, open_game, open_morning, patterns, press_times, reply, type_letters }
 import ./helpers/picture { Picture }
-import ./helpers/pixels {
-  has_prints_on, is_about, is_ink, letters_of, letters_where, ruler_ends, shallow_prints,
-  swept_keys,
-}
+import ./helpers/pixels { has_prints_on, is_about, is_ink, letters_of, letters_where, ruler_ends, shallow_prints, swept_keys }
 import ./helpers/windows { smallest_windows, tight_windows }
 
 with test_tabs
 
 test "the rings turn with the prints, the angle stays unknown, and turning costs no star" {
   set_time_limit(120s)
-  picture = first_snowfalls[5].open()
+  picture = known_field("sixth").open()
   tab = picture.tab
   expect first_hop(tab) == "2.01 right, 0.08 down"
   type_letters(tab, "gu")
@@ -36,7 +31,7 @@ test "the rings turn with the prints, the angle stays unknown, and turning costs
 
 test "Upright lays the keyboard like the keypad, which an answer alone doesn't" {
   set_time_limit(120s)
-  picture = first_snowfalls[9].open()
+  picture = known_field("tenth").open()
   tab = picture.tab
   answer(tab, "night")
   wait(4s)
@@ -93,7 +88,7 @@ test "Space and Enter press a turn button again and again, and repeat while held
 
 test "Closer and Further step from the whole field to three times its size, with the ruler" {
   set_time_limit(120s)
-  picture = first_snowfalls[11].open()
+  picture = known_field("twelfth").open()
   tab = picture.tab
   tab.resize(320, 568, pixel_ratio: 2.0)
   wait(4s)
@@ -183,7 +178,7 @@ test "in every layout, the buttons are big enough, and keep to their corner of t
 
 test "on the smallest phones, at every 15°, each print is in sight and nothing is under a button" {
   set_time_limit(240s)
-  picture = first_snowfalls[11].open()
+  picture = known_field("twelfth").open()
   (tab, (width, height)) = (picture.tab, each(smallest_windows))
   tab.resize(width, height)
   for box in tab.bounding_boxes(css(".view-buttons button, .actions button")) {

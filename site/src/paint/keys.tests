@@ -1,5 +1,5 @@
 import test_tabs { TestColor, css, wait }
-import ../helpers/fields { Day, first_snowfalls, other_turns }
+import ../helpers/fields { KnownField, known_field, other_turns }
 import ../helpers/page { answer }
 import ../helpers/picture { Picture }
 import ../helpers/pixels { color_on_key, letters_of, swept_keys }
@@ -12,9 +12,10 @@ fn is_tan(color: TestColor) -> Bool { color.a == 255 and 185 < color.r < 210 and
 
 test "at any turn, a solved word uncovers just its own keys, and they lie at the keyboard's angle" {
   set_time_limit(120s)
-  day = each(first_snowfalls[8..] + other_turns)
-  picture = day.open()
-  word = day.landed()[0]
+  last_mornings = ["ninth", "tenth", "eleventh", "twelfth"].map(name => known_field(name))
+  known = each(last_mornings + other_turns)
+  picture = known.open()
+  word = known.landed()[0]
   picture.tab.set_reduced_motion(true)
   answer(picture.tab, word)
   picture.choose(1)
@@ -51,8 +52,8 @@ fn read_keys(picture: Picture, letters: Str, is_trodden: Bool = false) -> Text {
   writing
 }
 
-fn open_sharply(day: Day) -> Picture {
-  picture = day.open()
+fn open_sharply(known: KnownField) -> Picture {
+  picture = known.open()
   picture.tab.set_reduced_motion(true)
   picture.tab.resize(1280, 800, pixel_ratio: 2.0)
   picture
@@ -60,7 +61,7 @@ fn open_sharply(day: Day) -> Picture {
 
 test "the keys that LLAMA sweeps read L, A and M" {
   set_time_limit(120s)
-  picture = open_sharply(first_snowfalls[1])
+  picture = open_sharply(known_field("second"))
   answer(picture.tab, "llama")
   picture.choose(1)
   expect read_keys(picture, "lam") == "LAM"
@@ -68,7 +69,7 @@ test "the keys that LLAMA sweeps read L, A and M" {
 
 test "each of the 26 keys shows its own letter, once a finished field is blown clear" {
   set_time_limit(120s)
-  tab = open_sharply(first_snowfalls[1]).tab
+  tab = open_sharply(known_field("second")).tab
   for word in ["llama", "weasel", "wolf"] { answer(tab, word) }
   wait(400ms)
   row = each("QWERTYUIOP", "ASDFGHJKL", "ZXCVBNM")
@@ -84,9 +85,9 @@ test "on a turned keyboard, a key shows its own letter beside a print, and witho
     ("tenth", 25, -162, "earth galaxy clo-ud plan-et", "rtexlc"),
     ("eleventh", 77, -26, "quest wiz-ard mag-ic prin-ce", "qswizmg"),
   )
-  day = Day { morning, snowfall, degrees, trails }
-  picture = open_sharply(day)
-  for at, landed in day.landed() {
+  known = KnownField { morning, snowfall, degrees, trails }
+  picture = open_sharply(known)
+  for at, landed in known.landed() {
     picture.choose(at + 1)
     while not picture.tab.is_disabled("Hint") { picture.tab.click("Hint") }
     wait(400ms)
@@ -100,7 +101,7 @@ test "on a turned keyboard, a key shows its own letter beside a print, and witho
 
 test "after Upright, NIGHT's keys read the right way up" {
   set_time_limit(120s)
-  picture = open_sharply(first_snowfalls[9])
+  picture = open_sharply(known_field("tenth"))
   answer(picture.tab, "night")
   picture.tab.click("Upright")
   picture.choose(3)

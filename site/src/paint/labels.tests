@@ -1,15 +1,14 @@
 import test_tabs { TestColor, css, wait }
-import ../helpers/fields { Day, first_snowfalls }
+import ../helpers/fields { KnownField, known_field }
 import ../helpers/page { answer, drag }
 import ../helpers/picture { Picture }
 import ../helpers/pixels { color_at, color_on_key, inks, is_about, ruler_ends }
 import ../helpers/reader { Chart, capitals, figures }
-import ../mornings { Morning }
 import ../viewpoint { Viewpoint }
 
 test "the ruler is as long as the step from one key to the next, at any size" with test_tabs {
   set_time_limit(120s)
-  picture = each(first_snowfalls[0], first_snowfalls[11]).open()
+  picture = each(known_field("first"), known_field("twelfth")).open()
   for (width, height) in [(1280, 800), (360, 640)] {
     picture.tab.resize(width, height)
     wait(4s)
@@ -24,8 +23,8 @@ test "the ruler is as long as the step from one key to the next, at any size" wi
 const white = TestColor { r: 255, g: 255, b: 255, a: 255 }
 
 // Small writing is easier to read on a sharp screen.
-fn open_sharply(day: Day) -> Picture {
-  picture = day.open()
+fn open_sharply(known: KnownField) -> Picture {
+  picture = known.open()
   picture.tab.resize(1280, 800, pixel_ratio: 2.0)
   picture.choose(2)
   picture.choose(1)
@@ -63,11 +62,11 @@ fn number_below(picture: Picture, letter: u8) -> Text {
 }
 
 // Every tag of a field that's untouched, in order. Only their places come from the page's own code.
-fn read_tags(day: Day, chosen: Int) -> List<Text> {
-  picture = open_sharply(day)
+fn read_tags(known: KnownField, chosen: Int) -> List<Text> {
+  picture = open_sharply(known)
   picture.choose(chosen + 1)
   box = picture.tab.bounding_box(css("#marks"))
-  puzzle = (Morning.from_name(day.morning) else panic("no such morning")).puzzle(day.snowfall)
+  puzzle = known.puzzle()
   camera = Viewpoint {}.camera(puzzle, Vector { x: box.width, y: box.height })
   tags_on(puzzle.field, chosen, camera).map(tag => {
     ink = if tag.index == chosen { white } else { inks[tag.index] }
@@ -77,7 +76,7 @@ fn read_tags(day: Day, chosen: Int) -> List<Text> {
 
 test "each interrupted trail's tag has its own count, whichever trail is chosen" with test_tabs {
   set_time_limit(120s)
-  picture = open_sharply(first_snowfalls[10])
+  picture = open_sharply(known_field("eleventh"))
   for chosen in [0, 1, 3] {
     picture.choose(chosen + 1)
     for (at, letter, count) in [(1, 'a', 2), (2, 'n', 2), (3, 'c', 3)] {
@@ -90,7 +89,7 @@ test "each interrupted trail's tag has its own count, whichever trail is chosen"
 test "the largest count is shown, and stays while hints tell its letters" with test_tabs {
   set_time_limit(120s)
   trails = "queen thr-one treasu-re prin-cess"
-  picture = open_sharply(Day { morning: "eleventh", snowfall: 6, degrees: -106, trails })
+  picture = open_sharply(KnownField { morning: "eleventh", snowfall: 6, degrees: -106, trails })
   expect count_beside(picture, 'n', inks[3]) == "+4"
   picture.choose(4)
   for _ in 0..6 { picture.tab.click("Hint") }
@@ -101,7 +100,7 @@ test "the largest count is shown, and stays while hints tell its letters" with t
 test "two trails that end on one key both show their counts" with test_tabs {
   set_time_limit(120s)
   trails = "wren eagle parr-ot ostr-ich fin-ch"
-  picture = open_sharply(Day { morning: "twelfth", snowfall: 2, degrees: 93, trails })
+  picture = open_sharply(KnownField { morning: "twelfth", snowfall: 2, degrees: 93, trails })
   expect count_beside(picture, 'r', inks[2]) == "+2"
   expect count_beside(picture, 'r', inks[3], degrees: 15.0) == "+3"
 
@@ -115,7 +114,7 @@ test "two trails that end on one key both show their counts" with test_tabs {
 
 test "the chosen trail's prints are numbered in order, on a turned keyboard too" with test_tabs {
   set_time_limit(120s)
-  picture = open_sharply(each(first_snowfalls[0], first_snowfalls[11]))
+  picture = open_sharply(each(known_field("first"), known_field("twelfth")))
   expect picture.letters.bytes[..4].map(letter => number_below(picture, letter))
     == ["1", "2", "3", "4"]
 }
@@ -123,15 +122,15 @@ test "the chosen trail's prints are numbered in order, on a turned keyboard too"
 test "the longest trail's prints have each of the numbers up to 8" with test_tabs {
   set_time_limit(120s)
   trails = "starling feather phea-sant blue-bird warbl-er"
-  day = Day { morning: "twelfth", snowfall: 231, degrees: -102, trails }
-  expect read_tags(day, 0) == ["1", "2", "3", "4", "5", "6", "7", "8", "+4", "+4", "+2"]
+  known = KnownField { morning: "twelfth", snowfall: 231, degrees: -102, trails }
+  expect read_tags(known, 0) == ["1", "2", "3", "4", "5", "6", "7", "8", "+4", "+4", "+2"]
 }
 
 // The reader skips spaces, which tags.tests checks.
 test "a deep print's numbers have a comma between them, and only the count has a plus sign"
     with test_tabs {
   set_time_limit(120s)
-  expect read_tags(first_snowfalls[6], 2) == ["1", "2", "3,4", "+2"]
+  expect read_tags(known_field("seventh"), 2) == ["1", "2", "3,4", "+2"]
 }
 
 // What's written on the ring round the first print of CHILL, which has no tag above it.
@@ -143,7 +142,7 @@ fn first_ring(picture: Picture, stretch: F64) -> Text {
 
 test "a ring shows the letter that was typed, and a doubled one twice" with test_tabs {
   set_time_limit(120s)
-  picture = open_sharply(first_snowfalls[0])
+  picture = open_sharply(known_field("first"))
   picture.choose(3)
   for letter in each("qwertyuiop", "asdfghjkl", "zxcvbnm").chars {
     picture.tab.press("escape")
@@ -158,9 +157,9 @@ test "a ring shows the letter that was typed, and a doubled one twice" with test
 
 test "on a phone, all three counts can be read at each end of the closest view" with test_tabs {
   set_time_limit(120s)
-  picture = Picture { ..first_snowfalls[11].open(), scale: 3.0 }
+  picture = Picture { ..known_field("twelfth").open(), scale: 3.0 }
   picture.tab.resize(320, 568, pixel_ratio: 2.0)
-  (puzzle, size) = (Morning.twelfth.puzzle(0), Vector { x: 320.0, y: 242.0 })
+  (puzzle, size) = (known_field("twelfth").puzzle(), Vector { x: 320.0, y: 242.0 })
   var viewpoint = Viewpoint {}
   for _ in 0..4 {
     picture.tab.click("Closer")
@@ -182,7 +181,7 @@ test "on a phone, all three counts can be read at each end of the closest view" 
 }
 
 test "the missing letters get no numbers, which would give away their keys" with test_tabs {
-  picture = first_snowfalls[2].open()
+  picture = known_field("third").open()
   picture.choose(3)
 
   // These are the letters of COOKIE. A number may be to either side, and the hop to O passes just
@@ -197,7 +196,7 @@ test "the missing letters get no numbers, which would give away their keys" with
 
 test "a count doesn't hide the number of a print on the next key" with test_tabs {
   set_time_limit(120s)
-  picture = open_sharply(first_snowfalls[2])
+  picture = open_sharply(known_field("third"))
   picture.tab.resize(360, 640, pixel_ratio: 2.0)
   wait(4s)
 
@@ -207,7 +206,7 @@ test "a count doesn't hide the number of a print on the next key" with test_tabs
 
 test "on a phone, no tag hides a deep print or its neighbor" with test_tabs {
   trails = "hawk parrot puff-in ospr-ey cardi-nal"
-  picture = Day { morning: "twelfth", snowfall: 6, degrees: 96, trails }.open()
+  picture = KnownField { morning: "twelfth", snowfall: 6, degrees: 96, trails }.open()
   picture.tab.resize(360, 640, pixel_ratio: 2.0)
   picture.choose(2)
   wait(4s)
@@ -217,7 +216,7 @@ test "on a phone, no tag hides a deep print or its neighbor" with test_tabs {
 
 test "a print's number doesn't hide the letter on its swept key, when that's upside down"
     with test_tabs {
-  picture = first_snowfalls[9].open()
+  picture = known_field("tenth").open()
   picture.tab.click("Hint")
   wait(2s)
 
@@ -228,7 +227,7 @@ test "a print's number doesn't hide the letter on its swept key, when that's ups
 }
 
 test "on a phone, \"Angle unknown\" isn't written over a print" with test_tabs {
-  picture = first_snowfalls[11].open()
+  picture = known_field("twelfth").open()
   picture.tab.resize(360, 640)
   (field, caption) =
     (picture.tab.bounding_box(css("#marks")), picture.tab.bounding_box(css(".turned")))
@@ -240,7 +239,7 @@ test "on a phone, \"Angle unknown\" isn't written over a print" with test_tabs {
 // tags.tests holds that no print or tag is ever in that strip.
 test "the ruler and the caption keep to the bottom 15 pixels of the field" with test_tabs {
   set_time_limit(120s)
-  tab = first_snowfalls[10].open().tab
+  tab = known_field("eleventh").open().tab
   for (width, height) in [(1280, 800), (360, 640)] {
     tab.resize(width, height)
     wait(4s)
@@ -257,7 +256,7 @@ test "the ruler and the caption keep to the bottom 15 pixels of the field" with 
 }
 
 test "a tag that's crowded away from its print is tied to it by a line" with test_tabs {
-  picture = first_snowfalls[10].open()
+  picture = known_field("eleventh").open()
   picture.tab.resize(360, 640, pixel_ratio: 2.0)
   picture.choose(2)
   wait(4s)
@@ -269,7 +268,7 @@ test "a tag that's crowded away from its print is tied to it by a line" with tes
 
 test "on a narrow field, the longest ruler doesn't run into \"Angle unknown\"" with test_tabs {
   set_time_limit(120s)
-  tab = first_snowfalls[11].open().tab
+  tab = known_field("twelfth").open().tab
   tab.resize(568, each(320, 480))
 
   // The keys are largest when this field lies the long way down the screen.

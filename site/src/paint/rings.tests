@@ -1,5 +1,5 @@
 import test_tabs { TestColor, css, wait }
-import ../helpers/fields { Day, first_snowfalls }
+import ../helpers/fields { KnownField, known_field }
 import ../helpers/page { press_times, type_letters }
 import ../helpers/picture { Picture }
 import ../helpers/pixels { is_ink }
@@ -72,8 +72,14 @@ fn expect_angel_to_miss_couch(picture: Picture) {
 
 test "a ring that's 0.03 of a key off is broken on the smallest phone, turned or closer" {
   set_time_limit(120s)
-  day = Day { morning: "seventh", snowfall: 10, degrees: -28, trails: "curtain chimney cou-ch" }
-  picture = on_a_small_phone(day.open(), 3)
+  known = KnownField {
+    morning: "seventh",
+    snowfall: 10,
+    degrees: -28,
+    trails: "curtain chimney cou-ch",
+  }
+
+  picture = on_a_small_phone(known.open(), 3)
   expect_angel_to_miss_couch(picture)
   press_times(picture.tab, ".", 6)
   expect_angel_to_miss_couch(Picture { ..picture, degrees: 2.0 })
@@ -84,14 +90,14 @@ test "a ring that's 0.03 of a key off is broken on the smallest phone, turned or
 }
 
 test "COLD's first ring is whole on SNOW's trail, and the others are broken" {
-  picture = Picture { ..first_snowfalls[0].open(), has_story: true }
+  picture = Picture { ..known_field("first").open(), has_story: true }
   picture.retype("cold")
   expect picture.rings("cold", 's') == ["whole", "broken", "broken", "broken"]
 }
 
 test "a ring has to be on the print with its own number, and a doubled one with both" {
   set_time_limit(120s)
-  picture = on_a_small_phone(first_snowfalls[3].open(), 3)
+  picture = on_a_small_phone(known_field("fourth").open(), 3)
   for (typed, keys) in [("w", "w"), ("we", "we"), ("wee", "we"), ("weed", "wed")] {
     picture.retype(typed)
     expect picture.rings(keys, 'w') == List<Text>.filled(keys.size, "whole")
@@ -105,7 +111,7 @@ test "a ring has to be on the print with its own number, and a doubled one with 
 
 test "no ring is broken for a word's missing letters" {
   set_time_limit(120s)
-  picture = first_snowfalls[3].open()
+  picture = known_field("fourth").open()
   picture.choose(4)
   for word in ["spade", "spark"] {
     picture.retype(word)
@@ -115,7 +121,7 @@ test "no ring is broken for a word's missing letters" {
 
 test "a whole ring doesn't fill the gaps of a broken one on the same key, whichever came first" {
   set_time_limit(120s)
-  picture = on_a_small_phone(Picture { ..first_snowfalls[0].open(), has_story: true }, 1)
+  picture = on_a_small_phone(Picture { ..known_field("first").open(), has_story: true }, 1)
   picture.retype("sns")
   expect picture.rings("sn", 's') == ["broken", "whole"]
   picture.retype("swow")

@@ -1,5 +1,5 @@
 import test_tabs { TestColor, css, wait }
-import ../helpers/fields { first_snowfalls }
+import ../helpers/fields { first_fields, known_field }
 import ../helpers/grid_lines { has_grid_on, line_ends }
 import ../helpers/page { answer, drag, press_grid, press_times, type_letters }
 import ../helpers/picture { Picture }
@@ -22,7 +22,7 @@ fn is_line(color: TestColor) -> Bool {
 
 test "the lines cross on the chosen trail's first print, and its others can be counted from there" {
   set_time_limit(120s)
-  picture = first_snowfalls[0].open()
+  picture = known_field("first").open()
   press_grid(picture.tab)
   expect lines_into(picture, 's') == (true, true) and lines_into(picture, 'n') == (false, true)
   for dx in [-0.5, 0.5] { expect is_line(color_at(picture, 'n', dx: dx, dy: 0.6)) }
@@ -35,7 +35,7 @@ test "the lines cross on the chosen trail's first print, and its others can be c
 
 test "the grid goes to a solved trail too" {
   set_time_limit(120s)
-  picture = first_snowfalls[0].open()
+  picture = known_field("first").open()
   press_grid(picture.tab)
   answer(picture.tab, "snow")
   picture.choose(1)
@@ -44,7 +44,7 @@ test "the grid goes to a solved trail too" {
 
 test "the squares grow with the ruler, and slide with the field as far as it goes" {
   set_time_limit(120s)
-  whole = first_snowfalls[2].open()
+  whole = known_field("third").open()
   tab = whole.tab
   press_grid(tab)
   for _ in 0..2 { tab.click("Closer") }
@@ -67,7 +67,7 @@ test "the squares grow with the ruler, and slide with the field as far as it goe
 
 test "the lines run along the uncovered keys at any turn, and none shows on a key" {
   set_time_limit(120s)
-  picture = first_snowfalls[9].open()
+  picture = known_field("tenth").open()
   tab = picture.tab
   answer(tab, "night")
   wait(4s)
@@ -95,7 +95,7 @@ test "the lines run along the uncovered keys at any turn, and none shows on a ke
 
 test "the grid is level however the view is turned, until a hint gives the angle away" {
   set_time_limit(120s)
-  picture = first_snowfalls[5].open()
+  picture = known_field("sixth").open()
   tab = picture.tab
   press_grid(tab)
   expect has_grid_on(picture, 'g')
@@ -123,7 +123,7 @@ fn darkest_in_print(picture: Picture, letter: u8) -> F64 {
 
 test "the grid changes nothing that's solid, and is fainter than the faintest print" {
   set_time_limit(120s)
-  picture = first_snowfalls[0].open()
+  picture = known_field("first").open()
   type_letters(picture.tab, "sn")
   wait(400ms)
 
@@ -145,10 +145,10 @@ test "the grid changes nothing that's solid, and is fainter than the faintest pr
 
 test "on every morning, the lines stand out from the snow all round the field" {
   set_time_limit(120s)
-  day = each(first_snowfalls)
-  picture = day.open()
+  known = each(first_fields)
+  picture = known.open()
   press_grid(picture.tab)
-  ends = line_ends(picture, day.trails[0], 0.0, 0.0)
+  ends = line_ends(picture, known.trails[0], 0.0, 0.0)
   expect ends.size > 20
   for (x, y) in ends {
     (line, snow) =

@@ -1,5 +1,5 @@
 import test_tabs { wait }
-import ../helpers/fields { Day, first_snowfalls, other_turns }
+import ../helpers/fields { KnownField, first_fields, known_field, other_turns }
 import ../helpers/page { answer }
 import ../helpers/pixels {
   color_along_hop, color_at, color_facing, deep_prints, faint_prints, inks, is_about, letters_of,
@@ -18,9 +18,9 @@ fn without(letters: Str, left_out: Str) -> Text {
 
 test "on every morning, each trail's prints are on its keys, and only doubled letters' are deep" {
   set_time_limit(120s)
-  day = each(first_snowfalls + other_turns)
-  picture = day.open()
-  for at, landed in day.landed() {
+  known = each(first_fields + other_turns)
+  picture = known.open()
+  for at, landed in known.landed() {
     picture.choose(at + 1)
     expect deep_prints(picture) == doubled(landed)
     expect shallow_prints(picture) == without(landed, doubled(landed))
@@ -29,7 +29,7 @@ test "on every morning, each trail's prints are on its keys, and only doubled le
 }
 
 test "a doubled letter's print stays deep once its key is swept" {
-  picture = first_snowfalls[0].open()
+  picture = known_field("first").open()
   picture.choose(3)
   for _ in 0..4 { picture.tab.click("Hint") }
   wait(2s)
@@ -38,13 +38,13 @@ test "a doubled letter's print stays deep once its key is swept" {
 }
 
 test "a doubled letter's print stays deep when the trail comes back to its key" {
-  picture = Day { morning: "third", snowfall: 24, trails: "stove cheese sau-cer" }.open()
+  picture = KnownField { morning: "third", snowfall: 24, trails: "stove cheese sau-cer" }.open()
   picture.choose(2)
   expect deep_prints(picture) == "e" and shallow_prints(picture) == "chs"
 }
 
 test "a doubled letter's print is deep when the trail has been on its key before" {
-  picture = Day {
+  picture = KnownField {
     morning: "eighth",
     snowfall: 22,
     degrees: 66,
@@ -56,7 +56,7 @@ test "a doubled letter's print is deep when the trail has been on its key before
 
 // A deep print is the wider, so it would show round the edge of a shallow one that covered it.
 test "another trail's deep print doesn't show from under one of the chosen trail's" {
-  picture = first_snowfalls[1].open()
+  picture = known_field("second").open()
 
   // LLAMA's L is deep, and WOLF's isn't.
   expect color_at(picture, 'l', dy: -0.36).a > 0
@@ -65,16 +65,16 @@ test "another trail's deep print doesn't show from under one of the chosen trail
 }
 
 test "a doubled letter's print is the darker on a trail that isn't chosen, too" {
-  picture = first_snowfalls[0].open()
+  picture = known_field("first").open()
   expect letters_where(picture, 0.0, 0.0, color => 80 < color.a < 250 and color.r < 130) == "l"
 }
 
 test "an arrow in the trail's color follows each hop, whichever way the keyboard is turned" {
   set_time_limit(120s)
-  day = each(other_turns)
-  picture = day.open()
+  known = each(other_turns)
+  picture = known.open()
   picture.choose(3)
-  landed = day.landed()[2]
+  landed = known.landed()[2]
   for at in 1..landed.size {
     expect color_along_hop(picture, landed[at - 1], landed[at]) == inks[2]
   }
@@ -82,12 +82,12 @@ test "an arrow in the trail's color follows each hop, whichever way the keyboard
 
 test "the arrowheads and the toes point the way that the robin went" {
   set_time_limit(120s)
-  day = each(first_snowfalls[0], first_snowfalls[11], other_turns[0])
-  picture = day.open()
+  known = each(known_field("first"), known_field("twelfth"), known_field("sixth", snowfall: 4))
+  picture = known.open()
   picture.tab.resize(1280, 800, pixel_ratio: 2.0)
   picture.choose(2)
   picture.choose(1)
-  word = day.landed()[0]
+  word = known.landed()[0]
   for (from, to) in [(word[0], word[1]), (word[word.size - 2], word[word.size - 1])] {
     expect color_along_hop(picture, from, to, ahead: -0.04, left: 0.075) == inks[0]
     expect color_along_hop(picture, from, to, ahead: 0.17, left: 0.075) != inks[0]
@@ -101,7 +101,7 @@ test "the arrowheads and the toes point the way that the robin went" {
 }
 
 test "a solved trail's prints are swept away, even while it's chosen" {
-  picture = first_snowfalls[0].open()
+  picture = known_field("first").open()
   answer(picture.tab, "snow")
   wait(4s)
   picture.choose(1)
