@@ -1,6 +1,6 @@
 import test_tabs { css, wait }
 import ./helpers/fields { known_field }
-import ./helpers/page { answer, open_game, patterns, reply, slots, type_letters }
+import ./helpers/page { answer, choose_trail, open_game, patterns, reply, slots, type_letters }
 import ./helpers/pixels { swept_keys }
 
 with test_tabs
@@ -35,7 +35,7 @@ test "a morning with fewer trails can be opened from the last trail of one with 
   tab = open_game()
   tab.click("Mornings")
   tab.click("Morning 12, Birds, 0 stars")
-  tab.click(css("[role=tab]:nth-of-type(5)"))
+  choose_trail(tab, 5)
   tab.click("Mornings")
   tab.click("Morning 2, Animals, 0 stars")
   expect slots(tab) == "_____"

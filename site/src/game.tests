@@ -1,5 +1,8 @@
 import test_tabs { css, wait }
-import ./helpers/page { answer, choose_trail, open_game, open_morning, patterns, reply, slots, type_letters }
+import ./helpers/page {
+  answer, choose_trail, open_game, open_morning, open_save, patterns, reply, slots, type_letters,
+}
+import ./helpers/saves { save_from_the_first_release, save_from_when_words_repeated }
 
 with test_tabs
 
@@ -22,7 +25,7 @@ test "two tabs share a field, even when one solves what the other is typing" {
   wait(400ms)
   expect slots(second) == "SNOW"
   answer(second, "b")
-  second.click(css("[role=tab]:nth-of-type(3)"))
+  choose_trail(second, 3)
   answer(second, "chill")
   answer(first, "wind")
   wait(400ms)
@@ -33,10 +36,7 @@ test "two tabs share a field, even when one solves what the other is typing" {
 }
 
 test "a save from the first release is still read, with its moves and its stars" {
-  tab = open_game()
-  diaries = `[["first",{"snowfall":1,"moves":[],"best":2}],["second",{"snowfall":0,"moves":[{"guess":[0,"llama"]},{"hint":1}],"best":0}]]`
-  tab.store(:local, "tracks", `{"last_morning":"second","diaries":` + diaries + "}")
-  tab.reload()
+  tab = open_save(save_from_the_first_release)
   expect patterns(tab) == ["LLAMA", "W•A••L", "W•L•"]
   tab.click("Mornings")
   expect tab.is_visible("Morning 1, Wintry things, 2 stars")
@@ -44,10 +44,7 @@ test "a save from the first release is still read, with its moves and its stars"
 
 // Two of these words are in the morning's first field too.
 test "a save from when fresh snow repeated words has the same trails, angle, moves and stars" {
-  tab = open_game()
-  diaries = `[["ninth",{"snowfall":1,"moves":[{"guess":[0,"plane"]}],"best":2}]]`
-  tab.store(:local, "tracks", `{"last_morning":"ninth","diaries":` + diaries + "}")
-  tab.reload()
+  tab = open_save(save_from_when_words_repeated)
   expect patterns(tab) == ["PLANE", "•••••E", "•••+2", "•A•L•+2"]
   tab.click("Mornings")
   expect tab.is_visible("Morning 9, Going places, 2 stars")
@@ -105,7 +102,7 @@ test "the game goes on when storage is full" {
 test "an interrupted trail shows what's missing, and takes any word that fits" {
   tab = open_morning("fourth")
   expect patterns(tab) == ["•••••", "•••••", "••••", "•••+2"]
-  tab.click(css("[role=tab]:nth-of-type(4)"))
+  choose_trail(tab, 4)
   expect tab.count(css(".slots .flown")) == 2
   expect reply(tab) == "The robin flew off with 2 letters to go. Any word that fits will do."
   answer(tab, "spark")

@@ -2,10 +2,11 @@ import test_tabs { BrowserTab, TestColor, css, role, wait }
 import ./helpers/fields { known_field }
 import ./helpers/grid_lines { has_grid_on, has_no_grid }
 import ./helpers/page {
-  answer, open_game, open_morning, patterns, press_grid, reply, slots, type_letters,
+  answer, open_game, open_morning, open_save, patterns, press_grid, reply, slots, type_letters,
 }
 import ./helpers/picture { Picture }
 import ./helpers/pixels { deep_prints, has_prints_on }
+import ./helpers/saves { save_from_before_the_grid, saved_progress, saved_turns }
 import ./helpers/windows { smallest_windows }
 
 with test_tabs
@@ -73,11 +74,7 @@ test "the choice holds through a reload, and for another morning" {
 
 test "a save from before the grid opens with its answer, and no grid" {
   set_time_limit(120s)
-  tab = open_game()
-  diaries = `[["fourth",{"snowfall":0,"moves":[{"guess":[0,"petal"]}],"best":0}]]`
-  tab.store(:local, "tracks", `{"last_morning":"fourth","diaries":` + diaries + "}")
-  tab.reload()
-  wait(400ms)
+  tab = open_save(save_from_before_the_grid)
   expect patterns(tab)[0] == "PETAL" and has_no_grid(tab) and not is_pressed(tab)
 }
 
@@ -88,12 +85,12 @@ test "the button leaves the letters, the reply, the trail, the view and the save
   picture.choose(3)
   answer(tab, "robin")
   for key in [".", ".", "+"] { tab.press(key) }
-  saves = ["tracks", "turns"].map(key => tab.stored(:local, key))
+  saves = (saved_progress(tab), saved_turns(tab))
   for _ in 0..2 {
     press_grid(tab)
     expect slots(tab) == "ROBIN" and reply(tab) == "ROBIN would leave a different trail."
     expect has_prints_on(Picture { ..picture, degrees: -108.0, scale: 1.5 }, "per")
-    expect ["tracks", "turns"].map(key => tab.stored(:local, key)) == saves
+    expect (saved_progress(tab), saved_turns(tab)) == saves
   }
 }
 

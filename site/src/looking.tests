@@ -1,10 +1,13 @@
 import test_tabs { BrowserTab, css, wait }
 import ./helpers/fields { KnownField, known_field }
 import ./helpers/page {
-  answer, first_hop, open_game, open_morning, patterns, press_times, reply, slots,
+  answer, first_hop, open_game, open_morning, open_save, patterns, press_times, reply, slots,
 }
 import ./helpers/picture { Picture }
 import ./helpers/pixels { has_prints_on, shallow_prints, swept_keys }
+import ./helpers/saves {
+  save_from_when_words_repeated, saved_progress, saved_turns, unreadable_turns,
+}
 
 with test_tabs
 
@@ -52,18 +55,18 @@ test "the first five mornings don't turn, and nor does a finished field" {
 
   before = first_hop(tab)
   press_times(tab, ",", 3)
-  expect first_hop(tab) == before and tab.stored(:local, "turns") is none
+  expect first_hop(tab) == before and saved_turns(tab) is none
 }
 
 test "a turn in one tab shows in another, and leaves its letters, its reply and the save alone" {
   set_time_limit(120s)
   (first, second) = (open_morning("sixth"), open_game())
   answer(second, "grape")
-  before = first.stored(:local, "tracks")
+  before = saved_progress(first)
   press_times(first, ",", 6)
   expect first_hop(second) == "1.78 right, 0.94 up"
   expect slots(second) == "GRAPE" and reply(second) == "GRAPE would leave a different trail."
-  expect first.stored(:local, "tracks") == before
+  expect saved_progress(first) == before
 
   // Each acts before it has had a frame in which to draw the other's change.
   first.press(".")
@@ -76,7 +79,7 @@ test "a turn in one tab shows in another, and leaves its letters, its reply and 
 test "a turn that can't be read costs no progress, and the view turns when storage is full" {
   tab = open_morning("sixth")
   answer(tab, "guava")
-  tab.store(:local, "turns", `{"mornings":[["sixth",{"snowfall":0,"turn":360}]]}`)
+  tab.store(:local, "turns", unreadable_turns)
   tab.reload()
   tab.press("up")
   expect patterns(tab)[0] == "GUAVA" and first_hop(tab) == "2.01 right, 0.08 down"
@@ -150,11 +153,7 @@ test "a hint, an accepted word, a reload and a visit bring back the whole field,
 
 test "an old save opens unturned, and after Upright and Closer it reloads upright and whole" {
   set_time_limit(120s)
-  tab = open_game()
-  diaries = `[["ninth",{"snowfall":1,"moves":[{"guess":[0,"plane"]}],"best":2}]]`
-  tab.store(:local, "tracks", `{"last_morning":"ninth","diaries":` + diaries + "}")
-  tab.reload()
-  wait(400ms)
+  tab = open_save(save_from_when_words_repeated)
   trails = "plane bridge rou-te railw-ay"
   picture = KnownField { morning: "ninth", snowfall: 1, degrees: -105, trails }.shown_in(tab)
   expect swept_keys(picture) == "aelnp"

@@ -1,14 +1,12 @@
 import test_tabs { BrowserTab, css, wait }
 import ./helpers/fields { known_field }
-import ./helpers/page { answer, drag, first_hop, patterns, press_times, reply, slots, type_letters }
+import ./helpers/page {
+  answer, chosen_trail, drag, first_hop, patterns, press_times, reply, slots, type_letters,
+}
 import ./helpers/picture { Picture }
 import ./helpers/pixels { has_prints_on, shallow_prints, swept_keys }
 
 with test_tabs
-
-fn chosen(tab: BrowserTab) -> Text {
-  "{tab.texts(css("[aria-selected=true] .sr-only"))[0].cut(':').0}"
-}
 
 fn middle_of(tab: BrowserTab) -> (F64, F64) {
   box = tab.bounding_box(css("#marks"))
@@ -28,7 +26,7 @@ test "a drag turns the field about its middle and chooses nothing, and a tap the
   answer(tab, "wren")
   ((x, y), (middle_x, middle_y)) = (picture.place('m'), middle_of(tab))
   drag(tab, (x, y), (middle_x - (y - middle_y), middle_y + (x - middle_x)), is_touch: is_touch)
-  expect chosen(tab) == "Trail 1" and first_hop(tab) == "4.61 right, 3.58 up"
+  expect chosen_trail(tab) == 1 and first_hop(tab) == "4.61 right, 3.58 up"
   expect slots(tab) == "WREN" and reply(tab) == "WREN would leave a different trail."
   turned = Picture { ..picture, degrees: -28.0 }
   expect shallow_prints(turned) == "deov"
@@ -39,7 +37,7 @@ test "a drag turns the field about its middle and chooses nothing, and a tap the
     turned.click('m')
   }
 
-  expect chosen(tab) == "Trail 4"
+  expect chosen_trail(tab) == 4
 }
 
 test "a drag that comes back to its print chooses nothing, and Enter then checks the word" {
@@ -51,7 +49,7 @@ test "a drag that comes back to its print chooses nothing, and Enter then checks
   tab.finger_down(css("#marks"), x, y)
   for across in [60.0, 0.0] { tab.finger_move(css("#marks"), x + across, y) }
   tab.finger_up()
-  expect chosen(tab) == "Trail 1" and first_hop(tab) == "3.58 left, 4.61 up"
+  expect chosen_trail(tab) == 1 and first_hop(tab) == "3.58 left, 4.61 up"
   tab.press("enter")
   expect patterns(tab)[0] == "DOVE"
 }
@@ -68,7 +66,7 @@ test "while closer, a drag slides as far as the whole field showed, and no furth
   third = 1.0 / 3.0
   for (right, down) in [(1.0, 1.0), (-1.0, 1.0), (-1.0, -1.0), (1.0, -1.0)] {
     for _ in 0..5 { drag(tab, (x, y), (x - 150.0 * right, y - 110.0 * down)) }
-    expect first_hop(tab) == "3.58 left, 4.61 up" and chosen(tab) == "Trail 1"
+    expect first_hop(tab) == "3.58 left, 4.61 up" and chosen_trail(tab) == 1
 
     // DOVE has no prints in the corners, so this comes back by a known distance to find one.
     back = ((third * right - 0.1) * 1.5 * x, (third * down - 0.1) * 1.5 * y)
@@ -86,7 +84,7 @@ test "on the first morning a drag does nothing, and the wheel goes closer about 
   picture = Picture { ..known_field("first").open(), has_story: true }
   tab = picture.tab
   drag(tab, picture.place('l'), picture.place('c'))
-  expect shallow_prints(picture) == "nosw" and chosen(tab) == "Trail 1"
+  expect shallow_prints(picture) == "nosw" and chosen_trail(tab) == 1
   for pixels in [-30.0, -70.0, 55.0, 45.0] { roll_over(tab, "#marks", pixels) }
   expect tab.is_disabled("Further")
   for _ in 0..9 { roll_over(tab, ".story", -100.0) }
@@ -96,7 +94,7 @@ test "on the first morning a drag does nothing, and the wheel goes closer about 
   closer = Picture { ..picture, scale: 3.0, slid: (0.0, -0.25 + 0.3) }
   expect tab.is_disabled("Closer") and has_prints_on(closer, "snow")
   closer.click('h')
-  expect chosen(tab) == "Trail 3" and tab.is_disabled("Closer")
+  expect chosen_trail(tab) == 3 and tab.is_disabled("Closer")
   picture.choose(1)
   tab.click("Hint")
   wait(1s)
@@ -132,7 +130,7 @@ test "a pinch gives any size about the fingers, and neither turns nor chooses" {
   tab.finger_move(css("#marks"), x, y + 200.0)
   tab.finger_up()
   expect tab.is_disabled("Further")
-  expect first_hop(tab) == "3.58 left, 4.61 up" and chosen(tab) == "Trail 1"
+  expect first_hop(tab) == "3.58 left, 4.61 up" and chosen_trail(tab) == 1
 }
 
 test "a field that's finished while turned and closer comes upright and whole, and stays there" {

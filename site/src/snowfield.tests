@@ -1,6 +1,6 @@
 import test_tabs { TestColor, css, wait }
 import ./helpers/fields { KnownField, known_field }
-import ./helpers/page { answer, choose_trail, open_morning, slots, type_letters }
+import ./helpers/page { answer, choose_trail, chosen_trail, open_morning, slots, type_letters }
 import ./helpers/picture { Picture }
 import ./helpers/pixels {
   color_at, deep_prints, faint_prints, is_ink, letters_where, shallow_prints, swept_keys,
@@ -92,10 +92,9 @@ test "an interrupted trail has a tag for its missing letters, chosen or not, unt
 
 test "clicking a print chooses its trail, and clicking a shared one goes through them" {
   picture = known_field("first").open()
-  chosen = css("[aria-selected=true] .sr-only")
   for (letter, number) in [("l", 3), ("i", 2), ("i", 3), ("e", 3), ("s", 1)] {
     picture.click(letter[0])
-    expect picture.tab.has_text(chosen, "Trail {number}")
+    expect chosen_trail(picture.tab) == number
   }
 
   picture.click('d')

@@ -1,7 +1,7 @@
 // Whatever a player does at the desk, the boxes hold what they typed, and that's what is checked.
 import random
 import test_tabs { BrowserTab, css, wait }
-import ./helpers/page { choose_trail, open_game, reply, type_letters }
+import ./helpers/page { choose_trail, chosen_trail, open_game, reply, type_letters }
 import ./words { built_in }
 
 with test_tabs
@@ -109,7 +109,7 @@ fn Model.play(edit self, tab: BrowserTab, step: Step) {
     }
   }
 
-  expect tab.has_text(css("[aria-selected=true] .sr-only"), "Trail {@chosen + 1}")
+  expect chosen_trail(tab) == @chosen + 1
   expect tab.texts(css(".slots .typed")).join("") == @typed[@chosen].upper_ascii()
 }
 

@@ -1,5 +1,6 @@
 // Plays the game as a person would, and reads what the page says.
 import test_tabs { BrowserTab, css, open_blank_tab, open_tab, wait }
+import ./saves { save_on }
 
 pub fn open_game() -> BrowserTab {
   tab = open_tab("/")
@@ -8,16 +9,19 @@ pub fn open_game() -> BrowserTab {
   tab
 }
 
-// Opens the page for someone who was last on this morning, such as "sixth".
-pub fn open_morning(name: Str, snowfall: Int = 0, has_touch: Bool = false) -> BrowserTab {
+pub fn open_save(progress: Str, has_touch: Bool = false) -> BrowserTab {
   tab = open_blank_tab()
   if has_touch { tab.add_touch_screen() }
-  diary = "[\"{name}\",\{\"snowfall\":{snowfall}}]"
-  tab.store(:local, "tracks", "\{\"last_morning\":\"{name}\",\"diaries\":[{diary}]}")
+  tab.store(:local, "tracks", progress)
   tab.visit("/")
   tab.set_frame_rate(5)
   wait(400ms)
   tab
+}
+
+// Opens the page for someone who was last on this morning, such as "sixth".
+pub fn open_morning(name: Str, snowfall: Int = 0, has_touch: Bool = false) -> BrowserTab {
+  open_save(save_on(name, snowfall), has_touch: has_touch)
 }
 
 pub fn type_letters(tab: BrowserTab, letters: Str) {
@@ -36,6 +40,12 @@ pub fn press_times(tab: BrowserTab, key: Str, times: Int) {
 
 pub fn choose_trail(tab: BrowserTab, number: Int) {
   tab.click(css("[role=tab]:nth-of-type({number})"))
+}
+
+// The number of the trail whose tab is selected, from a name such as "Trail 2: 4 letters".
+pub fn chosen_trail(tab: BrowserTab) -> Int {
+  [name] = tab.texts(css("[aria-selected=true] .sr-only")) else panic("one tab should be selected")
+  name.cut(':').0.strip_prefix("Trail ")?.to_int() else panic("that isn't a trail's name")
 }
 
 pub fn press_grid(tab: BrowserTab) {
