@@ -1,6 +1,8 @@
 import test_tabs { BrowserTab, css, wait }
 import ./helpers/fields { first_fields }
-import ./helpers/page { answer, choose_trail, open_game, open_morning, patterns, reply, type_letters }
+import ./helpers/page {
+  answer, choose_trail, open_game, open_morning, patterns, reply, type_letters,
+}
 import ./helpers/windows { smallest_windows, tight_windows }
 
 with test_tabs

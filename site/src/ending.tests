@@ -1,5 +1,7 @@
 import test_tabs { BrowserTab, css }
-import ./helpers/page { answer, choose_trail, open_game, open_morning, patterns, reply, slots, type_letters }
+import ./helpers/page {
+  answer, choose_trail, open_game, open_morning, patterns, reply, slots, type_letters,
+}
 
 with test_tabs
 

@@ -1,9 +1,10 @@
-import test_tabs { TestColor, css, wait }
+import test_tabs { css, wait }
+import ./helpers/colors { cream, inks, is_ink, white }
 import ./helpers/fields { KnownField, known_field }
 import ./helpers/page { answer, choose_trail, chosen_trail, open_morning, slots, type_letters }
 import ./helpers/picture { Picture }
 import ./helpers/pixels {
-  color_at, deep_prints, faint_prints, is_ink, letters_where, shallow_prints, swept_keys,
+  color_at, deep_prints, faint_prints, letters_where, shallow_prints, swept_keys,
 }
 import ./helpers/windows { tight_windows }
 
@@ -75,18 +76,16 @@ test "the missing letters of an interrupted trail leave no prints" {
 
 test "an interrupted trail has a tag for its missing letters, chosen or not, until it's solved" {
   picture = known_field("third").open()
-  white = TestColor { r: 255, g: 255, b: 255, a: 255 }
-  amber = TestColor { r: 181, g: 98, b: 10, a: 255 }
   expect color_at(picture, 'k', dx: 0.39, dy: -0.39) == white
   choose_trail(picture.tab, 3)
   wait(400ms)
 
   // It makes way for the arrowhead of the hop from O to K.
-  expect color_at(picture, 'k', dx: 0.5, dy: 0.01) == amber
+  expect color_at(picture, 'k', dx: 0.5, dy: 0.01) == inks[2]
   answer(picture.tab, "cookie")
   wait(4s)
   for (dx, dy) in [(0.39, -0.39), (0.5, 0.01)] {
-    expect not [white, amber].has(color_at(picture, 'k', dx: dx, dy: dy))
+    expect not [white, inks[2]].has(color_at(picture, 'k', dx: dx, dy: dy))
   }
 }
 
@@ -197,8 +196,7 @@ test "swept keys show their own letters, and an arrow shows which way a hop goes
   picture = known_field("first").open()
 
   // The hop from O to W bows to its left, which is down the screen.
-  red = TestColor { r: 201, g: 47, b: 78, a: 255 }
-  expect color_at(picture, 'w', dx: 3.5, dy: 0.6) == red
+  expect color_at(picture, 'w', dx: 3.5, dy: 0.6) == inks[0]
   expect color_at(picture, 'w', dx: 3.5, dy: -0.6).a == 0
 
   answer(picture.tab, "snow")
@@ -236,7 +234,7 @@ test "another trail's print doesn't cover a swept key" {
   answer(picture.tab, "snow")
   choose_trail(picture.tab, 3)
   wait(4s)
-  expect color_at(picture, 'n', dy: 0.19) == TestColor { r: 248, g: 236, b: 210, a: 255 }
+  expect color_at(picture, 'n', dy: 0.19) == cream
 }
 
 // A field this narrow has the largest keys, which put its top row nearest to the story.

@@ -1,8 +1,13 @@
 import test_tabs { BoundingBox, css, role, wait }
+import ./helpers/colors { is_about, is_ink, white }
 import ./helpers/fields { known_field }
-import ./helpers/page { answer, first_hop, open_game, open_morning, patterns, press_times, reply, type_letters }
+import ./helpers/page {
+  answer, first_hop, open_game, open_morning, patterns, press_times, reply, type_letters,
+}
 import ./helpers/picture { Picture }
-import ./helpers/pixels { has_prints_on, is_about, is_ink, letters_of, letters_where, ruler_ends, shallow_prints, swept_keys }
+import ./helpers/pixels {
+  has_prints_on, letters_of, letters_where, ruler_ends, shallow_prints, swept_keys,
+}
 import ./helpers/windows { smallest_windows, tight_windows }
 
 with test_tabs
@@ -207,7 +212,7 @@ test "on the smallest phones, at every 15°, each print is in sight and nothing 
     for down in 0..160 by 7 {
       color =
         tab.color_at(css("#marks"), buttons.x - field.x + 1.0, buttons.y - field.y + F64(down))
-      expect not is_about(color, 255, 255, 255)
+      expect not is_about(color, white)
     }
   }
 }

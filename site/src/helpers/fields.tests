@@ -76,3 +76,12 @@ pub fn KnownField.open(self) -> Picture {
   if self == known_field("first") { return @shown_in(open_game()) }
   @shown_in(open_morning(@morning, snowfall: @snowfall))
 }
+
+// Small things are easier to read on a sharp screen. The canvas takes the new density when it's
+// next painted, so this goes to another trail and back.
+pub fn KnownField.open_sharply(self) -> Picture {
+  picture = @open()
+  picture.tab.resize(1280, 800, pixel_ratio: 2.0)
+  for number in [2, 1] { picture.choose(number) }
+  picture
+}

@@ -1,24 +1,7 @@
 // Reads the prints, the keys and the ruler back from the canvas.
 import test_tabs { BrowserTab, TestColor, css }
+import ./colors { deep_blue, is_about, is_cream, line_blue, shallow_blue }
 import ./picture { Picture }
-
-// The color of each trail, in order.
-pub const inks: List<TestColor> = [
-  TestColor { r: 201, g: 47, b: 78, a: 255 },
-  TestColor { r: 21, g: 128, b: 95, a: 255 },
-  TestColor { r: 181, g: 98, b: 10, a: 255 },
-  TestColor { r: 112, g: 72, b: 200, a: 255 },
-  TestColor { r: 26, g: 108, b: 194, a: 255 },
-]
-
-// Whether a color is solid, and within a few shades of this one.
-pub fn is_about(color: TestColor, r: Int, g: Int, b: Int) -> Bool {
-  color.a == 255 and [color.r - r, color.g - g, color.b - b].all(gap => gap.abs() <= 8)
-}
-
-pub fn is_ink(color: TestColor) -> Bool { color.a > 200 and color.r < 60 and color.b < 100 }
-
-fn is_cream(color: TestColor) -> Bool { color.a == 255 and color.r > 240 and color.b < 225 }
 
 pub fn color_at(picture: Picture, letter: u8, dx: F64 = 0.0, dy: F64 = 0.0) -> TestColor {
   (x, y) = picture.place(letter, dx: dx, dy: dy)
@@ -71,8 +54,8 @@ fn print_on(picture: Picture, letter: u8) -> Look? {
   beside = [0.05, 0.2].flat_map(far => [(far, 0.0), (-far, 0.0), (0.0, far), (0.0, -far)])
   for (dx, dy) in [(0.0, 0.0)] + beside {
     color = color_at(picture, letter, dx: dx, dy: dy)
-    if is_about(color, 196, 209, 238) { return :shallow }
-    if is_about(color, 53, 72, 138) { return :deep }
+    if is_about(color, shallow_blue) { return :shallow }
+    if is_about(color, deep_blue) { return :deep }
     if 80 < color.a < 250 and color.b > color.r + 20 { return :faint }
   }
 
@@ -111,7 +94,7 @@ pub fn ruler_ends(tab: BrowserTab) -> (Int, Int) {
   var bar = List<Int>()
   for x in 0..300 {
     color = tab.color_at(css("#marks"), F64(x) + 0.5, y)
-    is_bar = color.a > 200 and is_about(TestColor { ..color, a: 255 }, 76, 102, 168)
+    is_bar = color.a > 200 and is_about(TestColor { ..color, a: 255 }, line_blue)
 
     // While closer, a print further along may have the same color.
     if is_bar { bar.push(x) } else if not bar.is_empty() { break }

@@ -9,12 +9,9 @@ pub fn save_on(morning: Str, snowfall: Int) -> Text {
 }
 
 // These are just as earlier releases wrote them, and have to go on opening.
-pub const save_from_the_first_release =
-  `{"last_morning":"second","diaries":[["first",{"snowfall":1,"moves":[],"best":2}],["second",{"snowfall":0,"moves":[{"guess":[0,"llama"]},{"hint":1}],"best":0}]]}`
-pub const save_from_when_words_repeated =
-  `{"last_morning":"ninth","diaries":[["ninth",{"snowfall":1,"moves":[{"guess":[0,"plane"]}],"best":2}]]}`
-pub const save_from_before_the_grid =
-  `{"last_morning":"fourth","diaries":[["fourth",{"snowfall":0,"moves":[{"guess":[0,"petal"]}],"best":0}]]}`
+pub const save_from_the_first_release = `{"last_morning":"second","diaries":[["first",{"snowfall":1,"moves":[],"best":2}],["second",{"snowfall":0,"moves":[{"guess":[0,"llama"]},{"hint":1}],"best":0}]]}`
+pub const save_from_when_words_repeated = `{"last_morning":"ninth","diaries":[["ninth",{"snowfall":1,"moves":[{"guess":[0,"plane"]}],"best":2}]]}`
+pub const save_from_before_the_grid = `{"last_morning":"fourth","diaries":[["fourth",{"snowfall":0,"moves":[{"guess":[0,"petal"]}],"best":0}]]}`
 
 // A turn has to be less than 360.
 pub const unreadable_turns = `{"mornings":[["sixth",{"snowfall":0,"turn":360}]]}`

@@ -52,16 +52,10 @@ fn read_keys(picture: Picture, letters: Str, is_trodden: Bool = false) -> Text {
   writing
 }
 
-fn open_sharply(known: KnownField) -> Picture {
-  picture = known.open()
-  picture.tab.set_reduced_motion(true)
-  picture.tab.resize(1280, 800, pixel_ratio: 2.0)
-  picture
-}
-
 test "the keys that LLAMA sweeps read L, A and M" {
   set_time_limit(120s)
-  picture = open_sharply(known_field("second"))
+  picture = known_field("second").open_sharply()
+  picture.tab.set_reduced_motion(true)
   answer(picture.tab, "llama")
   picture.choose(1)
   expect read_keys(picture, "lam") == "LAM"
@@ -69,7 +63,8 @@ test "the keys that LLAMA sweeps read L, A and M" {
 
 test "each of the 26 keys shows its own letter, once a finished field is blown clear" {
   set_time_limit(120s)
-  tab = open_sharply(known_field("second")).tab
+  tab = known_field("second").open_sharply().tab
+  tab.set_reduced_motion(true)
   for word in ["llama", "weasel", "wolf"] { answer(tab, word) }
   wait(400ms)
   row = each("QWERTYUIOP", "ASDFGHJKL", "ZXCVBNM")
@@ -86,7 +81,8 @@ test "on a turned keyboard, a key shows its own letter beside a print, and witho
     ("eleventh", 77, -26, "quest wiz-ard mag-ic prin-ce", "qswizmg"),
   )
   known = KnownField { morning, snowfall, degrees, trails }
-  picture = open_sharply(known)
+  picture = known.open_sharply()
+  picture.tab.set_reduced_motion(true)
   for at, landed in known.landed() {
     picture.choose(at + 1)
     while not picture.tab.is_disabled("Hint") { picture.tab.click("Hint") }
@@ -101,7 +97,8 @@ test "on a turned keyboard, a key shows its own letter beside a print, and witho
 
 test "after Upright, NIGHT's keys read the right way up" {
   set_time_limit(120s)
-  picture = open_sharply(known_field("tenth"))
+  picture = known_field("tenth").open_sharply()
+  picture.tab.set_reduced_motion(true)
   answer(picture.tab, "night")
   picture.tab.click("Upright")
   picture.choose(3)

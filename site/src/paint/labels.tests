@@ -1,8 +1,9 @@
 import test_tabs { TestColor, css, wait }
+import ../helpers/colors { deep_blue, inks, is_about, shallow_blue, white }
 import ../helpers/fields { KnownField, known_field }
 import ../helpers/page { answer, drag }
 import ../helpers/picture { Picture }
-import ../helpers/pixels { color_at, color_on_key, inks, is_about, ruler_ends }
+import ../helpers/pixels { color_at, color_on_key, ruler_ends }
 import ../helpers/reader { Chart, capitals, figures }
 import ../viewpoint { Viewpoint }
 
@@ -18,17 +19,6 @@ test "the ruler is as long as the step from one key to the next, at any size" wi
     // It stays once a key has been uncovered.
     picture.tab.click("Hint")
   }
-}
-
-const white = TestColor { r: 255, g: 255, b: 255, a: 255 }
-
-// Small writing is easier to read on a sharp screen.
-fn open_sharply(known: KnownField) -> Picture {
-  picture = known.open()
-  picture.tab.resize(1280, 800, pixel_ratio: 2.0)
-  picture.choose(2)
-  picture.choose(1)
-  picture
 }
 
 fn height_of_tags(picture: Picture) -> F64 { (picture.key_size() * 0.26).clamp(15.0, 22.0) }
@@ -63,7 +53,7 @@ fn number_below(picture: Picture, letter: u8) -> Text {
 
 // Every tag of a field that's untouched, in order. Only their places come from the page's own code.
 fn read_tags(known: KnownField, chosen: Int) -> List<Text> {
-  picture = open_sharply(known)
+  picture = known.open_sharply()
   picture.choose(chosen + 1)
   box = picture.tab.bounding_box(css("#marks"))
   puzzle = known.puzzle()
@@ -76,7 +66,7 @@ fn read_tags(known: KnownField, chosen: Int) -> List<Text> {
 
 test "each interrupted trail's tag has its own count, whichever trail is chosen" with test_tabs {
   set_time_limit(120s)
-  picture = open_sharply(known_field("eleventh"))
+  picture = known_field("eleventh").open_sharply()
   for chosen in [0, 1, 3] {
     picture.choose(chosen + 1)
     for (at, letter, count) in [(1, 'a', 2), (2, 'n', 2), (3, 'c', 3)] {
@@ -89,7 +79,7 @@ test "each interrupted trail's tag has its own count, whichever trail is chosen"
 test "the largest count is shown, and stays while hints tell its letters" with test_tabs {
   set_time_limit(120s)
   trails = "queen thr-one treasu-re prin-cess"
-  picture = open_sharply(KnownField { morning: "eleventh", snowfall: 6, degrees: -106, trails })
+  picture = KnownField { morning: "eleventh", snowfall: 6, degrees: -106, trails }.open_sharply()
   expect count_beside(picture, 'n', inks[3]) == "+4"
   picture.choose(4)
   for _ in 0..6 { picture.tab.click("Hint") }
@@ -100,7 +90,7 @@ test "the largest count is shown, and stays while hints tell its letters" with t
 test "two trails that end on one key both show their counts" with test_tabs {
   set_time_limit(120s)
   trails = "wren eagle parr-ot ostr-ich fin-ch"
-  picture = open_sharply(KnownField { morning: "twelfth", snowfall: 2, degrees: 93, trails })
+  picture = KnownField { morning: "twelfth", snowfall: 2, degrees: 93, trails }.open_sharply()
   expect count_beside(picture, 'r', inks[2]) == "+2"
   expect count_beside(picture, 'r', inks[3], degrees: 15.0) == "+3"
 
@@ -114,7 +104,7 @@ test "two trails that end on one key both show their counts" with test_tabs {
 
 test "the chosen trail's prints are numbered in order, on a turned keyboard too" with test_tabs {
   set_time_limit(120s)
-  picture = open_sharply(each(known_field("first"), known_field("twelfth")))
+  picture = each(known_field("first"), known_field("twelfth")).open_sharply()
   expect picture.letters.bytes[..4].map(letter => number_below(picture, letter))
     == ["1", "2", "3", "4"]
 }
@@ -142,7 +132,7 @@ fn first_ring(picture: Picture, stretch: F64) -> Text {
 
 test "a ring shows the letter that was typed, and a doubled one twice" with test_tabs {
   set_time_limit(120s)
-  picture = open_sharply(known_field("first"))
+  picture = known_field("first").open_sharply()
   picture.choose(3)
   for letter in each("qwertyuiop", "asdfghjkl", "zxcvbnm").chars {
     picture.tab.press("escape")
@@ -196,7 +186,7 @@ test "the missing letters get no numbers, which would give away their keys" with
 
 test "a count doesn't hide the number of a print on the next key" with test_tabs {
   set_time_limit(120s)
-  picture = open_sharply(known_field("third"))
+  picture = known_field("third").open_sharply()
   picture.tab.resize(360, 640, pixel_ratio: 2.0)
   wait(4s)
 
@@ -210,8 +200,8 @@ test "on a phone, no tag hides a deep print or its neighbor" with test_tabs {
   picture.tab.resize(360, 640, pixel_ratio: 2.0)
   picture.choose(2)
   wait(4s)
-  expect is_about(color_at(picture, 'r'), 53, 72, 138)
-  expect is_about(color_at(picture, 't'), 196, 209, 238)
+  expect is_about(color_at(picture, 'r'), deep_blue)
+  expect is_about(color_at(picture, 't'), shallow_blue)
 }
 
 test "a print's number doesn't hide the letter on its swept key, when that's upside down"

@@ -1,8 +1,8 @@
 import test_tabs { TestColor, css, wait }
+import ../helpers/colors { is_ink }
 import ../helpers/fields { KnownField, known_field }
 import ../helpers/page { press_times, type_letters }
 import ../helpers/picture { Picture }
-import ../helpers/pixels { is_ink }
 
 with test_tabs
 

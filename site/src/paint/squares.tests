@@ -1,9 +1,10 @@
 import test_tabs { TestColor, css, wait }
+import ../helpers/colors { cream, is_about, line_blue }
 import ../helpers/fields { first_fields, known_field }
 import ../helpers/grid_lines { has_grid_on, line_ends }
 import ../helpers/page { answer, drag, press_grid, press_times, type_letters }
 import ../helpers/picture { Picture }
-import ../helpers/pixels { color_at, color_on_key, has_prints_on, is_about, ruler_ends }
+import ../helpers/pixels { color_at, color_on_key, has_prints_on, ruler_ends }
 
 with test_tabs
 
@@ -17,7 +18,7 @@ fn lines_into(picture: Picture, letter: u8) -> (Bool, Bool) {
 }
 
 fn is_line(color: TestColor) -> Bool {
-  25 <= color.a <= 70 and is_about(TestColor { ..color, a: 255 }, 76, 102, 168)
+  25 <= color.a <= 70 and is_about(TestColor { ..color, a: 255 }, line_blue)
 }
 
 test "the lines cross on the chosen trail's first print, and its others can be counted from there" {
@@ -83,8 +84,7 @@ test "the lines run along the uncovered keys at any turn, and none shows on a ke
 
     // Lines from E run under the middle of T, and under N a quarter of a key from its middle.
     for (letter, right, down) in [("t", 0.3, 0.0), ("n", 0.25, 0.25)] {
-      expect color_on_key(turned, letter[0], right, down)
-        == TestColor { r: 248, g: 236, b: 210, a: 255 }
+      expect color_on_key(turned, letter[0], right, down) == cream
     }
   }
 

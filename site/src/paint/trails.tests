@@ -1,9 +1,10 @@
 import test_tabs { wait }
+import ../helpers/colors { inks, is_about, line_blue }
 import ../helpers/fields { KnownField, first_fields, known_field, other_turns }
 import ../helpers/page { answer }
 import ../helpers/pixels {
-  color_along_hop, color_at, color_facing, deep_prints, faint_prints, inks, is_about, letters_of,
-  letters_where, shallow_prints, swept_keys,
+  color_along_hop, color_at, color_facing, deep_prints, faint_prints, letters_of, letters_where,
+  shallow_prints, swept_keys,
 }
 
 with test_tabs
@@ -83,10 +84,7 @@ test "an arrow in the trail's color follows each hop, whichever way the keyboard
 test "the arrowheads and the toes point the way that the robin went" {
   set_time_limit(120s)
   known = each(known_field("first"), known_field("twelfth"), known_field("sixth", snowfall: 4))
-  picture = known.open()
-  picture.tab.resize(1280, 800, pixel_ratio: 2.0)
-  picture.choose(2)
-  picture.choose(1)
+  picture = known.open_sharply()
   word = known.landed()[0]
   for (from, to) in [(word[0], word[1]), (word[word.size - 2], word[word.size - 1])] {
     expect color_along_hop(picture, from, to, ahead: -0.04, left: 0.075) == inks[0]
@@ -95,7 +93,7 @@ test "the arrowheads and the toes point the way that the robin went" {
     // These are along each foot's middle toe, which an arrow may cross.
     for left in [-0.122, 0.122] {
       toe = [0.11, 0.14, 0.17].map(ahead => color_facing(picture, from, to, ahead, left))
-      expect toe.any(color => is_about(color, 76, 102, 168))
+      expect toe.any(color => is_about(color, line_blue))
     }
   }
 }
