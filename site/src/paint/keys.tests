@@ -1,14 +1,35 @@
 import test_tabs { TestColor, css, wait }
+import ../helpers/colors { inks, is_ink }
 import ../helpers/fields { KnownField, known_field, other_turns }
 import ../helpers/page { answer }
 import ../helpers/picture { Picture }
-import ../helpers/pixels { color_on_key, letters_of, swept_keys }
+import ../helpers/pixels {
+  color_at, color_on_key, deep_prints, letters_of, shallow_prints, swept_keys,
+}
 import ../helpers/reader { capitals }
 
 with test_tabs
 
 // Another trail's faint wing marks may tint it.
 fn is_tan(color: TestColor) -> Bool { color.a == 255 and 185 < color.r < 210 and color.b < 160 }
+
+test "a solved word's keys appear under its prints, and the next trail's prints lie on them" {
+  picture = known_field("first").open()
+  expect swept_keys(picture) == ""
+  answer(picture.tab, "snow")
+  wait(4s)
+  expect swept_keys(picture) == "nosw"
+  expect shallow_prints(picture) == "dinw"
+}
+
+test "on a turned morning the prints and the swept keys are turned together" {
+  picture = known_field("sixth").open()
+  expect shallow_prints(picture) == "aguv"
+  answer(picture.tab, "guava")
+  wait(4s)
+  expect swept_keys(picture) == "aguv"
+  expect shallow_prints(picture) == "ael" and deep_prints(picture) == "p"
+}
 
 test "at any turn, a solved word uncovers just its own keys, and they lie at the keyboard's angle" {
   set_time_limit(120s)
@@ -50,6 +71,34 @@ fn read_keys(picture: Picture, letters: Str, is_trodden: Bool = false) -> Text {
   }
 
   writing
+}
+
+test "swept keys show their own letters, and an arrow shows which way a hop goes" {
+  picture = known_field("first").open()
+
+  // The hop from O to W bows to its left, which is down the screen.
+  expect color_at(picture, 'w', dx: 3.5, dy: 0.6) == inks[0]
+  expect color_at(picture, 'w', dx: 3.5, dy: -0.6).a == 0
+
+  answer(picture.tab, "snow")
+  wait(4s)
+
+  // In any font, an S has a stroke near its middle, and an O doesn't.
+  middle = [-0.08, -0.04, 0.0, 0.04]
+  expect middle.any(dy => is_ink(color_at(picture, 's', dy: dy)))
+  expect not middle.any(dy => is_ink(color_at(picture, 'o', dy: dy)))
+}
+
+test "a swept key's letter makes way for a print, and not for a letter that's missing" {
+  picture = known_field("third").open()
+  answer(picture.tab, "stove")
+  wait(4s)
+
+  // LADLE has a print on E, but the robin flew off before the E of COOKIE.
+  corner = [-0.32, -0.29, -0.26, -0.23]
+  expect corner.any(dx => is_ink(color_at(picture, 'e', dx: dx, dy: -0.26)))
+  picture.choose(3)
+  expect not corner.any(dx => is_ink(color_at(picture, 'e', dx: dx, dy: -0.26)))
 }
 
 test "the keys that LLAMA sweeps read L, A and M" {

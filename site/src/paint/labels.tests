@@ -1,7 +1,7 @@
 import test_tabs { TestColor, css, wait }
 import ../helpers/colors { deep_blue, inks, is_about, shallow_blue, white }
 import ../helpers/fields { KnownField, known_field }
-import ../helpers/page { answer, drag }
+import ../helpers/page { answer, choose_trail, drag }
 import ../helpers/picture { Picture }
 import ../helpers/pixels { color_at, color_on_key, ruler_ends }
 import ../helpers/reader { Chart, capitals, figures }
@@ -62,6 +62,22 @@ fn read_tags(known: KnownField, chosen: Int) -> List<Text> {
     ink = if tag.index == chosen { white } else { inks[tag.index] }
     read_pill(picture, figures, tag.patch.middle, tag.patch.stretch, ink)
   })
+}
+
+test "an interrupted trail has a tag for its missing letters, chosen or not, until it's solved"
+    with test_tabs {
+  picture = known_field("third").open()
+  expect color_at(picture, 'k', dx: 0.39, dy: -0.39) == white
+  choose_trail(picture.tab, 3)
+  wait(400ms)
+
+  // It makes way for the arrowhead of the hop from O to K.
+  expect color_at(picture, 'k', dx: 0.5, dy: 0.01) == inks[2]
+  answer(picture.tab, "cookie")
+  wait(4s)
+  for (dx, dy) in [(0.39, -0.39), (0.5, 0.01)] {
+    expect not [white, inks[2]].has(color_at(picture, 'k', dx: dx, dy: dy))
+  }
 }
 
 test "each interrupted trail's tag has its own count, whichever trail is chosen" with test_tabs {

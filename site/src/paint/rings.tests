@@ -3,6 +3,7 @@ import ../helpers/colors { is_ink }
 import ../helpers/fields { KnownField, known_field }
 import ../helpers/page { press_times, type_letters }
 import ../helpers/picture { Picture }
+import ../helpers/pixels { color_at, letters_where }
 
 with test_tabs
 
@@ -68,6 +69,40 @@ fn expect_angel_to_miss_couch(picture: Picture) {
   expect picture.rings("ang", 'c', turn: turn) == ["whole", "broken", "broken"]
   picture.retype("couch")
   expect picture.rings("cou", 'c') == ["whole", "whole", "whole"]
+}
+
+test "typed letters are sketched from the first print, and ring the prints that they land on" {
+  picture = known_field("first").open()
+  type_letters(picture.tab, "sni")
+  wait(400ms)
+  expect letters_where(picture, -0.38, 0.0, is_ink) == "ins"
+  expect picture.tab.count(css(".typed-hops line")) == 2
+
+  // D, M and P are each one key to the right of S, N and O.
+  for _ in 0..3 { picture.tab.press("backspace") }
+  type_letters(picture.tab, "dmp")
+  wait(400ms)
+  expect letters_where(picture, -0.38, 0.0, is_ink) == "nos"
+}
+
+test "a doubled letter is sketched with a second ring" {
+  picture = known_field("first").open()
+  picture.choose(3)
+  type_letters(picture.tab, "chill")
+  wait(400ms)
+  expect letters_where(picture, 0.44, 0.0, is_ink) == "l"
+}
+
+test "the rings don't give away a turned keyboard's angle, until a key does" {
+  picture = known_field("sixth").open()
+
+  // U to G is as long as G to U, which is this trail's first hop, but goes the other way.
+  type_letters(picture.tab, "ug")
+  wait(400ms)
+  expect letters_where(picture, -0.38, 0.0, is_ink) == "gu"
+  picture.tab.click("Hint")
+  wait(1s)
+  expect not is_ink(color_at(picture, 'u', dx: -0.38))
 }
 
 test "a ring that's 0.03 of a key off is broken on the smallest phone, turned or closer" {

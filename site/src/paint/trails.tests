@@ -1,7 +1,7 @@
 import test_tabs { wait }
-import ../helpers/colors { inks, is_about, line_blue }
+import ../helpers/colors { cream, inks, is_about, line_blue }
 import ../helpers/fields { KnownField, first_fields, known_field, other_turns }
-import ../helpers/page { answer }
+import ../helpers/page { answer, choose_trail }
 import ../helpers/pixels {
   color_along_hop, color_at, color_facing, deep_prints, faint_prints, letters_of, letters_where,
   shallow_prints, swept_keys,
@@ -15,6 +15,22 @@ fn doubled(letters: Str) -> Text {
 
 fn without(letters: Str, left_out: Str) -> Text {
   letters_of(letters.bytes.filter(it => not left_out.has(it)).utf8_lossy())
+}
+
+test "each print is drawn over the key for its letter, and the chosen trail's stand out" {
+  picture = known_field("first").open()
+  expect shallow_prints(picture) == "nosw"
+  expect deep_prints(picture) == ""
+  expect faint_prints(picture) == "cdhil"
+  expect color_at(picture, 'e').a == 0 and color_at(picture, 'm').a == 0
+}
+
+test "a doubled letter's print is drawn deeper" {
+  picture = known_field("first").open()
+  choose_trail(picture.tab, 3)
+  wait(400ms)
+  expect shallow_prints(picture) == "chi"
+  expect deep_prints(picture) == "l"
 }
 
 test "on every morning, each trail's prints are on its keys, and only doubled letters' are deep" {
@@ -70,6 +86,24 @@ test "a doubled letter's print is the darker on a trail that isn't chosen, too" 
   expect letters_where(picture, 0.0, 0.0, color => 80 < color.a < 250 and color.r < 130) == "l"
 }
 
+test "the missing letters of an interrupted trail leave no prints" {
+  // The third trail is the COOK of COOKIE.
+  picture = known_field("third").open()
+  choose_trail(picture.tab, 3)
+  wait(400ms)
+  expect shallow_prints(picture) == "ck" and deep_prints(picture) == "o"
+  expect color_at(picture, 'i', dy: -0.2).a < 255
+}
+
+test "wing marks are drawn beside the last print of an interrupted trail, and no other" {
+  picture = known_field("third").open()
+  choose_trail(picture.tab, 3)
+  wait(400ms)
+  around = [-0.2, -0.15, -0.1, -0.05]
+  expect around.any(dy => color_at(picture, 'k', dx: -0.55, dy: dy).a > 0)
+  expect not around.any(dy => color_at(picture, 'c', dx: -0.55, dy: dy).a > 0)
+}
+
 test "an arrow in the trail's color follows each hop, whichever way the keyboard is turned" {
   set_time_limit(120s)
   known = each(other_turns)
@@ -104,4 +138,12 @@ test "a solved trail's prints are swept away, even while it's chosen" {
   wait(4s)
   picture.choose(1)
   expect shallow_prints(picture) == "" and swept_keys(picture) == "nosw"
+}
+
+test "another trail's print doesn't cover a swept key" {
+  picture = known_field("first").open()
+  answer(picture.tab, "snow")
+  choose_trail(picture.tab, 3)
+  wait(4s)
+  expect color_at(picture, 'n', dy: 0.19) == cream
 }
