@@ -1,7 +1,9 @@
 import test_tabs { BrowserTab, css, wait }
+import ./helpers/fields { known_field }
 import ./helpers/page {
-  answer, choose_trail, open_game, open_morning, patterns, reply, slots, type_letters,
+  answer, choose_trail, first_hop, open_game, open_morning, patterns, reply, slots, type_letters,
 }
+import ./helpers/saves { saved_turns }
 
 with test_tabs
 
@@ -13,6 +15,21 @@ test "a word that fits is accepted, and its keys help with the next trail" {
   expect patterns(tab) == ["SNOW", "W•N•", "•••••"]
   expect slots(tab) == "W_N_"
   expect tab.texts(css(".keypad .swept")) == ["W", "O", "S", "N"]
+}
+
+test "the advice says how to start, that a trail has been read, and that they all have" {
+  tab = open_game()
+  expect reply(tab) == "Each print is on a key. Type the word that hops the same way."
+  answer(tab, "snow")
+  choose_trail(tab, 1)
+  expect reply(tab) == "You've read this trail. Choose another."
+  for (number, word) in [(2, "wind"), (3, "chill")] {
+    choose_trail(tab, number)
+    answer(tab, word)
+  }
+
+  choose_trail(tab, 1)
+  expect reply(tab) == "You've read every trail in this field."
 }
 
 test "a word can be tapped out, corrected and checked on the screen" {
@@ -197,6 +214,20 @@ test "a second press of Check, a second later, checks the next trail" {
   expect tab.texts(css(".awards li")) == ["All read", "1 miss", "No hints"]
 }
 
+test "choosing a trail by the arrow keys or by its print ends the pause after an accepted word" {
+  picture = known_field("first").shown_in(open_with_two_words())
+  tab = picture.tab
+  tab.press("enter")
+  if each("keys", "print") == "keys" {
+    for key in ["down", "up"] { tab.press(key) }
+  } else {
+    picture.click('d')
+  }
+
+  tab.press("enter")
+  expect reply(tab) == "Letter 1 of COLD disagrees with the swept keys."
+}
+
 test "Enter checks the word after going to another trail and back" {
   tab = open_game()
   type_letters(tab, "snow")
@@ -267,6 +298,21 @@ test "closing the help with Escape keeps the word" {
   expect tab.count(css(".legend li")) == 0 and slots(tab) == "SN__"
 }
 
+fn expect_sixth_morning_untouched(tab: BrowserTab) {
+  expect first_hop(tab) == "2.01 right, 0.08 down" and tab.is_disabled("Further")
+  expect slots(tab) == "_____" and saved_turns(tab) is none
+}
+
+test "keys change nothing in the game while the help is open, or with Ctrl or Alt" {
+  tab = open_morning("sixth")
+  tab.click("How to play")
+  for key in [".", "+", "s", "escape"] { tab.press(key) }
+  expect tab.count(css(".help")) == 0
+  expect_sixth_morning_untouched(tab)
+  for key in ["ctrl+=", "ctrl+.", "alt+s"] { tab.press(key) }
+  expect_sixth_morning_untouched(tab)
+}
+
 test "the help tells of each way to move the view, and of the grid" {
   tab = open_game()
   tab.press("?")
@@ -294,4 +340,20 @@ test "the angle is called unknown from the sixth morning, until a key is uncover
   expect tab.is_visible("Angle unknown")
   tab.click("Hint")
   expect not tab.is_visible("Angle unknown")
+}
+
+test "a miss leaves the angle unknown, a hint tells it, and fresh snow hides it again" {
+  set_time_limit(120s)
+  tab = open_morning("sixth")
+  answer(tab, "grape")
+  expect reply(tab) == "GRAPE would leave a different trail."
+  expect tab.is_visible("Angle unknown") and tab.is_disabled("Upright")
+  tab.click("Hint")
+  expect reply(tab) == "You brush the snow from under a print, and find G."
+  expect not tab.is_visible("Angle unknown")
+  tab.click("Upright")
+  expect first_hop(tab) == "1.75 right, 1 up"
+  for word in ["guava", "apple", "acorn"] { answer(tab, word) }
+  tab.click("Fresh snow")
+  expect tab.is_visible("Angle unknown") and tab.is_disabled("Upright")
 }

@@ -1,6 +1,7 @@
 import test_tabs { css, wait }
 import ./helpers/page {
-  answer, choose_trail, open_game, open_morning, open_save, patterns, reply, slots, type_letters,
+  answer, choose_trail, open_game, open_morning, open_save, patterns, reply, slots, trail_tab,
+  type_letters,
 }
 import ./helpers/saves { save_from_the_first_release, save_from_when_words_repeated }
 
@@ -118,4 +119,20 @@ test "hints tell an interrupted trail's missing letters, and the count of them s
   expect reply(tab) == "The robin's next letter would have been E."
   expect slots(tab) == "PRINCE__" and patterns(tab)[3] == "PRINC+3"
   expect tab.texts(css(".keypad .swept")) == ["R", "I", "P", "C", "N"]
+}
+
+test "a letter that a hint told isn't swept, and doesn't rule out another word that fits" {
+  tab = open_morning("fourth")
+  expect [1, 2, 3, 4].map(number => tab.name_of(trail_tab(number))) == [
+    "Trail 1: 5 letters",
+    "Trail 2: 5 letters",
+    "Trail 3: 4 letters",
+    "Trail 4: 5 letters, 2 missing",
+  ]
+  choose_trail(tab, 4)
+  for _ in 0..4 { tab.click("Hint") }
+  expect reply(tab) == "The robin's next letter would have been D."
+  answer(tab, "spark")
+  expect tab.name_of(trail_tab(4)) == "Trail 4: spark"
+  expect tab.texts(css(".keypad .swept")) == ["R", "P", "A", "S", "K"]
 }

@@ -1,6 +1,6 @@
 import test_tabs { css, wait }
 import ./helpers/fields { KnownField, known_field }
-import ./helpers/page { answer, choose_trail, chosen_trail, open_morning, slots }
+import ./helpers/page { answer, choose_trail, chosen_trail, open_game, open_morning, reply, slots }
 import ./helpers/picture { Picture }
 import ./helpers/pixels { shallow_prints, swept_keys }
 import ./helpers/windows { tight_windows }
@@ -95,6 +95,21 @@ test "with reduced motion, keys are uncovered at once" {
   answer(picture.tab, "snow")
   wait(400ms)
   expect swept_keys(picture) == "nosw"
+}
+
+test "the story shows until a key is uncovered, and again after fresh snow" {
+  set_time_limit(120s)
+  (tab, story) = (open_game(), css(".story"))
+  expect tab.is_visible(story)
+  answer(tab, "cold")
+  expect reply(tab) == "COLD would leave a different trail." and tab.is_visible(story)
+  tab.click("Hint")
+  expect not tab.is_visible(story)
+  tab.reload()
+  expect not tab.is_visible(story)
+  for word in ["snow", "wind", "chill"] { answer(tab, word) }
+  tab.click("Fresh snow")
+  expect tab.is_visible(story)
 }
 
 // A field this narrow has the largest keys, which put its top row nearest to the story.

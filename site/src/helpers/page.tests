@@ -38,9 +38,9 @@ pub fn press_times(tab: BrowserTab, key: Str, times: Int) {
   wait(400ms)
 }
 
-pub fn choose_trail(tab: BrowserTab, number: Int) {
-  tab.click(css("[role=tab]:nth-of-type({number})"))
-}
+pub fn trail_tab(number: Int) -> Text { css("[role=tab]:nth-of-type({number})") }
+
+pub fn choose_trail(tab: BrowserTab, number: Int) { tab.click(trail_tab(number)) }
 
 // The number of the trail whose tab is selected, from a name such as "Trail 2: 4 letters".
 pub fn chosen_trail(tab: BrowserTab) -> Int {
