@@ -6,6 +6,7 @@ import widgets/tooltips
 import ./calendar { Calendar }
 import ./commands { Shortcut, commands, other_pluses, slide_for }
 import ./desk { Desk }
+import ./enter
 import ./game
 import ./help { Help }
 import ./keyboard { Letter }
@@ -24,14 +25,11 @@ type Sheet = calendar | help
 var open_sheet: Sheet? = none
 var listener = shortcuts.Listener()
 
-// Typing moves the focus to the word, so that Enter checks it and doesn't press the last button.
 fn type_key(event: KeyEvent) {
   if event.ctrl or event.meta or event.alt { return }
   key = event.key.lower_ascii()
   if key == "backspace" {
     game.erase_letter()
-  } else if key == "enter" and event.target_is_self {
-    if not event.repeat { game.submit() }
   } else if key.size == 1 and Letter.of(key[0]) is some(letter) {
     game.add_letter(letter)
   } else {
@@ -39,7 +37,7 @@ fn type_key(event: KeyEvent) {
   }
 
   event.prevent_default()
-  Window.focus("word")
+  enter.focus_word()
 }
 
 fn run(shortcut: Shortcut) {
@@ -50,7 +48,7 @@ fn run(shortcut: Shortcut) {
     :clear_word => game.set_draft("")
     :look(change) => {
       looking.move(change)
-      Window.focus("word")
+      enter.focus_word()
     }
     :help => @open_sheet = :help
   }
@@ -60,10 +58,9 @@ fn run(shortcut: Shortcut) {
 fn slide_by_arrow(event: KeyboardEvent) {
   if not event.shift_key or event.ctrl_key or event.meta_key or event.alt_key { return }
   if @open_sheet is not none or looking.viewpoint.is_whole() { return }
-  looking.move(slide_for(event.key) else return)
+  run(:look(slide_for(event.key) else return))
   event.prevent_default()
   event.stop_propagation()
-  Window.focus("word")
 }
 
 view Page() {
@@ -73,6 +70,9 @@ view Page() {
     on.keydown={
       if @listener.press(event, commands + other_pluses) is some(shortcut) {
         run(shortcut)
+      } else if enter.is_stray(event) {
+        enter.check_on_enter(event)
+        enter.focus_word()
       } else {
         type_key(event)
       }

@@ -1,7 +1,8 @@
 import test_tabs { BrowserTab, css, wait }
 import ./helpers/fields { known_field }
 import ./helpers/page {
-  answer, choose_trail, first_hop, open_game, open_morning, patterns, reply, slots, type_letters,
+  answer, choose_trail, first_hop, open_game, open_morning, open_with_two_words, patterns, reply,
+  slots, type_letters,
 }
 import ./helpers/saves { saved_turns }
 
@@ -173,16 +174,6 @@ test "a second Enter changes nothing, and a solved trail takes no letters" {
   expect slots(tab) == "CHILL"
 }
 
-// SNOW is ready to be checked, and COLD has been left in the trail after it.
-fn open_with_two_words() -> BrowserTab {
-  tab = open_morning("first", has_touch: true)
-  choose_trail(tab, 2)
-  type_letters(tab, "cold")
-  choose_trail(tab, 1)
-  type_letters(tab, "snow")
-  tab
-}
-
 test "a double click, a double tap or two quick Enters check only one trail" {
   set_time_limit(120s)
   tab = open_with_two_words()
@@ -226,42 +217,6 @@ test "choosing a trail by the arrow keys or by its print ends the pause after an
 
   tab.press("enter")
   expect reply(tab) == "Letter 1 of COLD disagrees with the swept keys."
-}
-
-test "Enter checks the word after going to another trail and back" {
-  tab = open_game()
-  type_letters(tab, "snow")
-  choose_trail(tab, 2)
-  choose_trail(tab, 1)
-  tab.press("enter")
-  expect patterns(tab)[0] == "SNOW"
-}
-
-test "Enter checks the word after a click on the advice below it" {
-  tab = open_game()
-  type_letters(tab, "snow")
-  tab.click(css(".reply"))
-  tab.press("enter")
-  expect patterns(tab)[0] == "SNOW"
-}
-
-// Shift is still down for someone who types in capitals.
-test "Enter checks the word wherever the focus is, unless that's on a button for it to press" {
-  set_time_limit(120s)
-  tab = open_game()
-  for key in ["enter", "shift+enter"] {
-    for place in ["#word", "h1", ".field", "[aria-selected=true]", ".reply", ".keypad .erase"] {
-      tab.press("escape")
-      type_letters(tab, "sn")
-      tab.click(css(place))
-      tab.press(key)
-      expect (key, place, reply(tab)) == (key, place, "This trail needs 4 letters.")
-    }
-  }
-
-  type_letters(tab, "now")
-  tab.press_in("Hint", "enter")
-  expect reply(tab) == "You brush the snow from under a print, and find S."
 }
 
 test "each hint uncovers one more key of the chosen trail, until there are none left" {

@@ -2,6 +2,7 @@
 import icons { Icon }
 import widgets/tabs
 import ./ending { Ending }
+import ./enter
 import ./field { Track }
 import ./game
 import ./grid_button { GridButton }
@@ -10,23 +11,9 @@ import ./keypad { Keypad }
 import ./notices
 import ./paint/trails { trail_colors }
 
-// These give the focus back to the word, since their buttons may have just been disabled.
-fn check_word() {
-  game.submit()
-  Window.focus("word")
-}
-
 fn take_hint() {
   game.take_hint()
-  Window.focus("word")
-}
-
-// Unlike `on.keydown.enter`, this runs while Shift is down, as it is for someone typing capitals.
-// An Enter that's held may have been pressed on Closer or Further, so its repeats check nothing.
-fn check_on_enter(event: KeyEvent) {
-  if event.key != "Enter" { return }
-  event.prevent_default()
-  if not event.repeat { check_word() }
+  enter.focus_word()
 }
 
 pub view Desk() {
@@ -38,7 +25,7 @@ pub view Desk() {
     on.select={game.choose(value)}
     // The tabs don't report a press on the one that's already chosen.
     on.pointerdown={game.end_pause()}
-    on.keydown={check_on_enter(event)}
+    on.keydown={enter.check_on_enter(event)}
   >
     view label(index) {
       if game.field.tracks.get(index) is some(track) { <TrackLabel index={index} track={track}/> }
@@ -48,7 +35,7 @@ pub view Desk() {
     id="trails"
     class="answer"
     style.--trail={trail_colors[game.chosen]}
-    on.keydown={if event.target_is_self { check_on_enter(event) }}
+    on.keydown={if event.target_is_self { enter.check_on_enter(event) }}
   >
     <Slots/>
     <Reply/>
@@ -63,7 +50,7 @@ view Controls() {
     <button disabled={game.next_hint is none} on.click={take_hint()}>
       <Icon name={icons.brush}/>"Hint"
     </button>
-    <button class="primary" disabled={game.draft.is_empty()} on.click={check_word()}>
+    <button class="primary" disabled={game.draft.is_empty()} on.click={enter.check_word()}>
       "Check"
     </button>
   </div>
@@ -90,12 +77,12 @@ view Slots() {
   deep = trail.prints().filter(print => print.is_deep())
 
   <ol
-    id="word"
+    id={enter.word_id}
     class="slots"
     class.solved={game.track.answer is not none}
     tabindex="-1"
     aria-label="Your word"
-    on.keydown={check_on_enter(event)}
+    on.keydown={enter.check_on_enter(event)}
   >
     for at, known in game.field.known_letters(game.track) key at {
       <li

@@ -1,5 +1,6 @@
 // What takes the keypad's place once every trail is read.
 import icons { Icon }
+import ./enter
 import ./game
 import ./notices
 import ./mornings { Morning }
@@ -32,7 +33,7 @@ pub view Ending() {
     <button
       on.click={
         game.let_it_snow()
-        Window.focus("word")
+        enter.focus_word()
       }
     >
       <Icon name={icons.cloud_snow}/>"Fresh snow"
@@ -42,7 +43,7 @@ pub view Ending() {
         class="primary"
         on.click={
           game.open(next)
-          Window.focus("word")
+          enter.focus_word()
         }
       >
         "Next morning"<Icon name={icons.sunrise}/>

@@ -1,7 +1,45 @@
 import test_tabs { css, wait }
-import ./helpers/page { answer, choose_trail, open_game, patterns, reply, slots, type_letters }
+import ./helpers/page {
+  answer, choose_trail, open_game, open_with_two_words, patterns, reply, slots, type_letters,
+}
 
 with test_tabs
+
+test "Enter checks the word after going to another trail and back" {
+  tab = open_game()
+  type_letters(tab, "snow")
+  choose_trail(tab, 2)
+  choose_trail(tab, 1)
+  tab.press("enter")
+  expect patterns(tab)[0] == "SNOW"
+}
+
+test "Enter checks the word after a click on the advice below it" {
+  tab = open_game()
+  type_letters(tab, "snow")
+  tab.click(css(".reply"))
+  tab.press("enter")
+  expect patterns(tab)[0] == "SNOW"
+}
+
+// Shift is still down for someone who types in capitals.
+test "Enter checks the word wherever the focus is, unless that's on a button for it to press" {
+  set_time_limit(120s)
+  tab = open_game()
+  for key in ["enter", "shift+enter"] {
+    for place in ["#word", "h1", ".field", "[aria-selected=true]", ".reply", ".keypad .erase"] {
+      tab.press("escape")
+      type_letters(tab, "sn")
+      tab.click(css(place))
+      tab.press(key)
+      expect (key, place, reply(tab)) == (key, place, "This trail needs 4 letters.")
+    }
+  }
+
+  type_letters(tab, "now")
+  tab.press_in("Hint", "enter")
+  expect reply(tab) == "You brush the snow from under a print, and find S."
+}
 
 test "typing after a click in the header leaves Enter to check the word" {
   tab = open_game()
@@ -33,11 +71,7 @@ test "Next morning and Fresh snow give the focus to the word, so Enter presses n
 }
 
 test "an Enter that's held checks the word only once, wherever it's pressed" {
-  tab = open_game()
-  choose_trail(tab, 2)
-  type_letters(tab, "cold")
-  choose_trail(tab, 1)
-  type_letters(tab, "snow")
+  tab = open_with_two_words()
   tab.key_down("enter")
   wait(1s)
   tab.click(css(each("#word", "h1", ".reply", "[aria-selected=true]")))

@@ -1,5 +1,6 @@
 // A keyboard to type on, which is also the player's map of the buried one.
 import icons { Icon }
+import ./enter
 import ./game
 import ./keyboard { Letter, capital, key_of, quarters_per_key, rows }
 import ./trail { prints_of }
@@ -49,7 +50,7 @@ view Key(letter: Letter) {
     on.mousedown.prevent={}
     on.click={
       game.add_letter(letter)
-      Window.focus("word")
+      enter.focus_word()
     }
   >
     {capital(letter)}

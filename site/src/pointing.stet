@@ -1,6 +1,7 @@
 // What a mouse and fingers do to the view.
 import extra/gestures
 import ./dial { Dial }
+import ./enter
 import ./game
 import ./looking
 import ./vector { Vector }
@@ -39,5 +40,5 @@ pub fn roll_wheel(event: PointerEvent) {
   if game.field.is_solved() { return }
   event.prevent_default()
   looking.move(:follow(gestures.wheel(event, always_zooms: true)))
-  Window.focus("word")
+  enter.focus_word()
 }

@@ -3,6 +3,7 @@
 import browser
 import icons { Icon }
 import ./camera { Camera }
+import ./enter
 import ./game
 import ./grid { Grid }
 import ./grid_button
@@ -33,7 +34,7 @@ fn lift_pointer(event: PointerEvent) {
     game.choose(index)
   }
 
-  Window.focus("word")
+  enter.focus_word()
 }
 
 // The pointer is only a shortcut here. The keys can choose a trail and move the view too.

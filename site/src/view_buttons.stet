@@ -1,5 +1,6 @@
 // The buttons that move the view. They lie in a corner of the field that the camera keeps clear.
 import icons { Icon }
+import ./enter
 import ./game
 import ./looking
 import ./viewpoint { Change, can_turn, turn_step }
@@ -34,17 +35,15 @@ pub view ViewButtons() {
   </div>
 }
 
-// A pointer gives the focus back to the word, so that Enter checks it. Someone who came by Tab
-// stays on the button, to press it again, until it's disabled.
 fn press(change: Change, event: PointerEvent) {
   looking.move(change)
-  is_spent = match change {
+  is_now_disabled = match change {
     :closer => looking.viewpoint.is_closest()
     :further => looking.viewpoint.is_whole()
     else => false
   }
 
-  if event.click_count > 0 or is_spent { Window.focus("word") }
+  enter.focus_word_unless_tabbed(event, is_now_disabled: is_now_disabled)
 }
 
 view TurnButton(label: Str, icon: icons.Drawing, degrees: Int) {
@@ -56,7 +55,7 @@ view TurnButton(label: Str, icon: icons.Drawing, degrees: Int) {
 
     await sleep(wait_before_repeating)
     @has_repeated = true
-    Window.focus("word")
+    enter.focus_word()
     loop {
       looking.move(:turn(degrees))
       await sleep(time_between_repeats)
@@ -83,12 +82,9 @@ view TurnButton(label: Str, icon: icons.Drawing, degrees: Int) {
     on.pointerleave={@is_held = false}
     on.contextmenu.prevent={}
     on.click={
-      if @has_repeated and event.click_count > 0 {
-        Window.focus("word")
-      } else {
-        press(:turn(degrees), event)
-      }
-
+      ends_a_hold = @has_repeated and enter.is_by_pointer(event)
+      if not ends_a_hold { looking.move(:turn(degrees)) }
+      enter.focus_word_unless_tabbed(event)
       @has_repeated = false
     }
     on.keydown={

@@ -24,6 +24,16 @@ pub fn open_morning(name: Str, snowfall: Int = 0, has_touch: Bool = false) -> Br
   open_save(save_on(name, snowfall), has_touch: has_touch)
 }
 
+// SNOW is ready to be checked, and COLD has been left in the trail after it.
+pub fn open_with_two_words() -> BrowserTab {
+  tab = open_morning("first", has_touch: true)
+  choose_trail(tab, 2)
+  type_letters(tab, "cold")
+  choose_trail(tab, 1)
+  type_letters(tab, "snow")
+  tab
+}
+
 pub fn type_letters(tab: BrowserTab, letters: Str) {
   for letter in letters.chars { tab.press("{letter}") }
 }
