@@ -54,7 +54,11 @@ view Day(morning: Morning, on.open) {
   </button>
 }
 
+// A morning's fields are all turned or all straight, as `Morning.puzzle` claims, so the first of
+// each is asked as the site is built.
+const turned_mornings = Morning.all.filter(morning => morning.puzzle(0).is_turned())
+
 fn summary(morning: Morning) -> Text {
   flights = if morning.flights > 0 { ", {morning.flights} cut short" } else { "" }
-  "{morning.trails} trails{flights}{if morning.is_turned() { ", turned" } else { "" }}"
+  "{morning.trails} trails{flights}{if turned_mornings.has(morning) { ", turned" } else { "" }}"
 }

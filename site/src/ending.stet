@@ -22,7 +22,7 @@ pub view Ending() {
         text={if hints == 0 { "No hints" } else { hints.with_noun("hint", "hints") }}
       />
     </ul>
-    if game.puzzle.degrees != 0 { <p>{notices.describe_turn(game.puzzle.degrees)}</p> }
+    if game.puzzle.is_turned() { <p>{notices.describe_turn(game.puzzle.degrees)}</p> }
     if game.morning.next() is none {
       <p>
         "That was the last morning. You have {game.so_far.total_stars()} of {most_stars * Morning.all.size} stars."

@@ -76,6 +76,9 @@ pub fn Field.of(trails: [Trail], built_in: List<Letters>) -> Field? {
 
 pub fn Field.is_solved(self) -> Bool { @tracks.all(track => track.answer is not none) }
 
+// One uncovered key is enough to show which way up the keyboard is.
+pub fn Field.gives_angle_away(self) -> Bool { @swept.size > 0 }
+
 pub fn Field.swept_spots(self) -> List<Spot> {
   claim every letter: Letter { result.has(key_of(letter)) == @swept.has(letter) }
 

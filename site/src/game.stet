@@ -21,9 +21,7 @@ pub live snowfall = @so_far.diary(@morning).snowfall
 live untouched = @morning.puzzle(@snowfall)
 pub live puzzle = replay(@untouched, @so_far.diary(@morning).moves)
 pub live field = @puzzle.field
-
-// One uncovered key is enough to show which way up the keyboard is.
-pub live is_angle_known = not @morning.is_turned() or @field.swept.size > 0
+pub live is_angle_known = @puzzle.is_angle_known()
 
 // The index of the track that the player is working on.
 pub var chosen = first_unsolved()

@@ -29,7 +29,7 @@ pub fn Grid.on_field(field: Field, chosen: Int, camera: Camera) -> Grid? {
   if field.is_solved() { return none }
   Grid {
     crossing: camera.to_screen(Vector.at(field.tracks[chosen].trail.prints()[0].spot)),
-    angle: if field.swept.size > 0 { camera.angle } else { 0.0 },
+    angle: if field.gives_angle_away() { camera.angle } else { 0.0 },
     square_size: camera.key_size,
   }
 }

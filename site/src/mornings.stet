@@ -31,11 +31,13 @@ pub table Morning | theme: Theme | trails: Int | shortest: Int | longest: Int | 
 pub Morning is Json
 
 pub fn Morning.number(self) -> Int { Int(self) + 1 }
-pub fn Morning.is_turned(self) -> Bool { @most_turn > 0 }
 pub fn Morning.next(self) -> Morning? { Morning.all.get(Int(self) + 1) }
 
 // A field as the player finds it. The keyboard is turned clockwise by `degrees`.
 pub data Puzzle { field: Field, degrees: Int }
+
+pub fn Puzzle.is_turned(self) -> Bool { @degrees != 0 }
+pub fn Puzzle.is_angle_known(self) -> Bool { not @is_turned() or @field.gives_angle_away() }
 
 // Even the hardest morning takes a few hundred tries at most.
 const most_tries = 20_000

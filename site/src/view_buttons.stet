@@ -3,35 +3,37 @@ import icons { Icon }
 import ./enter
 import ./game
 import ./looking
-import ./viewpoint { Change, can_turn, turn_step }
+import ./viewpoint { Change, buttons_for, turn_step }
 
 const wait_before_repeating = 400ms
 const time_between_repeats = 60ms
 
 pub view ViewButtons() {
   <div class="view-buttons" role="group" aria-label="View">
-    if can_turn(game.puzzle) {
-      <TurnButton label="Turn left" icon={icons.rotate_ccw} degrees={-turn_step}/>
-      <TurnButton label="Turn right" icon={icons.rotate_cw} degrees={turn_step}/>
-      <ViewButton
-        label="Upright"
-        icon={icons.keyboard}
-        disabled={not game.is_angle_known}
-        on.click={press(:upright, event)}
-      />
+    for button in buttons_for(game.puzzle) {
+      match button {
+        :turn_left => <TurnButton label="Turn left" icon={icons.rotate_ccw} degrees={-turn_step}/>
+        :turn_right => <TurnButton label="Turn right" icon={icons.rotate_cw} degrees={turn_step}/>
+        :upright => <ViewButton
+          label="Upright"
+          icon={icons.keyboard}
+          disabled={not game.is_angle_known}
+          on.click={press(:upright, event)}
+        />
+        :closer => <ViewButton
+          label="Closer"
+          icon={icons.zoom_in}
+          disabled={looking.viewpoint.is_closest()}
+          on.click={press(:closer, event)}
+        />
+        :further => <ViewButton
+          label="Further"
+          icon={icons.zoom_out}
+          disabled={looking.viewpoint.is_whole()}
+          on.click={press(:further, event)}
+        />
+      }
     }
-    <ViewButton
-      label="Closer"
-      icon={icons.zoom_in}
-      disabled={looking.viewpoint.is_closest()}
-      on.click={press(:closer, event)}
-    />
-    <ViewButton
-      label="Further"
-      icon={icons.zoom_out}
-      disabled={looking.viewpoint.is_whole()}
-      on.click={press(:further, event)}
-    />
   </div>
 }
 

@@ -27,7 +27,14 @@ pub const turn_step = 5
 const closest = 3.0
 const scale_steps = [1.0, 1.5, 2.0, 2.5, closest]
 
-pub fn can_turn(puzzle: Puzzle) -> Bool { puzzle.degrees != 0 and not puzzle.field.is_solved() }
+pub type Button = turn_left | turn_right | upright | closer | further
+
+const zoom_buttons = [Button.closer, :further]
+
+// The view's buttons, from the top. ViewButtons shows these, and the camera leaves room for them.
+pub fn buttons_for(puzzle: Puzzle) -> [Button] {
+  if puzzle.is_turned() { Button.all } else { zoom_buttons }
+}
 
 pub fn Viewpoint.is_whole(self) -> Bool { @zoom.scale == 1.0 }
 pub fn Viewpoint.is_closest(self) -> Bool { @zoom.scale == closest }
@@ -67,9 +74,9 @@ pub fn Viewpoint.after(self, change: Change, puzzle: Puzzle, size: Vector) -> Vi
   if puzzle.field.is_solved() { return self }
   (scale, x, y) = (@zoom.scale, @zoom.x, @zoom.y)
   match change {
-    :turn(degrees) if can_turn(puzzle) =>
+    :turn(degrees) if puzzle.is_turned() =>
       @turned_to((@turn + degrees.floor_mod(360)) % 360, puzzle, size)
-    :upright if can_turn(puzzle) and puzzle.field.swept.size > 0 =>
+    :upright if puzzle.is_turned() and puzzle.is_angle_known() =>
       @turned_to((360 - puzzle.degrees.floor_mod(360)) % 360, puzzle, size)
     :turn(_) | :upright => self
     :closer => @zoomed(scale_steps.first_where(step => step > scale) else closest, x, y)
@@ -127,7 +134,7 @@ pub fn Viewpoint.degrees_shown(self, puzzle: Puzzle) -> Int {
 
 pub fn Viewpoint.camera(self, puzzle: Puzzle, size: Vector, has_story: Bool = false) -> Camera {
   angle = F64(@keyboard_degrees(puzzle)).to_radians()
-  corner = corner_for(if puzzle.degrees == 0 { 2 } else { 5 })
+  corner = corner_for(buttons_for(puzzle).size)
   whole = Camera.on_field(puzzle.field, angle, size, has_story: has_story, corner: corner)
   slide = Vector { x: (@zoom.x - 0.5) * size.x, y: (@zoom.y - 0.5) * size.y }
   Camera {
