@@ -1,8 +1,8 @@
 // One morning's field: its trails, the words found so far, and the keys that they've swept.
 import ./fairness { is_fair, stands_on }
 import ./keyboard { Letter, Letters, Spot, key_of }
+import ./rings { no_ring_is_broken_just_when_every_letter_lands, rings_for }
 import ./shape { fits }
-import ./sketch { no_ring_is_broken_just_when_every_letter_lands, sketch }
 import ./trail { Trail }
 
 // A trail, the word that was accepted for it, and how many missing letters hints have given away.
@@ -136,7 +136,7 @@ pub proof fn the_rings_foretell_the_verdict(
   require track.answer is none and field.built_in.has(word) and word.size == track.trail.word.size
 
   claim (field.judge(track, word) == :accepted)
-    == every ring in sketch(word, track.trail, is_angle_known) { not ring.is_broken }
+    == every ring in rings_for(word, track.trail, is_angle_known) { not ring.is_broken }
 
   no_ring_is_broken_just_when_every_letter_lands(word, track.trail, is_angle_known)
   if every position in 0..track.trail.landed {

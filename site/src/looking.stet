@@ -2,7 +2,7 @@
 import storage
 import extra/zoomable/zoom { Zoom }
 import ./game
-import ./turns { Turns }
+import ./saved_turns { Turns }
 import ./vector { Vector }
 import ./viewpoint { Change, Viewpoint }
 

@@ -6,7 +6,8 @@ import ./helpers/page {
 import ./helpers/picture { Picture }
 import ./helpers/pixels { has_prints_on, shallow_prints, swept_keys }
 import ./helpers/saves {
-  save_from_when_words_repeated, saved_progress, saved_turns, unreadable_turns,
+  save_from_when_words_repeated, saved_progress, saved_turns, turns_from_an_earlier_release,
+  unreadable_turns,
 }
 
 with test_tabs
@@ -74,6 +75,13 @@ test "a turn in one tab shows in another, and leaves its letters, its reply and 
   press_times(first, ".", 5)
   for tab in [first, second] { expect patterns(tab)[0] == "GUAVA" }
   expect first_hop(first) == "2.01 right, 0.08 down"
+}
+
+test "a turn that an earlier release saved is still read" {
+  tab = open_morning("sixth")
+  tab.store(:local, "turns", turns_from_an_earlier_release)
+  tab.reload()
+  expect first_hop(tab) == "1.78 right, 0.94 up"
 }
 
 test "a turn that can't be read costs no progress, and the view turns when storage is full" {

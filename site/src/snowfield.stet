@@ -15,7 +15,7 @@ import ./paint/pen { fresh_pen }
 import ./paint/scene { Scene, paint_scene }
 import ./paint/snow { paint_snow }
 import ./pointing
-import ./sketch { sketch }
+import ./rings { rings_for }
 import ./stage { Stage }
 import ./vector { Vector }
 import ./view_buttons { ViewButtons }
@@ -130,7 +130,7 @@ fn scene_on(stage: Stage) -> Scene {
     stage,
     field: game.field,
     bold,
-    rings: sketch(typed, game.track.trail, game.is_angle_known),
+    rings: rings_for(typed, game.track.trail, game.is_angle_known),
     grid: if grid_button.has_grid {
       Grid.on_field(game.field, game.chosen, stage.camera)
     } else {

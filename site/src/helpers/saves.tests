@@ -13,6 +13,9 @@ pub const save_from_the_first_release = `{"last_morning":"second","diaries":[["f
 pub const save_from_when_words_repeated = `{"last_morning":"ninth","diaries":[["ninth",{"snowfall":1,"moves":[{"guess":[0,"plane"]}],"best":2}]]}`
 pub const save_from_before_the_grid = `{"last_morning":"fourth","diaries":[["fourth",{"snowfall":0,"moves":[{"guess":[0,"petal"]}],"best":0}]]}`
 
+// The sixth morning was left turned 30° to the left.
+pub const turns_from_an_earlier_release = `{"mornings":[["sixth",{"snowfall":0,"turn":330}]]}`
+
 // A turn has to be less than 360.
 pub const unreadable_turns = `{"mornings":[["sixth",{"snowfall":0,"turn":360}]]}`
 

@@ -1,9 +1,9 @@
-// The player's sketch, in ink over the snow.
+// The rings for the typed letters, in ink over the snow.
 import browser
 import math { tau }
 import ../camera { Camera }
 import ../keyboard { capital }
-import ../sketch { Ring }
+import ../rings { Ring }
 import ../tags { Patch, tag_height }
 import ../vector { Vector }
 import ./pen { Pen, paint_tag }
@@ -14,7 +14,7 @@ const ring_radius = 0.38
 // With more than this, a broken ring's gaps would be too small to see on a phone.
 const gaps = 6.0
 
-pub fn paint_sketch(pen: Pen, camera: Camera, rings: [Ring]) {
+pub fn paint_rings(pen: Pen, camera: Camera, rings: [Ring]) {
   radius = ring_radius * camera.key_size
   places = rings.map(ring => camera.to_screen(ring.point))
   pen.line_width = line_width(camera)
@@ -23,13 +23,13 @@ pub fn paint_sketch(pen: Pen, camera: Camera, rings: [Ring]) {
 
   // The broken rings go on top, so that a whole one on the same key can't fill their gaps, and its
   // letter can't hide them.
-  paint_rings(pen, camera, rings.filter(ring => not ring.is_broken))
-  paint_rings(pen, camera, rings.filter(ring => ring.is_broken))
+  paint_layer(pen, camera, rings.filter(ring => not ring.is_broken))
+  paint_layer(pen, camera, rings.filter(ring => ring.is_broken))
 }
 
 fn line_width(camera: Camera) -> F64 { (camera.key_size * 0.03).clamp(1.5, 3.0) }
 
-fn paint_rings(pen: Pen, camera: Camera, rings: [Ring]) {
+fn paint_layer(pen: Pen, camera: Camera, rings: [Ring]) {
   radius = ring_radius * camera.key_size
   for ring in rings {
     place = camera.to_screen(ring.point)

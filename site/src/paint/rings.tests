@@ -71,7 +71,7 @@ fn expect_angel_to_miss_couch(picture: Picture) {
   expect picture.rings("cou", 'c') == ["whole", "whole", "whole"]
 }
 
-test "typed letters are sketched from the first print, and ring the prints that they land on" {
+test "the rings for typed letters go from the first print, and ring the prints that they land on" {
   picture = known_field("first").open()
   type_letters(picture.tab, "sni")
   wait(400ms)
@@ -85,7 +85,7 @@ test "typed letters are sketched from the first print, and ring the prints that 
   expect letters_where(picture, -0.38, 0.0, is_ink) == "nos"
 }
 
-test "a doubled letter is sketched with a second ring" {
+test "a doubled letter has a second ring" {
   picture = known_field("first").open()
   picture.choose(3)
   type_letters(picture.tab, "chill")

@@ -1,14 +1,15 @@
 // Everything that's drawn over the snow, from the bottom layer to the top.
 import ../field { Field }
 import ../grid { Grid }
-import ../sketch { Ring }
+import ../rings { Ring }
 import ../stage { Stage }
-import ./bird { paint_robin }
+import ./grid as grid_painter { paint_grid }
 import ./keys { paint_keys, paint_letters, paint_puffs }
-import ./labels { paint_labels }
 import ./pen { Pen }
-import ./rings { paint_sketch }
-import ./squares { paint_grid }
+import ./rings as rings_painter { paint_rings }
+import ./robin { paint_robin }
+import ./ruler { paint_ruler }
+import ./tags { paint_tags }
 import ./trails { paint_trails }
 
 // `bold` is the index of the track that stands out.
@@ -21,8 +22,9 @@ pub fn paint_scene(pen: Pen, scene: Scene, seconds: F64) {
   paint_keys(pen, stage, field)
   paint_trails(pen, stage.camera, field, bold)
   paint_letters(pen, stage, if track.answer is none { track.trail.visible() } else { "" })
-  paint_sketch(pen, stage.camera, rings)
-  paint_labels(pen, stage.camera, field, bold)
+  paint_rings(pen, stage.camera, rings)
+  if not field.is_solved() { paint_ruler(pen, stage.camera) }
+  paint_tags(pen, stage.camera, field, bold)
   paint_puffs(pen, stage)
   if stage.robin() is some(pose) { paint_robin(pen, stage.camera, pose, seconds) }
 }

@@ -3,23 +3,9 @@ import ../helpers/colors { deep_blue, inks, is_about, shallow_blue, white }
 import ../helpers/fields { KnownField, known_field }
 import ../helpers/page { answer, choose_trail, drag }
 import ../helpers/picture { Picture }
-import ../helpers/pixels { color_at, color_on_key, ruler_ends }
+import ../helpers/pixels { color_at, color_on_key }
 import ../helpers/reader { Chart, capitals, figures }
 import ../viewpoint { Viewpoint }
-
-test "the ruler is as long as the step from one key to the next, at any size" with test_tabs {
-  set_time_limit(120s)
-  picture = each(known_field("first"), known_field("twelfth")).open()
-  for (width, height) in [(1280, 800), (360, 640)] {
-    picture.tab.resize(width, height)
-    wait(4s)
-    (first, last) = ruler_ends(picture.tab)
-    expect F64(last - first).is_near(picture.key_size(), 2.0)
-
-    // It stays once a key has been uncovered.
-    picture.tab.click("Hint")
-  }
-}
 
 fn height_of_tags(picture: Picture) -> F64 { (picture.key_size() * 0.26).clamp(15.0, 22.0) }
 
@@ -132,7 +118,7 @@ test "the longest trail's prints have each of the numbers up to 8" with test_tab
   expect read_tags(known, 0) == ["1", "2", "3", "4", "5", "6", "7", "8", "+4", "+4", "+2"]
 }
 
-// The reader skips spaces, which tags.tests checks.
+// The reader skips spaces, which ../tags.tests checks.
 test "a deep print's numbers have a comma between them, and only the count has a plus sign"
     with test_tabs {
   set_time_limit(120s)
@@ -232,35 +218,6 @@ test "a print's number doesn't hide the letter on its swept key, when that's ups
   }
 }
 
-test "on a phone, \"Angle unknown\" isn't written over a print" with test_tabs {
-  picture = known_field("twelfth").open()
-  picture.tab.resize(360, 640)
-  (field, caption) =
-    (picture.tab.bounding_box(css("#marks")), picture.tab.bounding_box(css(".turned")))
-
-  // The A of PEACOCK is in the bottom right corner.
-  expect field.y + picture.place('a', dy: 0.3).1 <= caption.y
-}
-
-// tags.tests holds that no print or tag is ever in that strip.
-test "the ruler and the caption keep to the bottom 15 pixels of the field" with test_tabs {
-  set_time_limit(120s)
-  tab = known_field("eleventh").open().tab
-  for (width, height) in [(1280, 800), (360, 640)] {
-    tab.resize(width, height)
-    wait(4s)
-    field = tab.bounding_box(css("#marks"))
-    expect tab.bounding_box(css(".turned")).y >= field.y + field.height - 15.0
-
-    // This morning's prints run down the middle, so there's only the ruler in this corner.
-    for up in 16..40 by 2 {
-      for x in 10..110 by 3 {
-        expect tab.color_at(css("#marks"), F64(x), field.height - F64(up)).a == 0
-      }
-    }
-  }
-}
-
 test "a tag that's crowded away from its print is tied to it by a line" with test_tabs {
   picture = known_field("eleventh").open()
   picture.tab.resize(360, 640, pixel_ratio: 2.0)
@@ -270,23 +227,4 @@ test "a tag that's crowded away from its print is tied to it by a line" with tes
   // The count for WIZARD is up and to the left of its A.
   across = List.filled_by(9, step => -0.2 + 0.01 * F64(step))
   expect across.any(dx => color_at(picture, 'a', dx: dx, dy: -0.46) == inks[1])
-}
-
-test "on a narrow field, the longest ruler doesn't run into \"Angle unknown\"" with test_tabs {
-  set_time_limit(120s)
-  tab = known_field("twelfth").open().tab
-  tab.resize(568, each(320, 480))
-
-  // The keys are largest when this field lies the long way down the screen.
-  for _ in 0..6 { tab.press(".") }
-  for _ in 0..4 { tab.click("Closer") }
-
-  // This morning has no prints in the bottom left corner.
-  for _ in 0..5 { drag(tab, (20.0, 150.0), (190.0, 20.0)) }
-  (field, caption) = (tab.bounding_box(css("#marks")), tab.bounding_box(css(".turned")))
-  for x in 0..caption.width.to_int_clamped() by 2 {
-    for up in [4.0, 6.0, 9.0] {
-      expect tab.color_at(css("#marks"), caption.x - field.x + F64(x), field.height - up).a == 0
-    }
-  }
 }

@@ -1,4 +1,4 @@
-// The trail that the typed letters would leave, laid over a real one for comparison.
+// The rings that show the trail that the typed letters would leave, laid over a real one.
 import ./keyboard { Letters }
 import ./shape { fits, lands, slides_over }
 import ./trail { Print, Trail, prints_of }
@@ -7,10 +7,10 @@ import ./vector { Vector }
 // A ring is broken unless it's exactly on the print that has its letter's number, or each of them.
 pub data Ring { point: Vector, letter: u8, is_deep: Bool, is_broken: Bool }
 
-// The sketch starts on the trail's first print, whatever its first letter is. While the keyboard's
-// angle is a secret, it's also turned to set off the same way. So it shows only what the player
+// The rings start on the trail's first print, whatever the first letter is. While the keyboard's
+// angle is a secret, they're also turned to set off the same way. So they show only what the player
 // could work out from the snow.
-pub fn sketch(typed: Letters, trail: Trail, is_angle_known: Bool) -> List<Ring> {
+pub fn rings_for(typed: Letters, trail: Trail, is_angle_known: Bool) -> List<Ring> {
   spec prints = prints_of(typed[..min(typed.size, trail.landed)])
   claim result.size == prints.size and every index, print in prints {
     result[index].is_broken
@@ -33,7 +33,7 @@ pub proof fn no_ring_is_broken_just_when_every_letter_lands(
   trail: Trail,
   is_angle_known: Bool,
 ) {
-  spec rings = sketch(typed, trail, is_angle_known)
+  spec rings = rings_for(typed, trail, is_angle_known)
   spec count = min(typed.size, trail.landed)
   claim (every ring in rings { not ring.is_broken })
     == every at in 0..count { lands(typed, trail, at, is_angle_known) }
@@ -57,8 +57,8 @@ pub proof fn a_broken_ring_tells_no_secret(
   require other.landed == trail.landed and fits(other.word, trail)
   require not is_angle_known or slides_over(other.word, trail)
 
-  spec rings = sketch(typed, trail, is_angle_known)
-  spec others = sketch(typed, other, is_angle_known)
+  spec rings = rings_for(typed, trail, is_angle_known)
+  spec others = rings_for(typed, other, is_angle_known)
   claim rings.size == others.size
     and every at, ring in rings { ring.is_broken == others[at].is_broken }
 

@@ -7,27 +7,28 @@ fn places(rings: [Ring]) -> List<(F64, F64)> {
 }
 
 test "the right word's rings lie on the prints" {
-  expect places(sketch("snow", Trail.whole("snow"), each(true, false)))
+  expect places(rings_for("snow", Trail.whole("snow"), each(true, false)))
     == [(1.25, 1.0), (5.75, 2.0), (8.0, 0.0), (1.0, 0.0)]
 }
 
 test "any other word starts on the first print, and goes its own way" {
-  expect places(sketch("col", Trail.whole("snow"), true)) == [(1.25, 1.0), (6.5, -1.0), (6.75, 0.0)]
+  expect places(rings_for("col", Trail.whole("snow"), true))
+    == [(1.25, 1.0), (6.5, -1.0), (6.75, 0.0)]
 }
 
 test "while the angle is a secret, the first hop goes the trail's way at its own length" {
-  expect places(sketch("rq", Trail.whole("weed"), false)) == [(1.0, 0.0), (4.0, 0.0)]
-  expect places(sketch("rq", Trail.whole("weed"), true)) == [(1.0, 0.0), (-2.0, 0.0)]
+  expect places(rings_for("rq", Trail.whole("weed"), false)) == [(1.0, 0.0), (4.0, 0.0)]
+  expect places(rings_for("rq", Trail.whole("weed"), true)) == [(1.0, 0.0), (-2.0, 0.0)]
 }
 
 test "there are no rings for no letters, or for those that the robin didn't land on" {
   trail = Trail { word: "cookie", landed: 4 }
-  expect sketch("", trail, false) == []
-  expect sketch("cookie", trail, true).map(ring => ring.is_deep) == [false, true, false]
+  expect rings_for("", trail, false) == []
+  expect rings_for("cookie", trail, true).map(ring => ring.is_deep) == [false, true, false]
 }
 
 fn broken_letters(typed: Letters, trail: Trail, is_angle_known: Bool) -> Text {
-  rings = sketch(typed, trail, is_angle_known)
+  rings = rings_for(typed, trail, is_angle_known)
   rings.filter(ring => ring.is_broken).map(ring => ring.letter).utf8_lossy()
 }
 
@@ -46,7 +47,7 @@ test broken_letters {
 
 // Goes by where the rings are drawn, which the code doesn't.
 fn expect_broken_just_when_off(typed: Letters, trail: Trail, is_angle_known: Bool) {
-  rings = sketch(typed, trail, is_angle_known)
+  rings = rings_for(typed, trail, is_angle_known)
   var index = -1, is_off = List.filled(rings.size, false)
   for at in 0..min(typed.size, trail.landed) {
     if at == 0 or typed[at] != typed[at - 1] { index += 1 }
