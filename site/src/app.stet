@@ -95,17 +95,21 @@ view Header() {
       <h2>{game.morning.theme.clue}</h2>
     </hgroup>
     <nav aria-label="Game">
-      <Tool label="Mornings" icon={icons.calendar_days} on.click={@open_sheet = :calendar}/>
-      <Tool
+      <HeaderButton label="Mornings" icon={icons.calendar_days} on.click={@open_sheet = :calendar}/>
+      <HeaderButton
         label={if sound.is_muted { "Turn sound on" } else { "Turn sound off" }}
         icon={if sound.is_muted { icons.volume_x } else { icons.volume_2 }}
         on.click={sound.toggle()}
       />
-      <Tool label="How to play" icon={icons.circle_question_mark} on.click={@open_sheet = :help}/>
+      <HeaderButton
+        label="How to play"
+        icon={icons.circle_question_mark}
+        on.click={@open_sheet = :help}
+      />
     </nav>
   </header>
 }
 
-view Tool(label: Str, icon: icons.Drawing, ...button) {
+view HeaderButton(label: Str, icon: icons.Drawing, ...button) {
   <button class="ghost icon" aria-label={label} data-tip={label} ...><Icon name={icon}/></button>
 }

@@ -1,7 +1,7 @@
 // One morning's field: its trails, the words found so far, and the keys that they've swept.
 import ./fairness { is_fair, stands_on }
 import ./keyboard { Letter, Letters, Spot, key_of }
-import ./rings { no_ring_is_broken_just_when_every_letter_lands, rings_for }
+import ./rings { no_ring_is_broken_just_when_all_are_on_prints, rings_for }
 import ./shape { fits }
 import ./trail { Trail }
 
@@ -138,20 +138,20 @@ pub proof fn the_rings_foretell_the_verdict(
   claim (field.judge(track, word) == :accepted)
     == every ring in rings_for(word, track.trail, is_angle_known) { not ring.is_broken }
 
-  no_ring_is_broken_just_when_every_letter_lands(word, track.trail, is_angle_known)
+  no_ring_is_broken_just_when_all_are_on_prints(word, track.trail, is_angle_known)
   if every position in 0..track.trail.landed {
-    shape.lands(word, track.trail, position, is_angle_known)
+    shape.is_on_print(word, track.trail, position, is_angle_known)
   } {
-    shape.a_word_whose_letters_all_land_fits(word, track.trail, is_angle_known)
+    shape.a_word_that_is_on_every_print_fits(word, track.trail, is_angle_known)
   }
 
   // The trail is fair, so a word that fits has the very letters that left the prints.
   if fits(word, track.trail) {
     prove stands_on(word, track.trail)
     prove every position in 0..track.trail.landed {
-      shape.lands(word, track.trail, position, is_angle_known)
+      shape.is_on_print(word, track.trail, position, is_angle_known)
     } by {
-      shape.letters_on_their_own_prints_land(word, track.trail, position, is_angle_known)
+      shape.the_robins_letters_are_on_their_prints(word, track.trail, position, is_angle_known)
     }
   }
 }

@@ -8,7 +8,7 @@ import ./paint/pen { fresh_pen }
 import ./paint/prints { paint_print, paint_wing_marks }
 import ./vector { Vector }
 
-table Mark   | name_shown: Str | meaning: Str {
+table Sample | name_shown: Str | meaning: Str {
   print      | "A print"       | "lies on the key for one letter."
   deep_print | "A deep print"  | "is a doubled letter."
   wing_marks | "Wing marks"    | "end a trail early. +2 means two letters are missing."
@@ -26,10 +26,10 @@ pub view Help(on.close) {
       "A robin has hopped out some words on a giant keyboard, and snow hides everything but its tracks. Work out each word from the direction and length of its hops. The morning's title is a clue."
     </p>
     <ul class="legend">
-      for mark in Mark.all {
+      for sample in Sample.all {
         <li>
-          <canvas aria-hidden="true" on.mount={keep_mark_painted(element, mark)}></canvas>
-          <span><strong>{mark.name_shown}</strong>" {mark.meaning}"</span>
+          <canvas aria-hidden="true" on.mount={keep_sample_painted(element, sample)}></canvas>
+          <span><strong>{sample.name_shown}</strong>" {sample.meaning}"</span>
         </li>
       }
     </ul>
@@ -41,48 +41,48 @@ pub view Help(on.close) {
     </p>
     <p>
       "On those mornings you can turn the view, with "
-      <Tool icon={icons.rotate_ccw} name="Turn left"/>
+      <ButtonName icon={icons.rotate_ccw} name="Turn left"/>
       " and "
-      <Tool icon={icons.rotate_cw} name="Turn right"/>
+      <ButtonName icon={icons.rotate_cw} name="Turn right"/>
       " or by dragging round the middle of the field. Hold a button to keep turning. Once a key is uncovered, "
-      <Tool icon={icons.keyboard} name="Upright"/>
+      <ButtonName icon={icons.keyboard} name="Upright"/>
       " lays the keyboard like the keypad. Each morning keeps its turn until fresh snow."
     </p>
     <p>
       "On any morning, "
-      <Tool icon={icons.zoom_in} name="Closer"/>
+      <ButtonName icon={icons.zoom_in} name="Closer"/>
       " and "
-      <Tool icon={icons.zoom_out} name="Further"/>
+      <ButtonName icon={icons.zoom_out} name="Further"/>
       " make the field up to three times its size and back, as does the wheel or a pinch. While you're closer, a drag slides the view, and so does Shift with an arrow key. A hint or an accepted word brings the whole field back. Looking never costs a star."
     </p>
     <p>
-      <Tool icon={icons.grid_3x3} name="Grid"/>
+      <ButtonName icon={icons.grid_3x3} name="Grid"/>
       " shows or hides squares of one key each, to count the hops by from the chosen trail's first print, and lines them up with the keys once one is uncovered."
     </p>
     <shortcuts.Sheet commands={commands}/>
   </dialog.Dialog>
 }
 
-view Tool(icon: icons.Drawing, name: Str) {
+view ButtonName(icon: icons.Drawing, name: Str) {
   <strong class="tool"><Icon name={icon}/>{name}</strong>
 }
 
 // The browser gives a canvas back blank after its graphics restart.
-fn keep_mark_painted(canvas: HTMLCanvasElement, mark: Mark) {
-  paint_mark(canvas, mark)
-  canvas.on_contextrestored(_ => paint_mark(canvas, mark))
+fn keep_sample_painted(canvas: HTMLCanvasElement, sample: Sample) {
+  paint_sample(canvas, sample)
+  canvas.on_contextrestored(_ => paint_sample(canvas, sample))
 }
 
-fn paint_mark(canvas: HTMLCanvasElement, mark: Mark) {
+fn paint_sample(canvas: HTMLCanvasElement, sample: Sample) {
   pen = fresh_pen(canvas, Vector { x: 120.0, y: 80.0 }) else return
   pen.translate(60.0, 40.0)
   pen.rotate((-90.0).to_radians())
-  if mark == :wing_marks {
+  if sample == :wing_marks {
     pen.scale(0.65, 0.65)
     paint_wing_marks(pen)
   } else {
     pen.scale(0.85, 0.85)
   }
 
-  paint_print(pen, mark == :deep_print)
+  paint_print(pen, sample == :deep_print)
 }

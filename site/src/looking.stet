@@ -14,9 +14,10 @@ pub live viewpoint = Viewpoint {
   zoom: @closeness,
 }
 
+// A pinch, the wheel and a closer turn are measured against this.
 var canvas_size = Vector { x: 1.0, y: 1.0 }
 
-pub fn fit_to(size: Vector) { @canvas_size = size }
+pub fn set_canvas_size(size: Vector) { @canvas_size = size }
 
 pub fn move(change: Change) {
   next = @viewpoint.after(change, game.puzzle, @canvas_size)

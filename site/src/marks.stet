@@ -41,10 +41,10 @@ pub fn marks_of(trail: Trail) -> List<Mark> {
   })
 }
 
-// The marks of a trail that isn't the chosen one. They're left off the chosen trail's keys, where
+// The marks of a trail that isn't the bold one. They're left off the bold trail's keys, where
 // a deep one could pass for its own, and off the swept keys.
-pub fn marks_beside(chosen: Trail, other: Trail, field: Field) -> List<Mark> {
-  claim every mark in result { is_left_by(mark, other) and not lands_on(chosen, mark.spot) }
+pub fn marks_beside(bold: Trail, other: Trail, field: Field) -> List<Mark> {
+  claim every mark in result { is_left_by(mark, other) and not lands_on(bold, mark.spot) }
   claim every mark in result {
     every letter in field.swept { mark.spot != key_of(letter) }
   }
@@ -52,11 +52,11 @@ pub fn marks_beside(chosen: Trail, other: Trail, field: Field) -> List<Mark> {
   claim every at in 0..other.landed {
     spec letter = Letter(other.word[at])
     field.swept.has(letter)
-      or lands_on(chosen, key_of(letter))
+      or lands_on(bold, key_of(letter))
       or any mark in result { mark.spot == key_of(letter) }
   }
 
-  taken = field.swept_spots() + marks_of(chosen).map(mark => mark.spot)
+  taken = field.swept_spots() + marks_of(bold).map(mark => mark.spot)
   marks_of(other).filter(mark => not taken.has(mark.spot))
 }
 

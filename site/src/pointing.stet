@@ -8,7 +8,7 @@ import ./vector { Vector }
 
 var pointers = gestures.Pointers.new()
 
-// There's none once a second finger lands, so the one that's left after a pinch turns nothing.
+// There's none once a second finger is down, so the one that's left after a pinch turns nothing.
 var dial: Dial? = none
 
 fn degrees_dragged(event: PointerEvent) -> Int {

@@ -1,6 +1,6 @@
 // The rings that show the trail that the typed letters would leave, laid over a real one.
 import ./keyboard { Letters }
-import ./shape { fits, lands, slides_over }
+import ./shape { fits, is_on_print, slides_over }
 import ./trail { Print, Trail, prints_of }
 import ./vector { Vector }
 
@@ -14,7 +14,7 @@ pub fn rings_for(typed: Letters, trail: Trail, is_angle_known: Bool) -> List<Rin
   spec prints = prints_of(typed[..min(typed.size, trail.landed)])
   claim result.size == prints.size and every index, print in prints {
     result[index].is_broken
-      == any at in print.from..print.to { not lands(typed, trail, at, is_angle_known) }
+      == any at in print.from..print.to { not is_on_print(typed, trail, at, is_angle_known) }
   }
 
   own = prints_of(typed[..min(typed.size, trail.landed)])
@@ -24,11 +24,11 @@ pub fn rings_for(typed: Letters, trail: Trail, is_angle_known: Bool) -> List<Rin
     point: Vector.at(real[0].spot) + (Vector.at(print.spot) - Vector.at(own[0].spot)).turned(turn),
     letter: typed[print.from],
     is_deep: print.is_deep(),
-    is_broken: not all_land(typed, trail, print, is_angle_known),
+    is_broken: not are_all_on_print(typed, trail, print, is_angle_known),
   })
 }
 
-pub proof fn no_ring_is_broken_just_when_every_letter_lands(
+pub proof fn no_ring_is_broken_just_when_all_are_on_prints(
   typed: Letters,
   trail: Trail,
   is_angle_known: Bool,
@@ -36,12 +36,12 @@ pub proof fn no_ring_is_broken_just_when_every_letter_lands(
   spec rings = rings_for(typed, trail, is_angle_known)
   spec count = min(typed.size, trail.landed)
   claim (every ring in rings { not ring.is_broken })
-    == every at in 0..count { lands(typed, trail, at, is_angle_known) }
+    == every at in 0..count { is_on_print(typed, trail, at, is_angle_known) }
 
   spec prints = prints_of(typed[..count])
   if every ring in rings { not ring.is_broken } {
     prove every index, print in prints {
-      every at in print.from..print.to { lands(typed, trail, at, is_angle_known) }
+      every at in print.from..print.to { is_on_print(typed, trail, at, is_angle_known) }
     }
   }
 }
@@ -63,18 +63,18 @@ pub proof fn a_broken_ring_tells_no_secret(
     and every at, ring in rings { ring.is_broken == others[at].is_broken }
 
   prove every at in 0..min(typed.size, trail.landed) {
-    lands(typed, trail, at, is_angle_known) == lands(typed, other, at, is_angle_known)
+    is_on_print(typed, trail, at, is_angle_known) == is_on_print(typed, other, at, is_angle_known)
   } by {
-    shape.trails_that_look_alike_are_landed_on_alike(typed, trail, other, at, is_angle_known)
+    shape.trails_that_look_alike_take_the_same_letters(typed, trail, other, at, is_angle_known)
   }
 }
 
-fn all_land(typed: Letters, trail: Trail, print: Print, is_angle_known: Bool) -> Bool {
+fn are_all_on_print(typed: Letters, trail: Trail, print: Print, is_angle_known: Bool) -> Bool {
   require 0 <= print.from and print.to <= min(typed.size, trail.landed)
-  claim result == every at in print.from..print.to { lands(typed, trail, at, is_angle_known) }
+  claim result == every at in print.from..print.to { is_on_print(typed, trail, at, is_angle_known) }
 
   for at in print.from..print.to {
-    if not lands(typed, trail, at, is_angle_known) { return false }
+    if not is_on_print(typed, trail, at, is_angle_known) { return false }
   }
 
   true

@@ -2,8 +2,8 @@
 import ./keyboard { Letter, Letters, key_of }
 import ./trail { Trail }
 
-part landing
 part fit_proofs
+part on_print
 
 // The way from one key to the next, which is at most from Q to P. A doubled letter goes nowhere.
 data Hop { dx: Int, dy: Int } where -36 <= dx <= 36 and -8 <= dy <= 8

@@ -113,7 +113,7 @@ fn animate(canvas: HTMLCanvasElement) {
     paint_scene(fresh_pen(canvas, size) else return, scene, now / 1000.0)
     painted = (scene, @wipes)
     @camera = stage.camera
-    looking.fit_to(size)
+    looking.set_canvas_size(size)
   }
 }
 

@@ -1,4 +1,4 @@
-// The tags that number the chosen trail's prints and count the interrupted trails' missing letters,
+// The tags that number the bold trail's prints and count the interrupted trails' missing letters,
 // and where on the canvas they go.
 import ./camera { Camera, caption_height }
 import ./field { Field, Track }
@@ -42,8 +42,8 @@ spec fn hides(top: Patch, bottom: Patch) -> Bool {
   across.hypot(top.middle.y - bottom.middle.y) < top.radius + bottom.radius
 }
 
-pub fn tags_on(field: Field, chosen: Int, camera: Camera) -> List<Tag> {
-  require 0 <= chosen < field.tracks.size
+pub fn tags_on(field: Field, bold: Int, camera: Camera) -> List<Tag> {
+  require 0 <= bold < field.tracks.size
 
   // Every interrupted trail has a count until it's solved.
   claim every index, track in field.tracks {
@@ -55,8 +55,8 @@ pub fn tags_on(field: Field, chosen: Int, camera: Camera) -> List<Tag> {
   // No other trail has one, and each has its own trail's count.
   claim every tag in result { tag.kind != :count or is_true_of(tag, field) }
 
-  // A print of the chosen trail is numbered just while it's in view.
-  claim every print in field.tracks[chosen].shown().prints() {
+  // A print of the bold trail is numbered just while it's in view.
+  claim every print in field.tracks[bold].shown().prints() {
     camera.shows(Vector.at(print.spot))
       == any tag in result { tag.kind == :number and tag.spot == print.spot }
   }
@@ -64,24 +64,24 @@ pub fn tags_on(field: Field, chosen: Int, camera: Camera) -> List<Tag> {
   // A plus sign only ever means missing letters.
   claim every tag in result { tag.kind == :count or not tag.text.has('+') }
 
-  // No tag hides another, or anything that the chosen trail is read by.
+  // No tag hides another, or anything that the bold trail is read by.
   claim every later in 0..result.size {
     every earlier in 0..later { not hides(result[later].patch, result[earlier].patch) }
   }
 
   claim every tag in result {
-    every clue in clues_to(field.tracks[chosen], field, camera) { not hides(tag.patch, clue) }
+    every clue in clues_to(field.tracks[bold], field, camera) { not hides(tag.patch, clue) }
   }
 
-  clues = clues_to(field.tracks[chosen], field, camera)
-  prints = field.tracks[chosen].shown().prints()
+  clues = clues_to(field.tracks[bold], field, camera)
+  prints = field.tracks[bold].shown().prints()
   var tags = List<Tag>()
   for at, print in prints {
     if prints[..at].any(earlier => earlier.spot == print.spot) { continue }
     if not camera.shows(Vector.at(print.spot)) { continue }
     text = numbers_at(prints, print.spot)
     patch = room_for(text, print.spot, :number, camera, clues, tags)
-    tags.push(Tag { kind: :number, index: chosen, spot: print.spot, text, patch })
+    tags.push(Tag { kind: :number, index: bold, spot: print.spot, text, patch })
   }
 
   for index, track in field.tracks {

@@ -47,10 +47,10 @@ fn top_left_of_buttons(puzzle: Puzzle, size: Vector) -> Vector {
   size - Vector { x: 37.0, y: if puzzle.degrees == 0 { 82.0 } else { 178.0 } }
 }
 
-fn expect_legible(puzzle: Puzzle, chosen: Int, size: Vector, turn: Turn = 0) {
+fn expect_legible(puzzle: Puzzle, bold: Int, size: Vector, turn: Turn = 0) {
   camera = Viewpoint { turn }.camera(puzzle, size)
-  tags = tags_on(puzzle.field, chosen, camera)
-  trail = puzzle.field.tracks[chosen].trail
+  tags = tags_on(puzzle.field, bold, camera)
+  trail = puzzle.field.tracks[bold].trail
 
   // The ruler and "Angle unknown" are written below this.
   strip = size.y - 15.0
@@ -92,12 +92,12 @@ fn expect_legible(puzzle: Puzzle, chosen: Int, size: Vector, turn: Turn = 0) {
 
 // Each trail is looked at before and after hints sweep its keys.
 fn expect_all_legible(puzzle: Puzzle, turn: Turn = 0) {
-  for chosen in 0..puzzle.field.tracks.size {
+  for bold in 0..puzzle.field.tracks.size {
     var hinted = copy puzzle
-    for _ in 0..8 { hinted.field.take_hint(chosen) }
+    for _ in 0..8 { hinted.field.take_hint(bold) }
     for size in canvases {
-      expect_legible(puzzle, chosen, size, turn: turn)
-      expect_legible(hinted, chosen, size, turn: turn)
+      expect_legible(puzzle, bold, size, turn: turn)
+      expect_legible(hinted, bold, size, turn: turn)
     }
   }
 }
@@ -157,20 +157,20 @@ test "a canvas with no room for the tags still gets them all" {
 
 type Tenths = Int where -10 <= it <= 10
 
-// Looks at each step closer, slid so far, on each canvas and with each trail chosen.
+// Looks at each step closer, slid so far, on each canvas and with each trail bold.
 fn each_closer_view(puzzle: Puzzle, turn: Turn, slide: Change, look: fn(Camera, Int)) {
   for size in canvases {
     var viewpoint = Viewpoint { turn }
     for _ in 0..4 {
       viewpoint = viewpoint.after(:closer, puzzle, size)
       camera = viewpoint.after(slide, puzzle, size).camera(puzzle, size)
-      for chosen in 0..puzzle.field.tracks.size { look(camera, chosen) }
+      for bold in 0..puzzle.field.tracks.size { look(camera, bold) }
     }
   }
 }
 
-fn expect_tagged(puzzle: Puzzle, chosen: Int, camera: Camera) {
-  (tags, size) = (tags_on(puzzle.field, chosen, camera), camera.size)
+fn expect_tagged(puzzle: Puzzle, bold: Int, camera: Camera) {
+  (tags, size) = (tags_on(puzzle.field, bold, camera), camera.size)
   buttons = top_left_of_buttons(puzzle, size)
   for tag in tags {
     Patch { middle, radius, stretch } = tag.patch
@@ -181,7 +181,7 @@ fn expect_tagged(puzzle: Puzzle, chosen: Int, camera: Camera) {
 
   expect tags.count(tag => tag.kind == :count)
     == puzzle.field.tracks.count(track => track.trail.missing() > 0)
-  for at, letter in puzzle.field.tracks[chosen].trail.visible().bytes {
+  for at, letter in puzzle.field.tracks[bold].trail.visible().bytes {
     place = camera.to_screen(Vector.at(key_of(letter)))
     is_in_view = 0.0 <= place.x <= size.x and 0.0 <= place.y <= size.y
     expect tags.any(tag => tag.kind == :number and tag.text.contains("{at + 1}")) == is_in_view
@@ -201,7 +201,7 @@ test "while closer, a number goes out of view with its print, and a count stays 
       puzzle,
       turn,
       :slide(F64(right), F64(down)),
-      (camera, chosen) => expect_tagged(puzzle, chosen, camera),
+      (camera, bold) => expect_tagged(puzzle, bold, camera),
     )
   }
 }
@@ -236,9 +236,9 @@ test "a count doesn't go far from the nearest place to its print that can be see
   )
   puzzle = morning.puzzle(snowfall)
   for slide in [Change.slide(-4.0, -7.0), :slide(-7.0, 0.0), :slide(0.0, -5.0), :slide(9.0, 9.0)] {
-    each_closer_view(puzzle, 0, slide, (camera, chosen) => {
+    each_closer_view(puzzle, 0, slide, (camera, bold) => {
       buttons = top_left_of_buttons(puzzle, camera.size)
-      for tag in tags_on(puzzle.field, chosen, camera) {
+      for tag in tags_on(puzzle.field, bold, camera) {
         print = camera.to_screen(Vector.at(tag.spot))
         y = print.y.clamp(0.0, camera.size.y - 15.0)
         x = print.x.clamp(0.0, if y > buttons.y { buttons.x } else { camera.size.x })

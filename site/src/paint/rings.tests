@@ -71,7 +71,7 @@ fn expect_angel_to_miss_couch(picture: Picture) {
   expect picture.rings("cou", 'c') == ["whole", "whole", "whole"]
 }
 
-test "the rings for typed letters go from the first print, and ring the prints that they land on" {
+test "the rings for typed letters go from the first print, and ring the prints that they reach" {
   picture = known_field("first").open()
   type_letters(picture.tab, "sni")
   wait(400ms)

@@ -12,7 +12,8 @@ import ./ruler { paint_ruler }
 import ./tags { paint_tags }
 import ./trails { paint_trails }
 
-// `bold` is the index of the track that stands out.
+// `bold` is the index of the track that stands out. That's the chosen one, except while the robin
+// hops along a word that was just accepted.
 pub data Scene { stage: Stage, field: Field, bold: Int, rings: List<Ring>, grid: Grid? }
 
 pub fn paint_scene(pen: Pen, scene: Scene, seconds: F64) {

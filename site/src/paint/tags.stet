@@ -7,9 +7,9 @@ import ../vector { Vector }
 import ./pen { Pen, paint_tag }
 import ./trails { trail_colors }
 
-// The other trails' tags are hollow, since they may be beside a print of the chosen one.
-pub fn paint_tags(pen: Pen, camera: Camera, field: Field, chosen: Int) {
-  tags = tags_on(field, chosen, camera)
+// The other trails' tags are hollow, since they may be beside a print of the bold one.
+pub fn paint_tags(pen: Pen, camera: Camera, field: Field, bold: Int) {
+  tags = tags_on(field, bold, camera)
   for tag in tags {
     if tag.tie(camera) is some(end) {
       paint_tie(pen, tag.patch.middle, end, trail_colors[tag.index])
@@ -17,7 +17,7 @@ pub fn paint_tags(pen: Pen, camera: Camera, field: Field, chosen: Int) {
   }
 
   for Tag { index, text, patch, .. } in tags {
-    paint_tag(pen, patch, text, trail_colors[index], is_hollow: index != chosen)
+    paint_tag(pen, patch, text, trail_colors[index], is_hollow: index != bold)
   }
 }
 

@@ -12,21 +12,21 @@ import ./prints { paint_print, paint_wing_marks }
 // Each trail of a field has its own color, in the order of the tracks.
 pub const trail_colors: List<Literal> = ["#c92f4e", "#15805f", "#b5620a", "#7048c8", "#1a6cc2"]
 
-// The chosen trail is drawn boldly, over the others. A solved trail's prints have been swept away,
+// The bold trail is drawn in full, over the others. A solved trail's prints have been swept away,
 // and only its hops are shown, along the word that was accepted.
-pub fn paint_trails(pen: Pen, camera: Camera, field: Field, chosen: Int) {
-  track = field.tracks[chosen]
+pub fn paint_trails(pen: Pen, camera: Camera, field: Field, bold: Int) {
+  track = field.tracks[bold]
   swept = field.swept_spots()
   pen.global_alpha = 0.45
   for index, other in field.tracks {
-    if index != chosen and other.answer is none {
+    if index != bold and other.answer is none {
       paint_marks(pen, camera, marks_beside(track.trail, other.trail, field), swept)
     }
   }
 
   pen.global_alpha = 1
   if track.answer is none { paint_marks(pen, camera, marks_of(track.trail), swept) }
-  paint_hops(pen, camera, track.shown().prints(), trail_colors[chosen])
+  paint_hops(pen, camera, track.shown().prints(), trail_colors[bold])
 }
 
 // A print on a swept key is a little patch of packed snow, beside the letter.

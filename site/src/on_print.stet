@@ -1,4 +1,4 @@
-// Whether a typed letter lands exactly on the print that has its number. A near miss can be a tiny
+// Whether a typed letter is exactly on the print that has its number. A near miss can be a tiny
 // part of a key, so this compares whole numbers, and not the places that the rings are drawn at.
 part of shape
 
@@ -37,7 +37,7 @@ fn bearing(letters: Letters, at: Int) -> (Int, Int) {
 
 // The typed letters start on the first print. While the angle is a secret, they also set off the
 // trail's way, so a letter has to be as far from the start as its print, and on the same bearing.
-pub fn lands(typed: Letters, trail: Trail, at: Int, is_angle_known: Bool) -> Bool {
+pub fn is_on_print(typed: Letters, trail: Trail, at: Int, is_angle_known: Bool) -> Bool {
   require 0 <= at < typed.size and at < trail.landed
   claim never panics
   claim terminates
@@ -61,14 +61,14 @@ pub spec fn slides_over(word: Letters, trail: Trail) -> Bool {
   every at in 0..trail.landed { offset(word, at) == offset(trail.word, at) }
 }
 
-pub proof fn a_word_whose_letters_all_land_fits(word: Letters, trail: Trail, is_angle_known: Bool) {
+pub proof fn a_word_that_is_on_every_print_fits(word: Letters, trail: Trail, is_angle_known: Bool) {
   require word.size == trail.word.size
-  require every at in 0..trail.landed { lands(word, trail, at, is_angle_known) }
+  require every at in 0..trail.landed { is_on_print(word, trail, at, is_angle_known) }
   claim fits(word, trail)
 
   // With the angle known, sliding is enough.
   if is_angle_known {
-    a_word_that_can_be_laid_over_a_trail_fits(word, trail, Turn { cos: 1, sin: 0, scale: 1 })
+    a_word_that_can_be_laid_over_a_trail_fits(word, trail, Rotation { cos: 1, sin: 0, scale: 1 })
     return
   }
 
@@ -76,21 +76,21 @@ pub proof fn a_word_whose_letters_all_land_fits(word: Letters, trail: Trail, is_
   spec first = first_move(word, trail.landed - 1)
   if first == 0 { return }
 
-  // The turn is the one that takes the trail's first hop onto the word's.
+  // The rotation is the one that takes the trail's first hop onto the word's.
   spec (a, to_a) = (offset(trail.word, first), offset(word, first))
-  one_hop_settles_the_turn(a, a, to_a, to_a)
-  prove every at in 0..trail.landed { places(turn_between(a, to_a), word, trail, at) } by {
+  one_hop_settles_the_rotation(a, a, to_a, to_a)
+  prove every at in 0..trail.landed { places(rotation_between(a, to_a), word, trail, at) } by {
     spec (b, to_b) = (offset(trail.word, at), offset(word, at))
     if at >= first {
       one_bearing_is_one_place(word, trail, at)
-      one_hop_settles_the_turn(a, b, to_a, to_b)
+      one_hop_settles_the_rotation(a, b, to_a, to_b)
     }
   }
 
-  a_word_that_can_be_laid_over_a_trail_fits(word, trail, turn_between(a, to_a))
+  a_word_that_can_be_laid_over_a_trail_fits(word, trail, rotation_between(a, to_a))
 }
 
-pub proof fn letters_on_their_own_prints_land(
+pub proof fn the_robins_letters_are_on_their_prints(
   word: Letters,
   trail: Trail,
   at: Int,
@@ -98,13 +98,13 @@ pub proof fn letters_on_their_own_prints_land(
 ) {
   require 0 <= at < trail.landed <= word.size
   require every earlier in 0..=at { word[earlier] == trail.word[earlier] }
-  claim lands(word, trail, at, is_angle_known)
+  claim is_on_print(word, trail, at, is_angle_known)
 
   prove first_move(word, at) == first_move(trail.word, at)
   prove bearing(word, at) == bearing(trail.word, at)
 }
 
-pub proof fn trails_that_look_alike_are_landed_on_alike(
+pub proof fn trails_that_look_alike_take_the_same_letters(
   typed: Letters,
   trail: Trail,
   other: Trail,
@@ -113,7 +113,8 @@ pub proof fn trails_that_look_alike_are_landed_on_alike(
 ) {
   require 0 <= at < typed.size and at < trail.landed and other.landed == trail.landed
   require fits(other.word, trail) and (not is_angle_known or slides_over(other.word, trail))
-  claim lands(typed, trail, at, is_angle_known) == lands(typed, other, at, is_angle_known)
+  claim is_on_print(typed, trail, at, is_angle_known)
+    == is_on_print(typed, other, at, is_angle_known)
 
   if is_angle_known {
     prove offset(other.word, at) == offset(trail.word, at)
@@ -144,11 +145,11 @@ proof fn a_fit_keeps_products(word: Letters, trail: Trail, one: Int, two: Int) {
   claim dot(to_a, to_b) == dot(a, b) and cross(to_a, to_b) == cross(a, b)
 
   a_word_that_fits_can_be_laid_over_the_trail(word, trail)
-  prove every turn: Turn {
-    not lays_over(turn, word, trail)
+  prove every rotation: Rotation {
+    not lays_over(rotation, word, trail)
       or (dot(to_a, to_b) == dot(a, b) and cross(to_a, to_b) == cross(a, b))
   } by {
-    if lays_over(turn, word, trail) { a_turn_keeps_products(turn, a, b, to_a, to_b) }
+    if lays_over(rotation, word, trail) { a_rotation_keeps_products(rotation, a, b, to_a, to_b) }
   }
 }
 
@@ -171,7 +172,7 @@ proof fn only_the_same_key_is_no_way_off(from: Letter, to: Letter) {
 
 // With first hops of the same length, bearings are in the same units.
 proof fn one_bearing_is_one_place(word: Letters, trail: Trail, at: Int) {
-  require 0 <= at < word.size and at < trail.landed and lands(word, trail, at, false)
+  require 0 <= at < word.size and at < trail.landed and is_on_print(word, trail, at, false)
 
   spec (a, b) = (offset(trail.word, first_move(trail.word, at)), offset(trail.word, at))
   spec (to_a, to_b) = (offset(word, first_move(word, at)), offset(word, at))
