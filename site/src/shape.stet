@@ -4,6 +4,7 @@ import ./trail { Trail }
 
 part fit_proofs
 part on_print
+part on_print_proofs
 
 // The way from one key to the next, which is at most from Q to P. A doubled letter goes nowhere.
 data Hop { dx: Int, dy: Int } where -36 <= dx <= 36 and -8 <= dy <= 8
