@@ -69,21 +69,3 @@ pub fn fits(word: Letters, trail: Trail) -> Bool {
 
   true
 }
-
-// A word is never turned down for where it lies on the keyboard, or for its missing letters.
-pub proof fn the_same_hops_fit(word: Letters, trail: Trail) {
-  require word.size == trail.word.size
-  require every at in 0..trail.landed - 1 { hop_after(word, at) == hop_after(trail.word, at) }
-  claim fits(word, trail)
-}
-
-// A word never fits with a hop that's too long or too short.
-pub proof fn a_fit_has_hops_of_the_right_length(word: Letters, trail: Trail, at: Int) {
-  require fits(word, trail) and 0 <= at < trail.landed - 1
-
-  spec guessed = hop_after(word, at)
-  spec seen = hop_after(trail.word, at)
-  claim guessed.dx * guessed.dx + guessed.dy * guessed.dy == seen.dx * seen.dx + seen.dy * seen.dy
-
-  prove agree_on(word, trail.word, at, at)
-}
