@@ -2,14 +2,6 @@
 // part of a key, so this compares whole numbers, and not the places that the rings are drawn at.
 part of shape
 
-// The way from the first letter's key to this one's.
-fn reach(letters: Letters, at: Int) -> Hop {
-  require 0 <= at < letters.size
-
-  (from, to) = (key_of(letters[0]), key_of(letters[at]))
-  Hop { dx: to.x - from.x, dy: to.y - from.y }
-}
-
 // The position of the first letter that leaves the first key, or 0 if none has by `last`.
 fn first_move(letters: Letters, last: Int) -> Int {
   require 0 <= last < letters.size
@@ -31,8 +23,8 @@ fn bearing(letters: Letters, at: Int) -> (Int, Int) {
   claim result.0 == dot(first, offset(letters, at))
     and result.1 == cross(first, offset(letters, at))
 
-  (facing, way) = (reach(letters, first_move(letters, at)), reach(letters, at))
-  (facing.dx * way.dx + facing.dy * way.dy, facing.dx * way.dy - facing.dy * way.dx)
+  facing = hop(letters, 0, first_move(letters, at))
+  facing.products_with(hop(letters, 0, at))
 }
 
 // The typed letters start on the first print. While the angle is a secret, they also set off the
@@ -42,10 +34,13 @@ pub fn is_on_print(typed: Letters, trail: Trail, at: Int, is_angle_known: Bool) 
   claim never panics
   claim terminates
 
-  (own, real) = (reach(typed, at), reach(trail.word, at))
+  (own, real) = (hop(typed, 0, at), hop(trail.word, 0, at))
   if is_angle_known { return own == real }
+  is_as_far = own.dx * own.dx + own.dy * own.dy == real.dx * real.dx + real.dy * real.dy
+
+  // The first hops may differ in length, so the bearings are compared by their directions alone.
   ((own_ahead, own_right), (ahead, right)) = (bearing(typed, at), bearing(trail.word, at))
-  own.dx * own.dx + own.dy * own.dy == real.dx * real.dx + real.dy * real.dy
-    and own_ahead * right == own_right * ahead
-    and own_ahead * ahead + own_right * right >= 0
+  is_in_line = own_ahead * right == own_right * ahead
+  is_opposite = own_ahead * ahead + own_right * right < 0
+  is_as_far and is_in_line and not is_opposite
 }

@@ -6,14 +6,21 @@ part fit_proofs
 part on_print
 part on_print_proofs
 
-// The way from one key to the next, which is at most from Q to P. A doubled letter goes nowhere.
+// The way from one key to another, which is at most from Q to P. A doubled letter goes nowhere.
 data Hop { dx: Int, dy: Int } where -36 <= dx <= 36 and -8 <= dy <= 8
 
-fn hop_after(letters: Letters, at: Int) -> Hop {
-  require 0 <= at < letters.size - 1
+// From the key for the letter at one position, to the key for the letter at another.
+fn hop(letters: Letters, from: Int, to: Int) -> Hop {
+  require 0 <= from < letters.size and 0 <= to < letters.size
 
-  (from, to) = (key_of(letters[at]), key_of(letters[at + 1]))
-  Hop { dx: to.x - from.x, dy: to.y - from.y }
+  (start, end) = (key_of(letters[from]), key_of(letters[to]))
+  Hop { dx: end.x - start.x, dy: end.y - start.y }
+}
+
+// The dot and cross products, which give two hops' lengths and the angle between them. Turning the
+// keyboard changes neither, but a mirror would.
+fn Hop.products_with(self, other: Hop) -> (Int, Int) {
+  (@dx * other.dx + @dy * other.dy, @dx * other.dy - @dy * other.dx)
 }
 
 // The claims have their own account of a hop, so that a slip in the code can't change them too.
@@ -39,15 +46,13 @@ spec fn agree_on(one: Letters, other: Letters, first: Int, second: Int) -> Bool 
     and cross(step(one, first), step(one, second)) == cross(step(other, first), step(other, second))
 }
 
-// The dot and cross products of two of a word's hops, which give their lengths and the angle
-// between them. Turning the keyboard changes neither, but a mirror would.
+// The products of the hops that leave these two positions of a word.
 fn products(letters: Letters, first: Int, second: Int) -> (Int, Int) {
   spec one = step(letters, first)
   spec other = step(letters, second)
   claim result.0 == dot(one, other) and result.1 == cross(one, other)
 
-  (a, b) = (hop_after(letters, first), hop_after(letters, second))
-  (a.dx * b.dx + a.dy * b.dy, a.dx * b.dy - a.dy * b.dx)
+  hop(letters, first, first + 1).products_with(hop(letters, second, second + 1))
 }
 
 // Whether `word` has as many letters as the trail shows, and sliding and turning the keyboard
