@@ -18,6 +18,18 @@ test "a word that fits is accepted, and its keys help with the next trail" {
   expect tab.texts(css(".keypad .swept")) == ["W", "O", "S", "N"]
 }
 
+test "README.md's example plays as it's shown" {
+  tab = open_game()
+  expect tab.is_visible("Wintry things")
+  expect tab.name_of(css("#marks"))
+    == "Tracks in the snow. Hop 4.5 right, 1 down. Hop 2.25 right, 2 up. Hop 7 left, 0 down."
+  tab.click("Grid")
+  answer(tab, "snow")
+  expect reply(tab) == "SNOW fits, and its keys are swept clear." and patterns(tab)[1] == "W•N•"
+  for word in ["wind", "chill"] { answer(tab, word) }
+  expect tab.count(css(".awards .won")) == 3
+}
+
 test "the advice says how to start, that a trail has been read, and that they all have" {
   tab = open_game()
   expect reply(tab) == "Each print is on a key. Type the word that hops the same way."

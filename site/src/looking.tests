@@ -77,6 +77,15 @@ test "a turn in one tab shows in another, and leaves its letters, its reply and 
   expect first_hop(first) == "2.01 right, 0.08 down"
 }
 
+test "a move in one tab brings another back to the whole field" {
+  (first, second) = (open_game(), open_game())
+  second.press("+")
+  expect second.is_enabled("Further") and first.is_disabled("Further")
+  first.click("Hint")
+  wait(400ms)
+  expect second.is_disabled("Further")
+}
+
 test "a turn that an earlier release saved is still read" {
   tab = open_morning("sixth")
   tab.store(:local, "turns", turns_from_an_earlier_release)
